@@ -1,0 +1,15 @@
+# Notes
+
+## Open questions
+- The spec doesn't say which way round an observed wiring is written. Here the nth number is the
+  lamp that lights when only bit n is set, since that's what a person with the cube can observe.
+  A list written the other way round is a valid wiring too, so it can't be detected.
+
+## Rules that must always hold
+1. Any wiring can be corrected, and it never takes more than eleven swaps.
+2. The swaps give the same word as moving each bit by itself would.
+3. A corrected frame, sent through the bad wiring, lights exactly the lamps that I meant.
+4. No swap that I'm given is idle, and a cube that's wired properly gets none.
+5. If my wiring repeats a lamp, leaves one out or names one outside the cube, it's refused and I'm
+   told why. No other list of lamps is refused.
+6. No frame of my animation is lost, added or moved.
