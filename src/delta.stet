@@ -1,0 +1,30 @@
+// Delta swaps, which exchange many pairs of a word's bits in six instructions.
+import ./word { bit_at }
+
+pub type Distance = Int where it is 1 | 2 | 4 | 8 | 16 | 32
+
+// Exchanges each bit that's set in the mask with the one that's `distance` above it.
+pub data Swap { mask: u64, distance: Distance } where mask & ~lower_bits(distance) == 0
+
+// The pairs at a distance are the positions that differ only by that power of two. This has the
+// lower bit of each pair, so a mask within it can't have pairs that overlap or leave the word.
+pub table lower_bits(distance: Distance) -> u64 {
+  1    => 0x5555_5555_5555_5555
+  2    => 0x3333_3333_3333_3333
+  4    => 0x0f0f_0f0f_0f0f_0f0f
+  8    => 0x00ff_00ff_00ff_00ff
+  16   => 0x0000_ffff_0000_ffff
+  else => 0x0000_0000_ffff_ffff
+}
+
+pub inline fn Swap.apply(self, word: u64) -> u64 {
+  differences = (word ^ (word >> @distance)) & @mask
+  word ^ differences ^ (differences <<% @distance)
+}
+
+// Applies the swaps from first to last.
+pub fn apply_all(swaps: [Swap], word: u64) -> u64 {
+  var moved = word
+  for step in swaps { moved = step.apply(moved) }
+  moved
+}

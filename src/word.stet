@@ -1,0 +1,23 @@
+// The bits of a 64-bit word.
+
+// Bit 0 is the least significant.
+pub type Position = u8 where it < 64
+
+pub inline fn bit_at(word: u64, position: Int) -> Bool {
+  require 0 <= position < 64
+
+  (word >> position) & 1 == 1
+}
+
+pub inline fn only_bit(position: Int) -> u64 {
+  require 0 <= position < 64
+
+  u64(1) << position
+}
+
+// Writes all 16 digits, after 0x.
+pub fn literal(word: u64) -> Text { "0x{word.hex(16)}" }
+
+expect bit_at(0b100, 2) and not bit_at(0b100, 1)
+expect only_bit(63) == 0x8000_0000_0000_0000
+expect literal(0xbeef) == "0x000000000000beef"
