@@ -1,5 +1,5 @@
 // Delta swaps, which exchange many pairs of a word's bits in six instructions.
-import ./word { bit_at }
+import ./word { Position, bit_at }
 
 pub type Distance = Int where it is 1 | 2 | 4 | 8 | 16 | 32
 
@@ -17,9 +17,19 @@ pub table lower_bits(distance: Distance) -> u64 {
   else => 0x0000_0000_ffff_ffff
 }
 
+// Returns the other position of a pair.
+pub inline fn partner(position: Position, distance: Distance) -> Position {
+  position ^ u8(distance)
+}
+
 pub inline fn Swap.apply(self, word: u64) -> u64 {
   differences = (word ^ (word >> @distance)) & @mask
   word ^ differences ^ (differences <<% @distance)
+}
+
+// Returns where the swap moves the bit at a position, which is also where its new bit comes from.
+pub inline fn Swap.move(self, position: Position) -> Position {
+  if bit_at(@mask, position & ~u8(@distance)) { partner(position, @distance) } else { position }
 }
 
 // Applies the swaps from first to last.

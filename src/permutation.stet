@@ -1,5 +1,6 @@
 // Rearrangements of the 64 bits of a word.
 import random
+import ./delta { Swap }
 import ./word { Position, bit_at, only_bit }
 
 // The bit at position i moves to targets[i], and the one that arrives at i comes from sources[i].
@@ -32,6 +33,17 @@ pub fn Permutation.shuffled(edit rng: random.Rng) -> Permutation {
 
 pub fn Permutation.inverse(self) -> Permutation {
   Permutation { targets: @sources, sources: @targets }
+}
+
+// Returns what's left to do between two swaps, for the three together to make this permutation.
+pub fn Permutation.between(self, first: Swap, last: Swap) -> Permutation {
+  var targets: [Position; 64] = [0; 64], sources: [Position; 64] = [0; 64]
+  for i in 0..64 {
+    targets[i] = last.move(@targets[first.move(Position(i))])
+    sources[i] = first.move(@sources[last.move(Position(i))])
+  }
+
+  Permutation { targets, sources }
 }
 
 // Moves each bit individually. This is the slow, obvious way, which swaps have to agree with.
