@@ -1,0 +1,84 @@
+// How a wiring is written down. It's 64 numbers, and the nth is the lamp that bit n lights. So it's
+// a permutation, which takes the word that's sent to the lamps that are lit.
+import ./permutation { Permutation }
+import ./word { Position }
+
+const separators = ascii_set(" \t\r,")
+const quoted_bytes = 24  // A message quotes no more of an entry than this.
+
+pub type Refusal =
+  | not_a_number(bit: Int, entry: Text)
+  | outside_cube(bit: Int, entry: Text)
+  | not_once_each(lamps: List<Position>)
+
+pub fn parse(description: [u8]) -> Permutation {
+  var lamps = List<Position>()
+  for line in description.split('\n') {
+    for entry in without_comment(line).split_in(separators) {
+      if not entry.is_empty() { lamps.push(parse_lamp(lamps.size, entry)) }
+    }
+  }
+
+  Permutation.of(lamps) else fail Refusal.not_once_each(lamps)
+}
+
+pub fn without_comment(line: [u8]) -> [u8] { line[..line.find_or_end('#')] }
+
+fn parse_lamp(bit: Int, entry: [u8]) -> Position {
+  if entry.to_int() is some(number) and Position.of(number) is some(lamp) { return lamp }
+
+  // A number that's too large even for an Int is still a number.
+  digits = if entry.first() is some('-' | '+') { entry[1..] } else { entry }
+  if not digits.is_empty() and digits.all(byte => byte.is_digit()) {
+    fail Refusal.outside_cube(bit, excerpt(entry))
+  }
+
+  fail Refusal.not_a_number(bit, excerpt(entry))
+}
+
+fn excerpt(entry: [u8]) -> Text {
+  if entry.size <= quoted_bytes { return entry.utf8_lossy() }
+  entry[..quoted_bytes].trim_partial_char().utf8_lossy() + "..."
+}
+
+pub fn Refusal.explanation(self) -> Text {
+  match self {
+    :not_a_number(bit, entry) => "bit {bit} has \"{entry}\", which isn't a lamp's number"
+    :outside_cube(bit, entry) =>
+      "bit {bit} has lamp {entry}, which is outside the cube: the lamps are 0 to 63"
+    :not_once_each(lamps) => explain_counts(lamps)
+  }
+}
+
+// Names every lamp that's repeated or omitted, since a slip of the pen usually makes one of each.
+fn explain_counts(lamps: [Position]) -> Text {
+  if lamps.is_empty() { return "no lamps are listed, and the cube has 64" }
+  var bits_by_lamp = List.filled(64, List<Int>())
+  for bit, lamp in lamps { bits_by_lamp[lamp].push(bit) }
+
+  var faults = List<Text>(), omitted = List<Text>()
+  if lamps.size != 64 {
+    faults.push("the list has {lamps.size.with_noun("lamp", "lamps")}, and the cube has 64")
+  }
+
+  for lamp, bits in bits_by_lamp {
+    match bits {
+      [] => omitted.push("{lamp}")
+      [_] => {}
+      [a, b] => faults.push("lamp {lamp} is repeated, at bits {a} and {b}")
+      [a, b, ..] =>
+        faults.push("lamp {lamp} is repeated, at bits {a}, {b} and {bits.size - 2} more")
+    }
+  }
+
+  match omitted {
+    [] => {}
+    [lamp] => faults.push("lamp {lamp} is omitted")
+    else => faults.push("lamps {omitted.join(", ")} are omitted")
+  }
+
+  faults.join("; ")
+}
+
+// Writes a wiring on one line.
+pub fn describe(wiring: Permutation) -> Text { wiring.targets.map(lamp => "{lamp}").join(" ") }
