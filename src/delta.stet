@@ -1,6 +1,8 @@
 // Delta swaps, which exchange many pairs of a word's bits in six instructions.
 import ./word { Position, bit_at }
 
+const block_words = 1024
+
 pub type Distance = Int where it is 1 | 2 | 4 | 8 | 16 | 32
 
 // Exchanges each bit that's set in the mask with the one that's `distance` above it.
@@ -37,4 +39,18 @@ pub fn apply_all(swaps: [Swap], word: u64) -> u64 {
   var moved = word
   for step in swaps { moved = step.apply(moved) }
   moved
+}
+
+// Does what `apply_all` does, to every word. It takes a swap at a time over a block that fits in
+// the fastest cache, so that each vector instruction works on several words.
+pub simd fn apply_to_each(swaps: [Swap], edit words: [u64]) {
+  tested claim every i in 0..words.size { words[i] == apply_all(swaps, (old words)[i]) }
+
+  for start in 0..words.size by block_words {
+    for step in swaps {
+      for edit word in words[start..min(start + block_words, words.size)] {
+        word = step.apply(word)
+      }
+    }
+  }
 }

@@ -4,6 +4,7 @@ import io
 import random
 import system
 import ./benes
+import ./frames { Corrector }
 import ./permutation { Permutation }
 import ./wiring
 import ./word
@@ -11,8 +12,13 @@ import ./word
 // Works out the delta swaps that correct a miswired cube of 64 lamps. A wiring is a list of 64
 // numbers from 0 to 63: the lamp that bit 0 lights, then the one that bit 1 lights, and so on.
 type Command =
+  | correct(wiring: cli.File, frames: cli.FileOrDash?, Correct)  // correct an animation's frames
   | batch(wirings: cli.FileOrDash?)  // print a line of swaps for each line that has a wiring
-  | scramble(Scramble)               // make up wirings, one to a line
+  | scramble(Scramble)  // make up wirings, one to a line
+
+data Correct {
+  binary: Bool,  // a frame is 8 bytes, lowest first, and not a line of 16 hex digits
+}
 
 data Scramble {
   count: Size = 1,  // how many to make
@@ -20,10 +26,35 @@ data Scramble {
 }
 
 Command is cli.Cli
+Correct is cli.Cli
 Scramble is cli.Cli { count as "-n --count" }
 
 // The input was read, but it's wrong.
 type Refused { explanation: Text }
+
+fn read_wiring(input: Path?) -> Permutation {
+  description = io.reader_or_stdin(input).read_all()
+  wiring.parse(description) catch refusal { fail Refused { explanation: refusal.explanation() } }
+}
+
+// Each piece of input is answered as it arrives, so a live animation can be piped through.
+fn correct(observed: Permutation, input: Path?, format: frames.Format) {
+  var corrector = Corrector.new(benes.compile(observed.inverse()), format)
+  var reader = io.reader_or_stdin(input), output = List<u8>()
+  loop {
+    piece = reader.next()
+    output.clear()
+    fault = if piece is some(bytes) {
+      corrector.add(bytes, edit output)
+    } else {
+      corrector.finish(edit output)
+    }
+
+    io.with_stdout(print => print(output))
+    if fault is some(found) { fail Refused { explanation: found.explanation() } }
+    if piece is none { return }
+  }
+}
 
 fn batch(input: Path?) {
   io.with_stdout(print => {
@@ -52,6 +83,10 @@ fn fresh_seed() -> Int { Random.below(1_000_000_000) }
 
 fn run(command: Command) {
   match command {
+    :correct(wiring_file, input, options) => {
+      format: frames.Format = if options.binary { :binary } else { :hex }
+      correct(read_wiring(wiring_file.path()), input?.path(), format)
+    }
     :batch(wirings) => batch(wirings?.path())
     :scramble(options) => scramble(options)
   }

@@ -10,7 +10,13 @@ fn two_wirings() -> Text {
 }
 
 fn with_tool(scene: fn()) {
-  scenarios.run(main, autostart: false, files: [("two", two_wirings())], scene)
+  shifted = wiring_line(bit => (bit + 4) % 64)
+  scenarios.run(
+    main,
+    autostart: false,
+    files: [("two", two_wirings()), ("shifted", shifted), ("short", "0 1")],
+    scene,
+  )
 }
 
 fn refusal(message: Str) -> CommandResult {
@@ -33,6 +39,35 @@ test "batch stops at a bad wiring, and names its line" with scenarios {
         ..refusal("line 3: bit 1 has lamp 64, which is outside the cube: the lamps are 0 to 63"),
         stdout: "1:0x5555555555555555\n",
       }
+  })
+}
+
+test "correct moves each frame against the wiring" with scenarios {
+  with_tool(() => {
+    expect run_command("correct shifted", input: "0123456789abcdef\n0x00000000000000f0")
+      == CommandResult { stdout: "0xf0123456789abcde\n0x000000000000000f\n" }
+    expect run_command("correct shifted --binary", input: "13571357")
+      == CommandResult { stdout: "3Ss\u{13}3Ss\u{13}" }
+  })
+}
+
+test "correct prints the frames before a bad one, and stops" with scenarios {
+  with_tool(() => {
+    expect run_command("correct shifted", input: "0000000000000010\nf\n0000000000000010\n")
+      == CommandResult {
+        ..refusal("line 2 isn't a frame of 16 hex digits"),
+        stdout: "0x0000000000000001\n",
+      }
+
+    expect run_command("correct shifted --binary", input: "333333331")
+      == CommandResult { ..refusal("the last frame has only 1 of its 8 bytes"), stdout: "33333333" }
+  })
+}
+
+test "correct prints nothing for a bad wiring" with scenarios {
+  with_tool(() => {
+    outcome = run_command("correct short", input: "0123456789abcdef\n")
+    expect outcome.exit_code == 1 and outcome.stdout == "" and outcome.stderr.contains("omitted")
   })
 }
 

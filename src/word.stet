@@ -18,6 +18,17 @@ pub inline fn only_bit(position: Int) -> u64 {
 // Writes all 16 digits, after 0x.
 pub fn literal(word: u64) -> Text { "0x{word.hex(16)}" }
 
+// Reads exactly 16 hex digits, so that a word that was cut short isn't taken for another. The 0x is
+// optional.
+pub fn parse(text: [u8]) -> u64? {
+  digits = text.strip_prefix("0x") else text
+  if digits.size == 16 { digits.parse_digits_u64(16) } else { none }
+}
+
 expect bit_at(0b100, 2) and not bit_at(0b100, 1)
 expect only_bit(63) == 0x8000_0000_0000_0000
 expect literal(0xbeef) == "0x000000000000beef"
+expect parse(each("0xffffffffffffBEEF", "ffffffffffffbeef")) == 0xffff_ffff_ffff_beef
+
+expect parse(each("", "0x", "beef", "0000000000000beef", "+00000000000beef", "000000000000beeg"))
+  is none
