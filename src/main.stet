@@ -4,17 +4,28 @@ import io
 import random
 import system
 import ./benes
+import ./cube
 import ./frames { Corrector }
 import ./permutation { Permutation }
+import ./report
 import ./wiring
 import ./word
 
 // Works out the delta swaps that correct a miswired cube of 64 lamps. A wiring is a list of 64
 // numbers from 0 to 63: the lamp that bit 0 lights, then the one that bit 1 lights, and so on.
 type Command =
+  | solve(Solve)  // print a wiring's swaps, and draw the cube before and after
   | correct(wiring: cli.File, frames: cli.FileOrDash?, Correct)  // correct an animation's frames
   | batch(wirings: cli.FileOrDash?)  // print a line of swaps for each line that has a wiring
   | scramble(Scramble)  // make up wirings, one to a line
+
+data Solve {
+  wiring: cli.FileOrDash?,  // without one, a scrambled wiring is made up
+  seed: Int?,               // the same seed makes up the same wiring
+  frame: HexFrame?,         // the lamps to light, as 16 hex digits, in place of the cube's edges
+} where wiring is none or seed is none, "give a wiring or --seed, but not both"
+
+type HexFrame = Text where word.parse(it) is not none, "needs 16 hex digits"
 
 data Correct {
   binary: Bool,  // a frame is 8 bytes, lowest first, and not a line of 16 hex digits
@@ -26,6 +37,7 @@ data Scramble {
 }
 
 Command is cli.Cli
+Solve is cli.Cli { wiring as "WIRING", frame as "--frame HEX" }
 Correct is cli.Cli
 Scramble is cli.Cli { count as "-n --count" }
 
@@ -35,6 +47,25 @@ type Refused { explanation: Text }
 fn read_wiring(input: Path?) -> Permutation {
   description = io.reader_or_stdin(input).read_all()
   wiring.parse(description) catch refusal { fail Refused { explanation: refusal.explanation() } }
+}
+
+fn solve(options: Solve) {
+  frame = if options.frame is some(text) {
+    word.parse(text) else panic("a HexFrame is checked as it's read")
+  } else {
+    cube.edges
+  }
+
+  observed = if options.wiring is some(input) {
+    read_wiring(input.path())
+  } else {
+    seed = options.seed else fresh_seed()
+    Console.print("This wiring is made up, and --seed {seed} makes it again.\n")
+    var rng = random.new(seed)
+    Permutation.shuffled(edit rng)
+  }
+
+  io.with_stdout(print => print("{report.solution(observed, frame)}\n"))
 }
 
 // Each piece of input is answered as it arrives, so a live animation can be piped through.
@@ -83,6 +114,7 @@ fn fresh_seed() -> Int { Random.below(1_000_000_000) }
 
 fn run(command: Command) {
   match command {
+    :solve(options) => solve(options)
     :correct(wiring_file, input, options) => {
       format: frames.Format = if options.binary { :binary } else { :hex }
       correct(read_wiring(wiring_file.path()), input?.path(), format)

@@ -23,6 +23,44 @@ fn refusal(message: Str) -> CommandResult {
   CommandResult { exit_code: 1, stderr: "cube: {message}\n" }
 }
 
+const solved: [u8] = embed "../test/solved.txt"
+
+test "solve prints the swaps, and the cube before and after" with scenarios {
+  with_tool(() => {
+    expect run_command("solve shifted") == CommandResult { stdout: solved.utf8_lossy() }
+  })
+}
+
+test "solve makes up a wiring, and names the seed that repeats it" with scenarios {
+  with_tool(() => {
+    shown = run_command("solve").stdout
+    seed = shown.words().first_where(each_word => each_word.to_int() is not none) else "none"
+    expect run_command("solve --seed {seed}") == CommandResult { stdout: shown }
+    expect shown.contains("lamps wrong") and shown.contains("all 64 lamps right")
+  })
+}
+
+test "solve shows the frame that's asked for" with scenarios {
+  with_tool(() => {
+    shown = run_command("solve shifted --frame 0000000000000010").stdout
+    expect shown.contains("After, sent 0x0000000000000001") and shown.contains("2 lamps wrong")
+  })
+}
+
+test "solve says when there's nothing to correct" with scenarios {
+  with_tool(() => {
+    shown = run_command("solve -", input: wiring_line(bit => bit)).stdout
+    expect shown.contains("no swaps are needed") and not shown.contains("wrong")
+  })
+}
+
+test "solve refuses a bad wiring, and says why" with scenarios {
+  with_tool(() => {
+    expect run_command("solve -", input: wiring_line(bit => bit).replace(" 40 ", " 4 "))
+      == refusal("lamp 4 is repeated, at bits 4 and 40; lamp 40 is omitted")
+  })
+}
+
 test "batch prints a line of swaps for each wiring" with scenarios {
   with_tool(() => {
     expected = CommandResult { stdout: "2:0x0000000000000001\n32:0x00000000ffffffff\n" }
@@ -85,6 +123,8 @@ test "a missing file or a wrong option exits with 2" with scenarios {
   with_tool(() => {
     expect run_command("batch x")
       == CommandResult { exit_code: 2, stderr: "cube: \"x\": no such file or folder\n" }
+    expect run_command("solve shifted --seed 1").exit_code == 2
+    expect run_command("solve --frame 12").exit_code == 2
     expect run_command("scramble -n -1").exit_code == 2
   })
 }
