@@ -1,0 +1,88 @@
+#!/usr/bin/env python3
+# Runs the built program, $PROGRAM, on as much data as the spec speaks of, and checks its answers
+# without any of its code.
+import os
+import random
+import select
+import struct
+import subprocess
+import time
+
+PROGRAM = os.environ["PROGRAM"]
+WIRINGS = 20_000
+FRAMES = 3_000_000
+MAX_SECONDS = 10
+
+rng = random.Random(1)
+
+
+def run(arguments, data):
+    start = time.monotonic()
+    done = subprocess.run([PROGRAM, *arguments], input=data, stdout=subprocess.PIPE, check=True)
+    seconds = time.monotonic() - start
+    print(f"{' '.join(arguments)}: {seconds:.2f} s")
+    assert seconds < MAX_SECONDS
+    return done.stdout
+
+
+def describe(wiring):
+    return " ".join(map(str, wiring)) + "\n"
+
+
+def lamps_lit(wiring, sent):
+    return sum(1 << lamp for bit, lamp in enumerate(wiring) if sent >> bit & 1)
+
+
+def check_batch():
+    # Bit i of the kth frame is bit k of i, so these six frames tell all 64 lamps apart.
+    frames = [sum(1 << i for i in range(64) if i >> k & 1) for k in range(6)]
+    wirings = [rng.sample(range(64), 64) for _ in range(WIRINGS)]
+    lines = run(["batch"], "".join(map(describe, wirings)).encode()).decode().splitlines()
+    assert len(lines) == WIRINGS
+    for wiring, line in zip(wirings, lines):
+        swaps = [[int(number, 0) for number in swap.split(":")] for swap in line.split()]
+        assert len(swaps) <= 11 and all(mask != 0 for _, mask in swaps), line
+        for frame in frames:
+            x = frame
+            for distance, mask in swaps:
+                t = (x ^ (x >> distance)) & mask
+                x ^= t ^ (t << distance)
+            assert lamps_lit(wiring, x) == frame, wiring
+
+
+def as_hex(frames):
+    return b"".join(b"0x%016x\n" % frame for (frame,) in struct.iter_unpack("<Q", frames))
+
+
+def check_correct(wiring):
+    frames = rng.randbytes(8 * FRAMES)
+    corrected = run(["correct", "wiring", "--binary"], frames)
+    assert len(corrected) == len(frames)
+
+    # With the frames joined into one number, a shift and a mask pick one bit of them all.
+    intended, sent = int.from_bytes(frames, "little"), int.from_bytes(corrected, "little")
+    lowest_bits = int.from_bytes(struct.pack("<Q", 1) * FRAMES, "little")
+    for bit, lamp in enumerate(wiring):
+        assert ((sent >> bit) ^ (intended >> lamp)) & lowest_bits == 0, f"lamp {lamp} is wrong"
+
+    assert run(["correct", "wiring"], as_hex(frames)) == as_hex(corrected)
+
+
+def check_live_frames(wiring):
+    pipe = subprocess.PIPE
+    with subprocess.Popen([PROGRAM, "correct", "wiring"], stdin=pipe, stdout=pipe) as process:
+        for frame in [1, 2, 3]:
+            process.stdin.write(b"%016x\n" % frame)
+            process.stdin.flush()
+            assert select.select([process.stdout], [], [], MAX_SECONDS)[0], "a frame was held back"
+            assert lamps_lit(wiring, int(process.stdout.readline(), 16)) == frame
+    assert process.returncode == 0
+
+
+wiring = rng.sample(range(64), 64)
+with open("wiring", "w") as file:
+    file.write(describe(wiring))
+
+check_batch()
+check_correct(wiring)
+check_live_frames(wiring)
