@@ -34,10 +34,41 @@ pub inline fn Swap.move(self, position: Position) -> Position {
   if bit_at(@mask, position & ~u8(@distance)) { partner(position, @distance) } else { position }
 }
 
+proof fn carries_bit(step: Swap, word: u64, position: Position) {
+  claim bit_at(step.apply(word), step.move(position)) == bit_at(word, position) by {
+    cases step.distance
+  }
+}
+
+pub proof fn moves_back(step: Swap, position: Position) {
+  claim step.move(step.move(position)) == position
+}
+
+// Where a bit ends up after all of the swaps.
+pub spec fn destination(swaps: [Swap], position: Position) -> Position {
+  last = swaps.last() else return position
+  last.move(destination(swaps[..swaps.size - 1], position))
+}
+
 // Applies the swaps from first to last.
 pub fn apply_all(swaps: [Swap], word: u64) -> u64 {
+  claim every i in 0..64 {
+    bit_at(result, destination(swaps, Position(i))) == bit_at(word, i)
+  }
+
   var moved = word
-  for step in swaps { moved = step.apply(moved) }
+  for done, step in swaps {
+    invariant every i in 0..64 {
+      bit_at(moved, destination(swaps[..done], Position(i))) == bit_at(word, i)
+    }
+
+    prove every p: Position { bit_at(step.apply(moved), step.move(p)) == bit_at(moved, p) } by {
+      carries_bit(step, moved, p)
+    }
+
+    moved = step.apply(moved)
+  }
+
   moved
 }
 

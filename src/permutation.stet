@@ -9,9 +9,18 @@ pub type Permutation { pub readonly targets: [Position; 64], pub readonly source
 
 // Returns none unless the list has every position exactly once.
 pub fn Permutation.of(listed: [Position]) -> Permutation? {
+  claim (result is not none) == (listed.size == 64 and has_no_repeat(listed) and has_no_gap(listed))
+  claim if result is some(made) {
+    every i in 0..64 { made.targets[i] == listed[i] }
+  }
+
   if listed.size != 64 { return none }
   var targets: [Position; 64] = [0; 64], sources: [Position; 64] = [0; 64]
   for i in 0..64 {
+    invariant every j in 0..i {
+      targets[j] == listed[j] and listed[sources[listed[j]]] == listed[j]
+    }
+
     targets[i] = listed[i]
     sources[listed[i]] = Position(i)
   }
@@ -23,6 +32,18 @@ pub fn Permutation.of(listed: [Position]) -> Permutation? {
   }
 
   Permutation { targets, sources }
+}
+
+spec fn has_no_repeat(listed: [Position]) -> Bool {
+  every i in 0..listed.size {
+    every j in 0..i { listed[i] != listed[j] }
+  }
+}
+
+spec fn has_no_gap(listed: [Position]) -> Bool {
+  every position in 0..64 {
+    any i in 0..listed.size { listed[i] == position }
+  }
 }
 
 pub fn Permutation.shuffled(edit rng: random.Rng) -> Permutation {
@@ -37,19 +58,33 @@ pub fn Permutation.inverse(self) -> Permutation {
 
 // Returns what's left to do between two swaps, for the three together to make this permutation.
 pub fn Permutation.between(self, first: Swap, last: Swap) -> Permutation {
+  claim every i in 0..64 {
+    result.targets[i] == last.move(@targets[first.move(Position(i))])
+  }
+
   var targets: [Position; 64] = [0; 64], sources: [Position; 64] = [0; 64]
   for i in 0..64 {
+    invariant every j in 0..i { targets[j] == last.move(@targets[first.move(Position(j))]) }
+    invariant every j in 0..i { sources[j] == first.move(@sources[last.move(Position(j))]) }
+
     targets[i] = last.move(@targets[first.move(Position(i))])
     sources[i] = first.move(@sources[last.move(Position(i))])
   }
+
+  prove every p: Position { first.move(first.move(p)) == p } by { delta.moves_back(first, p) }
+  prove every p: Position { last.move(last.move(p)) == p } by { delta.moves_back(last, p) }
 
   Permutation { targets, sources }
 }
 
 // Moves each bit individually. This is the slow, obvious way, which swaps have to agree with.
 pub fn Permutation.apply(self, word: u64) -> u64 {
+  claim every i in 0..64 { bit_at(result, @targets[i]) == bit_at(word, i) }
+
   var moved: u64 = 0
   for i in 0..64 {
+    invariant every j in 0..64 { bit_at(moved, @targets[j]) == (j < i and bit_at(word, j)) }
+
     if bit_at(word, i) { moved |= only_bit(@targets[i]) }
   }
 
