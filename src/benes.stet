@@ -4,12 +4,18 @@
 // side, then another stage at distance 32. Each of those networks is built in the same way, so the
 // stages' distances are 32, 16, 8, 4, 2, 1, 2, 4, 8, 16 and 32. The networks that are side by side
 // are routed together, and so each stage is one delta swap.
-import ./delta { Distance, Swap, lower_bits, partner }
+part benes_proof
+
+import ./delta { Distance, Swap, destination, lower_bits, partner }
 import ./permutation { Permutation }
 import ./word { Position, bit_at, only_bit }
 
 // Returns the swaps that make the permutation, in the order in which to apply them.
 pub fn compile(permutation: Permutation) -> List<Swap> {
+  claim result.size <= 11
+  claim every stage in result { stage.mask != 0 }
+  claim every p: Position { destination(result, p) == permutation.targets[p] }
+
   var swaps = List<Swap>()
   route(permutation, 32, edit swaps)
   swaps
@@ -18,54 +24,142 @@ pub fn compile(permutation: Permutation) -> List<Swap> {
 // Adds the stages from this distance inward, and back out. The outer stages have already taken each
 // bit to the block of 2 * distance positions that has its target.
 fn route(permutation: Permutation, distance: Distance, edit swaps: List<Swap>) {
+  proved require stays_within(permutation, 2 * distance)
+  claim swaps.size <= old swaps.size + stage_count(distance)
+  claim if none_idle(old swaps) { none_idle(swaps) }
+  claim every p: Position {
+    destination(swaps, p) == permutation.targets[destination(old swaps, p)]
+  }
+
   if distance == 1 {
     add_unless_idle(middle_stage(permutation), edit swaps)
     return
   }
 
   (first, last) = outer_stages(permutation, distance)
+  inner = permutation.between(first, last)
+  prove every p: Position { first.move(first.move(p)) == p } by { delta.moves_back(first, p) }
+  prove every p: Position { last.move(last.move(p)) == p } by { delta.moves_back(last, p) }
+  prove every p: Position { same_block(p, inner.targets[p], distance) } by {
+    prove same_block(
+      first.move(first.move(p)),
+      last.move(permutation.targets[first.move(p)]),
+      distance,
+    )
+  }
+
+  prove every p: Position {
+    last.move(inner.targets[first.move(p)]) == permutation.targets[p]
+  }
+
   add_unless_idle(first, edit swaps)
-  route(permutation.between(first, last), distance / 2, edit swaps)
+  route(inner, distance / 2, edit swaps)
   add_unless_idle(last, edit swaps)
 }
 
 fn add_unless_idle(stage: Swap, edit swaps: List<Swap>) {
+  claim swaps.size <= old swaps.size + 1
+  claim if none_idle(old swaps) { none_idle(swaps) }
+  claim every p: Position {
+    destination(swaps, p) == stage.move(destination(old swaps, p))
+  }
+
   if stage.mask != 0 { swaps.push(stage) }
 }
 
 // By now, each bit is either at its target or next to it.
 fn middle_stage(permutation: Permutation) -> Swap {
+  proved require stays_within(permutation, 2)
+  claim every p: Position { result.move(p) == permutation.targets[p] }
+
   var misplaced: u64 = 0
   for i in 0..64 {
+    invariant every p: Position {
+      bit_at(misplaced, p) == (p < i and permutation.targets[p] != p)
+    }
+
     misplaced |= if permutation.targets[i] != i { only_bit(i) } else { 0 }
   }
 
-  Swap { mask: misplaced & lower_bits(1), distance: 1 }
-}
-
-// The looping algorithm, which chooses the lower or the upper half of its block for each bit to
-// cross the inner networks in. Two bits that start as a pair need different halves, and so do two
-// that end as a pair. So sending one bit through the lower half sends its partner through the upper
-// one, which sends the bit that ends beside that through the lower one, and so on around a loop.
-fn outer_stages(permutation: Permutation, distance: Distance) -> (Swap, Swap) {
-  // These have the bits that take the upper half, by where they start and by where they end.
-  var upper_starts: u64 = 0, upper_ends: u64 = 0
-  var undecided = u64.max_value()
-  while undecided != 0 {
-    // This bit is in the lower half already, so a stage that isn't needed stays idle.
-    var lower = Position(undecided.trailing_zeros())
-    while bit_at(undecided, lower) {
-      upper = partner(lower, distance)
-      end = permutation.targets[upper]
-      undecided &= ~(only_bit(lower) | only_bit(upper))
-      upper_starts |= only_bit(upper)
-      upper_ends |= only_bit(end)
-      lower = permutation.sources[partner(end, distance)]
-    }
+  stage = exchanging(misplaced, 1)
+  prove every p: Position { stage.move(p) == permutation.targets[p] } by {
+    prove permutation.targets[p] != permutation.targets[partner(p, 1)]
+    prove same_block(partner(p, 1), permutation.targets[partner(p, 1)], 2)
+    pair_is_finished(misplaced, p, permutation.targets[p], permutation.targets[partner(p, 1)])
   }
 
-  // A pair is exchanged if the bit at its lower position takes the upper half.
-  first = Swap { mask: upper_starts & lower_bits(distance), distance }
-  last = Swap { mask: upper_ends & lower_bits(distance), distance }
+  stage
+}
+
+// Returns the stage that exchanges each pair whose lower position is marked.
+fn exchanging(marks: u64, distance: Distance) -> Swap {
+  Swap { mask: marks & lower_bits(distance), distance }
+}
+
+// Chooses the lower or the upper half of its block for each bit to cross the inner networks in.
+// Returns the stage that takes the bits there, and the one that takes them on to their targets.
+fn outer_stages(permutation: Permutation, distance: Distance) -> (Swap, Swap) {
+  proved require stays_within(permutation, 2 * distance)
+  claim every p: Position {
+    same_block(result.0.move(p), result.1.move(permutation.targets[p]), distance)
+  }
+
+  var halves = Halves {}
+  while halves.undecided != 0 {
+    invariant halves.is_consistent(permutation, distance)
+
+    // This bit is in the lower half already, so a stage that isn't needed stays idle.
+    halves.follow_loop(permutation, distance, Position(halves.undecided.trailing_zeros()))
+  }
+
+  first = exchanging(halves.upper_starts, distance)
+  last = exchanging(halves.upper_ends, distance)
+  prove every p: Position {
+    same_block(first.move(p), last.move(permutation.targets[p]), distance)
+  } by {
+    meets_in_one_half(halves, permutation, distance, p)
+  }
+
   (first, last)
+}
+
+// The bits that have no half yet, and those that take the upper one, by where they start and by
+// where they end.
+type Halves { undecided: u64 = u64.max_value(), upper_starts: u64 = 0, upper_ends: u64 = 0 }
+
+// The looping algorithm. Two bits that start as a pair need different halves, and so do two that
+// end as a pair. So sending one bit through the lower half sends its partner through the upper one,
+// which sends the bit that ends beside that through the lower one, and so on back to the start.
+fn Halves.follow_loop(edit self, permutation: Permutation, distance: Distance, start: Position) {
+  proved require @is_consistent(permutation, distance) and @half(start) is :undecided
+  claim @is_consistent(permutation, distance)
+
+  proof partners_are_mutual(permutation, distance)
+  var lower = start
+  while bit_at(@undecided, lower) {
+    invariant @splits_starts(distance) and @ends_agree(permutation)
+    invariant @is_open_loop(permutation, distance, start, lower)
+
+    upper = partner(lower, distance)
+    @split(permutation, lower, upper)
+    lower = end_partner(permutation, distance, upper)
+  }
+}
+
+inline fn Halves.split(edit self, permutation: Permutation, lower: Position, upper: Position) {
+  proved require lower != upper and @half(lower) is :undecided and @half(upper) is :undecided
+  proved require @ends_agree(permutation)
+  claim @ends_agree(permutation)
+  claim every p: Position {
+    @half(p) == if p == lower { :lower } else if p == upper { :upper } else { (old self).half(p) }
+  }
+
+  @undecided &= ~(only_bit(lower) | only_bit(upper))
+  @upper_starts |= only_bit(upper)
+  @upper_ends |= only_bit(permutation.targets[upper])
+}
+
+// Returns the bit that ends as a pair with this one.
+inline fn end_partner(permutation: Permutation, distance: Distance, p: Position) -> Position {
+  permutation.sources[partner(permutation.targets[p], distance)]
 }

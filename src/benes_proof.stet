@@ -1,0 +1,153 @@
+// The terms and lemmas that the routing's claims use. None of this runs.
+part of benes
+
+spec fn stage_count(distance: Distance) -> Int {
+  match distance {
+    1 => 1
+    2 => 3
+    4 => 5
+    8 => 7
+    16 => 9
+    else => 11
+  }
+}
+
+spec fn none_idle(swaps: [Swap]) -> Bool {
+  every stage in swaps { stage.mask != 0 }
+}
+
+// A block's size is a power of two, and it starts at a multiple of that.
+spec fn same_block(a: Position, b: Position, size: Int) -> Bool { (a ^ b) < size }
+
+spec fn stays_within(permutation: Permutation, block_size: Int) -> Bool {
+  every p: Position { same_block(p, permutation.targets[p], block_size) }
+}
+
+type Half = undecided | lower | upper
+
+spec fn Halves.half(self, p: Position) -> Half {
+  if bit_at(@upper_starts, p) {
+    :upper
+  } else if bit_at(@undecided, p) {
+    :undecided
+  } else {
+    :lower
+  }
+}
+
+spec fn opposite(half: Half) -> Half {
+  match half {
+    :undecided => :undecided
+    :lower => :upper
+    :upper => :lower
+  }
+}
+
+spec fn Halves.splits_starts(self, distance: Distance) -> Bool {
+  every p: Position { @half(partner(p, distance)) == opposite(@half(p)) }
+}
+
+spec fn Halves.splits_ends(self, permutation: Permutation, distance: Distance) -> Bool {
+  every p: Position {
+    @half(end_partner(permutation, distance, p)) == opposite(@half(p))
+  }
+}
+
+// The three words tell the same story.
+spec fn Halves.ends_agree(self, permutation: Permutation) -> Bool {
+  every p: Position {
+    bit_at(@upper_ends, permutation.targets[p]) == bit_at(@upper_starts, p)
+      and not (bit_at(@undecided, p) and bit_at(@upper_starts, p))
+  }
+}
+
+// What holds between loops.
+spec fn Halves.is_consistent(self, permutation: Permutation, distance: Distance) -> Bool {
+  @splits_starts(distance) and @splits_ends(permutation, distance) and @ends_agree(permutation)
+}
+
+// What holds partway round a loop. The only pairs of ends that aren't split yet are those of the
+// loop's start and of its next bit. So the only decided bit that the loop can reach is its start.
+spec fn Halves.is_open_loop(
+  self,
+  permutation: Permutation,
+  distance: Distance,
+  start: Position,
+  next: Position,
+) -> Bool {
+  if next == start {
+    return @splits_ends(permutation, distance) and @half(start) is not :upper
+  }
+
+  @half(start) is :lower
+    and @half(end_partner(permutation, distance, start)) is :undecided
+    and @half(next) is :undecided
+    and @half(end_partner(permutation, distance, next)) is :upper
+    and every p: Position {
+      other = end_partner(permutation, distance, p)
+      p == start
+        or other == start
+        or p == next
+        or other == next
+        or @half(other) == opposite(@half(p))
+    }
+}
+
+proof fn partners_are_mutual(permutation: Permutation, distance: Distance) {
+  claim every p: Position {
+    partner(p, distance) != p and partner(partner(p, distance), distance) == p
+  }
+
+  claim every p: Position {
+    other = end_partner(permutation, distance, p)
+    other != p and end_partner(permutation, distance, other) == p
+  }
+}
+
+// Once every bit has a half, both outer stages put it in that one.
+proof fn meets_in_one_half(
+  halves: Halves,
+  permutation: Permutation,
+  distance: Distance,
+  p: Position,
+) {
+  require halves.undecided == 0, halves.is_consistent(permutation, distance)
+  require same_block(p, permutation.targets[p], 2 * distance)
+  claim same_block(
+    exchanging(halves.upper_starts, distance).move(p),
+    exchanging(halves.upper_ends, distance).move(permutation.targets[p]),
+    distance,
+  )
+
+  end = permutation.targets[p]
+  prove halves.half(partner(p, distance)) == opposite(halves.half(p))
+  prove halves.half(end_partner(permutation, distance, p)) == opposite(halves.half(p))
+  prove permutation.targets[end_partner(permutation, distance, p)] == partner(end, distance)
+  marked_bit_goes_up(halves.upper_starts, distance, p)
+  marked_bit_goes_up(halves.upper_ends, distance, end)
+  halves_are_blocks(p, end, distance, bit_at(halves.upper_starts, p))
+}
+
+spec fn in_half(p: Position, distance: Distance, is_upper: Bool) -> Position {
+  if is_upper { p | u8(distance) } else { p & ~u8(distance) }
+}
+
+proof fn marked_bit_goes_up(marks: u64, distance: Distance, p: Position) {
+  require bit_at(marks, p) != bit_at(marks, partner(p, distance))
+  claim exchanging(marks, distance).move(p) == in_half(p, distance, bit_at(marks, p))
+}
+
+proof fn halves_are_blocks(a: Position, b: Position, distance: Distance, is_upper: Bool) {
+  require same_block(a, b, 2 * distance)
+  claim same_block(in_half(a, distance, is_upper), in_half(b, distance, is_upper), distance)
+}
+
+// Two neighbors that share their two targets either both stay or both move.
+proof fn pair_is_finished(misplaced: u64, p: Position, target: Position, other_target: Position) {
+  require same_block(p, target, 2),
+    same_block(partner(p, 1), other_target, 2),
+    target != other_target
+  require bit_at(misplaced, p) == (target != p)
+  require bit_at(misplaced, partner(p, 1)) == (other_target != partner(p, 1))
+  claim exchanging(misplaced, 1).move(p) == target
+}
