@@ -15,6 +15,12 @@ pub fn compile(permutation: Permutation) -> List<Swap> {
   claim result.size <= 11
   claim every stage in result { stage.mask != 0 }
   claim every p: Position { destination(result, p) == permutation.targets[p] }
+  claim every word: u64 { delta.apply_all(result, word) == permutation.apply(word) } by {
+    same_moves_give_same_word(result, permutation, word)
+  }
+
+  claim terminates
+  claim never panics except ["deep recursion"]  // `route` goes six calls deep.
 
   var swaps = List<Swap>()
   route(permutation, 32, edit swaps)
@@ -25,6 +31,7 @@ pub fn compile(permutation: Permutation) -> List<Swap> {
 // bit to the block of 2 * distance positions that has its target.
 fn route(permutation: Permutation, distance: Distance, edit swaps: List<Swap>) {
   proved require stays_within(permutation, 2 * distance)
+  decreases distance
   claim swaps.size <= old swaps.size + stage_count(distance)
   claim if none_idle(old swaps) { none_idle(swaps) }
   claim every p: Position {
@@ -107,6 +114,7 @@ fn outer_stages(permutation: Permutation, distance: Distance) -> (Swap, Swap) {
   var halves = Halves {}
   while halves.undecided != 0 {
     invariant halves.is_consistent(permutation, distance)
+    decreases halves.undecided
 
     // This bit is in the lower half already, so a stage that isn't needed stays idle.
     halves.follow_loop(permutation, distance, Position(halves.undecided.trailing_zeros()))
@@ -133,12 +141,15 @@ type Halves { undecided: u64 = u64.max_value(), upper_starts: u64 = 0, upper_end
 fn Halves.follow_loop(edit self, permutation: Permutation, distance: Distance, start: Position) {
   proved require @is_consistent(permutation, distance) and @half(start) is :undecided
   claim @is_consistent(permutation, distance)
+  claim @undecided < old @undecided
 
   proof partners_are_mutual(permutation, distance)
   var lower = start
   while bit_at(@undecided, lower) {
     invariant @splits_starts(distance) and @ends_agree(permutation)
     invariant @is_open_loop(permutation, distance, start, lower)
+    invariant @undecided < old @undecided or (@undecided == old @undecided and lower == start)
+    decreases @undecided
 
     upper = partner(lower, distance)
     @split(permutation, lower, upper)
@@ -150,6 +161,7 @@ inline fn Halves.split(edit self, permutation: Permutation, lower: Position, upp
   proved require lower != upper and @half(lower) is :undecided and @half(upper) is :undecided
   proved require @ends_agree(permutation)
   claim @ends_agree(permutation)
+  claim @undecided < old @undecided
   claim every p: Position {
     @half(p) == if p == lower { :lower } else if p == upper { :upper } else { (old self).half(p) }
   }

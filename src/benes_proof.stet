@@ -151,3 +151,16 @@ proof fn pair_is_finished(misplaced: u64, p: Position, target: Position, other_t
   require bit_at(misplaced, partner(p, 1)) == (other_target != partner(p, 1))
   claim exchanging(misplaced, 1).move(p) == target
 }
+
+proof fn same_moves_give_same_word(swaps: [Swap], permutation: Permutation, bits: u64) {
+  require every p: Position { destination(swaps, p) == permutation.targets[p] }
+  claim delta.apply_all(swaps, bits) == permutation.apply(bits)
+
+  swapped = delta.apply_all(swaps, bits)
+  moved = permutation.apply(bits)
+  prove every i in 0..64 { bit_at(swapped, i) == bit_at(moved, i) } by {
+    prove destination(swaps, permutation.sources[i]) == i
+  }
+
+  word.same_bits_are_equal(swapped, moved)
+}

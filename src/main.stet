@@ -3,7 +3,6 @@ import cli
 import io
 import random
 import system
-import ./benes
 import ./cube
 import ./frames { Corrector }
 import ./permutation { Permutation }
@@ -70,7 +69,7 @@ fn solve(options: Solve) {
 
 // Each piece of input is answered as it arrives, so a live animation can be piped through.
 fn correct(observed: Permutation, input: Path?, format: frames.Format) {
-  var corrector = Corrector.new(benes.compile(observed.inverse()), format)
+  var corrector = Corrector.new(wiring.correction(observed), format)
   var reader = io.reader_or_stdin(input), output = List<u8>()
   loop {
     piece = reader.next()
@@ -97,7 +96,7 @@ fn batch(input: Path?) {
         fail Refused { explanation: "line {line_number}: {refusal.explanation()}" }
       }
 
-      swaps = benes.compile(observed.inverse())
+      swaps = wiring.correction(observed)
       print("{swaps.map(step => "{step.distance}:{word.literal(step.mask)}").join(" ")}\n")
     })
   })

@@ -90,3 +90,14 @@ pub fn Permutation.apply(self, word: u64) -> u64 {
 
   moved
 }
+
+pub proof fn undoes_its_inverse(permutation: Permutation, bits: u64) {
+  claim permutation.apply(permutation.inverse().apply(bits)) == bits
+
+  back = permutation.apply(permutation.inverse().apply(bits))
+  prove every i in 0..64 { bit_at(back, i) == bit_at(bits, i) } by {
+    prove permutation.targets[permutation.sources[i]] == i
+  }
+
+  word.same_bits_are_equal(back, bits)
+}

@@ -1,26 +1,26 @@
 // What the solve command prints.
-import ./benes
 import ./cube { View }
 import ./delta { Swap }
 import ./permutation { Permutation }
+import ./wiring
 import ./word
 
 // Lists the swaps that correct the wiring, and shows the frame on the cube without and with them.
-pub fn solution(wiring: Permutation, frame: u64) -> Text {
-  swaps = benes.compile(wiring.inverse())
+pub fn solution(observed: Permutation, frame: u64) -> Text {
+  swaps = wiring.correction(observed)
   corrected = delta.apply_all(swaps, frame)
   views = [
-    View { title: "Before, sent {word.literal(frame)}", lit: wiring.apply(frame) },
-    View { title: "After, sent {word.literal(corrected)}", lit: wiring.apply(corrected) },
+    View { title: "Before, sent {word.literal(frame)}", lit: observed.apply(frame) },
+    View { title: "After, sent {word.literal(corrected)}", lit: observed.apply(corrected) },
   ]
 
-  sections = [wiring_grid(wiring), swap_list(swaps), cube.draw(views, frame), cube.legend]
+  sections = [wiring_grid(observed), swap_list(swaps), cube.draw(views, frame), cube.legend]
   sections.join("\n\n")
 }
 
 // The grid can be saved and read back as a wiring.
-fn wiring_grid(wiring: Permutation) -> Text {
-  rows = wiring.targets.chunks(16).map(lamps => lamps.map(lamp => "{lamp}".pad_start(3)).join(""))
+fn wiring_grid(observed: Permutation) -> Text {
+  rows = observed.targets.chunks(16).map(lamps => lamps.map(lamp => "{lamp}".pad_start(3)).join(""))
   "The lamps that bits 0 to 63 light:\n{rows.join("\n")}"
 }
 

@@ -1,10 +1,22 @@
-// How a wiring is written down. It's 64 numbers, and the nth is the lamp that bit n lights. So it's
-// a permutation, which takes the word that's sent to the lamps that are lit.
+// A wiring is a permutation, which takes the word that's sent to the lamps that are lit. It's
+// written as 64 numbers, and the nth is the lamp that bit n lights.
+import ./benes
+import ./delta { Swap }
 import ./permutation { Permutation }
 import ./word { Position }
 
 const separators = ascii_set(" \t\r,")
 const quoted_bytes = 24  // A message quotes no more of an entry than this.
+
+// Returns the swaps to apply to each frame before it's sent.
+pub fn correction(observed: Permutation) -> List<Swap> {
+  // A corrected frame, sent through the bad wiring, lights exactly the intended lamps.
+  claim every frame: u64 { observed.apply(delta.apply_all(result, frame)) == frame } by {
+    permutation.undoes_its_inverse(observed, frame)
+  }
+
+  benes.compile(observed.inverse())
+}
 
 pub type Refusal =
   | not_a_number(bit: Int, entry: Text)

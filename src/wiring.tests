@@ -49,3 +49,8 @@ test "a damaged description is accepted or explained" (seed: Int, at: u8, byte: 
   description[Int(at) % description.size] = byte
   expect not verdict(description).is_empty()
 }
+
+test "a corrected frame lights the intended lamps" (seed: Int, frame: u64) {
+  observed = scrambled(seed)
+  expect observed.apply(delta.apply_all(correction(observed), frame)) == frame
+}
