@@ -50,6 +50,12 @@ pub spec fn destination(swaps: [Swap], position: Position) -> Position {
   last.move(destination(swaps[..swaps.size - 1], position))
 }
 
+// The word after all of the swaps. Both ways of applying them are proved to give this.
+pub spec fn after_all(swaps: [Swap], word: u64) -> u64 {
+  last = swaps.last() else return word
+  last.apply(after_all(swaps[..swaps.size - 1], word))
+}
+
 // Applies the swaps from first to last.
 pub fn apply_all(swaps: [Swap], word: u64) -> u64 {
   claim every i in 0..64 {
@@ -58,6 +64,7 @@ pub fn apply_all(swaps: [Swap], word: u64) -> u64 {
 
   var moved = word
   for done, step in swaps {
+    invariant moved == after_all(swaps[..done], word)
     invariant every i in 0..64 {
       bit_at(moved, destination(swaps[..done], Position(i))) == bit_at(word, i)
     }
@@ -75,13 +82,26 @@ pub fn apply_all(swaps: [Swap], word: u64) -> u64 {
 // Does what `apply_all` does, to every word. It takes a swap at a time over a block that fits in
 // the fastest cache, so that each vector instruction works on several words.
 pub simd fn apply_to_each(swaps: [Swap], edit words: [u64]) {
-  tested claim every i in 0..words.size { words[i] == apply_all(swaps, (old words)[i]) }
+  claim every i in 0..words.size { words[i] == after_all(swaps, (old words)[i]) }
 
-  for start in 0..words.size by block_words {
-    for step in swaps {
-      for edit word in words[start..min(start + block_words, words.size)] {
-        word = step.apply(word)
-      }
-    }
+  var start = 0
+  while start < words.size {
+    invariant 0 <= start <= words.size
+    invariant every i in 0..start { words[i] == after_all(swaps, (old words)[i]) }
+    invariant every i in start..words.size { words[i] == (old words)[i] }
+
+    end = min(start + block_words, words.size)
+    apply_to_block(swaps, edit words[start..end])
+    start = end
+  }
+}
+
+inline fn apply_to_block(swaps: [Swap], edit words: [u64]) {
+  claim every i in 0..words.size { words[i] == after_all(swaps, (old words)[i]) }
+
+  for done, step in swaps {
+    invariant every i in 0..words.size { words[i] == after_all(swaps[..done], (old words)[i]) }
+
+    for edit word in words { word = step.apply(word) }
   }
 }

@@ -93,6 +93,11 @@ fn write_line(frame: u64, edit output: List<u8>) {
 
 // Returns eight ASCII digits, one in each byte.
 fn hex_digits(half: u32) -> u64 {
+  claim every i in 0..8 {
+    nibble = (half >> (4 * i)) & 0xf
+    (result >> (8 * i)) & 0xff == if nibble < 10 { '0' + nibble } else { 'a' + nibble - 10 }
+  } by bits
+
   var nibbles = u64(half)
   nibbles = (nibbles | (nibbles << 16)) & 0x0000_ffff_0000_ffff
   nibbles = (nibbles | (nibbles << 8)) & 0x00ff_00ff_00ff_00ff
