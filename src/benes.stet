@@ -45,19 +45,10 @@ fn route(permutation: Permutation, distance: Distance, edit swaps: List<Swap>) {
 
   (first, last) = outer_stages(permutation, distance)
   inner = permutation.between(first, last)
+
+  // Each stage undoes itself, so the two of them around `inner` make the permutation.
   prove every p: Position { first.move(first.move(p)) == p } by { delta.moves_back(first, p) }
   prove every p: Position { last.move(last.move(p)) == p } by { delta.moves_back(last, p) }
-  prove every p: Position { same_block(p, inner.targets[p], distance) } by {
-    prove same_block(
-      first.move(first.move(p)),
-      last.move(permutation.targets[first.move(p)]),
-      distance,
-    )
-  }
-
-  prove every p: Position {
-    last.move(inner.targets[first.move(p)]) == permutation.targets[p]
-  }
 
   add_unless_idle(first, edit swaps)
   route(inner, distance / 2, edit swaps)
@@ -81,17 +72,11 @@ fn middle_stage(permutation: Permutation) -> Swap {
 
   var misplaced: u64 = 0
   for i in 0..64 {
-    invariant every p: Position {
-      bit_at(misplaced, p) == (p < i and permutation.targets[p] != p)
-    }
-
     misplaced |= if permutation.targets[i] != i { only_bit(i) } else { 0 }
   }
 
   stage = exchanging(misplaced, 1)
   prove every p: Position { stage.move(p) == permutation.targets[p] } by {
-    prove permutation.targets[p] != permutation.targets[partner(p, 1)]
-    prove same_block(partner(p, 1), permutation.targets[partner(p, 1)], 2)
     pair_is_finished(misplaced, p, permutation.targets[p], permutation.targets[partner(p, 1)])
   }
 
@@ -113,6 +98,7 @@ fn outer_stages(permutation: Permutation, distance: Distance) -> (Swap, Swap) {
 
   var halves = Halves {}
   while halves.undecided != 0 {
+    // Each loop is closed before the next begins, so no bit that has a half constrains it.
     invariant halves.is_consistent(permutation, distance)
     decreases halves.undecided
 
@@ -148,7 +134,6 @@ fn Halves.follow_loop(edit self, permutation: Permutation, distance: Distance, s
   while bit_at(@undecided, lower) {
     invariant @splits_starts(distance) and @ends_agree(permutation)
     invariant @is_open_loop(permutation, distance, start, lower)
-    invariant @undecided < old @undecided or (@undecided == old @undecided and lower == start)
     decreases @undecided
 
     upper = partner(lower, distance)

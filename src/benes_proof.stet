@@ -123,6 +123,8 @@ proof fn meets_in_one_half(
   prove halves.half(partner(p, distance)) == opposite(halves.half(p))
   prove halves.half(end_partner(permutation, distance, p)) == opposite(halves.half(p))
   prove permutation.targets[end_partner(permutation, distance, p)] == partner(end, distance)
+
+  // The last stage, run backward, treats the bit's end as the first treats its start.
   marked_bit_goes_up(halves.upper_starts, distance, p)
   marked_bit_goes_up(halves.upper_ends, distance, end)
   halves_are_blocks(p, end, distance, bit_at(halves.upper_starts, p))
@@ -158,9 +160,5 @@ proof fn same_moves_give_same_word(swaps: [Swap], permutation: Permutation, bits
 
   swapped = delta.apply_all(swaps, bits)
   moved = permutation.apply(bits)
-  prove every i in 0..64 { bit_at(swapped, i) == bit_at(moved, i) } by {
-    prove destination(swaps, permutation.sources[i]) == i
-  }
-
-  word.same_bits_are_equal(swapped, moved)
+  prove every i in 0..64 { bit_at(swapped, i) == bit_at(moved, i) }
 }

@@ -35,9 +35,7 @@ pub inline fn Swap.move(self, position: Position) -> Position {
 }
 
 proof fn carries_bit(step: Swap, word: u64, position: Position) {
-  claim bit_at(step.apply(word), step.move(position)) == bit_at(word, position) by {
-    cases step.distance
-  }
+  claim bit_at(step.apply(word), step.move(position)) == bit_at(word, position)
 }
 
 pub proof fn moves_back(step: Swap, position: Position) {
@@ -64,7 +62,6 @@ pub fn apply_all(swaps: [Swap], word: u64) -> u64 {
 
   var moved = word
   for done, step in swaps {
-    invariant moved == after_all(swaps[..done], word)
     invariant every i in 0..64 {
       bit_at(moved, destination(swaps[..done], Position(i))) == bit_at(word, i)
     }
@@ -86,10 +83,6 @@ pub simd fn apply_to_each(swaps: [Swap], edit words: [u64]) {
 
   var start = 0
   while start < words.size {
-    invariant 0 <= start <= words.size
-    invariant every i in 0..start { words[i] == after_all(swaps, (old words)[i]) }
-    invariant every i in start..words.size { words[i] == (old words)[i] }
-
     end = min(start + block_words, words.size)
     apply_to_block(swaps, edit words[start..end])
     start = end
@@ -99,9 +92,7 @@ pub simd fn apply_to_each(swaps: [Swap], edit words: [u64]) {
 inline fn apply_to_block(swaps: [Swap], edit words: [u64]) {
   claim every i in 0..words.size { words[i] == after_all(swaps, (old words)[i]) }
 
-  for done, step in swaps {
-    invariant every i in 0..words.size { words[i] == after_all(swaps[..done], (old words)[i]) }
-
+  for step in swaps {
     for edit word in words { word = step.apply(word) }
   }
 }

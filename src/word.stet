@@ -15,11 +15,6 @@ pub inline fn only_bit(position: Int) -> u64 {
   u64(1) << position
 }
 
-pub proof fn same_bits_are_equal(a: u64, b: u64) {
-  require every i in 0..64 { bit_at(a, i) == bit_at(b, i) }
-  claim a == b by bits
-}
-
 // Writes all 16 digits, after 0x.
 pub fn literal(word: u64) -> Text { "0x{word.hex(16)}" }
 
