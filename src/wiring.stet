@@ -6,7 +6,9 @@ import ./permutation { Permutation }
 import ./word { Position }
 
 const separators = ascii_set(" \t\r,")
-const quoted_bytes = 24  // A message quotes no more of an entry than this.
+const byte_order_mark = "\u{feff}"  // Some editors begin a file with this.
+const quoted_bytes = 24             // A message quotes no more of an entry than this.
+const named_repeats = 4             // Nor does it name more repeated lamps than this.
 
 // Returns the swaps to apply to each frame before it's sent.
 pub fn correction(observed: Permutation) -> List<Swap> {
@@ -25,7 +27,8 @@ pub type Refusal =
 
 pub fn parse(description: [u8]) -> Permutation {
   var lamps = List<Position>()
-  for line in description.split('\n') {
+  text = description.strip_prefix(byte_order_mark) else description
+  for line in text.split('\n') {
     for entry in without_comment(line).split_in(separators) {
       if not entry.is_empty() { lamps.push(parse_lamp(lamps.size, entry)) }
     }
@@ -62,27 +65,30 @@ pub fn Refusal.explanation(self) -> Text {
   }
 }
 
-// Names every lamp that's repeated or omitted, since a slip of the pen usually makes one of each.
+// Names both the repeated and the omitted lamps, since a slip of the pen usually makes one of each.
 fn explain_counts(lamps: [Position]) -> Text {
   if lamps.is_empty() { return "no lamps are listed, and the cube has 64" }
   var bits_by_lamp = List.filled(64, List<Int>())
   for bit, lamp in lamps { bits_by_lamp[lamp].push(bit) }
 
-  var faults = List<Text>(), omitted = List<Text>()
-  if lamps.size != 64 {
-    faults.push("the list has {lamps.size.with_noun("lamp", "lamps")}, and the cube has 64")
-  }
-
+  var repeats = List<Text>(), omitted = List<Text>()
   for lamp, bits in bits_by_lamp {
     match bits {
       [] => omitted.push("{lamp}")
       [_] => {}
-      [a, b] => faults.push("lamp {lamp} is repeated, at bits {a} and {b}")
+      [a, b] => repeats.push("lamp {lamp} is repeated, at bits {a} and {b}")
       [a, b, ..] =>
-        faults.push("lamp {lamp} is repeated, at bits {a}, {b} and {bits.size - 2} more")
+        repeats.push("lamp {lamp} is repeated, at bits {a}, {b} and {bits.size - 2} more")
     }
   }
 
+  var faults = List<Text>()
+  if lamps.size != 64 {
+    faults.push("the list has {lamps.size.with_noun("lamp", "lamps")}, and the cube has 64")
+  }
+
+  faults.extend(repeats.first_items(named_repeats))
+  if repeats.size > named_repeats { faults.push("{repeats.size} lamps are repeated in all") }
   match omitted {
     [] => {}
     [lamp] => faults.push("lamp {lamp} is omitted")

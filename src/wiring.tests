@@ -20,10 +20,23 @@ test "the layout is free, and comments are ignored" {
   expect parse(description).targets == made_by(i => i).targets
 }
 
+test "a byte-order mark is ignored" { expect verdict("\u{feff}{numbers(0, 64)}") == "accepted" }
+
 test "a repeated lamp is refused" {
   expect verdict("{numbers(0, 63)} 5") == "lamp 5 is repeated, at bits 5 and 63; lamp 63 is omitted"
   expect verdict("{numbers(0, 64)} 5 5")
     == "the list has 66 lamps, and the cube has 64; lamp 5 is repeated, at bits 5, 64 and 1 more"
+}
+
+test "a list that repeats many lamps gets a short explanation" {
+  expect verdict("{numbers(0, 64)} {numbers(0, 64)}").split_text("; ") == [
+    "the list has 128 lamps, and the cube has 64",
+    "lamp 0 is repeated, at bits 0 and 64",
+    "lamp 1 is repeated, at bits 1 and 65",
+    "lamp 2 is repeated, at bits 2 and 66",
+    "lamp 3 is repeated, at bits 3 and 67",
+    "64 lamps are repeated in all",
+  ]
 }
 
 test "an omitted lamp is refused" {
