@@ -13,3 +13,15 @@
 5. If my wiring repeats a lamp, leaves one out or names one outside the cube, it's refused and I'm
    told why. No other list of lamps is refused.
 6. No frame of my animation is lost, added or moved.
+
+## Other rules
+- The swaps are those of the network's stages, and aren't always the fewest that would do.
+- `batch` and `correct` stop at the first bad line, once they've printed the answers before it.
+- Both skip blank lines, and `batch` also skips a line that's only a comment.
+- `batch` prints an empty line for a wiring that needs no swaps.
+- A hex frame has exactly 16 digits, so that one that was cut short is refused. It may begin with
+  `0x`, and a corrected one always does.
+- Binary input that ends partway through a frame is refused, after the whole frames are written.
+- An explanation names the first entry that isn't a lamp. If there's none, it names up to four
+  repeated lamps, and every omitted one.
+- `solve` and `scramble` make up the same first wiring from the same seed.
