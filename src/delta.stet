@@ -1,8 +1,6 @@
 // Delta swaps, which exchange many pairs of a word's bits in six instructions.
 import ./word { Position, bit_at }
 
-const block_words = 1024
-
 pub type Distance = Int where it is 1 | 2 | 4 | 8 | 16 | 32
 
 // Exchanges each bit that's set in the mask with the one that's `distance` above it.
@@ -48,12 +46,6 @@ pub spec fn destination(swaps: [Swap], position: Position) -> Position {
   last.move(destination(swaps[..swaps.size - 1], position))
 }
 
-// The word after all of the swaps. Both ways of applying them are proved to give this.
-pub spec fn after_all(swaps: [Swap], word: u64) -> u64 {
-  last = swaps.last() else return word
-  last.apply(after_all(swaps[..swaps.size - 1], word))
-}
-
 // Applies the swaps from first to last.
 pub fn apply_all(swaps: [Swap], word: u64) -> u64 {
   claim every i in 0..64 {
@@ -74,25 +66,4 @@ pub fn apply_all(swaps: [Swap], word: u64) -> u64 {
   }
 
   moved
-}
-
-// Does what `apply_all` does, to every word. It takes a swap at a time over a block that fits in
-// the fastest cache, so that each vector instruction works on several words.
-pub simd fn apply_to_each(swaps: [Swap], edit words: [u64]) {
-  claim every i in 0..words.size { words[i] == after_all(swaps, (old words)[i]) }
-
-  var start = 0
-  while start < words.size {
-    end = min(start + block_words, words.size)
-    apply_to_block(swaps, edit words[start..end])
-    start = end
-  }
-}
-
-inline fn apply_to_block(swaps: [Swap], edit words: [u64]) {
-  claim every i in 0..words.size { words[i] == after_all(swaps, (old words)[i]) }
-
-  for step in swaps {
-    for edit word in words { word = step.apply(word) }
-  }
 }

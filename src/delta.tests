@@ -23,11 +23,3 @@ test "swaps are applied from first to last" {
   swaps = [Swap { mask: 1, distance: 1 }, Swap { mask: 2, distance: 2 }]
   expect apply_all(swaps, 1) == 8
 }
-
-test "many words at once match one at a time" (swaps: List<Swap>, start: u64) {
-  original =
-    List.filled_by(each(0, 1, 7, 1024, 2051), i => (start +% u64(i)) *% 0x9e37_79b9_7f4a_7c15)
-  var words = copy original
-  apply_to_each(swaps, edit words)
-  expect words == original.map(word => apply_all(swaps, word))
-}

@@ -1,5 +1,6 @@
 // Corrects a stream of animation frames, which may arrive in pieces that end anywhere.
 import ./delta { Swap }
+import ./network { Network }
 import ./word
 
 const frame_bytes = 8
@@ -18,14 +19,14 @@ pub fn Fault.explanation(self) -> Text {
 }
 
 pub type Corrector {
-  swaps: List<Swap>,
+  network: Network,
   format: Format,
   pending: List<u8> = [],  // the start of a frame whose end hasn't arrived
   lines_read: Int = 0,
 }
 
-pub fn Corrector.new(take swaps: List<Swap>, format: Format) -> Corrector {
-  Corrector { swaps, format }
+pub fn Corrector.new(swaps: [Swap], format: Format) -> Corrector {
+  Corrector { network: Network.of(swaps), format }
 }
 
 // Writes each frame that this piece completes. A fault is returned and not raised, as the frames
@@ -55,22 +56,19 @@ pub fn Corrector.finish(edit self, edit output: List<u8>) -> Fault? {
 
 fn Corrector.correct_binary(edit self, edit output: List<u8>) {
   size = @pending.size - @pending.size % frame_bytes
-  var frames = @pending[..size].load_le64s(frame => frame)
-  @pending.remove_range(0, size)
-  delta.apply_to_each(@swaps, edit frames)
-
   start = output.size
-  output.grow_by(size, 0)
-  for i, frame in frames { output.store_le64(start + frame_bytes * i, frame) }
+  output.extend(@pending[..size])
+  @pending.remove_range(0, size)
+  @network.apply_to_each(edit output[start..])
 }
 
 fn Corrector.correct_lines(edit self, last_newline: Int, edit output: List<u8>) -> Fault? {
-  var frames = List<u64>(), fault: Fault? = none
+  var frames = List<u8>(), fault: Fault? = none
   for line in @pending[..last_newline].split('\n') {
     @lines_read += 1
     text = line.trim()
     if word.parse(text) is some(frame) {
-      frames.push(frame)
+      frames.put_le64(frame)
     } else if not text.is_empty() {
       fault = :bad_line(@lines_read)
       break
@@ -78,8 +76,8 @@ fn Corrector.correct_lines(edit self, last_newline: Int, edit output: List<u8>) 
   }
 
   @pending.remove_range(0, last_newline + 1)
-  delta.apply_to_each(@swaps, edit frames)
-  for frame in frames { write_line(frame, edit output) }
+  @network.apply_to_each(edit frames)
+  for at in 0..frames.size by frame_bytes { write_line(frames.load_le64(at), edit output) }
   fault
 }
 

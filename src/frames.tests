@@ -3,7 +3,7 @@ import ./samples { scrambled }
 
 // Feeds the input in pieces of one size, and returns all that's written.
 fn corrected(swaps: [Swap], format: Format, input: [u8], piece_size: Int) -> (List<u8>, Fault?) {
-  var corrector = Corrector.new(copy swaps, format), output = List<u8>()
+  var corrector = Corrector.new(swaps, format), output = List<u8>()
   for piece in input.chunks(piece_size) {
     if corrector.add(piece, edit output) is some(fault) { return (output, fault) }
   }

@@ -1,0 +1,147 @@
+// The eleven stages of a routed Beneš network, laid out for applying to many frames at once.
+//
+// Sixteen frames make two rows, one of their low halves and one of their high halves. A stage at
+// distance 32, 16 or 8 then only chooses bits from two rows. The five stages between those never
+// take a bit out of its byte, so they're done together, by looking up each nibble in a table.
+import arrays
+import ./delta { Distance, Swap }
+import ./rows { Row, exchange, look_up, nibbles_down, select }
+
+pub const stage_count = 11
+pub const distances: [Distance; stage_count] = [32, 16, 8, 4, 2, 1, 2, 4, 8, 16, 32]
+
+const block_bytes = 128
+
+pub type Network { stages: [Swap; stage_count], layout: Layout }
+  claim @layout == Layout.of(@stages)
+
+type Layout { first: Row, low: Half, high: Half, last: Row }
+
+// What happens to one half of a frame between the first stage and the last. A mask has both bits of
+// each pair. A table has 16 entries for each of the four bytes.
+type Half {
+  inward_16: Row,
+  inward_8: Row,
+  low_nibbles: Row,
+  high_nibbles: Row,
+  outward_8: Row,
+  outward_16: Row,
+}
+
+// The swaps have to be in the order of the stages, as `benes.compile` gives them.
+pub fn Network.of(swaps: [Swap]) -> Network {
+  var stages = arrays.map(distances, distance => Swap { mask: 0, distance }), next = 0
+  for step in swaps {
+    next += distances[next..].find(step.distance) else panic("the swaps aren't a network's")
+    stages[next] = step
+    next += 1
+  }
+
+  Network { stages, layout: Layout.of(stages) }
+}
+
+fn Layout.of(stages: [Swap; stage_count]) -> Layout {
+  Layout {
+    first: pairs(stages[0], 0),
+    low: Half.of(stages, 0),
+    high: Half.of(stages, 32),
+    last: pairs(stages[10], 0),
+  }
+}
+
+// `start` is the half's lowest bit.
+fn Half.of(stages: [Swap; stage_count], start: Int) -> Half {
+  Half {
+    inward_16: pairs(stages[1], start),
+    inward_8: pairs(stages[2], start),
+    low_nibbles: tabulate(stages[3..8], start, 0),
+    high_nibbles: tabulate(stages[3..8], start, 4),
+    outward_8: pairs(stages[8], start),
+    outward_16: pairs(stages[9], start),
+  }
+}
+
+fn pairs(stage: Swap, start: Int) -> Row {
+  half = u64(u32.wrap((stage.mask | (stage.mask << stage.distance)) >> start))
+  rows.of_word(half | (half << 32))
+}
+
+fn tabulate(inner: [Swap], start: Int, nibble_start: Int) -> Row {
+  rows.made_by(k => {
+    byte_start = start + 8 * (k / 16)
+    u8(delta.apply_all(inner, u64(k % 16) << (byte_start + nibble_start)) >> byte_start)
+  })
+}
+
+// Applies the swaps to each frame, which is 8 bytes with the lowest first.
+pub fn Network.apply_to_each(self, edit frames: [u8]) {
+  require frames.size % 8 == 0
+  tested claim every i in 0..frames.size / 8 {
+    frames.load_le64(8 * i) == delta.apply_all(@stages, (old frames).load_le64(8 * i))
+  }
+
+  whole = frames.size - frames.size % block_bytes
+  @layout.apply_to_blocks(edit frames[..whole])
+  if whole == frames.size { return }
+
+  var last_block = [u8(0); block_bytes]
+  last_block[..frames.size - whole].copy_from(frames[whole..])
+  @layout.apply_to_blocks(edit last_block)
+  frames[whole..].copy_from(last_block[..frames.size - whole])
+}
+
+simd fn Layout.apply_to_blocks(self, edit frames: [u8]) {
+  var layout = copy self  // A local copy stays in registers.
+  var at: Size = 0
+  while at + block_bytes <= frames.size {
+    (a, b) = (rows.load(frames, at), rows.load(frames, at + 64))
+    (low_in, high_in) = (unzip(a, b, 0), unzip(a, b, 1))
+    low_mid = layout.low.apply(select(layout.first, high_in, low_in))
+    high_mid = layout.high.apply(select(layout.first, low_in, high_in))
+    low = select(layout.last, high_mid, low_mid)
+    high = select(layout.last, low_mid, high_mid)
+    rows.store(edit frames, at, zip(low, high, 0))
+    rows.store(edit frames, at + 64, zip(low, high, 1))
+    at += block_bytes
+  }
+}
+
+inline fn Half.apply(self, halves: Row) -> Row {
+  inward = swap_bytes(swap_bytes(halves, @inward_16, 2), @inward_8, 1)
+  from_low = look_up(@low_nibbles, table_indexes(inward))
+  from_high = look_up(@high_nibbles, table_indexes(nibbles_down(inward)))
+  outward = rows.made_by(k => from_low[k] | from_high[k])
+  swap_bytes(swap_bytes(outward, @outward_8, 1), @outward_16, 2)
+}
+
+// A delta swap whose distance is a whole number of bytes.
+inline fn swap_bytes(row: Row, mask: Row, distance: Int) -> Row {
+  select(mask, exchange(row, distance), row)
+}
+
+inline fn table_indexes(row: Row) -> Row {
+  starts = rows.of_word(0x3020_1000_3020_1000)
+  rows.made_by(k => (row[k] & 15) | starts[k])
+}
+
+// Gathers one half of each frame. Every 16 bytes get those of two frames of `a` and two of `b`.
+inline fn unzip(a: Row, b: Row, half: Int) -> Row {
+  mix_halves(a, b, k => k & 2 == 0, k => (k & 12) | ((k & 1) << 1) | half)
+}
+
+// Undoes `unzip`, and returns what was `a` for side 0, or `b` for side 1.
+inline fn zip(low: Row, high: Row, side: Int) -> Row {
+  mix_halves(low, high, k => k & 1 == 0, k => (k & 12) | (side << 1) | ((k & 2) >> 1))
+}
+
+inline fn mix_halves(a: Row, b: Row, is_from_a: fn(Int) -> Bool, place: fn(Int) -> Int) -> Row {
+  var from_a = [u32(0); 16], from_b = [u32(0); 16], mixed = [u32(0); 16], row: Row = [0; 64]
+  for k in 0..16 { from_a[k] = a.load_le32(4 * k) }
+  for k in 0..16 { from_b[k] = b.load_le32(4 * k) }
+  for k in 0..16 {
+    mixed[k] = if is_from_a(k) { from_a[place(k)] } else { from_b[place(k)] }
+  }
+
+  for k in 0..16 { row.store_le32(4 * k, mixed[k]) }
+  row
+}
