@@ -1,92 +1,68 @@
-// Corrects a stream of animation frames, which may arrive in pieces that end anywhere.
-import ./delta { Swap }
+// Corrects an animation's frames. A frame is a line of hex digits, or 8 bytes with the lowest
+// first.
 import ./network { Network }
+import ./page { BadInput, Page }
 import ./word
 
 const frame_bytes = 8
 const hex_line: [u8] = "0x0000000000000000\n"
+const batch_bytes = 256 * frame_bytes  // This many frames are read, corrected and then written.
 
-// A frame is either a line of hex digits, or 8 bytes with the lowest first.
-pub type Format = hex | binary
-
-pub type Fault = bad_line(line_number: Int) | cut_short(size: Int)
-
-pub fn Fault.explanation(self) -> Text {
-  match self {
-    :bad_line(line_number) => "line {line_number} isn't a frame of 16 hex digits"
-    :cut_short(size) => "the last frame has only {size} of its {frame_bytes} bytes"
+pub fn correct_binary(network: Network, edit page: Page) {
+  extra = page.unread().size % frame_bytes
+  size = page.unread().size - extra
+  network.apply_to_each(edit page.unread()[..size])
+  page.keep(size)
+  if extra > 0 {
+    reason = "the last frame has only {extra} of its {frame_bytes} bytes"
+    fail BadInput { line_number: 0, reason }
   }
 }
 
-pub type Corrector {
-  network: Network,
-  format: Format,
-  pending: List<u8> = [],  // the start of a frame whose end hasn't arrived
-  lines_read: Int = 0,
-}
+// Returns the number of lines.
+pub fn correct_hex(network: Network, edit page: Page) -> Int {
+  var frames = [u8(0); batch_bytes], line_number = 0, is_bad = false
+  while not page.unread().is_empty() {
+    var size = 0
+    while size < batch_bytes and not is_bad and not page.unread().is_empty() {
+      line_number += 1
+      line_size = page.unread().find_or_end('\n')
+      text = page.unread()[..line_size].trim()
+      if word.parse(text) is some(frame) {
+        frames.store_le64(size, frame)
+        size += frame_bytes
+      } else {
+        is_bad = not text.is_empty()
+      }
 
-pub fn Corrector.new(swaps: [Swap], format: Format) -> Corrector {
-  Corrector { network: Network.of(swaps), format }
-}
-
-// Writes each frame that this piece completes. A fault is returned and not raised, as the frames
-// before it are still good. Nothing should be added after one.
-pub fn Corrector.add(edit self, piece: [u8], edit output: List<u8>) -> Fault? {
-  @pending.extend(piece)
-  match @format {
-    :binary => {
-      @correct_binary(edit output)
-      none
+      page.skip(min(line_size + 1, page.unread().size))
     }
-    :hex => {
-      last_newline = piece.find_last('\n') else return none
-      @correct_lines(@pending.size - piece.size + last_newline, edit output)
-    }
-  }
-}
 
-// Call this at the end of the input.
-pub fn Corrector.finish(edit self, edit output: List<u8>) -> Fault? {
-  if @pending.is_empty() { return none }
-  match @format {
-    :binary => :cut_short(@pending.size)
-    :hex => @add("\n", edit output)
-  }
-}
-
-fn Corrector.correct_binary(edit self, edit output: List<u8>) {
-  size = @pending.size - @pending.size % frame_bytes
-  start = output.size
-  output.extend(@pending[..size])
-  @pending.remove_range(0, size)
-  @network.apply_to_each(edit output[start..])
-}
-
-fn Corrector.correct_lines(edit self, last_newline: Int, edit output: List<u8>) -> Fault? {
-  var frames = List<u8>(), fault: Fault? = none
-  for line in @pending[..last_newline].split('\n') {
-    @lines_read += 1
-    text = line.trim()
-    if word.parse(text) is some(frame) {
-      frames.put_le64(frame)
-    } else if not text.is_empty() {
-      fault = :bad_line(@lines_read)
-      break
+    network.apply_to_each(edit frames[..size])
+    page.write(
+      size / frame_bytes * hex_line.size,
+      (edit room) => write_lines(frames[..size], edit room),
+    )
+    if is_bad {
+      fail BadInput { line_number, reason: "isn't a frame of 16 hex digits" }
     }
   }
 
-  @pending.remove_range(0, last_newline + 1)
-  @network.apply_to_each(edit frames)
-  for at in 0..frames.size by frame_bytes { write_line(frames.load_le64(at), edit output) }
-  fault
+  line_number
 }
 
-// Writes what `word.literal` does, and a newline, without making a text for each frame.
-fn write_line(frame: u64, edit output: List<u8>) {
-  start = output.size
-  output.extend(hex_line)
-  output.store_be64(start + 2, hex_digits(u32(frame >> 32)))
-  output.store_be64(start + 10, hex_digits(u32.wrap(frame)))
+// Writes what `word.literal` does for each frame, and a newline. Returns the size of it all.
+fn write_lines(frames: [u8], edit room: [u8]) -> Int {
+  var size = 0
+  for at in 0..frames.size by frame_bytes {
+    frame = frames.load_le64(at)
+    room[size..size + hex_line.size].copy_from(hex_line)
+    room.store_be64(size + 2, hex_digits(u32(frame >> 32)))
+    room.store_be64(size + 10, hex_digits(u32.wrap(frame)))
+    size += hex_line.size
+  }
+
+  size
 }
 
 // Returns eight ASCII digits, one in each byte.

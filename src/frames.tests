@@ -1,15 +1,33 @@
+import system { FakeStdin, FakeStdout }
 import ./benes
+import ./delta { Swap }
+import ./pieces
+import ./plain { Answer }
 import ./samples { scrambled }
 
+type Format = hex | binary
+
 // Feeds the input in pieces of one size, and returns all that's written.
-fn corrected(swaps: [Swap], format: Format, input: [u8], piece_size: Int) -> (List<u8>, Fault?) {
-  var corrector = Corrector.new(swaps, format), output = List<u8>()
+fn corrected(swaps: [Swap], format: Format, input: [u8], piece_size: Int) -> Answer {
+  var stdin = FakeStdin.new([]), arrival = 0ms
   for piece in input.chunks(piece_size) {
-    if corrector.add(piece, edit output) is some(fault) { return (output, fault) }
+    arrival += 1ms
+    stdin.after(arrival, piece)
   }
 
-  fault = corrector.finish(edit output)
-  (output, fault)
+  network = Network.of(swaps)
+  with Stdin = take stdin, Stdout = FakeStdout.new() {
+    cut: pieces.Cut = if format is :hex { :after_newline } else { :after_word }
+    pieces.answer_all(none, cut, (edit piece) => {
+      if format is :hex { return correct_hex(network, edit piece) }
+      correct_binary(network, edit piece)
+      0
+    }) catch BadInput(bad) {
+      return Answer { output: Stdout.out, fault: bad }
+    }
+
+    Answer { output: Stdout.out }
+  }
 }
 
 fn written(frames: [u64], format: Format) -> List<u8> {
@@ -33,23 +51,25 @@ test "every frame is corrected in order, however the input is cut" (
   permutation = scrambled(seed)
   expected = written(frames.map(frame => permutation.apply(frame)), format)
   expect corrected(benes.compile(permutation), format, written(frames, format), Int(cut) + 1)
-    == (expected, none)
+    == Answer { output: expected }
 }
 
 test "blank lines, spaces, CR LF and a missing last newline are accepted" {
   input = "\n 0123456789ABCDEF\r\n\r\n0xfedcba9876543210"
   expect corrected([], :hex, input, each(1..50))
-    == (written([0x0123_4567_89ab_cdef, 0xfedc_ba98_7654_3210], :hex), none)
+    == Answer { output: written([0x0123_4567_89ab_cdef, 0xfedc_ba98_7654_3210], :hex) }
 }
 
 test "a bad line ends the output, and is named" {
   input = "0000000000000001\n\n000000000000002{each("", "\n0000000000000003\n")}"
-  expect corrected([], :hex, input, each(1..60)) == (written([1], :hex), :bad_line(3))
+  fault = BadInput { line_number: 3, reason: "isn't a frame of 16 hex digits" }
+  expect corrected([], :hex, input, each(1..60)) == Answer { output: written([1], :hex), fault }
 }
 
 test "a binary frame that's cut short is reported" {
   extra = each(1..8)
   input = written([1, 2], :binary)
+  fault = BadInput { line_number: 0, reason: "the last frame has only {extra} of its 8 bytes" }
   expect corrected([], :binary, input[..8 + extra], each(1..16))
-    == (written([1], :binary), :cut_short(extra))
+    == Answer { output: written([1], :binary), fault }
 }

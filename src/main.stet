@@ -3,9 +3,13 @@ import cli
 import io
 import random
 import system
+import ./batch
 import ./cube
-import ./frames { Corrector }
+import ./frames
+import ./network { Network }
+import ./page { BadInput }
 import ./permutation { Permutation }
+import ./pieces
 import ./report
 import ./wiring
 import ./word
@@ -67,39 +71,28 @@ fn solve(options: Solve) {
   io.with_stdout(print => print("{report.solution(observed, frame)}\n"))
 }
 
-// Each piece of input is answered as it arrives, so a live animation can be piped through.
-fn correct(observed: Permutation, input: Path?, format: frames.Format) {
-  var corrector = Corrector.new(wiring.correction(observed), format)
-  var reader = io.reader_or_stdin(input), output = List<u8>()
-  loop {
-    piece = reader.next()
-    output.clear()
-    fault = if piece is some(bytes) {
-      corrector.add(bytes, edit output)
-    } else {
-      corrector.finish(edit output)
+fn correct(observed: Permutation, input: Path?, options: Correct) {
+  correction = Network.of(wiring.correction(observed))
+  if options.binary {
+    pieces.answer_all(input, :after_word, (edit piece) => {
+      frames.correct_binary(correction, edit piece)
+      0
+    }) catch BadInput(bad) {
+      fail Refused { explanation: bad.reason }
     }
-
-    io.with_stdout(print => print(output))
-    if fault is some(found) { fail Refused { explanation: found.explanation() } }
-    if piece is none { return }
+  } else {
+    pieces.answer_all(input, :after_newline, (edit piece) => {
+      frames.correct_hex(correction, edit piece)
+    }) catch BadInput(bad) {
+      fail Refused { explanation: "line {bad.line_number} {bad.reason}" }
+    }
   }
 }
 
-fn batch(input: Path?) {
-  io.with_stdout(print => {
-    var line_number = 0
-    io.reader_or_stdin(input).each_line(line => {
-      line_number += 1
-      if wiring.without_comment(line).trim().is_empty() { return }
-      observed = wiring.parse(line) catch refusal {
-        fail Refused { explanation: "line {line_number}: {refusal.explanation()}" }
-      }
-
-      swaps = wiring.correction(observed)
-      print("{swaps.map(step => "{step.distance}:{word.literal(step.mask)}").join(" ")}\n")
-    })
-  })
+fn compile_batch(input: Path?) {
+  pieces.answer_all(input, :after_newline, batch.compile_lines) catch BadInput(bad) {
+    fail Refused { explanation: "line {bad.line_number}: {bad.reason}" }
+  }
 }
 
 fn scramble(options: Scramble) {
@@ -114,11 +107,9 @@ fn fresh_seed() -> Int { Random.below(1_000_000_000) }
 fn run(command: Command) {
   match command {
     :solve(options) => solve(options)
-    :correct(wiring_file, input, options) => {
-      format: frames.Format = if options.binary { :binary } else { :hex }
-      correct(read_wiring(wiring_file.path()), input?.path(), format)
-    }
-    :batch(wirings) => batch(wirings?.path())
+    :correct(wiring_file, input, options) =>
+      correct(read_wiring(wiring_file.path()), input?.path(), options)
+    :batch(wirings) => compile_batch(wirings?.path())
     :scramble(options) => scramble(options)
   }
 }

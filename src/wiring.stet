@@ -6,9 +6,9 @@ import ./permutation { Permutation }
 import ./word { Position }
 
 const separators = ascii_set(" \t\r,")
-const byte_order_mark = "\u{feff}"  // Some editors begin a file with this.
-const quoted_bytes = 24             // A message quotes no more of an entry than this.
-const named_repeats = 4             // Nor does it name more repeated lamps than this.
+pub const byte_order_mark = "\u{feff}"  // Some editors begin a file with this.
+const quoted_bytes = 24                 // A message quotes no more of an entry than this.
+const named_repeats = 4                 // Nor does it name more repeated lamps than this.
 
 // Returns the swaps to apply to each frame before it's sent.
 pub fn correction(observed: Permutation) -> List<Swap> {

@@ -1,0 +1,49 @@
+// The plain versions of `batch` and `correct`, which take the whole input, and a line or a frame at
+// a time. The fast ones are compared with them.
+import ./delta { Swap }
+import ./page { BadInput, Page }
+import ./wiring
+import ./word
+
+pub data Answer { output: List<u8>, fault: BadInput? = none }
+
+pub fn batch(input: [u8]) -> Answer {
+  var output = List<u8>(), line_number = 0
+  for line in (input.strip_prefix("\u{feff}") else input).split('\n') {
+    line_number += 1
+    if wiring.without_comment(line).trim().is_empty() { continue }
+    observed = wiring.parse(line) catch refusal {
+      return Answer { output, fault: BadInput { line_number, reason: refusal.explanation() } }
+    }
+
+    swaps = wiring.correction(observed)
+    output.extend("{swaps.map(step => "{step.distance}:{word.literal(step.mask)}").join(" ")}\n")
+  }
+
+  Answer { output }
+}
+
+pub fn correct_hex(swaps: [Swap], input: [u8]) -> Answer {
+  var output = List<u8>(), line_number = 0
+  for line in input.split('\n') {
+    line_number += 1
+    if line.trim().is_empty() { continue }
+    frame = word.parse(line.trim()) else {
+      reason = "isn't a frame of 16 hex digits"
+      return Answer { output, fault: BadInput { line_number, reason } }
+    }
+
+    output.extend("{word.literal(delta.apply_all(swaps, frame))}\n")
+  }
+
+  Answer { output }
+}
+
+// Runs a fast version on the input as one piece.
+pub fn on_one_page(input: [u8], answer: fn(edit Page) -> Int fails BadInput) -> Answer {
+  var page = Page.new()
+  page.add_input(input)
+  lines = answer(edit page) catch bad { return Answer { output: copy page.answer(), fault: bad } }
+  expect lines == input.split_inclusive('\n').size
+  Answer { output: copy page.answer() }
+}
