@@ -1,0 +1,86 @@
+import system { FakeDisk, FakeStdin, FakeStdout }
+import ./plain { Answer }
+
+with Fs, Disk, FileInfo, FileControl = FakeDisk.new(),
+  Stdin = FakeStdin.new([]),
+  Stdout = FakeStdout.new()
+
+// Puts each line in brackets, so that a cut in the wrong place shows. It refuses a line with a '!'.
+fn bracket_lines(edit page: Page) -> Int {
+  lines = page.unread().split_inclusive('\n').map(line => copy line)
+  var lead = if page.is_first and not lines.is_empty() { "first" } else { "" }
+  for i, line in lines {
+    if line.has('!') { fail BadInput { line_number: i + 1, reason: "is loud" } }
+    text = concat([replace(edit lead, ""), "[", line, "]"])
+    page.skip(line.size)
+    page.write(text.size, (edit room) => {
+      room.copy_from(text)
+      text.size
+    })
+  }
+
+  lines.size
+}
+
+fn reverse_words(edit page: Page) -> Int {
+  size = page.unread().size
+  for at in 0..size by 8 { page.unread()[at..min(at + 8, size)].reverse() }
+  page.keep(size)
+  0
+}
+
+fn from_file(
+  input: [u8],
+  cut: Cut,
+  answer: concurrent fn(edit Page) -> Int fails BadInput,
+) -> Answer {
+  Fs.files["input"] = copy input
+  answer_all("input", cut, answer, piece_size: 16) catch BadInput(bad) {
+    return Answer { output: Stdout.out, fault: bad }
+  }
+
+  Answer { output: Stdout.out }
+}
+
+fn lines_of(sizes: [u8]) -> Text {
+  sizes.map(size => "{size % 10}".repeat(size % 40)).join("\n")
+}
+
+test "every line of a file is answered once, in order" (sizes: List<u8>) {
+  input = lines_of(sizes) + each("", "\n", "\n{"x".repeat(2000)}", "{"x".repeat(2000)}\ny\n")
+  expect from_file(input, :after_newline, bracket_lines) == plain.on_one_page(input, bracket_lines)
+}
+
+test "nothing is printed after a bad line, which is numbered from the start" (
+  before: List<u8>,
+  after: List<u8>,
+) {
+  input = "{lines_of(before)}!{lines_of(after)}{each("", "\n!")}"
+  expect from_file(input, :after_newline, bracket_lines) == plain.on_one_page(input, bracket_lines)
+}
+
+test "no word of a file is cut in two" (size: u8) {
+  input = List.filled_by(size, i => u8(i))
+  expect from_file(input, :after_word, reverse_words).output
+    == input.chunks(8).map(word => word.reversed()).flatten()
+}
+
+test "however the cores interleave or the disk fails, the output is all or a start of it" {
+  input =
+    lines_of([3, 20, 0, 39, 7, 7, 15, 1, 30, 2]) + each("", "!\nmore\nand more\nand yet more\n")
+  expected = plain.on_one_page(input, bracket_lines)
+  simulate(() => {
+    answer = from_file(input, :after_newline, bracket_lines) catch io.Error(_) {
+      expect expected.output.starts_with(Stdout.out)
+      return
+    }
+
+    expect answer == expected
+  })
+}
+
+test "a file that shrinks while it's read is reported" {
+  Fs.files["input"] = List.filled(40, 'x')
+  plan = Plan { cut: each(Cut.all), piece_size: 16, file_size: 64 }
+  expect answer_on_cores(io.open("input"), plan, reverse_words) fails io.Error { reason: :busy, .. }
+}
