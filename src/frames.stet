@@ -1,12 +1,21 @@
 // Corrects an animation's frames. A frame is a line of hex digits, or 8 bytes with the lowest
 // first.
+import masks
+import ./hex
 import ./network { Network }
 import ./page { BadInput, Page }
+import ./rows { Row }
 import ./word
 
 const frame_bytes = 8
-const hex_line: [u8] = "0x0000000000000000\n"
-const batch_bytes = 256 * frame_bytes  // This many frames are read, corrected and then written.
+const line_pattern = "0x################\n"
+const three_lines = hex.Form.of(line_pattern.repeat(3), 0, 0)
+const batch_frames = 384  // This many are read, corrected and then written.
+const group = 8           // This many lines are read at once.
+
+// A batch of frames, and room for the rows that reach past its end.
+type Batch { frames: [u8; batch_frames * frame_bytes + 64], count: Size }
+  where count <= batch_frames
 
 pub fn correct_binary(network: Network, edit page: Page) {
   extra = page.unread().size % frame_bytes
@@ -21,28 +30,26 @@ pub fn correct_binary(network: Network, edit page: Page) {
 
 // Returns the number of lines.
 pub fn correct_hex(network: Network, edit page: Page) -> Int {
-  var frames = [u8(0); batch_bytes], line_number = 0, is_bad = false
+  var batch = Batch { frames: [0; batch_frames * frame_bytes + 64], count: 0 }
+  var line_number = 0, is_bad = false
   while not page.unread().is_empty() {
-    var size = 0
-    while size < batch_bytes and not is_bad and not page.unread().is_empty() {
-      line_number += 1
-      line_size = page.unread().find_or_end('\n')
-      text = page.unread()[..line_size].trim()
-      if word.parse(text) is some(frame) {
-        frames.store_le64(size, frame)
-        size += frame_bytes
-      } else {
-        is_bad = not text.is_empty()
-      }
+    batch.count = 0
+    while batch.count + group <= batch_frames and not is_bad and not page.unread().is_empty() {
+      (lines, size) = batch.read_alike_lines(page.unread())
+      page.skip(size)
+      line_number += lines
+      if batch.count + group > batch_frames { break }
 
-      page.skip(min(line_size + 1, page.unread().size))
+      // Something in the next group is different, or the input ends there.
+      for _ in 0..group {
+        if is_bad or page.unread().is_empty() { break }
+        line_number += 1
+        is_bad = not batch.read_any_line(edit page)
+      }
     }
 
-    network.apply_to_each(edit frames[..size])
-    page.write(
-      size / frame_bytes * hex_line.size,
-      (edit room) => write_lines(frames[..size], edit room),
-    )
+    network.apply_to_each(edit batch.frames[..batch.count * frame_bytes])
+    page.write(batch.count * line_pattern.size + 64, (edit room) => batch.write_lines(edit room))
     if is_bad {
       fail BadInput { line_number, reason: "isn't a frame of 16 hex digits" }
     }
@@ -51,33 +58,88 @@ pub fn correct_hex(network: Network, edit page: Page) -> Int {
   line_number
 }
 
-// Writes what `word.literal` does for each frame, and a newline. Returns the size of it all.
-fn write_lines(frames: [u8], edit room: [u8]) -> Int {
-  var size = 0
-  for at in 0..frames.size by frame_bytes {
-    frame = frames.load_le64(at)
-    room[size..size + hex_line.size].copy_from(hex_line)
-    room.store_be64(size + 2, hex_digits(u32(frame >> 32)))
-    room.store_be64(size + 10, hex_digits(u32.wrap(frame)))
-    size += hex_line.size
-  }
+// Returns false unless the next line is a frame or blank.
+fn Batch.read_any_line(edit self, edit page: Page) -> Bool {
+  require @count < batch_frames
 
-  size
+  text = page.take_line().trim()
+  frame = word.parse(text) else return text.is_empty()
+  @frames.store_le64(@count * frame_bytes, frame)
+  @count += 1
+  true
 }
 
-// Returns eight ASCII digits, one in each byte.
-fn hex_digits(half: u32) -> u64 {
-  claim every i in 0..8 {
-    nibble = (half >> (4 * i)) & 0xf
-    (result >> (8 * i)) & 0xff == if nibble < 10 { '0' + nibble } else { 'a' + nibble - 10 }
-  } by bits
+// How lines of hex are laid out. `frame` has the 64 bytes that follow a line's digits, which reach
+// past the digits of three more, with zeros for those. `is_frame` is a mask of the rest.
+type Layout { prefix: u8, stride: Stride, frame: Row, is_frame: Row }
 
-  var nibbles = u64(half)
-  nibbles = (nibbles | (nibbles << 16)) & 0x0000_ffff_0000_ffff
-  nibbles = (nibbles | (nibbles << 8)) & 0x00ff_00ff_00ff_00ff
-  nibbles = (nibbles | (nibbles << 4)) & 0x0f0f_0f0f_0f0f_0f0f
+type Stride = Int where 17 <= it <= 20
 
-  // Adding 6 carries out of a nibble that's 10 or more, and 'a' is 39 past the byte after '9'.
-  letters = ((nibbles + 0x0606_0606_0606_0606) >> 4) & 0x0101_0101_0101_0101
-  nibbles + 0x3030_3030_3030_3030 + 39 * letters
+const layouts = [
+  Layout.of("", "\n"),
+  Layout.of("", "\r\n"),
+  Layout.of("0x", "\n"),
+  Layout.of("0x", "\r\n"),
+]
+
+fn Layout.of(prefix: Str, ending: Str) -> Layout {
+  line = ending + prefix + "\u{0}".repeat(16)
+  frame = rows.load(line.repeat(4), 0)
+  Layout {
+    prefix: u8(prefix.size),
+    stride: line.size,
+    frame,
+    is_frame: rows.made_by(k => if frame[k] != 0 { 0xff } else { 0 }),
+  }
+}
+
+// Reads groups of lines for as long as they're frames that are laid out as the first is: with or
+// without 0x, and ending in LF or CR LF. Returns the number of lines and their size.
+simd fn Batch.read_alike_lines(edit self, text: [u8]) -> (Int, Int) {
+  has_prefix = text.starts_with("0x")
+  has_cr = text.get(16 + 2 * Int(has_prefix)) == '\r'
+  layout = layouts[2 * Int(has_prefix) + Int(has_cr)]
+  (frame, is_frame, stride) = (copy layout.frame, copy layout.is_frame, layout.stride)
+
+  var at: Size = layout.prefix, count = @count
+  while count + group <= batch_frames and at + group * stride + 16 <= text.size {
+    even = hex.values(digits_of(text[at..], stride, 0))
+    odd = hex.values(digits_of(text[at..], stride, 1))
+    (front, back) = (rows.load(text, at + 16), rows.load(text, at + 16 + 4 * stride))
+    faults = masks.bitmask_x64(k => {
+      misplaced = ((front[k] ^ frame[k]) | (back[k] ^ frame[k])) & is_frame[k]
+      misplaced | ((even[k] | odd[k]) & 0xf0) != 0
+    })
+
+    if faults != 0 { break }
+    rows.store(edit @frames, count * frame_bytes, hex.pack(even, odd))
+    (at, count) = (at + group * stride, count + group)
+  }
+
+  (count - replace(edit @count, count), at - layout.prefix)
+}
+
+// The digits of every other line of a group.
+inline fn digits_of(lines: [u8], stride: Int, first: Int) -> Row {
+  var row: Row = [0; 64]
+  for i in 0..4 {
+    for k in 0..16 { row[16 * i + k] = lines[(2 * i + first) * stride + k] }
+  }
+
+  row
+}
+
+// Writes what `word.literal` does for each frame, and a newline. Returns the size of it all.
+simd fn Batch.write_lines(self, edit room: [u8]) -> Int {
+  require room.size >= @count * line_pattern.size + 64
+
+  for i in 0..@count by 3 {
+    rows.store(
+      edit room,
+      i * line_pattern.size,
+      three_lines.fill(rows.load(@frames, i * frame_bytes)),
+    )
+  }
+
+  @count * line_pattern.size
 }

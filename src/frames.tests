@@ -1,3 +1,4 @@
+import sim
 import system { FakeStdin, FakeStdout }
 import ./benes
 import ./delta { Swap }
@@ -72,4 +73,54 @@ test "a binary frame that's cut short is reported" {
   fault = BadInput { line_number: 0, reason: "the last frame has only {extra} of its 8 bytes" }
   expect corrected([], :binary, input[..8 + extra], each(1..16))
     == Answer { output: written([1], :binary), fault }
+}
+
+fn hex_line(frame: u64, layout: Int) -> Text {
+  digits = if frame % 3 == 0 { frame.hex(16).upper_ascii() } else { frame.hex(16) }
+  "{["", "0x", " ", "\n0x"][layout % 4]}{digits}{["\n", "\r\n", "\t\n"][layout / 4]}"
+}
+
+fn animation(start: u64, count: Size, layout: fn() -> Int) -> Text {
+  List
+    .filled_by(count, i => hex_line((start +% u64(i)) *% 0x9e37_79b9_7f4a_7c15, layout()))
+    .join("")
+}
+
+fn check_hex(swaps: [Swap], input: [u8]) {
+  network = Network.of(swaps)
+  expect plain.on_one_page(input, (edit page) => correct_hex(network, edit page))
+    == plain.correct_hex(swaps, input)
+}
+
+test "each usual layout is read a group at a time" (start: u64) {
+  layout = each(0, 1, 4, 5)
+  text = animation(start, 17, () => layout)
+  var batch = Batch { frames: [0; batch_frames * frame_bytes + 64], count: 0 }
+  expect batch.read_alike_lines(text) == (16, text.size / 17 * 16)
+}
+
+test "long runs of lines in one layout match the plain version" {
+  layout = each(0..12)
+  check_hex(benes.compile(scrambled(1)), animation(7, each(8, 9, 384, 1000), () => layout))
+}
+
+test "the layout may change at any line" (seed: Int, start: u64, count: u16) {
+  var layout = 0
+  check_hex(
+    benes.compile(scrambled(seed)),
+    animation(start, count % 900, () => {
+      if Sim.below(20) == 0 { layout = Sim.below(12) }
+      layout
+    }),
+  )
+}
+
+test "a wrong byte anywhere is treated as in the plain version" (start: u64, any_byte: u8) {
+  layout = each(0, 1, 4, 5)
+  original = animation(start, 18, () => layout).into_bytes()
+  for at in 0..original.size {
+    var damaged = copy original
+    damaged[at] = sim.one_of([any_byte, original[at] ^ (1 << Sim.below(8)), '0', '\n', ' '])
+    check_hex([], damaged)
+  }
 }

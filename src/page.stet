@@ -53,6 +53,14 @@ pub inline fn Page.skip(edit self, size: Int) {
   @start += size
 }
 
+// Reads the next line, and returns it without its newline.
+pub fn Page.take_line(edit self) -> edit [u8] {
+  line_start = @start
+  line_end = line_start + @unread().find_or_end('\n')
+  @start = min(line_end + 1, @end)
+  @bytes[line_start..line_end]
+}
+
 // Moves unread input to the answer, as it is. That copies nothing if there's no gap.
 pub fn Page.keep(edit self, size: Int) {
   require 0 <= size <= @unread().size

@@ -1,0 +1,70 @@
+// Reads and writes the hex digits of many words at once. A word is 8 bytes, with the lowest first.
+import ./rows { Row }
+
+// The digits, and then the other characters that a form may have.
+const alphabet: Row = rows.load("0123456789abcdefx: \n".pad_end(64), 0)
+
+// A row of text with blanks for digits. For each blank, it says which nibble of a row goes there.
+pub type Form {
+  letters: Row,   // places in the alphabet, with 0 for a blank
+  is_blank: Row,  // a mask of a nibble
+  sources: Row,   // the byte that has the nibble
+  is_high: Row,   // a mask of a byte
+}
+
+// Each run of 16 '#' in the pattern is a blank for the next word. The form is for the pattern's 64
+// bytes from `start` on, and for a row that begins with the word numbered `first_word`.
+pub fn Form.of(pattern: [u8], start: Int, first_word: Int) -> Form {
+  var form = Form { letters: [0; 64], is_blank: [0; 64], sources: [0; 64], is_high: [0; 64] }
+  for k, byte in pattern[start..].first_items(64) {
+    if byte == '#' {
+      digit = pattern[..start + k].count(earlier => earlier == '#') - 16 * first_word
+      form.is_blank[k] = 0x0f
+      form.sources[k] = u8((digit / 2) ^ 7)
+      form.is_high[k] = if digit % 2 == 0 { 0xff } else { 0 }
+    } else {
+      form.letters[k] = u8(alphabet.find(byte) else panic("not in the alphabet"))
+    }
+  }
+
+  form
+}
+
+pub inline fn Form.fill(self, words: Row) -> Row {
+  bytes = rows.look_up(words, @sources)
+  nibbles = rows.select(@is_high, rows.nibbles_down(bytes), bytes)
+  rows.look_up(alphabet, rows.made_by(k => (nibbles[k] & @is_blank[k]) | @letters[k]))
+}
+
+// The digits all differ in their low six bits, which pick an entry here. The XOR of a digit and its
+// entry is the digit's value, and for any other byte it's 16 or more.
+const decoder: Row = rows.made_by(low_bits => {
+  digit = "0123456789abcdefABCDEF".bytes.first_where(byte => byte & 63 == low_bits)
+  if digit is some(byte) {
+    byte ^ u8(byte.to_digit(16) else panic("not a digit"))
+  } else {
+    u8(low_bits) ^ 16
+  }
+})
+
+// Returns each digit's value, and 16 or more for a byte that isn't a digit.
+pub inline fn values(text: Row) -> Row {
+  keys = rows.look_up(decoder, text)
+  rows.made_by(k => text[k] ^ keys[k])
+}
+
+// Each 16 values make a word. The words come from `even` and `odd` by turns.
+pub inline fn pack(even: Row, odd: Row) -> Row {
+  (a, b) = (join_nibbles(even), join_nibbles(odd))
+  rows.made_by(k => {
+    place = (k & 48) + 15 - 2 * (k & 7)
+    if k & 8 == 0 { a[place] } else { b[place] }
+  })
+}
+
+// Each pair of nibbles becomes one byte, in the place of the second.
+inline fn join_nibbles(nibbles: Row) -> Row {
+  var joined: Row = [0; 64]
+  for k in 0..32 { joined.store_le16(2 * k, nibbles.load_le16(2 * k) *% 0x1001) }
+  joined
+}
