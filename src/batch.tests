@@ -16,3 +16,19 @@ test "a byte-order mark may come before a wiring, or first of all" {
   rest = each("", "\n", "# cubes\n", "{line_of(2)}\n")
   check("{each("", "{line_of(1)}\n")}{mark}{rest}{line_of(3)}")
 }
+
+test "idle stages are left out, wherever they are" (crossed: List<(u8, u8)>) {
+  var lamps = List.filled_by(64, i => i), text = "{lamps.map(lamp => "{lamp}").join(" ")}\n"
+  for (a, b) in crossed {
+    lamps.swap(a % 64, b % 64)
+    text.add("{lamps.map(lamp => "{lamp}").join(" ")}\n")
+  }
+
+  check(text)
+}
+
+test "several groups are answered, up to a bad line" {
+  var lines = List.filled_by(100, line_of)
+  lines[each(0, 31, 32, 99)] = each("", "1 2 3")
+  check(lines.join("\n"))
+}
