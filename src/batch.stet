@@ -3,10 +3,10 @@ import ./hex
 import ./looping { Moves, Stages }
 import ./network { stage_count }
 import ./page { BadInput, Page }
+import ./permutation { Permutation }
 import ./rows
 import ./wiring
-
-const group_size = 32  // This many wirings are read, routed and then written.
+import ./wiring_group { Group, capacity }
 
 const swap_patterns = network.distances.map(distance => "{distance}:0x################ ")
 const swap_forms = swap_patterns.map(pattern => hex.Form.of(pattern, 0, 0))
@@ -27,24 +27,16 @@ pub fn compile_lines(edit page: Page) -> Int {
     page.skip(wiring.byte_order_mark.size)
   }
 
-  var corrections = [Moves { targets: [0; 64], sources: [0; 64] }; group_size]
-  var routed: [Stages; group_size] = [[0; 8 * stage_count]; group_size]
-  var line_number = 0, fault: BadInput? = none
+  var group = Group.new(), line_number = 0
+  var corrections = [Moves { targets: [0; 64], sources: [0; 64] }; capacity]
+  var routed: [Stages; capacity] = [[0; 8 * stage_count]; capacity]
   while not page.unread().is_empty() {
-    var count = 0
-    while count < group_size and not page.unread().is_empty() {
-      line_number += 1
-      line = page.take_line()
-      if wiring.without_comment(line).trim().is_empty() { continue }
-      observed = wiring.parse(line) catch refusal {
-        fault = BadInput { line_number, reason: refusal.explanation() }
-        break
-      }
-
-      corrections[count].targets = rows.made_by(k => observed.sources[k])
-      corrections[count].sources = rows.made_by(k => observed.targets[k])
-      count += 1
-    }
+    read = read_group(page.unread(), edit group)
+    count = group.invert(edit corrections)
+    is_bad = read.has_stopped or count < group.count
+    fault = if is_bad { first_fault(page.unread(), line_number) } else { none }
+    page.skip(read.size)
+    line_number += read.lines
 
     looping.route_each(edit corrections[..count], edit routed[..count])
     page.write(count * full_line.size + 64, (edit room) => write_lines(routed[..count], edit room))
@@ -52,6 +44,44 @@ pub fn compile_lines(edit page: Page) -> Int {
   }
 
   line_number
+}
+
+type Progress { size: Size = 0, lines: Int = 0, has_stopped: Bool = false }
+
+// Fills the group, unless the text ends first, or it stops at a line that's certainly bad.
+fn read_group(text: [u8], edit group: Group) -> Progress {
+  var read = Progress {}
+  group.clear()
+  loop {
+    had = group.count
+    read.size += group.add_usual_lines(text[read.size..])
+    read.lines += group.count - had
+    if group.count == capacity or read.size == text.size { return read }
+
+    line = text[read.size..].cut('\n').0
+    observed = read_line(line) catch _ { return Progress { ..read, has_stopped: true } }
+    if observed is some(permutation) { group.add(permutation) }
+    read.size = min(read.size + line.size + 1, text.size)
+    read.lines += 1
+  }
+}
+
+// Returns none for a line that's blank, or only a comment.
+fn read_line(line: [u8]) -> Permutation? {
+  if wiring.without_comment(line).trim().is_empty() { none } else { wiring.parse(line) }
+}
+
+// Reads the lines again, to explain what's wrong with one of them.
+fn first_fault(text: [u8], lines_before: Int) -> BadInput {
+  var line_number = lines_before
+  for line in text.split('\n') {
+    line_number += 1
+    _ = read_line(line) catch refusal {
+      return BadInput { line_number, reason: refusal.explanation() }
+    }
+  }
+
+  panic("a line was refused, and then accepted")
 }
 
 // Returns the size of the lines. Rows are stored whole, so the room has to be a row longer.

@@ -1,3 +1,4 @@
+import sim
 import ./plain
 import ./samples { scrambled }
 
@@ -31,4 +32,38 @@ test "several groups are answered, up to a bad line" {
   var lines = List.filled_by(100, line_of)
   lines[each(0, 31, 32, 99)] = each("", "1 2 3")
   check(lines.join("\n"))
+}
+
+// Lines that follow this one keep it from being left to the plain parser as the last.
+fn check_among_others(line: [u8]) {
+  check(concat([line_of(1), "\n", line, "\n", line_of(2), "\n", line_of(3), "\n"]))
+}
+
+test "a wrong byte anywhere is treated as in the plain version" (seed: Int, any_byte: u8) {
+  var line = line_of(seed).into_bytes()
+  at = Sim.below(line.size)
+  flipped = line[at] ^ (1 << Sim.below(8))
+  line[at] = each(any_byte, flipped, '0', '7', ' ', '\n', '#', '+', '-')
+  check_among_others(line)
+}
+
+test "a number may be long, or outside the cube, anywhere in its line" {
+  var numbers = List.filled_by(64, i => "{63 - i}")
+  at = each(0..64)
+  numbers[at] = each("00{numbers[at]}", "{numbers[at]}0", "{127 - at}", "", "{numbers[at]} 0")
+  check_among_others(numbers.join(" "))
+}
+
+test "the separators may be any, and the line of any length" (seed: Int, spread: u8) {
+  var line = " ".repeat(Sim.below(70))
+  for lamp in scrambled(seed).targets {
+    line.add("{lamp}{sim.one_of([" ", ",", "\t", "\r"])}")
+    if Sim.below(256) < spread { line.add(sim.one_of([" ", ", ", "  "])) }
+  }
+
+  check_among_others(line.trim_end() + each("", "#", " # 5, 6", "\r"))
+}
+
+test "a line of the most numbers, or of none, is refused or skipped" {
+  check_among_others(each("1 ", " 1", "11", ",", " ", "#").repeat(each(1, 64, 127, 128, 129)))
 }

@@ -1,0 +1,163 @@
+// Reads the wirings of several lines, and gives the permutations that correct them.
+//
+// Each step is done for the whole group before the next, because a row that's loaded just after it
+// was stored in small parts has to wait for them.
+import arrays
+import masks
+import cpu/simd512
+import ./looping { Moves }
+import ./permutation { Permutation }
+import ./rows { Row }
+import ./word { Position }
+
+pub const capacity = 32
+
+const most_blocks = 4  // A usual line's numbers end within this many rows.
+
+pub type Group {
+  pub readonly count: Size = 0,
+  lists: [Listed; capacity] = [Listed {}; capacity],
+  in_cube: [[Position; 64]; capacity] = [[0; 64]; capacity],  // scratch space for `invert`
+} where count <= capacity
+
+// A number and a separator take at least two bytes, so each two bytes of a line get one slot.
+// `places` says which of the slots have the numbers. It has room for a word past the last.
+type Listed {
+  slots: [u8; 32 * most_blocks] = [0; 32 * most_blocks],
+  places: [u8; 32 * most_blocks + 8] = [0; 32 * most_blocks + 8],
+}
+
+pub fn Group.new() -> Group { Group {} }
+
+pub fn Group.clear(edit self) { @count = 0 }
+
+pub fn Group.add(edit self, observed: Permutation) {
+  require @count < capacity
+
+  for k in 0..64 {
+    (@lists[@count].slots[k], @lists[@count].places[k]) = (observed.targets[k], u8(k))
+  }
+
+  @count += 1
+}
+
+// Adds lines until the group is full or one isn't usual, and returns their size. A usual line has
+// 64 numbers of one or two digits, separators, and perhaps a comment. It may still be a bad wiring.
+pub simd fn Group.add_usual_lines(edit self, text: [u8]) -> Size {
+  var at: Size = 0, count = @count
+  while count < capacity and at + 64 * most_blocks < text.size {
+    var end = at + (@lists[count].read(text[at..]) else break)
+    if text[end] == '#' { end += text[end..].find('\n') else break }
+    if text[end] != '\n' { break }
+    (at, count) = (end + 1, count + 1)
+  }
+
+  @count = count
+  at
+}
+
+// These all differ in their low six bits. So if those pick an entry here, it equals no other byte.
+const usual_bytes: Row = rows.made_by(low_bits => {
+  "0123456789 \t\r,".bytes.first_where(byte => byte & 63 == low_bits) else (u8(low_bits) ^ 1)
+})
+
+const digit_bit = 0x10  // Of the usual bytes, '\n' and '#', only the digits have this.
+
+// Reads up to the first byte that isn't a digit or a separator, and returns where that is.
+inline fn Listed.read(edit self, text: [u8]) -> Size? {
+  require 64 * most_blocks < text.size
+
+  var found: Size = 0, digits_before: u64 = 0, too_long: u64 = 0
+  for block in 0..most_blocks {
+    row = rows.load(text, 64 * block)
+    expected = rows.look_up(usual_bytes, row)
+    others = masks.bitmask_x64(k => row[k] != expected[k])
+    digits = masks.bitmask_x64(k => row[k] & digit_bit != 0) & ~others & (others -% 1)
+    after_digit = (digits <<% 1) | (digits_before >> 63)
+    too_long |= digits & after_digit & ((digits <<% 2) | (digits_before >> 62))
+    digits_before = digits
+
+    @fill_slots(block, row, rows.load(text, 64 * block + 1))
+    found = @add_places(block, digits & ~after_digit, found)
+    if others != 0 {
+      return if found == 64 and too_long == 0 { 64 * block + others.trailing_zeros() } else { none }
+    }
+  }
+
+  none
+}
+
+// Gives each slot the number that starts in its two bytes, or rubbish if none does.
+inline fn Listed.fill_slots(edit self, block: Int, row: Row, next_row: Row) {
+  require 0 <= block < most_blocks
+
+  var numbers = [u16(0); 32]
+  for k in 0..32 {
+    (even, odd) = (row.load_le16(2 * k), next_row.load_le16(2 * k))
+    pair = if even & digit_bit != 0 { even } else { odd }
+
+    // The product's high byte is ten times the first digit plus the second, or else just the first.
+    weights: u16 = if pair & (digit_bit << 8) != 0 { 0x0a01 } else { 0x0100 }
+    numbers[k] = (pair & 0x0f0f) *% weights
+  }
+
+  for k in 0..32 { @slots[32 * block + k] = u8(numbers[k] >> 8) }
+}
+
+// The slots that are set in a byte, lowest first. Its even bits stand for slots 0 to 3, and its odd
+// bits for slots 4 to 7.
+const slots_in: [u64; 256] = arrays.filled_by(bits => {
+  var listed: u64 = 0
+  for slot in reverse 0..8 {
+    if (bits >> (2 * (slot % 4) + slot / 4)) & 1 == 1 { listed = (listed << 8) | u64(slot) }
+  }
+
+  listed
+})
+
+// Lists the slots that have one of the block's `starts`, and returns how many are now listed.
+inline fn Listed.add_places(edit self, block: Int, starts: u64, found_before: Size) -> Size {
+  require 0 <= block < most_blocks, found_before <= 32 * block
+
+  by_slot = (starts | (starts >> 1)) & 0x5555_5555_5555_5555
+  folded = by_slot | (by_slot >> 7)
+  var found = found_before
+  for i in 0..4 {
+    bits = u8.wrap(folded >> (16 * i))
+    @places.store_le64(found, slots_in[bits] +% u64(32 * block + 8 * i) * 0x0101_0101_0101_0101)
+    found += bits.count_ones()
+  }
+
+  found
+}
+
+// Writes each wiring's correction, which is its inverse. Returns the number of wirings before the
+// first that doesn't have each lamp once.
+pub simd fn Group.invert(edit self, edit corrections: [Moves; capacity]) -> Size {
+  simd512.enable()
+  for i in 0..@count {
+    lamps = @lists[i].numbers()
+    corrections[i].sources = lamps
+    for k in 0..64 { @in_cube[i][k] = lamps[k] & 63 }
+  }
+
+  for i in 0..@count {
+    edit bits = corrections[i].targets
+    for bit in 0..64 { bits[@in_cube[i][bit]] = u8(bit) }
+  }
+
+  for i in 0..@count {
+    (lamps, bits) = (copy corrections[i].sources, copy corrections[i].targets)
+    found = rows.look_up(bits, lamps)
+    if masks.bitmask_x64(k => (found[k] ^ u8(k)) | (lamps[k] & 0xc0) != 0) != 0 { return i }
+  }
+
+  @count
+}
+
+inline fn Listed.numbers(self) -> Row {
+  places = rows.load(@places, 0)
+  front = rows.look_up(rows.load(@slots, 0), places)
+  back = rows.look_up(rows.load(@slots, 64), places)
+  rows.made_by(k => if places[k] & 64 == 0 { front[k] } else { back[k] })
+}
