@@ -4,6 +4,7 @@
 // distance 32, 16 or 8 then only chooses bits from two rows. The five stages between those never
 // take a bit out of its byte, so they're done together, by looking up each nibble in a table.
 import arrays
+import hint
 import ./delta { Distance, Swap }
 import ./rows { Row, exchange, look_up, nibbles_down, select }
 
@@ -67,6 +68,7 @@ fn pairs(stage: Swap, start: Int) -> Row {
 }
 
 fn tabulate(inner: [Swap], start: Int, nibble_start: Int) -> Row {
+  hint.no_inline()
   rows.made_by(k => {
     byte_start = start + 8 * (k / 16)
     u8(delta.apply_all(inner, u64(k % 16) << (byte_start + nibble_start)) >> byte_start)

@@ -19,7 +19,13 @@ pub type Page {
 // The input was read, but a line of it is wrong. The answers before that line are still good.
 pub data BadInput { line_number: Int, reason: Text }
 
-pub fn Page.new() -> Page { Page {} }
+// A page grows as it has to, but moving would leave its old memory behind. So this sets aside room
+// for a usual piece and its gap, which costs nothing until it's used.
+pub fn Page.new(usual_size: Size) -> Page {
+  var page = Page {}
+  page.bytes.reserve(usual_size + usual_size / 2)
+  page
+}
 
 // Empties the page for the next piece.
 pub fn Page.clear(edit self, is_first: Bool) {

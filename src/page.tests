@@ -1,7 +1,7 @@
 type Step = input(List<u8>) | skip(u8) | keep(u8) | write(List<u8>, u8) | clear
 
 test "a page behaves as two separate lists would" (steps: List<Step>) {
-  var page = Page.new(), unread = List<u8>(), answer = List<u8>()
+  var page = Page.new(0), unread = List<u8>(), answer = List<u8>()
   for step in steps {
     match step {
       :input(bytes) => {

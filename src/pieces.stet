@@ -8,10 +8,12 @@ import ./page { BadInput, Page }
 // time in taking turns.
 const usual_piece_size = 256 * 1024
 
+const stream_piece_size = 64 * 1024  // A Reader usually gives no more than this at a time.
+
 // This much more is read at first, to find the end of a piece's last line.
 const overlap = 512
 
-const turn_ended = tasks.Notify.new()
+const page_freed = tasks.Notify.new()
 
 // Where a piece may end. The last one ends where the input does.
 pub type Cut = after_newline | after_word
@@ -36,58 +38,95 @@ pub fn answer_all(
   }
 }
 
-// The pieces that have been handed out to cores, and those that have been printed.
-type Progress { handed_out: Int = 0, printed: Int = 0, lines_printed: Int = 0 }
+type Answered { page: Page, outcome: Outcome }
 
-fn Progress.next_piece(edit self) -> Int {
+type Job = answer(piece: Int, page: Page) | print(answered: Answered, lines_before: Int) | finish
+
+// A core that's ahead of its turn leaves its answer here, and goes on if there's a free page. Only
+// the next piece in order is handed out for printing, so only one core prints at a time.
+type Progress {
+  pieces: Int,
+  free_pages: List<Page>,
+  unprinted: Map<Int, Answered> = Map(),
+  handed_out: Int = 0,
+  printed: Int = 0,
+  lines_printed: Int = 0,
+  has_waiters: Bool = false,
+}
+
+// Returns none if the core has to wait for a page.
+fn Progress.next_job(edit self) -> Job? {
+  if @unprinted.swap_remove(@printed) is some(answered) { return :print(answered, @lines_printed) }
+  if @handed_out == @pieces { return :finish }
+  @has_waiters |= @free_pages.is_empty()
+  page = try @free_pages.pop()
   @handed_out += 1
-  @handed_out - 1
+  :answer(@handed_out - 1, page)
 }
 
-// Returns the number of lines before the piece, once they've all been printed.
-fn Progress.lines_before(self, piece: Int) -> Int? {
-  if @printed == piece { @lines_printed } else { none }
+// These two also return the core's next job, which saves taking the lock again.
+fn Progress.hand_in(edit self, piece: Int, take answered: Answered) -> Job? {
+  @unprinted.put(piece, answered)
+  @next_job()
 }
 
-fn Progress.end_turn(edit self, lines: Int) {
+fn Progress.end_printing(edit self, take page: Page, lines: Int) -> Job? {
   @printed += 1
   @lines_printed += lines
-  turn_ended.wake_all()
+  @free_pages.push(page)
+  if replace(edit @has_waiters, false) { page_freed.wake_all() }
+  @next_job()
 }
 
-locked port Turns = Progress { next_piece, lines_before, end_turn }
+locked port Jobs = Progress { next_job, hand_in, end_printing }
 
-// Each core reads a piece, answers it, and waits for its turn to print. A failure is only raised in
-// that turn, which then never ends. So all that comes before it is printed, and nothing after.
+// A piece's failure is only raised when it's printed, and that printing then never ends. So all
+// that comes before the failure is printed, and nothing after it.
 fn answer_on_cores(
   file: io.File,
   plan: Plan,
   answer: concurrent fn(edit Page) -> Int fails BadInput,
 ) {
-  count = plan.file_size.ceil_div(plan.piece_size)
-  with Turns = Progress {} {
-    cores.each(min(min(cores.count(), count), cores.most_threads), _ => {
-      var page = Page.new()
+  pieces = plan.file_size.ceil_div(plan.piece_size)
+  workers = min(min(cores.count(), pieces), cores.most_threads)
+  free_pages = List.filled_by(workers + workers / 2, _ => Page.new(plan.piece_size))
+  with Jobs = Progress { pieces, free_pages } {
+    cores.each(workers, _ => {
+      var next: Job? = none
       loop {
-        piece = Turns.next_piece()
-        if piece >= count { return }
-        outcome: Outcome = {
-          plan.read(file, piece, edit page)
-          attempt(edit page, answer)
-        } catch e {
-          :unreadable(e)
+        next = match take (next.take() else wait_for_job()) {
+          :answer(piece, page) => Jobs.hand_in(piece, plan.answer(file, piece, page, answer))
+          :print(answered, lines_before) => {
+            lines = print(answered.page, answered.outcome, lines_before)
+            Jobs.end_printing(take answered.page, lines)
+          }
+          :finish => return
         }
-
-        // The wait is only canceled if another core has failed.
-        :ok(lines_before) = turn_ended.wait_for_item(() => Turns.lines_before(piece)) else return
-        Turns.end_turn(print(page, outcome, lines_before))
       }
     })
   }
 }
 
+// The wait is only canceled if another core has failed.
+fn wait_for_job() -> Job {
+  :ok(job) = page_freed.wait_for_item(() => Jobs.next_job()) else return :finish
+  job
+}
+
 // As with a Reader, whatever is added to the file after it's opened is left out.
 type Plan { cut: Cut, piece_size: PieceSize, file_size: Size }
+
+fn Plan.answer(
+  self,
+  file: io.File,
+  piece: Int,
+  take page: Page,
+  answer: fn(edit Page) -> Int fails BadInput,
+) -> Answered {
+  @read(file, piece, edit page) catch e { return Answered { page, outcome: :unreadable(e) } }
+  outcome = attempt(edit page, answer)
+  Answered { page, outcome }
+}
 
 // A piece of text has the lines that follow the newlines in its share of the file. The first piece
 // also has the first line. So a line that's longer than a share leaves some pieces empty.
@@ -125,7 +164,7 @@ fn Plan.read_more(self, file: io.File, start: Int, most: Int, edit page: Page) {
 
 // Each piece is answered as it arrives, so a live animation can be piped through.
 fn answer_stream(take reader: io.Reader, cut: Cut, answer: fn(edit Page) -> Int fails BadInput) {
-  var page = Page.new(), lines_before = 0
+  var page = Page.new(stream_piece_size), lines_before = 0
   loop {
     left_over = reader.buffered().size
     has_ended = reader.fill(left_over + 1) == left_over

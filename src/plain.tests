@@ -41,7 +41,7 @@ pub fn correct_hex(swaps: [Swap], input: [u8]) -> Answer {
 
 // Runs a fast version on the input as one piece.
 pub fn on_one_page(input: [u8], answer: fn(edit Page) -> Int fails BadInput) -> Answer {
-  var page = Page.new()
+  var page = Page.new(input.size)
   page.add_input(input)
   lines = answer(edit page) catch bad { return Answer { output: copy page.answer(), fault: bad } }
   expect lines == input.split_inclusive('\n').size
