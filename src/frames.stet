@@ -10,7 +10,7 @@ import ./word
 const frame_bytes = 8
 const line_pattern = "0x################\n"
 const three_lines = hex.Form.of(line_pattern.repeat(3), 0, 0)
-const batch_frames = 384  // This many are read, corrected and then written.
+const batch_frames = 192  // This many are read, corrected and then written.
 const group = 8           // This many lines are read at once.
 
 // A batch of frames, and room for the rows that reach past its end.

@@ -101,7 +101,7 @@ test "each usual layout is read a group at a time" (start: u64) {
 
 test "long runs of lines in one layout match the plain version" {
   layout = each(0..12)
-  check_hex(benes.compile(scrambled(1)), animation(7, each(8, 9, 384, 1000), () => layout))
+  check_hex(benes.compile(scrambled(1)), animation(7, each(8, 9, batch_frames, 1000), () => layout))
 }
 
 test "the layout may change at any line" (seed: Int, start: u64, count: u16) {

@@ -10,7 +10,7 @@ import ./permutation { Permutation }
 import ./rows { Row }
 import ./word { Position }
 
-pub const capacity = 32
+pub const capacity = 16
 
 const most_blocks = 4  // A usual line's numbers end within this many rows.
 

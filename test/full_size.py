@@ -4,6 +4,7 @@
 import os
 import random
 import select
+import signal
 import struct
 import subprocess
 import time
@@ -16,13 +17,23 @@ MAX_SECONDS = 10
 rng = random.Random(1)
 
 
-def run(arguments, data):
+def timed_run(arguments, data):
     start = time.monotonic()
-    done = subprocess.run([PROGRAM, *arguments], input=data, stdout=subprocess.PIPE, check=True)
+    done = subprocess.run([PROGRAM, *arguments], input=data, capture_output=True)
     seconds = time.monotonic() - start
     print(f"{' '.join(arguments)}: {seconds:.2f} s")
     assert seconds < MAX_SECONDS
-    return done.stdout
+    return done.returncode, done.stdout, done.stderr.decode()
+
+
+# A pipe is answered on one core and a large file on several, and the two have to agree.
+def run(arguments, data, error=""):
+    with open("input", "wb") as file:
+        file.write(data)
+    code, output, printed_error = timed_run(arguments, data)
+    assert (code, printed_error) == (1 if error else 0, error)
+    assert timed_run([*arguments, "input"], b"") == (code, output, printed_error)
+    return output
 
 
 def describe(wiring):
@@ -65,7 +76,24 @@ def check_correct(wiring):
     for bit, lamp in enumerate(wiring):
         assert ((sent >> bit) ^ (intended >> lamp)) & lowest_bits == 0, f"lamp {lamp} is wrong"
 
-    assert run(["correct", "wiring"], as_hex(frames)) == as_hex(corrected)
+    lines, corrected_lines = as_hex(frames), as_hex(corrected)
+    assert run(["correct", "wiring"], lines) == corrected_lines
+    assert run(["correct", "wiring"], lines.replace(b"0x", b"")) == corrected_lines
+
+    good = FRAMES // 2
+    at = good * len("0x0123456789abcdef\n")
+    error = f"cube: line {good + 1} isn't a frame of 16 hex digits\n"
+    assert run(["correct", "wiring"], lines[:at] + b"?" + lines[at:], error) == corrected_lines[:at]
+
+
+def check_reader_that_leaves():
+    with open("input", "wb") as file:
+        file.write(bytes(8 * FRAMES))
+    command = [PROGRAM, "correct", "wiring", "--binary", "input"]
+    with subprocess.Popen(command, stdout=subprocess.PIPE) as process:
+        process.stdout.read(1_000_000)
+        process.stdout.close()
+        assert process.wait(MAX_SECONDS) == -signal.SIGPIPE  # A shell shows this as 141.
 
 
 def check_live_frames(wiring):
@@ -85,4 +113,5 @@ with open("wiring", "w") as file:
 
 check_batch()
 check_correct(wiring)
+check_reader_that_leaves()
 check_live_frames(wiring)
