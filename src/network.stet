@@ -3,8 +3,6 @@
 // Sixteen frames make two rows, one of their low halves and one of their high halves. A stage at
 // distance 32, 16 or 8 then only chooses bits from two rows. The five stages between those never
 // take a bit out of its byte, so they're done together, by looking up each nibble in a table.
-import arrays
-import hint
 import ./delta { Distance, Swap }
 import ./rows { Row, exchange, look_up, nibbles_down, select }
 
@@ -31,7 +29,8 @@ type Half {
 
 // The swaps have to be in the order of the stages, as `benes.compile` gives them.
 pub fn Network.of(swaps: [Swap]) -> Network {
-  var stages = arrays.map(distances, distance => Swap { mask: 0, distance }), next = 0
+  var stages = [Swap { mask: 0, distance: 1 }; stage_count], next = 0
+  for i, distance in distances { stages[i] = Swap { mask: 0, distance } }
   for step in swaps {
     next += distances[next..].find(step.distance) else panic("the swaps aren't a network's")
     stages[next] = step
@@ -68,11 +67,12 @@ fn pairs(stage: Swap, start: Int) -> Row {
 }
 
 fn tabulate(inner: [Swap], start: Int, nibble_start: Int) -> Row {
-  hint.no_inline()
-  rows.made_by(k => {
+  entries = List.filled_by(64, k => {
     byte_start = start + 8 * (k / 16)
     u8(delta.apply_all(inner, u64(k % 16) << (byte_start + nibble_start)) >> byte_start)
   })
+
+  rows.load(entries, 0)
 }
 
 // Applies the swaps to each frame, which is 8 bytes with the lowest first.

@@ -2,9 +2,7 @@
 //
 // Each step is done for the whole group before the next, because a row that's loaded just after it
 // was stored in small parts has to wait for them.
-import arrays
 import masks
-import cpu/simd512
 import ./looping { Moves }
 import ./permutation { Permutation }
 import ./rows { Row }
@@ -106,7 +104,7 @@ inline fn Listed.fill_slots(edit self, block: Int, row: Row, next_row: Row) {
 
 // The slots that are set in a byte, lowest first. Its even bits stand for slots 0 to 3, and its odd
 // bits for slots 4 to 7.
-const slots_in: [u64; 256] = arrays.filled_by(bits => {
+const slots_in = List.filled_by(256, bits => {
   var listed: u64 = 0
   for slot in reverse 0..8 {
     if (bits >> (2 * (slot % 4) + slot / 4)) & 1 == 1 { listed = (listed << 8) | u64(slot) }
@@ -133,26 +131,36 @@ inline fn Listed.add_places(edit self, block: Int, starts: u64, found_before: Si
 
 // Writes each wiring's correction, which is its inverse. Returns the number of wirings before the
 // first that doesn't have each lamp once.
-pub simd fn Group.invert(edit self, edit corrections: [Moves; capacity]) -> Size {
-  simd512.enable()
+pub fn Group.invert(edit self, edit corrections: [Moves; capacity]) -> Size {
+  @gather_lamps(edit corrections)
+  @scatter_bits(edit corrections)
+  count_inverses(corrections[..@count])
+}
+
+simd fn Group.gather_lamps(edit self, edit corrections: [Moves; capacity]) {
   for i in 0..@count {
     lamps = @lists[i].numbers()
     corrections[i].sources = lamps
     for k in 0..64 { @in_cube[i][k] = lamps[k] & 63 }
   }
+}
 
+simd fn Group.scatter_bits(self, edit corrections: [Moves; capacity]) {
   for i in 0..@count {
     edit bits = corrections[i].targets
     for bit in 0..64 { bits[@in_cube[i][bit]] = u8(bit) }
   }
+}
 
-  for i in 0..@count {
+// Of two bits with the same lamp, only one is found again from it.
+simd fn count_inverses(corrections: [Moves]) -> Size {
+  for i in 0..corrections.size {
     (lamps, bits) = (copy corrections[i].sources, copy corrections[i].targets)
     found = rows.look_up(bits, lamps)
     if masks.bitmask_x64(k => (found[k] ^ u8(k)) | (lamps[k] & 0xc0) != 0) != 0 { return i }
   }
 
-  @count
+  corrections.size
 }
 
 inline fn Listed.numbers(self) -> Row {
