@@ -49,6 +49,10 @@ const decoder: Row = rows.made_by(low_bits => {
 
 // Returns each digit's value, and 16 or more for a byte that isn't a digit.
 pub inline fn values(text: Row) -> Row {
+  claim every k in 0..64 {
+    if text[k].to_digit(16) is some(digit) { result[k] == digit } else { result[k] >= 16 }
+  }
+
   keys = rows.look_up(decoder, text)
   rows.made_by(k => text[k] ^ keys[k])
 }

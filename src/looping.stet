@@ -4,9 +4,12 @@
 // all 64 bits walk at once, in strides that double, and each remembers the lowest bit that it has
 // met. Two partners meet alternate bits of their loop, so the one that met the lower goes low.
 import masks
+import ./benes
 import ./delta { Distance, lower_bits }
 import ./network { stage_count }
+import ./permutation { Permutation }
 import ./rows { Row, look_up }
+import ./word { Position }
 
 // As in a Permutation, the bit at i moves to targets[i], and the one that gets to i is sources[i].
 pub data Moves { targets: Row, sources: Row }
@@ -16,10 +19,20 @@ pub type Stages = [u8; 8 * stage_count]
 
 const positions: Row = rows.made_by(k => u8(k))
 
+// If the moves are a permutation's, the stages that aren't idle are the plain routing's swaps.
+spec fn is_routed(moves: Moves, stages: Stages) -> Bool {
+  plain = Permutation.of(moves.targets.filter_map(target => Position.of(target))) else return true
+  if any k in 0..64 { moves.sources[k] != plain.sources[k] } { return true }
+  all_stages = List.filled_by(stage_count, i => (stages.load_le64(8 * i), network.distances[i]))
+  all_stages.filter(stage => stage.0 != 0)
+    == benes.compile(plain).map(step => (step.mask, step.distance))
+}
+
 // Routes each permutation, and uses it up. One stage's steps all wait for each other, so going a
 // stage at a time lets the processor overlap several permutations.
 pub simd fn route_each(edit permutations: [Moves], edit routed: [Stages]) {
   require routed.size == permutations.size
+  tested claim every i in 0..routed.size { is_routed((old permutations)[i], routed[i]) }
 
   for i in 0..routed.size { route_outer(edit permutations[i], 0, edit routed[i]) }
   for i in 0..routed.size { route_outer(edit permutations[i], 1, edit routed[i]) }

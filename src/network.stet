@@ -12,6 +12,7 @@ pub const distances: [Distance; stage_count] = [32, 16, 8, 4, 2, 1, 2, 4, 8, 16,
 const block_bytes = 128
 
 pub type Network { stages: [Swap; stage_count], layout: Layout }
+  claim every i in 0..stage_count { @stages[i].distance == distances[i] }
   claim @layout == Layout.of(@stages)
 
 type Layout { first: Row, low: Half, high: Half, last: Row }
