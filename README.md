@@ -78,21 +78,41 @@ wiring or frame, and 2 for a wrong option or a file that can't be read or writte
     $ (seq 0 62; echo 5) | tmp/cube solve -
     cube: lamp 5 is repeated, at bits 5 and 63; lamp 63 is omitted
 
-On one core, 100,000 wirings compile in about 0.3 s. Ten million frames take about 0.3 s as hex,
-and 0.04 s as binary.
+## Speed
+These are for input from a cached file and output to /dev/null, on four cores with AVX-512. Each
+takes about 4 MB of memory.
+
+| Load | Time | On one core | On four, without AVX-512 |
+|-|-|-|-|
+| `batch`, a million wirings (182 MB) | 0.03 s | 0.1 s | 0.11 s |
+| `correct`, 100 million lines (1.7 GB) | 0.11 s | 0.39 s | 0.26 s |
+| `correct --binary`, 500 million frames (4 GB) | 0.22 s | 0.77 s | 0.5 s |
+
+A file of over 512 KB is shared among the cores, and `STET_CORES` limits how many. A pipe is answered
+on one core, as it arrives. Lines with an unusual layout, such as an indented frame or a lamp with a
+plus sign, are read several times more slowly.
+
+`batch` follows all of a stage's loops at once, in vectors (src/looping.stet). `correct` applies the
+swaps to sixteen frames at a time, with the five innermost combined in tables (src/network.stet).
 
 ## What's proved
-For every wiring and every frame:
-- Routing finishes without a panic, given stack for six calls. It gives at most eleven swaps, and
-  none has an empty mask.
-- The swaps give the same word as moving each bit individually, whether they're applied to one frame
-  or to many at once.
-- A corrected frame, sent through the bad wiring, lights exactly the intended lamps.
-- A list of lamps from 0 to 63 is accepted exactly when it has each of them once, and it becomes the
-  wiring in the order given.
+For every wiring and every frame, of the routing that `solve` and `correct` use:
+- It finishes without a panic, given stack for six calls. It gives at most eleven swaps, and none
+  has an empty mask.
+- The swaps, applied to a frame one after another, give the same word as moving each bit
+  individually.
+- A frame that's corrected in that way, and sent through the bad wiring, lights exactly the intended
+  lamps.
+
+Those two commands accept a list of lamps from 0 to 63 exactly when it has each of them once, and it
+becomes the wiring in the order given.
 
 ## What's only tested
-Reading the wiring's text, which includes refusing a lamp outside the cube; the explanations; reading
-and writing frames with none lost or moved; printing the swaps; the drawing; and that a correct
-wiring gets no swaps. test/full_size.py times the built program on 20,000 wirings and three million
-frames, and checks every answer in Python.
+The vector code is compared with the plain, proved code, and isn't itself proved. That's how `batch`
+checks a wiring and routes it, and how `correct` applies the swaps to many frames at once.
+
+Also only tested: reading the wiring's text, which includes refusing a lamp outside the cube; the
+explanations; reading and writing lines and frames with none lost or moved, on one core or several;
+printing the swaps; the drawing; and that a correct wiring gets no swaps. test/full_size.py times
+the built program on 20,000 wirings and three million frames, from a pipe and from a file, and checks
+every answer in Python.

@@ -1,4 +1,4 @@
-// The command line, and all of the input and output.
+// The command line, and the input and output that pieces.stet doesn't do.
 import cli
 import io
 import random
