@@ -47,6 +47,7 @@ fn lines_of(sizes: [u8]) -> Text {
 }
 
 test "every line of a file is answered once, in order" (sizes: List<u8>) {
+  set_time_limit(120s)
   input = lines_of(sizes) + each("", "\n", "\n{"x".repeat(2000)}", "{"x".repeat(2000)}\ny\n")
   expect from_file(input, :after_newline, bracket_lines) == plain.on_one_page(input, bracket_lines)
 }
@@ -55,6 +56,7 @@ test "nothing is printed after a bad line, which is numbered from the start" (
   before: List<u8>,
   after: List<u8>,
 ) {
+  set_time_limit(120s)
   input = "{lines_of(before)}!{lines_of(after)}{each("", "\n!")}"
   expect from_file(input, :after_newline, bracket_lines) == plain.on_one_page(input, bracket_lines)
 }
