@@ -80,7 +80,7 @@ wiring or frame, and 2 for a wrong option or a file that can't be read or writte
 
 ## Speed
 These are for input from a cached file and output to /dev/null, on four cores with AVX-512. Each
-takes about 4 MB of memory.
+takes about 4 MB of memory, and up to 6 in some runs.
 
 | Load | Time | On one core | On four, without AVX-512 |
 |-|-|-|-|
