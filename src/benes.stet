@@ -14,6 +14,7 @@ import ./word { Position, bit_at, only_bit }
 pub fn compile(permutation: Permutation) -> List<Swap> {
   claim result.size <= 11
   claim every stage in result { stage.mask != 0 }
+  claim result.is_empty() == permutation.is_identity()
   claim every p: Position { destination(result, p) == permutation.targets[p] }
   claim every word: u64 { delta.apply_all(result, word) == permutation.apply(word) } by {
     same_moves_give_same_word(result, permutation, word)
@@ -34,6 +35,7 @@ fn route(permutation: Permutation, distance: Distance, edit swaps: List<Swap>) {
   decreases distance
   claim swaps.size <= old swaps.size + stage_count(distance)
   claim if none_idle(old swaps) { none_idle(swaps) }
+  claim if permutation.is_identity() { swaps.size == old swaps.size }
   claim every p: Position {
     destination(swaps, p) == permutation.targets[destination(old swaps, p)]
   }
@@ -56,7 +58,7 @@ fn route(permutation: Permutation, distance: Distance, edit swaps: List<Swap>) {
 }
 
 fn add_unless_idle(stage: Swap, edit swaps: List<Swap>) {
-  claim swaps.size <= old swaps.size + 1
+  claim swaps.size == old swaps.size + Int(stage.mask != 0)
   claim if none_idle(old swaps) { none_idle(swaps) }
   claim every p: Position {
     destination(swaps, p) == stage.move(destination(old swaps, p))
@@ -69,6 +71,7 @@ fn add_unless_idle(stage: Swap, edit swaps: List<Swap>) {
 fn middle_stage(permutation: Permutation) -> Swap {
   proved require stays_within(permutation, 2)
   claim every p: Position { result.move(p) == permutation.targets[p] }
+  claim if permutation.is_identity() { result.mask == 0 }
 
   var misplaced: u64 = 0
   for i in 0..64 {
@@ -96,16 +99,10 @@ fn outer_stages(permutation: Permutation, distance: Distance) -> (Swap, Swap) {
     same_block(result.0.move(p), result.1.move(permutation.targets[p]), distance)
   }
 
-  var halves = Halves {}
-  while halves.undecided != 0 {
-    // Each loop is closed before the next begins, so no bit that has a half constrains it.
-    invariant halves.is_consistent(permutation, distance)
-    decreases halves.undecided
+  claim if permutation.is_identity() { result.0.mask == 0 and result.1.mask == 0 }
 
-    // This bit is in the lower half already, so a stage that isn't needed stays idle.
-    halves.follow_loop(permutation, distance, Position(halves.undecided.trailing_zeros()))
-  }
-
+  halves = choose_halves(permutation, distance)
+  proof if permutation.is_identity() { nothing_crosses(halves, permutation, distance) }
   first = exchanging(halves.upper_starts, distance)
   last = exchanging(halves.upper_ends, distance)
   prove every p: Position {
@@ -117,6 +114,24 @@ fn outer_stages(permutation: Permutation, distance: Distance) -> (Swap, Swap) {
   (first, last)
 }
 
+fn choose_halves(permutation: Permutation, distance: Distance) -> Halves {
+  claim result.undecided == 0 and result.is_consistent(permutation, distance)
+  claim sends_lowest_low(result.upper_starts, permutation, distance)
+
+  var halves = Halves {}
+  while halves.undecided != 0 {
+    // Each loop is closed before the next begins, so no bit that has a half constrains it.
+    invariant halves.is_consistent(permutation, distance)
+    invariant sends_lowest_low(halves.upper_starts, permutation, distance)
+    decreases halves.undecided
+
+    // This bit is in the lower half already, so a stage that isn't needed stays idle.
+    halves.follow_loop(permutation, distance, Position(halves.undecided.trailing_zeros()))
+  }
+
+  halves
+}
+
 // The bits that have no half yet, and those that take the upper one, by where they start and by
 // where they end.
 type Halves { undecided: u64 = u64.max_value(), upper_starts: u64 = 0, upper_ends: u64 = 0 }
@@ -126,7 +141,10 @@ type Halves { undecided: u64 = u64.max_value(), upper_starts: u64 = 0, upper_end
 // which sends the bit that ends beside that through the lower one, and so on back to the start.
 fn Halves.follow_loop(edit self, permutation: Permutation, distance: Distance, start: Position) {
   proved require @is_consistent(permutation, distance) and @half(start) is :undecided
+  proved require every p: Position { p >= start or not bit_at(@undecided, p) }
+  proved require sends_lowest_low(@upper_starts, permutation, distance)
   claim @is_consistent(permutation, distance)
+  claim sends_lowest_low(@upper_starts, permutation, distance)
   claim @undecided < old @undecided
 
   proof partners_are_mutual(permutation, distance)
@@ -134,9 +152,18 @@ fn Halves.follow_loop(edit self, permutation: Permutation, distance: Distance, s
   while bit_at(@undecided, lower) {
     invariant @splits_starts(distance) and @ends_agree(permutation)
     invariant @is_open_loop(permutation, distance, start, lower)
+    invariant every p: Position { p >= start or not bit_at(@undecided, p) }
+    invariant sends_lowest_low(@upper_starts, permutation, distance)
+    invariant every loops: u64 {
+      if is_whole_loops(loops, permutation, distance) {
+        bit_at(loops, lower) == bit_at(loops, start)
+      }
+    }
+
     decreases @undecided
 
     upper = partner(lower, distance)
+    prove upper > start
     @split(permutation, lower, upper)
     lower = end_partner(permutation, distance, upper)
   }

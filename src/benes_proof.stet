@@ -93,6 +93,47 @@ spec fn Halves.is_open_loop(
     }
 }
 
+// With each bit that it has, the set has both of that bit's partners.
+spec fn is_whole_loops(set: u64, permutation: Permutation, distance: Distance) -> Bool {
+  every p: Position {
+    bit_at(set, partner(p, distance)) == bit_at(set, p)
+      and bit_at(set, end_partner(permutation, distance, p)) == bit_at(set, p)
+  }
+}
+
+// A loop can be split in two ways. This picks one: its lowest bit takes the lower half.
+spec fn sends_lowest_low(upper: u64, permutation: Permutation, distance: Distance) -> Bool {
+  every loops: u64 {
+    if loops != 0 and is_whole_loops(loops, permutation, distance) {
+      not bit_at(upper, loops.trailing_zeros())
+    }
+  }
+}
+
+// If no bit moves, each pair is a loop by itself.
+proof fn nothing_crosses(halves: Halves, permutation: Permutation, distance: Distance) {
+  require permutation.is_identity(), halves.ends_agree(permutation)
+  require sends_lowest_low(halves.upper_starts, permutation, distance)
+  claim halves.upper_starts & lower_bits(distance) == 0
+  claim halves.upper_ends & lower_bits(distance) == 0
+
+  prove every p: Position {
+    end_partner(permutation, distance, p) == partner(p, distance)
+  }
+
+  prove every p: Position {
+    if bit_at(lower_bits(distance), p) { not bit_at(halves.upper_starts, p) }
+  } by {
+    pair = only_bit(p) | only_bit(partner(p, distance))
+    prove every q: Position { bit_at(pair, partner(q, distance)) == bit_at(pair, q) }
+    prove is_whole_loops(pair, permutation, distance)
+    prove pair != 0 and pair.trailing_zeros() == p
+  }
+
+  prove every i in 0..64 { not bit_at(halves.upper_starts & lower_bits(distance), i) }
+  prove every i in 0..64 { not bit_at(halves.upper_ends & lower_bits(distance), i) }
+}
+
 proof fn partners_are_mutual(permutation: Permutation, distance: Distance) {
   claim every p: Position {
     partner(p, distance) != p and partner(partner(p, distance), distance) == p

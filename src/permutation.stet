@@ -46,6 +46,10 @@ spec fn has_no_gap(listed: [Position]) -> Bool {
   }
 }
 
+pub spec fn Permutation.is_identity(self) -> Bool {
+  every p: Position { @targets[p] == p }
+}
+
 pub fn Permutation.shuffled(edit rng: random.Rng) -> Permutation {
   var targets = List.filled_by(64, i => Position(i))
   rng.shuffle(edit targets)

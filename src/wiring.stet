@@ -17,6 +17,9 @@ pub fn correction(observed: Permutation) -> List<Swap> {
     permutation.undoes_its_inverse(observed, frame)
   }
 
+  claim result.size <= 11 and every step in result { step.mask != 0 }
+  claim result.is_empty() == observed.is_identity()
+
   benes.compile(observed.inverse())
 }
 
