@@ -1,14 +1,14 @@
 // Answers each line that has a wiring with a line of its swaps.
+import ./benes { stage_count }
 import ./hex
 import ./looping { Moves, Stages }
-import ./network { stage_count }
 import ./page { BadInput, Page }
 import ./permutation { Permutation }
 import ./rows
 import ./wiring
 import ./wiring_group { Group, capacity }
 
-const swap_patterns = network.distances.map(distance => "{distance}:0x################ ")
+const swap_patterns = benes.distances.map(distance => "{distance}:0x################ ")
 const swap_forms = swap_patterns.map(pattern => hex.Form.of(pattern, 0, 0))
 
 // A line with no idle stage, in four rows.

@@ -10,9 +10,25 @@ import ./delta { Distance, Swap, destination, lower_bits, partner }
 import ./permutation { Permutation }
 import ./word { Position, bit_at, only_bit }
 
+pub const stage_count = 11
+pub const distances: [Distance; stage_count] = [32, 16, 8, 4, 2, 1, 2, 4, 8, 16, 32]
+
+// How far into the network the swaps reach, if each takes the next stage that has its distance.
+// It's more than `stage_count` if they aren't in the order of the stages.
+pub spec fn stages_needed(swaps: [Swap]) -> Int {
+  claim result >= 0
+
+  last = swaps.last() else return 0
+  from = stages_needed(swaps[..swaps.size - 1])
+  inward = depth_of(last.distance)
+  outward = stage_count - 1 - inward
+  if from <= inward { inward + 1 } else if from <= outward { outward + 1 } else { stage_count + 1 }
+}
+
 // Returns the swaps that make the permutation, in the order in which to apply them.
 pub fn compile(permutation: Permutation) -> List<Swap> {
   claim result.size <= 11
+  claim stages_needed(result) <= stage_count
   claim every stage in result { stage.mask != 0 }
   claim result.is_empty() == permutation.is_identity()
   claim every p: Position { destination(result, p) == permutation.targets[p] }
@@ -33,7 +49,11 @@ pub fn compile(permutation: Permutation) -> List<Swap> {
 fn route(permutation: Permutation, distance: Distance, edit swaps: List<Swap>) {
   proved require stays_within(permutation, 2 * distance)
   decreases distance
-  claim swaps.size <= old swaps.size + stage_count(distance)
+  claim swaps.size <= old swaps.size + stage_count - 2 * depth_of(distance)
+  claim if stages_needed(old swaps) <= depth_of(distance) {
+    stages_needed(swaps) <= stage_count - depth_of(distance)
+  }
+
   claim if none_idle(old swaps) { none_idle(swaps) }
   claim if permutation.is_identity() { swaps.size == old swaps.size }
   claim every p: Position {
@@ -58,7 +78,7 @@ fn route(permutation: Permutation, distance: Distance, edit swaps: List<Swap>) {
 }
 
 fn add_unless_idle(stage: Swap, edit swaps: List<Swap>) {
-  claim swaps.size == old swaps.size + Int(stage.mask != 0)
+  claim swaps == if stage.mask != 0 { old swaps + [stage] } else { old swaps }
   claim if none_idle(old swaps) { none_idle(swaps) }
   claim every p: Position {
     destination(swaps, p) == stage.move(destination(old swaps, p))
@@ -70,6 +90,7 @@ fn add_unless_idle(stage: Swap, edit swaps: List<Swap>) {
 // By now, each bit is either at its target or next to it.
 fn middle_stage(permutation: Permutation) -> Swap {
   proved require stays_within(permutation, 2)
+  claim result.distance == 1
   claim every p: Position { result.move(p) == permutation.targets[p] }
   claim if permutation.is_identity() { result.mask == 0 }
 
@@ -95,6 +116,7 @@ fn exchanging(marks: u64, distance: Distance) -> Swap {
 // Returns the stage that takes the bits there, and the one that takes them on to their targets.
 fn outer_stages(permutation: Permutation, distance: Distance) -> (Swap, Swap) {
   proved require stays_within(permutation, 2 * distance)
+  claim result.0.distance == distance and result.1.distance == distance
   claim every p: Position {
     same_block(result.0.move(p), result.1.move(permutation.targets[p]), distance)
   }

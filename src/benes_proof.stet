@@ -1,14 +1,15 @@
 // The terms and lemmas that the routing's claims use. None of this runs.
 part of benes
 
-spec fn stage_count(distance: Distance) -> Int {
+// How many stages come before the first that has this distance.
+pub spec fn depth_of(distance: Distance) -> Int {
   match distance {
-    1 => 1
-    2 => 3
-    4 => 5
-    8 => 7
-    16 => 9
-    else => 11
+    32 => 0
+    16 => 1
+    8 => 2
+    4 => 3
+    2 => 4
+    else => 5
   }
 }
 

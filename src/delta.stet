@@ -67,3 +67,23 @@ pub fn apply_all(swaps: [Swap], word: u64) -> u64 {
 
   moved
 }
+
+// Every position is some bit's destination.
+pub spec fn origin(swaps: [Swap], position: Position) -> Position {
+  claim destination(swaps, result) == position by {
+    if swaps.last() is some(last) { moves_back(last, position) }
+  }
+
+  last = swaps.last() else return position
+  origin(swaps[..swaps.size - 1], last.move(position))
+}
+
+pub proof fn same_destinations(a: [Swap], b: [Swap], word: u64) {
+  require every p: Position { destination(a, p) == destination(b, p) }
+  claim apply_all(a, word) == apply_all(b, word)
+
+  (by_a, by_b) = (apply_all(a, word), apply_all(b, word))
+  prove every i in 0..64 { bit_at(by_a, i) == bit_at(by_b, i) } by {
+    prove bit_at(by_a, i) == bit_at(word, origin(a, Position(i)))
+  }
+}

@@ -4,9 +4,8 @@
 // all 64 bits walk at once, in strides that double, and each remembers the lowest bit that it has
 // met. Two partners meet alternate bits of their loop, so the one that met the lower goes low.
 import masks
-import ./benes
+import ./benes { stage_count }
 import ./delta { Distance, lower_bits }
-import ./network { stage_count }
 import ./permutation { Permutation }
 import ./rows { Row, look_up }
 import ./word { Position }
@@ -23,7 +22,7 @@ const positions: Row = rows.made_by(k => u8(k))
 spec fn is_routed(moves: Moves, stages: Stages) -> Bool {
   plain = Permutation.of(moves.targets.filter_map(target => Position.of(target))) else return true
   if any k in 0..64 { moves.sources[k] != plain.sources[k] } { return true }
-  all_stages = List.filled_by(stage_count, i => (stages.load_le64(8 * i), network.distances[i]))
+  all_stages = List.filled_by(stage_count, i => (stages.load_le64(8 * i), benes.distances[i]))
   all_stages.filter(stage => stage.0 != 0)
     == benes.compile(plain).map(step => (step.mask, step.distance))
 }

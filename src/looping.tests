@@ -1,4 +1,3 @@
-import ./benes
 import ./delta { Swap }
 import ./permutation { Permutation }
 import ./samples { made_by, scrambled }
@@ -13,7 +12,7 @@ fn check(permutations: [Permutation]) {
   route_each(edit moves, edit routed)
   for i, stages in routed {
     swaps = List.filled_by(stage_count, stage => {
-      Swap { mask: stages.load_le64(8 * stage), distance: network.distances[stage] }
+      Swap { mask: stages.load_le64(8 * stage), distance: benes.distances[stage] }
     })
 
     expect swaps.filter(step => step.mask != 0) == benes.compile(permutations[i])

@@ -3,11 +3,10 @@
 // Sixteen frames make two rows, one of their low halves and one of their high halves. A stage at
 // distance 32, 16 or 8 then only chooses bits from two rows. The five stages between those never
 // take a bit out of its byte, so they're done together, by looking up each nibble in a table.
-import ./delta { Distance, Swap }
+import ./benes { distances, stage_count, stages_needed }
+import ./delta { Swap, destination }
+import ./word { Position }
 import ./rows { Row, exchange, look_up, nibbles_down, select }
-
-pub const stage_count = 11
-pub const distances: [Distance; stage_count] = [32, 16, 8, 4, 2, 1, 2, 4, 8, 16, 32]
 
 const block_bytes = 128
 
@@ -30,15 +29,64 @@ type Half {
 
 // The swaps have to be in the order of the stages, as `benes.compile` gives them.
 pub fn Network.of(swaps: [Swap]) -> Network {
+  proved require stages_needed(swaps) <= stage_count
+  claim every frame: u64 { result.applied_to(frame) == delta.apply_all(swaps, frame) } by {
+    delta.same_destinations(result.stages, swaps, frame)
+  }
+
+  stages = in_stages(swaps)
+  Network { stages, layout: Layout.of(stages) }
+}
+
+pub spec fn Network.applied_to(self, frame: u64) -> u64 { delta.apply_all(@stages, frame) }
+
+// Gives each swap the next stage that has its distance, and leaves the others idle.
+fn in_stages(swaps: [Swap]) -> [Swap; stage_count] {
+  proved require stages_needed(swaps) <= stage_count
+  claim every i in 0..stage_count { result[i].distance == distances[i] }
+  claim every p: Position { destination(result, p) == destination(swaps, p) }
+  claim never panics
+
   var stages = [Swap { mask: 0, distance: 1 }; stage_count], next = 0
   for i, distance in distances { stages[i] = Swap { mask: 0, distance } }
-  for step in swaps {
+  for done, step in swaps {
+    invariant next == stages_needed(swaps[..done]) and next <= stage_count
+    invariant every i in 0..stage_count { stages[i].distance == distances[i] }
+    invariant every i in next..stage_count { stages[i].mask == 0 }
+    invariant every p: Position {
+      destination(stages[..next], p) == destination(swaps[..done], p)
+    }
+
+    proof start_needs_no_more(swaps, done + 1)
+    spec from = next
     next += distances[next..].find(step.distance) else panic("the swaps aren't a network's")
+    proof idle_stages_move_nothing(stages, from, next)
+    spec before = stages[..next]
     stages[next] = step
+    prove stages[..next + 1] == before + [step]
     next += 1
   }
 
-  Network { stages, layout: Layout.of(stages) }
+  proof idle_stages_move_nothing(stages, next, stage_count)
+  stages
+}
+
+proof fn start_needs_no_more(swaps: [Swap], count: Int) {
+  require 0 <= count <= swaps.size, stages_needed(swaps) <= stage_count
+  decreases swaps.size
+  claim stages_needed(swaps[..count]) <= stage_count
+
+  if count < swaps.size { start_needs_no_more(swaps[..swaps.size - 1], count) }
+}
+
+proof fn idle_stages_move_nothing(stages: [Swap], from: Int, to: Int) {
+  require 0 <= from <= to <= stages.size, every i in from..to { stages[i].mask == 0 }
+  decreases to
+  claim every p: Position {
+    destination(stages[..to], p) == destination(stages[..from], p)
+  }
+
+  if from < to { idle_stages_move_nothing(stages, from, to - 1) }
 }
 
 fn Layout.of(stages: [Swap; stage_count]) -> Layout {
@@ -80,7 +128,7 @@ fn tabulate(inner: [Swap], start: Int, nibble_start: Int) -> Row {
 pub fn Network.apply_to_each(self, edit frames: [u8]) {
   require frames.size % 8 == 0
   tested claim every i in 0..frames.size / 8 {
-    frames.load_le64(8 * i) == delta.apply_all(@stages, (old frames).load_le64(8 * i))
+    frames.load_le64(8 * i) == @applied_to((old frames).load_le64(8 * i))
   }
 
   whole = frames.size - frames.size % block_bytes

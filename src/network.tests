@@ -1,4 +1,3 @@
-import ./benes
 import ./samples { scrambled }
 
 fn check(swaps: [Swap], start: u64, count: Size) {

@@ -19,6 +19,7 @@ pub fn correction(observed: Permutation) -> List<Swap> {
 
   claim result.size <= 11 and every step in result { step.mask != 0 }
   claim result.is_empty() == observed.is_identity()
+  claim benes.stages_needed(result) <= benes.stage_count
 
   benes.compile(observed.inverse())
 }
