@@ -46,14 +46,21 @@ pub spec fn destination(swaps: [Swap], position: Position) -> Position {
   last.move(destination(swaps[..swaps.size - 1], position))
 }
 
+pub spec fn in_turn(swaps: [Swap], word: u64) -> u64 {
+  last = swaps.last() else return word
+  last.apply(in_turn(swaps[..swaps.size - 1], word))
+}
+
 // Applies the swaps from first to last.
 pub fn apply_all(swaps: [Swap], word: u64) -> u64 {
+  claim result == in_turn(swaps, word)
   claim every i in 0..64 {
     bit_at(result, destination(swaps, Position(i))) == bit_at(word, i)
   }
 
   var moved = word
   for done, step in swaps {
+    invariant moved == in_turn(swaps[..done], word)
     invariant every i in 0..64 {
       bit_at(moved, destination(swaps[..done], Position(i))) == bit_at(word, i)
     }

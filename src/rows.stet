@@ -3,6 +3,8 @@
 pub type Row = [u8; 64]
 
 pub inline fn made_by(byte: fn(Int) -> u8) -> Row {
+  claim every k in 0..64 { result[k] == byte(k) }
+
   var row: Row = [0; 64]
   for k in 0..64 { row[k] = byte(k) }
   row
@@ -16,12 +18,17 @@ pub inline fn load(bytes: [u8], at: Int) -> Row {
 
 pub inline fn store(edit bytes: [u8], at: Int, row: Row) {
   require 0 <= at <= bytes.size - 64
+  claim every k in 0..bytes.size {
+    bytes[k] == if at <= k < at + 64 { row[k - at] } else { (old bytes)[k] }
+  }
 
   for k in 0..64 { bytes[at + k] = row[k] }
 }
 
 // Eight copies of a word, each with its lowest byte first.
 pub inline fn of_word(word: u64) -> Row {
+  claim every k in 0..64 { result[k] == byte_of(word, k % 8) }
+
   var row: Row = [0; 64]
   for k in 0..8 { row.store_le64(8 * k, word) }
   row
@@ -41,6 +48,8 @@ pub inline fn select(mask: Row, ones: Row, zeros: Row) -> Row {
 // Moves each byte's high nibble to its low one, and leaves rubbish in the high one. No instruction
 // shifts single bytes, so clearing that would take a second one.
 pub inline fn nibbles_down(row: Row) -> Row {
+  claim every k in 0..64 { result[k] & 15 == row[k] >> 4 }
+
   var shifted: Row = [0; 64]
   for k in 0..8 { shifted.store_le64(8 * k, row.load_le64(8 * k) >> 4) }
   shifted
