@@ -25,10 +25,18 @@ pub spec fn stages_needed(swaps: [Swap]) -> Int {
   if from <= inward { inward + 1 } else if from <= outward { outward + 1 } else { stage_count + 1 }
 }
 
+// The permutation's stages, including the idle ones.
+pub spec fn all_stages(permutation: Permutation) -> List<Swap> {
+  range_list(0, stage_count).map(i => stage(permutation, i))
+}
+
+pub spec fn busy(stages: [Swap]) -> List<Swap> { stages.filter(step => step.mask != 0) }
+
 // Returns the swaps that make the permutation, in the order in which to apply them.
 pub fn compile(permutation: Permutation) -> List<Swap> {
   claim result.size <= 11
   claim stages_needed(result) <= stage_count
+  claim result == busy(all_stages(permutation)) by { stages_from_outside_in(permutation, 0) }
   claim every stage in result { stage.mask != 0 }
   claim result.is_empty() == permutation.is_identity()
   claim every p: Position { destination(result, p) == permutation.targets[p] }
@@ -54,6 +62,7 @@ fn route(permutation: Permutation, distance: Distance, edit swaps: List<Swap>) {
     stages_needed(swaps) <= stage_count - depth_of(distance)
   }
 
+  claim swaps == old swaps + busy(stages_within(permutation, distance))
   claim if none_idle(old swaps) { none_idle(swaps) }
   claim if permutation.is_identity() { swaps.size == old swaps.size }
   claim every p: Position {
@@ -90,6 +99,7 @@ fn add_unless_idle(stage: Swap, edit swaps: List<Swap>) {
 // By now, each bit is either at its target or next to it.
 fn middle_stage(permutation: Permutation) -> Swap {
   proved require stays_within(permutation, 2)
+  claim never panics
   claim result.distance == 1
   claim every p: Position { result.move(p) == permutation.targets[p] }
   claim if permutation.is_identity() { result.mask == 0 }
@@ -116,7 +126,10 @@ fn exchanging(marks: u64, distance: Distance) -> Swap {
 // Returns the stage that takes the bits there, and the one that takes them on to their targets.
 fn outer_stages(permutation: Permutation, distance: Distance) -> (Swap, Swap) {
   proved require stays_within(permutation, 2 * distance)
-  claim result.0.distance == distance and result.1.distance == distance
+  claim never panics
+  claim terminates
+  claim result.0 == exchanging(choose_halves(permutation, distance).upper_starts, distance)
+  claim result.1 == exchanging(choose_halves(permutation, distance).upper_ends, distance)
   claim every p: Position {
     same_block(result.0.move(p), result.1.move(permutation.targets[p]), distance)
   }
@@ -137,6 +150,8 @@ fn outer_stages(permutation: Permutation, distance: Distance) -> (Swap, Swap) {
 }
 
 fn choose_halves(permutation: Permutation, distance: Distance) -> Halves {
+  claim never panics
+  claim terminates
   claim result.undecided == 0 and result.is_consistent(permutation, distance)
   claim sends_lowest_low(result.upper_starts, permutation, distance)
 
@@ -206,6 +221,6 @@ inline fn Halves.split(edit self, permutation: Permutation, lower: Position, upp
 }
 
 // Returns the bit that ends as a pair with this one.
-inline fn end_partner(permutation: Permutation, distance: Distance, p: Position) -> Position {
+pub inline fn end_partner(permutation: Permutation, distance: Distance, p: Position) -> Position {
   permutation.sources[partner(permutation.targets[p], distance)]
 }

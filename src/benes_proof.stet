@@ -18,9 +18,9 @@ spec fn none_idle(swaps: [Swap]) -> Bool {
 }
 
 // A block's size is a power of two, and it starts at a multiple of that.
-spec fn same_block(a: Position, b: Position, size: Int) -> Bool { (a ^ b) < size }
+pub spec fn same_block(a: Position, b: Position, size: Int) -> Bool { (a ^ b) < size }
 
-spec fn stays_within(permutation: Permutation, block_size: Int) -> Bool {
+pub spec fn stays_within(permutation: Permutation, block_size: Int) -> Bool {
   every p: Position { same_block(p, permutation.targets[p], block_size) }
 }
 
@@ -95,7 +95,7 @@ spec fn Halves.is_open_loop(
 }
 
 // With each bit that it has, the set has both of that bit's partners.
-spec fn is_whole_loops(set: u64, permutation: Permutation, distance: Distance) -> Bool {
+pub spec fn is_whole_loops(set: u64, permutation: Permutation, distance: Distance) -> Bool {
   every p: Position {
     bit_at(set, partner(p, distance)) == bit_at(set, p)
       and bit_at(set, end_partner(permutation, distance, p)) == bit_at(set, p)
@@ -103,7 +103,7 @@ spec fn is_whole_loops(set: u64, permutation: Permutation, distance: Distance) -
 }
 
 // A loop can be split in two ways. This picks one: its lowest bit takes the lower half.
-spec fn sends_lowest_low(upper: u64, permutation: Permutation, distance: Distance) -> Bool {
+pub spec fn sends_lowest_low(upper: u64, permutation: Permutation, distance: Distance) -> Bool {
   every loops: u64 {
     if loops != 0 and is_whole_loops(loops, permutation, distance) {
       not bit_at(upper, loops.trailing_zeros())
@@ -135,7 +135,7 @@ proof fn nothing_crosses(halves: Halves, permutation: Permutation, distance: Dis
   prove every i in 0..64 { not bit_at(halves.upper_ends & lower_bits(distance), i) }
 }
 
-proof fn partners_are_mutual(permutation: Permutation, distance: Distance) {
+pub proof fn partners_are_mutual(permutation: Permutation, distance: Distance) {
   claim every p: Position {
     partner(p, distance) != p and partner(partner(p, distance), distance) == p
   }
@@ -172,7 +172,7 @@ proof fn meets_in_one_half(
   halves_are_blocks(p, end, distance, bit_at(halves.upper_starts, p))
 }
 
-spec fn in_half(p: Position, distance: Distance, is_upper: Bool) -> Position {
+pub spec fn in_half(p: Position, distance: Distance, is_upper: Bool) -> Position {
   if is_upper { p | u8(distance) } else { p & ~u8(distance) }
 }
 
@@ -203,4 +203,163 @@ proof fn same_moves_give_same_word(swaps: [Swap], permutation: Permutation, bits
   swapped = delta.apply_all(swaps, bits)
   moved = permutation.apply(bits)
   prove every i in 0..64 { bit_at(swapped, i) == bit_at(moved, i) }
+}
+
+// The rest says exactly which stages the routing gives, for another routing to be compared with.
+
+spec fn inner_part(permutation: Permutation, distance: Distance) -> Permutation {
+  require distance > 1, stays_within(permutation, 2 * distance)
+  claim stays_within(result, distance) by {
+    first = outer_stages(permutation, distance).0
+    prove every p: Position { first.move(first.move(p)) == p } by { delta.moves_back(first, p) }
+  }
+
+  (first, last) = outer_stages(permutation, distance)
+  permutation.between(first, last)
+}
+
+// What's left to do inside the outermost `depth` stages of each side.
+pub spec fn inside(whole: Permutation, depth: Int) -> Permutation {
+  require 0 <= depth <= 5
+  decreases depth
+  claim stays_within(result, 2 * distances[depth])
+
+  if depth == 0 { return whole }
+  inner_part(inside(whole, depth - 1), distances[depth - 1])
+}
+
+pub spec fn stage(whole: Permutation, i: Int) -> Swap {
+  opaque
+
+  require 0 <= i < stage_count
+  claim result.distance == distances[i]
+
+  if i < 5 { return outer_stages(inside(whole, i), distances[i]).0 }
+  if i > 5 { return outer_stages(inside(whole, 10 - i), distances[i]).1 }
+  middle_stage(inside(whole, 5))
+}
+
+// The same stages, in the way that `route` finds them.
+spec fn stages_within(permutation: Permutation, distance: Distance) -> List<Swap> {
+  require stays_within(permutation, 2 * distance)
+  decreases distance
+
+  if distance == 1 { return [middle_stage(permutation)] }
+  (first, last) = outer_stages(permutation, distance)
+  [first] + stages_within(inner_part(permutation, distance), distance / 2) + [last]
+}
+
+proof fn stages_from_outside_in(whole: Permutation, depth: Int) {
+  require 0 <= depth <= 5
+  decreases 5 - depth
+  claim stages_within(inside(whole, depth), distances[depth])
+    == all_stages(whole)[depth..stage_count - depth]
+
+  unfold stage(whole, depth)
+  unfold stage(whole, 10 - depth)
+  if depth < 5 {
+    stages_from_outside_in(whole, depth + 1)
+    prove distances[depth + 1] == distances[depth] / 2 and distances[10 - depth] == distances[depth]
+    all = all_stages(whole)
+    prove all[depth..stage_count - depth]
+      == [all[depth]] + all[depth + 1..10 - depth] + [all[10 - depth]]
+  }
+}
+
+// Exactly one bit of each pair takes the upper half, both where they start and where they end.
+pub spec fn is_split(upper: u64, permutation: Permutation, distance: Distance) -> Bool {
+  every p: Position {
+    bit_at(upper, partner(p, distance)) != bit_at(upper, p)
+      and bit_at(upper, end_partner(permutation, distance, p)) != bit_at(upper, p)
+  }
+}
+
+pub spec fn a_split(permutation: Permutation, distance: Distance) -> u64 {
+  opaque
+
+  claim is_split(result, permutation, distance)
+
+  choose_halves(permutation, distance).upper_starts
+}
+
+// Two splits differ in whole loops, and the lowest bit of those can't take the lower half in both.
+proof fn only_one_split(a: u64, b: u64, permutation: Permutation, distance: Distance) {
+  require is_split(a, permutation, distance), sends_lowest_low(a, permutation, distance)
+  require is_split(b, permutation, distance), sends_lowest_low(b, permutation, distance)
+  claim a == b
+
+  prove every p: Position { bit_at(a ^ b, p) == (bit_at(a, p) != bit_at(b, p)) }
+  prove is_whole_loops(a ^ b, permutation, distance)
+
+  if a != b { prove bit_at(a ^ b, (a ^ b).trailing_zeros()) }
+}
+
+pub proof fn split_gives_stages(
+  whole: Permutation,
+  depth: Int,
+  upper_starts: u64,
+  upper_ends: u64,
+) {
+  require 0 <= depth < 5
+
+  spec left = inside(whole, depth)
+  spec distance = distances[depth]
+
+  require is_split(upper_starts, left, distance), sends_lowest_low(upper_starts, left, distance)
+  require every p: Position {
+    bit_at(upper_ends, p) == bit_at(upper_starts, left.sources[p])
+  }
+
+  spec first = stage(whole, depth)
+  spec last = stage(whole, 10 - depth)
+  claim first.mask == upper_starts & lower_bits(distance)
+  claim last.mask == upper_ends & lower_bits(distance)
+  claim inside(whole, depth + 1) == left.between(first, last)
+  claim every p: Position {
+    first.move(p) == in_half(p, distance, bit_at(upper_starts, p))
+  }
+
+  claim every p: Position { last.move(p) == in_half(p, distance, bit_at(upper_ends, p)) }
+
+  halves = choose_halves(left, distance)
+  prove is_split(halves.upper_starts, left, distance)
+  only_one_split(upper_starts, halves.upper_starts, left, distance)
+  prove every i in 0..64 { bit_at(upper_ends, i) == bit_at(halves.upper_ends, i) } by {
+    prove left.targets[left.sources[i]] == i
+  }
+
+  prove upper_ends == halves.upper_ends
+  prove distances[10 - depth] == distance
+  unfold stage(whole, depth)
+  unfold stage(whole, 10 - depth)
+  prove first == exchanging(upper_starts, distance) and last == exchanging(upper_ends, distance)
+  prove every p: Position {
+    first.move(p) == in_half(p, distance, bit_at(upper_starts, p))
+  } by {
+    marked_bit_goes_up(upper_starts, distance, p)
+  }
+
+  prove every p: Position { last.move(p) == in_half(p, distance, bit_at(upper_ends, p)) } by {
+    prove end_partner(left, distance, left.sources[p]) == left.sources[partner(p, distance)]
+    marked_bit_goes_up(upper_ends, distance, p)
+  }
+}
+
+pub proof fn misplaced_give_middle(whole: Permutation, misplaced: u64) {
+  require every p: Position { bit_at(misplaced, p) == (inside(whole, 5).targets[p] != p) }
+  claim stage(whole, 5).mask == misplaced & lower_bits(1)
+
+  unfold stage(whole, 5)
+  middle = middle_stage(inside(whole, 5))
+  prove every i in 0..64 {
+    bit_at(middle.mask, i) == bit_at(misplaced & lower_bits(1), i)
+  } by {
+    prove middle.move(Position(i)) == inside(whole, 5).targets[i]
+    moves_if_marked(middle, misplaced, Position(i))
+  }
+}
+
+proof fn moves_if_marked(middle: Swap, marks: u64, p: Position) {
+  require middle.distance == 1, bit_at(marks, p) == (middle.move(p) != p)
+  claim bit_at(middle.mask, p) == bit_at(marks & lower_bits(1), p)
 }
