@@ -38,7 +38,8 @@ pub fn compile_lines(edit page: Page) -> Int {
     page.skip(read.size)
     line_number += read.lines
 
-    looping.route_each(edit corrections[..count], edit routed[..count])
+    spec inverses = range_list(0, count).map(i => (group.wiring(i) else never).inverse())
+    looping.route_each(edit corrections[..count], edit routed[..count], proof_only(inverses))
     page.write(count * full_line.size + 64, (edit room) => write_lines(routed[..count], edit room))
     if fault is some(bad) { fail bad }
   }

@@ -9,7 +9,7 @@ fn check(permutations: [Permutation]) {
   })
 
   var routed = List<Stages>.filled(moves.size, [0xff; 8 * stage_count])
-  route_each(edit moves, edit routed)
+  route_each(edit moves, edit routed, proof_only(permutations))
   for i, stages in routed {
     swaps = List.filled_by(stage_count, stage => {
       Swap { mask: stages.load_le64(8 * stage), distance: benes.distances[stage] }

@@ -14,6 +14,8 @@ pub fn Permutation.of(listed: [Position]) -> Permutation? {
     every i in 0..64 { made.targets[i] == listed[i] }
   }
 
+  claim never panics
+
   if listed.size != 64 { return none }
   var targets: [Position; 64] = [0; 64], sources: [Position; 64] = [0; 64]
   for i in 0..64 {
@@ -34,7 +36,7 @@ pub fn Permutation.of(listed: [Position]) -> Permutation? {
   Permutation { targets, sources }
 }
 
-spec fn has_no_repeat(listed: [Position]) -> Bool {
+pub spec fn has_no_repeat(listed: [Position]) -> Bool {
   every i in 0..listed.size {
     every j in 0..i { listed[i] != listed[j] }
   }
@@ -44,6 +46,14 @@ spec fn has_no_gap(listed: [Position]) -> Bool {
   every position in 0..64 {
     any i in 0..listed.size { listed[i] == position }
   }
+}
+
+// 64 different lamps leave none out.
+pub proof fn no_repeat_leaves_no_gap(listed: [Position]) {
+  require listed.size == 64, has_no_repeat(listed)
+  claim has_no_gap(listed)
+
+  pigeonhole_in_range(listed, position => position, 0, 64)
 }
 
 pub spec fn Permutation.is_identity(self) -> Bool {
@@ -64,6 +74,7 @@ pub fn Permutation.inverse(self) -> Permutation {
 pub fn Permutation.between(self, first: Swap, last: Swap) -> Permutation {
   claim every i in 0..64 {
     result.targets[i] == last.move(@targets[first.move(Position(i))])
+      and result.sources[i] == first.move(@sources[last.move(Position(i))])
   }
 
   var targets: [Position; 64] = [0; 64], sources: [Position; 64] = [0; 64]

@@ -2,11 +2,13 @@
 //
 // Each step is done for the whole group before the next, because a row that's loaded just after it
 // was stored in small parts has to wait for them.
+part wiring_group_proof
+
 import masks
 import ./looping { Moves }
 import ./permutation { Permutation }
 import ./rows { Row }
-import ./word { Position }
+import ./word { Position, bit_at }
 
 pub const capacity = 16
 
@@ -23,6 +25,13 @@ pub type Group {
 type Listed {
   slots: [u8; 32 * most_blocks] = [0; 32 * most_blocks],
   places: [u8; 32 * most_blocks + 8] = [0; 32 * most_blocks + 8],
+}
+
+// The nth list's wiring, or none if the plain `Permutation.of` refuses it.
+pub spec fn Group.wiring(self, n: Int) -> Permutation? {
+  require 0 <= n < capacity
+
+  wiring_of(@lists[n].numbers())
 }
 
 pub fn Group.new() -> Group { Group {} }
@@ -132,13 +141,39 @@ inline fn Listed.add_places(edit self, block: Int, starts: u64, found_before: Si
 // Writes each wiring's correction, which is its inverse. Returns the number of wirings before the
 // first that doesn't have each lamp once.
 pub fn Group.invert(edit self, edit corrections: [Moves; capacity]) -> Size {
+  claim result <= @count and @count == old @count and @lists == old @lists
+  claim every i in 0..result {
+    @wiring(i) is some(observed) and corrections[i].are(observed.inverse())
+  }
+
+  claim result == @count or @wiring(result) is none
+  claim never panics
+
   @gather_lamps(edit corrections)
   @scatter_bits(edit corrections)
-  count_inverses(corrections[..@count])
+  count = count_inverses(corrections[..@count])
+  prove every i in 0..count {
+    @wiring(i) is some(observed) and corrections[i].are(observed.inverse())
+  } by {
+    found_again_is_inverse(corrections[i])
+  }
+
+  proof if count < @count { wiring_is_found_again(corrections[count]) }
+  count
 }
 
 simd fn Group.gather_lamps(edit self, edit corrections: [Moves; capacity]) {
+  claim @count == old @count and @lists == old @lists
+  claim every i in 0..@count {
+    corrections[i].sources == @lists[i].numbers() and is_masked(@in_cube[i], corrections[i].sources)
+  }
+
   for i in 0..@count {
+    invariant every j in 0..i {
+      corrections[j].sources == @lists[j].numbers()
+        and is_masked(@in_cube[j], corrections[j].sources)
+    }
+
     lamps = @lists[i].numbers()
     corrections[i].sources = lamps
     for k in 0..64 { @in_cube[i][k] = lamps[k] & 63 }
@@ -146,24 +181,55 @@ simd fn Group.gather_lamps(edit self, edit corrections: [Moves; capacity]) {
 }
 
 simd fn Group.scatter_bits(self, edit corrections: [Moves; capacity]) {
+  proved require every i in 0..@count { is_masked(@in_cube[i], corrections[i].sources) }
+  claim every i in 0..@count {
+    corrections[i].sources == (old corrections)[i].sources and is_scattered(corrections[i])
+  }
+
   for i in 0..@count {
-    edit bits = corrections[i].targets
-    for bit in 0..64 { bits[@in_cube[i][bit]] = u8(bit) }
+    invariant every j in 0..@count { corrections[j].sources == (old corrections)[j].sources }
+    invariant every j in 0..i { is_scattered(corrections[j]) }
+
+    scatter(@in_cube[i], edit corrections[i].targets)
+  }
+}
+
+inline fn scatter(lamps: [Position; 64], edit bits: Row) {
+  claim every k in 0..64 { bits[lamps[k]] < 64 and lamps[bits[lamps[k]]] == lamps[k] }
+
+  for bit in 0..64 {
+    invariant every k in 0..bit { bits[lamps[k]] < 64 and lamps[bits[lamps[k]]] == lamps[k] }
+
+    bits[lamps[bit]] = u8(bit)
   }
 }
 
 // Of two bits with the same lamp, only one is found again from it.
 simd fn count_inverses(corrections: [Moves]) -> Size {
+  claim result <= corrections.size and every i in 0..result { is_found_again(corrections[i]) }
+  claim result == corrections.size or not is_found_again(corrections[result])
+
   for i in 0..corrections.size {
+    invariant every j in 0..i { is_found_again(corrections[j]) }
+
     (lamps, bits) = (copy corrections[i].sources, copy corrections[i].targets)
     found = rows.look_up(bits, lamps)
-    if masks.bitmask_x64(k => (found[k] ^ u8(k)) | (lamps[k] & 0xc0) != 0) != 0 { return i }
+    faults = masks.bitmask_x64(k => (found[k] ^ u8(k)) | (lamps[k] & 0xc0) != 0)
+    prove every k in 0..64 {
+      bit_at(faults, k) == not (lamps[k] < 64 and bits[lamps[k]] == k)
+    }
+
+    prove faults == 0 or bit_at(faults, faults.trailing_zeros())
+    if faults != 0 { return i }
   }
 
   corrections.size
 }
 
 inline fn Listed.numbers(self) -> Row {
+  claim every k in 0..64 { result[k] == @slots[@places[k] & 127] }
+  claim never panics
+
   places = rows.load(@places, 0)
   front = rows.look_up(rows.load(@slots, 0), places)
   back = rows.look_up(rows.load(@slots, 64), places)
