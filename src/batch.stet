@@ -1,14 +1,18 @@
 // Answers each line that has a wiring with a line of its swaps.
-import ./benes { stage_count }
+part batch_proof
+
+import ./benes { distances, stage_count }
+import ./delta { Distance, Swap }
 import ./hex
 import ./looping { Moves, Stages }
 import ./page { BadInput, Page }
 import ./permutation { Permutation }
-import ./rows
+import ./rows { Row }
 import ./wiring
 import ./wiring_group { Group, capacity }
+import ./word
 
-const swap_patterns = benes.distances.map(distance => "{distance}:0x################ ")
+const swap_patterns = distances.map(distance => "{distance}:0x################ ")
 const swap_forms = swap_patterns.map(pattern => hex.Form.of(pattern, 0, 0))
 
 // A line with no idle stage, in four rows.
@@ -20,6 +24,28 @@ const full_line_forms = [
   hex.Form.of(full_line, 128, first_word: 3),
   hex.Form.of(full_line, 192, first_word: 3),
 ]
+
+// How swaps are printed. The newline takes the place of the last one's space.
+pub spec fn as_line(swaps: [Swap]) -> [u8] {
+  ended(swaps.flat_map(step => term(step.distance, step.mask)))
+}
+
+spec fn term(distance: Distance, mask: u64) -> [u8] {
+  label(distance) + word.spelled(mask) + " ".bytes
+}
+
+spec fn label(distance: Distance) -> [u8] {
+  match distance {
+    1 => "1:".bytes
+    2 => "2:".bytes
+    4 => "4:".bytes
+    8 => "8:".bytes
+    16 => "16:".bytes
+    else => "32:".bytes
+  }
+}
+
+spec fn ended(terms: [u8]) -> [u8] { terms[..max(terms.size - 1, 0)] + "\n".bytes }
 
 // Returns the number of lines.
 pub fn compile_lines(edit page: Page) -> Int {
@@ -87,35 +113,71 @@ fn first_fault(text: [u8], lines_before: Int) -> BadInput {
 
 // Returns the size of the lines. Rows are stored whole, so the room has to be a row longer.
 simd fn write_lines(routed: [Stages], edit room: [u8]) -> Int {
+  proved require room.size >= routed.size * full_line.size + 64
+  claim 0 <= result <= room.size and room[..result] == routed.flat_map(stages => line_of(stages))
+  claim never panics
+
   var size: Size = 0
-  for stages in routed {
-    (front, back) = (rows.load(stages, 0), rows.load(stages, 8 * 3))
-    var idle: u8 = 0
-    for k in 0..8 {
-      idle |= if front.load_le64(8 * k) == 0 or back.load_le64(8 * k) == 0 { u8(1) << k } else { 0 }
-    }
+  for done, stages in routed {
+    invariant size <= done * full_line.size
+    invariant room[..size] == routed[..done].flat_map(each_one => line_of(each_one))
 
-    edit line = room[size..size + 256]
-    if idle == 0 {
-      for i in 0..4 {
-        rows.store(edit line, 64 * i, full_line_forms[i].fill(if i < 2 { front } else { back }))
-      }
-
-      size += full_line.size
-    } else {
-      size += write_short_line(stages, edit room[size..])
-    }
+    spec before = room[..size]
+    size += write_line(stages, edit room[size..])
+    prove room[..size] == before + line_of(stages)
   }
 
   size
 }
 
+inline fn write_line(stages: Stages, edit room: [u8]) -> Int {
+  proved require room.size >= full_line.size + 64
+  claim 0 <= result <= full_line.size and room[..result] == line_of(stages)
+
+  (front, back) = (rows.load(stages, 0), rows.load(stages, 8 * 3))
+  prove every k in 0..8 {
+    front.load_le64(8 * k) == mask_of(stages, k) and back.load_le64(8 * k) == mask_of(stages, k + 3)
+  } by {
+    loads_same(front, 8 * k, stages, 8 * k)
+    loads_same(back, 8 * k, stages, 8 * k + 24)
+  }
+
+  var idle: u8 = 0
+  for k in 0..8 {
+    invariant if idle == 0 {
+      every j in 0..k { mask_of(stages, j) != 0 and mask_of(stages, j + 3) != 0 }
+    }
+
+    idle |= if front.load_le64(8 * k) == 0 or back.load_le64(8 * k) == 0 { u8(1) << k } else { 0 }
+  }
+
+  edit line = room[..256]
+  if idle != 0 { return write_short_line(stages, edit room) }
+  for i in 0..4 {
+    invariant every at in 0..64 * i { line[at] == full_line_byte(front, back, at) }
+
+    rows.store(edit line, 64 * i, full_line_forms[i].fill(if i < 2 { front } else { back }))
+  }
+
+  proof full_line_is_right(stages, front, back, line, stage_count)
+  full_line.size
+}
+
 // Writes every swap, but the next one overwrites one that's idle.
 inline fn write_short_line(stages: Stages, edit room: [u8]) -> Int {
+  proved require room.size >= full_line.size + 64
+  claim 0 <= result <= full_line.size and room[..result] == line_of(stages)
+
   var size = 0
   for stage in 0..stage_count {
+    invariant 0 <= size <= term_start(stage) and room[..size] == terms(stages, stage)
+
     mask = stages.load_le64(8 * stage)
-    rows.store(edit room, size, swap_forms[stage].fill(rows.of_word(mask)))
+    row = swap_forms[stage].fill(rows.of_word(mask))
+    proof swap_form_is_right(stage, mask)
+    rows.store(edit room, size, row)
+    prove room[..size] == terms(stages, stage)
+    prove room[size..size + swap_patterns[stage].size] == term(distances[stage], mask)
     size += if mask != 0 { swap_patterns[stage].size } else { 0 }
   }
 

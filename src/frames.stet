@@ -1,5 +1,7 @@
 // Corrects an animation's frames. A frame is a line of hex digits, or 8 bytes with the lowest
 // first.
+part frames_proof
+
 import masks
 import ./hex
 import ./network { Network }
@@ -16,6 +18,11 @@ const group = 8           // This many lines are read at once.
 // A batch of frames, and room for the rows that reach past its end.
 type Batch { frames: [u8; batch_frames * frame_bytes + 64], count: Size }
   where count <= batch_frames
+
+// A line for each frame.
+pub spec fn as_lines(frames: [u64]) -> [u8] {
+  frames.flat_map(frame => word.spelled(frame) + "\n".bytes)
+}
 
 pub fn correct_binary(network: Network, edit page: Page) {
   extra = page.unread().size % frame_bytes
@@ -132,13 +139,22 @@ inline fn digits_of(lines: [u8], stride: Int, first: Int) -> Row {
 // Writes what `word.literal` does for each frame, and a newline. Returns the size of it all.
 simd fn Batch.write_lines(self, edit room: [u8]) -> Int {
   require room.size >= @count * line_pattern.size + 64
+  claim 0 <= result <= room.size and room[..result] == as_lines(@listed()) by {
+    lines_by_bytes(@listed())
+  }
+
+  claim never panics
 
   for i in 0..@count by 3 {
-    rows.store(
-      edit room,
-      i * line_pattern.size,
-      three_lines.fill(rows.load(@frames, i * frame_bytes)),
-    )
+    invariant every j in 0..19 * min(i, @count) { room[j] == line_byte(@listed(), j) }
+
+    words = rows.load(@frames, i * frame_bytes)
+    rows.store(edit room, i * line_pattern.size, three_lines.fill(words))
+    prove every j in 19 * i..19 * min(i + 3, @count) { room[j] == line_byte(@listed(), j) } by {
+      k = j - 19 * i
+      three_lines_are_right(words, k)
+      loads_same(words, 8 * (k / 19), @frames, 8 * (j / 19))
+    }
   }
 
   @count * line_pattern.size

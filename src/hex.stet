@@ -1,5 +1,6 @@
 // Reads and writes the hex digits of many words at once. A word is 8 bytes, with the lowest first.
 import ./rows { Row }
+import ./word
 
 // The digits, and then the other characters that a form may have.
 const alphabet: Row = rows.load("0123456789abcdefx: \n".pad_end(64), 0)
@@ -30,7 +31,59 @@ pub fn Form.of(pattern: [u8], start: Int, first_word: Int) -> Form {
   form
 }
 
+// The form has this letter in its kth place.
+pub spec fn Form.has_letter(self, k: Int, letter: u8) -> Bool {
+  require 0 <= k < 64
+
+  @is_blank[k] == 0 and alphabet[@letters[k] & 63] == letter
+}
+
+// The form has a blank there, for one digit of the row's nth word.
+pub spec fn Form.has_blank(self, k: Int, n: Int, digit: Int) -> Bool {
+  require 0 <= k < 64
+
+  0 <= n < 8
+    and 0 <= digit < 16
+    and @is_blank[k] == 0x0f
+    and @letters[k] == 0
+    and @sources[k] == 8 * n + 7 - digit / 2
+    and @is_high[k] == if digit % 2 == 0 { 0xff } else { 0 }
+}
+
+pub proof fn letter_is_kept(form: Form, words: Row, k: Int, letter: u8) {
+  require 0 <= k < 64, form.has_letter(k, letter)
+  claim form.fill(words)[k] == letter
+}
+
+pub proof fn blank_gets_digit(form: Form, words: Row, k: Int, n: Int, digit: Int) {
+  require 0 <= k < 64, form.has_blank(k, n, digit)
+  claim form.fill(words)[k] == word.digit(words.load_le64(8 * n), digit)
+
+  loaded_word_has_bytes(words, 8 * n)
+  digit_is_nibble(words.load_le64(8 * n), digit)
+}
+
+proof fn digit_is_nibble(bits: u64, digit: Int) {
+  require 0 <= digit < 16
+
+  spec byte = byte_of(bits, 7 - digit / 2)
+  claim word.digit(bits, digit) == alphabet[if digit % 2 == 0 { byte >> 4 } else { byte & 15 }]
+
+  prove (bits >> (60 - 4 * digit)) & 15 == if digit % 2 == 0 { byte >> 4 } else { byte & 15 } by {
+    cases digit
+  }
+}
+
 pub inline fn Form.fill(self, words: Row) -> Row {
+  claim every k in 0..64 {
+    byte = words[@sources[k] & 63]
+    nibble = if @is_high[k] == 0 { byte & 15 } else { byte >> 4 }
+    (if @is_blank[k] == 0 { result[k] == alphabet[@letters[k] & 63] })
+      and (if @is_blank[k] == 0x0f and @letters[k] == 0 and @is_high[k] is 0 | 0xff {
+        result[k] == alphabet[nibble]
+      })
+  }
+
   bytes = rows.look_up(words, @sources)
   nibbles = rows.select(@is_high, rows.nibbles_down(bytes), bytes)
   rows.look_up(alphabet, rows.made_by(k => (nibbles[k] & @is_blank[k]) | @letters[k]))

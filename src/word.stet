@@ -15,8 +15,29 @@ pub inline fn only_bit(position: Int) -> u64 {
   u64(1) << position
 }
 
+// The nth of a word's 16 hex digits, from the left.
+pub spec fn digit(word: u64, n: Int) -> u8 {
+  require 0 <= n < 16
+
+  nibble = u8((word >> (60 - 4 * n)) & 15)
+  if nibble < 10 { '0' + nibble } else { 'a' + nibble - 10 }
+}
+
+pub spec fn spelled(word: u64) -> [u8] {
+  opaque
+
+  claim result.size == 18 and result[0] == '0' and result[1] == 'x'
+  claim every k in 2..18 { result[k] == digit(word, k - 2) }
+
+  "0x".bytes + range_list(0, 16).map(n => digit(word, n))
+}
+
 // Writes all 16 digits, after 0x.
-pub fn literal(word: u64) -> Text { "0x{word.hex(16)}" }
+pub fn literal(word: u64) -> Text {
+  claim result.bytes == spelled(word)
+
+  "0x{word.hex(16)}"
+}
 
 // Reads exactly 16 hex digits, so that a word that was cut short isn't taken for another. The 0x is
 // optional.

@@ -1,0 +1,153 @@
+// The terms and lemmas that a batch's claims use. None of this runs.
+part of batch
+
+spec fn mask_of(stages: Stages, stage: Int) -> u64 {
+  require 0 <= stage < stage_count
+
+  stages.load_le64(8 * stage)
+}
+
+// The terms of those of the first `count` stages that aren't idle.
+spec fn terms(stages: Stages, count: Int) -> [u8] {
+  require 0 <= count <= stage_count
+
+  if count == 0 { return [] }
+  mask = mask_of(stages, count - 1)
+  if mask == 0 {
+    terms(stages, count - 1)
+  } else {
+    terms(stages, count - 1) + term(distances[count - 1], mask)
+  }
+}
+
+spec fn line_of(stages: Stages) -> [u8] { ended(terms(stages, stage_count)) }
+
+proof fn terms_are_swaps(permutation: Permutation, stages: Stages, count: Int) {
+  require looping.is_routed(permutation, stages), 0 <= count <= stage_count
+  decreases count
+  claim terms(stages, count) == benes.busy(benes.all_stages(permutation)[..count])
+    .flat_map(step => term(step.distance, step.mask))
+
+  if count > 0 {
+    terms_are_swaps(permutation, stages, count - 1)
+    all = benes.all_stages(permutation)
+    prove all[..count] == all[..count - 1] + [benes.stage(permutation, count - 1)]
+  }
+}
+
+pub proof fn line_is_swaps(permutation: Permutation, stages: Stages) {
+  require looping.is_routed(permutation, stages)
+  claim line_of(stages) == as_line(benes.busy(benes.all_stages(permutation)))
+
+  terms_are_swaps(permutation, stages, stage_count)
+}
+
+// Where a stage's term starts in a full line. Four of the distances have two digits.
+spec fn term_start(stage: Int) -> Int { 21 * stage + min(stage, 2) + max(stage - 9, 0) }
+
+// The form has the stage's term at place k, as the jth byte of it, for the row's nth word.
+spec fn has_term_byte(form: hex.Form, k: Int, stage: Int, j: Int, n: Int) -> Bool {
+  require 0 <= k < 64, 0 <= stage < stage_count, j >= 0
+
+  lead = label(distances[stage]) + "0x".bytes
+  if j < lead.size {
+    form.has_letter(k, lead[j])
+  } else if j < lead.size + 16 {
+    form.has_blank(k, n, j - lead.size)
+  } else {
+    form.has_letter(k, ' ')
+  }
+}
+
+proof fn term_byte_is_right(form: hex.Form, words: Row, k: Int, stage: Int, j: Int, n: Int) {
+  require 0 <= k < 64,
+    0 <= stage < stage_count,
+    0 <= j < term_start(stage + 1) - term_start(stage),
+    0 <= n < 8
+  require has_term_byte(form, k, stage, j, n)
+  claim form.fill(words)[k] == term(distances[stage], words.load_le64(8 * n))[j]
+
+  lead = label(distances[stage]) + "0x".bytes
+  if j < lead.size {
+    hex.letter_is_kept(form, words, k, lead[j])
+  } else {
+    if j < lead.size + 16 {
+      hex.blank_gets_digit(form, words, k, n, j - lead.size)
+    } else {
+      hex.letter_is_kept(form, words, k, ' ')
+    }
+  }
+}
+
+proof fn swap_form_is_right(stage: Int, mask: u64) {
+  require 0 <= stage < stage_count
+
+  spec size = term_start(stage + 1) - term_start(stage)
+  claim swap_patterns[stage].size == size and term(distances[stage], mask).size == size
+  claim every j in 0..size {
+    swap_forms[stage].fill(rows.of_word(mask))[j] == term(distances[stage], mask)[j]
+  } by {
+    prove has_term_byte(swap_forms[stage], j, stage, j, 0) by { cases stage, j }
+    term_byte_is_right(swap_forms[stage], rows.of_word(mask), j, stage, j, 0)
+    prove rows.of_word(mask).load_le64(0) == mask
+  }
+}
+
+spec fn full_line_byte(front: Row, back: Row, at: Int) -> u8 {
+  require 0 <= at < 256
+
+  full_line_forms[at / 64].fill(if at < 128 { front } else { back })[at % 64]
+}
+
+proof fn full_line_is_right(stages: Stages, front: Row, back: Row, line: [u8], count: Int) {
+  require 0 <= count <= stage_count, line.size == 256
+  require every k in 0..8 {
+    front.load_le64(8 * k) == mask_of(stages, k) and back.load_le64(8 * k) == mask_of(stages, k + 3)
+  }
+
+  require every stage in 0..stage_count { mask_of(stages, stage) != 0 }
+  require every at in 0..256 { line[at] == full_line_byte(front, back, at) }
+  decreases count
+  claim terms(stages, count).size == term_start(count)
+  claim every at in 0..min(term_start(count), full_line.size - 1) {
+    line[at] == terms(stages, count)[at]
+  }
+
+  claim line[full_line.size - 1] == '\n'
+
+  hex.letter_is_kept(full_line_forms[3], back, full_line.size - 193, '\n')
+  if count > 0 {
+    stage = count - 1
+    full_line_is_right(stages, front, back, line, stage)
+    prove term(distances[stage], mask_of(stages, stage)).size
+      == term_start(count) - term_start(stage)
+    prove every at in term_start(stage)..min(term_start(count), full_line.size - 1) {
+      line[at] == term(distances[stage], mask_of(stages, stage))[at - term_start(stage)]
+    } by {
+      n = if at < 128 { stage } else { stage - 3 }
+      full_form_has_term(stage, at)
+      term_byte_is_right(
+        full_line_forms[at / 64],
+        if at < 128 { front } else { back },
+        at % 64,
+        stage,
+        at - term_start(stage),
+        n,
+      )
+    }
+  }
+}
+
+proof fn full_form_has_term(stage: Int, at: Int) {
+  require 0 <= stage < stage_count,
+    term_start(stage) <= at < min(term_start(stage + 1), full_line.size - 1)
+  claim has_term_byte(
+    full_line_forms[at / 64],
+    at % 64,
+    stage,
+    at - term_start(stage),
+    if at < 128 { stage } else { stage - 3 },
+  )
+
+  cases stage, at
+}
