@@ -48,6 +48,15 @@ spec fn has_no_gap(listed: [Position]) -> Bool {
   }
 }
 
+pub proof fn is_accepted(listed: [Position], permutation: Permutation) {
+  require listed.size == 64, every i in 0..64 { listed[i] == permutation.targets[i] }
+  claim has_no_repeat(listed) and has_no_gap(listed)
+
+  prove has_no_repeat(listed)
+
+  no_repeat_leaves_no_gap(listed)
+}
+
 // 64 different lamps leave none out.
 pub proof fn no_repeat_leaves_no_gap(listed: [Position]) {
   require listed.size == 64, has_no_repeat(listed)

@@ -29,21 +29,119 @@ pub type Refusal =
   | outside_cube(bit: Int, entry: Text)
   | not_once_each(lamps: List<Position>)
 
-pub fn parse(description: [u8]) -> Permutation {
-  var lamps = List<Position>()
+// What's between the separators, apart from comments and a byte-order mark.
+pub spec fn entries(description: [u8]) -> List<[u8]> {
   text = description.strip_prefix(byte_order_mark) else description
-  for line in text.split('\n') {
-    for entry in without_comment(line).split_in(separators) {
-      if not entry.is_empty() { lamps.push(parse_lamp(lamps.size, entry)) }
+  text.parts('\n').flat_map(line => entries_in(line[..line.find_or_end('#')]))
+}
+
+pub spec fn entries_in(text: [u8]) -> List<[u8]> {
+  text.split_where(byte => is_separator(byte)).filter(entry => entry.size > 0)
+}
+
+pub spec fn is_separator(byte: u8) -> Bool { byte is ' ' | '\t' | '\r' | ',' }
+
+pub spec fn names_lamp(entry: [u8]) -> Bool { parsed_int(entry) is some(n) and 0 <= n < 64 }
+
+// There are 64 entries, and the nth is the number of the lamp that bit n lights.
+pub spec fn describes(description: [u8], observed: Permutation) -> Bool {
+  listed = entries(description)
+  listed.size == 64 and every n in 0..64 { parsed_int(listed[n]) == Int(observed.targets[n]) }
+}
+
+pub fn parse(description: [u8]) -> Permutation {
+  spec listed = entries(description)
+  claim if succeeds { describes(description, result) }
+  claim if fails {
+    every observed: Permutation { not describes(description, observed) }
+  }
+
+  // The reason that's given is true.
+  claim if fails refusal {
+    if refusal is :not_once_each(lamps) {
+      are_named(lamps, listed)
+    } else {
+      is_first_fault(refusal, listed)
     }
   }
 
-  Permutation.of(lamps) else fail Refusal.not_once_each(lamps)
+  lamps = parse_lamps(description)
+  Permutation.of(lamps) else {
+    prove every observed: Permutation { not describes(description, observed) } by {
+      if describes(description, observed) { permutation.is_accepted(lamps, observed) }
+    }
+
+    fail Refusal.not_once_each(lamps)
+  }
+}
+
+spec fn are_named(lamps: [Position], listed: [[u8]]) -> Bool {
+  lamps.size == listed.size and every n in 0..lamps.size { parsed_int(listed[n]) == Int(lamps[n]) }
+}
+
+// The refusal is for the first entry that isn't a lamp, and says rightly whether that's a number.
+spec fn is_first_fault(refusal: Refusal, listed: [[u8]]) -> Bool {
+  (bit, is_number) = match refusal {
+    :not_a_number(at, _) => (at, false)
+    :outside_cube(at, _) => (at, true)
+    :not_once_each(_) => return false
+  }
+
+  0 <= bit < listed.size
+    and not names_lamp(listed[bit])
+    and (parsed_int(listed[bit]) is not none) == is_number
+    and every n in 0..bit { names_lamp(listed[n]) }
+}
+
+fn parse_lamps(description: [u8]) -> List<Position> {
+  claim if succeeds { are_named(result, entries(description)) }
+  claim if fails refusal { is_first_fault(refusal, entries(description)) }
+
+  var lamps = List<Position>()
+  text = description.strip_prefix(byte_order_mark) else description
+  spec var seen = List<[u8]>()
+  for line in text.split('\n') {
+    invariant are_named(lamps, seen)
+    invariant entries(description)
+      == seen + _rest.remaining()
+        .flat_map(each_line => entries_in(each_line[..each_line.find_or_end('#')]))
+
+    add_lamps(without_comment(line), edit lamps, proof_only(seen))
+    spec seen = seen + entries_in(line[..line.find_or_end('#')])
+  }
+
+  lamps
+}
+
+fn add_lamps(text: [u8], edit lamps: List<Position>, seen: ProofOnly<List<List<u8>>>) {
+  proved require are_named(lamps, seen)
+  claim if succeeds { are_named(lamps, seen + entries_in(text)) }
+  claim if fails refusal { is_first_fault(refusal, seen + entries_in(text)) }
+
+  parts = text.split_where(byte => separators.has(byte))
+  prove parts == text.split_where(byte => is_separator(byte))
+  for done, entry in parts {
+    invariant are_named(lamps, seen + parts[..done].filter(part => part.size > 0))
+
+    prove entries_in(text)
+      == parts[..done].filter(part => part.size > 0) + parts[done..].filter(part => part.size > 0)
+    if not entry.is_empty() { lamps.push(parse_lamp(lamps.size, entry)) }
+  }
 }
 
 pub fn without_comment(line: [u8]) -> [u8] { line[..line.find_or_end('#')] }
 
 fn parse_lamp(bit: Int, entry: [u8]) -> Position {
+  claim succeeds == names_lamp(entry)
+  claim if succeeds { parsed_int(entry) == Int(result) }
+  claim if fails {
+    if parsed_int(entry) is none {
+      fails :not_a_number(at, _) and at == bit
+    } else {
+      fails :outside_cube(at, _) and at == bit
+    }
+  }
+
   if entry.to_int() is some(number) and Position.of(number) is some(lamp) { return lamp }
 
   // A number that's too large even for an Int is still a number.
