@@ -25,10 +25,29 @@ pub spec fn as_lines(frames: [u64]) -> [u8] {
 }
 
 pub fn correct_binary(network: Network, edit page: Page) {
+  spec input = (old page).unread()
+  spec start = (old page).answer().size
+  claim fails == (input.size % frame_bytes != 0)
+  claim page.answer().size == start + input.size - input.size % frame_bytes
+  claim page.answer()[..start] == (old page).answer()
+  claim every i in 0..input.size / frame_bytes {
+    page.answer().load_le64(start + 8 * i) == network.applied_to(input.load_le64(8 * i))
+  }
+
+  claim never panics
+
   extra = page.unread().size % frame_bytes
   size = page.unread().size - extra
   network.apply_to_each(edit page.unread()[..size])
+  spec corrected = page.unread()[..size]
   page.keep(size)
+  prove every i in 0..size / frame_bytes {
+    page.answer().load_le64(start + 8 * i) == network.applied_to(input.load_le64(8 * i))
+  } by {
+    loads_same(page.answer(), start + 8 * i, corrected, 8 * i)
+    loads_same(input, 8 * i, input[..size], 8 * i)
+  }
+
   if extra > 0 {
     reason = "the last frame has only {extra} of its {frame_bytes} bytes"
     fail BadInput { line_number: 0, reason }

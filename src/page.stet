@@ -29,12 +29,16 @@ pub fn Page.new(usual_size: Size) -> Page {
 
 // Empties the page for the next piece.
 pub fn Page.clear(edit self, is_first: Bool) {
+  claim @answer().is_empty() and @unread().is_empty() and @is_first == is_first
+
   gap = min(@first_gap, @bytes.size)
   (@written, @start, @end, @is_first) = (0, gap, gap, is_first)
 }
 
 // Makes the input `size` bytes longer. The caller has to fill those in.
 pub fn Page.lengthen(edit self, size: Size) {
+  claim @end == old @end + size and @bytes[..old @end] == (old @bytes)[..old @end]
+
   @bytes.grow_to(@end + size, 0)
   @end += size
 }
@@ -47,6 +51,8 @@ pub fn Page.shorten(edit self, size: Int) {
 }
 
 pub fn Page.add_input(edit self, input: [u8]) {
+  claim @unread() == (old self).unread() + input and @answer() == (old self).answer()
+
   @lengthen(input.size)
   @bytes[@end - input.size..@end].copy_from(input)
 }
@@ -70,6 +76,8 @@ pub fn Page.take_line(edit self) -> edit [u8] {
 // Moves unread input to the answer, as it is. That copies nothing if there's no gap.
 pub fn Page.keep(edit self, size: Int) {
   require 0 <= size <= @unread().size
+  claim @answer() == (old self).answer() + (old self).unread()[..size]
+  claim @unread() == (old self).unread()[size..]
 
   if @written != @start { @bytes.copy_items(@start, @written, size) }
   (@written, @start) = (@written + size, @start + size)
@@ -83,6 +91,9 @@ pub inline fn Page.write(edit self, room: Size, write: fn(edit [u8]) -> Int) {
 
 // Moving the input costs as much as it's long, so the gap grows by at least a fraction of that.
 fn Page.widen_gap(edit self, room: Size) {
+  claim @start - @written >= room
+  claim @unread() == (old self).unread() and @answer() == (old self).answer()
+
   unread_size = @end - @start
   extra = max(room - (@start - @written), unread_size / 32).round_up(gap_step)
   @lengthen(extra)
