@@ -5,7 +5,7 @@ part frames_proof
 import masks
 import ./hex
 import ./network { Network }
-import ./page { BadInput, Page }
+import ./page { BadInput, Page, after_line, first_line }
 import ./rows { Row }
 import ./word
 
@@ -54,39 +54,124 @@ pub fn correct_binary(network: Network, edit page: Page) {
   }
 }
 
+// What a text holds, as far as its first line that's neither a frame nor blank. `lines` counts that
+// one too.
+pub spec data Reading { frames: List<u64> = [], lines: Int = 0, is_bad: Bool = false }
+
+pub spec fn Reading.then(self, later: Reading) -> Reading {
+  if @is_bad { return self }
+  Reading { frames: @frames + later.frames, lines: @lines + later.lines, is_bad: later.is_bad }
+}
+
+pub spec fn reading_of_line(line: [u8]) -> Reading {
+  frame = word.value_of(line.trim()) else return Reading { lines: 1, is_bad: line.trim().size > 0 }
+  Reading { frames: [frame], lines: 1 }
+}
+
+pub spec fn reading(text: [u8]) -> Reading {
+  opaque
+
+  decreases text.size
+
+  if text.size == 0 { return Reading {} }
+  reading_of_line(first_line(text)).then(reading(after_line(text)))
+}
+
+pub spec fn corrected_lines(network: Network, frames: [u64]) -> [u8] {
+  as_lines(frames.map(frame => network.applied_to(frame)))
+}
+
 // Returns the number of lines.
 pub fn correct_hex(network: Network, edit page: Page) -> Int {
+  spec input = reading((old page).unread())
+  claim page.answer() == (old page).answer() + corrected_lines(network, input.frames)
+  claim fails == input.is_bad
+  claim if succeeds { result == input.lines }
+  claim if fails bad { bad.line_number == input.lines }
+
   var batch = Batch { frames: [0; batch_frames * frame_bytes + 64], count: 0 }
-  var line_number = 0, is_bad = false
+  var line_number = 0
+  spec var done = List<u64>()
   while not page.unread().is_empty() {
-    batch.count = 0
-    while batch.count + group <= batch_frames and not is_bad and not page.unread().is_empty() {
-      (lines, size) = batch.read_alike_lines(page.unread())
-      page.skip(size)
-      line_number += lines
-      if batch.count + group > batch_frames { break }
+    invariant input == Reading { frames: done, lines: line_number }.then(reading(page.unread()))
+    invariant page.answer() == (old page).answer() + corrected_lines(network, done)
 
-      // Something in the next group is different, or the input ends there.
-      for _ in 0..group {
-        if is_bad or page.unread().is_empty() { break }
-        line_number += 1
-        is_bad = not batch.read_any_line(edit page)
-      }
-    }
-
-    network.apply_to_each(edit batch.frames[..batch.count * frame_bytes])
-    page.write(batch.count * line_pattern.size + 64, (edit room) => batch.write_lines(edit room))
+    (lines, is_bad) = batch.read(edit page)
+    line_number += lines
+    spec frames = batch.listed()
+    batch.write(network, edit page)
+    prove corrected_lines(network, done + frames)
+      == corrected_lines(network, done) + corrected_lines(network, frames)
+    spec done = done + frames
     if is_bad {
       fail BadInput { line_number, reason: "isn't a frame of 16 hex digits" }
     }
   }
 
+  proof unfold reading(page.unread())
   line_number
+}
+
+// Refills the batch. Returns the number of lines, and whether it stopped because the last is bad.
+inline fn Batch.read(edit self, edit page: Page) -> (Int, Bool) {
+  claim reading((old page).unread())
+    == Reading { frames: @listed(), lines: result.0, is_bad: result.1 }.then(reading(page.unread()))
+  claim page.answer() == (old page).answer()
+
+  var lines = 0, is_bad = false
+  @count = 0
+  while @count + group <= batch_frames and not is_bad and not page.unread().is_empty() {
+    invariant reading((old page).unread())
+      == Reading { frames: @listed(), lines, is_bad }.then(reading(page.unread()))
+    invariant page.answer() == (old page).answer()
+
+    (alike, size) = @read_alike_lines(page.unread())
+    page.skip(size)
+    lines += alike
+    if @count + group > batch_frames { break }
+
+    // Something in the next group is different, or the input ends there.
+    for _ in 0..group {
+      invariant reading((old page).unread())
+        == Reading { frames: @listed(), lines, is_bad }.then(reading(page.unread()))
+      invariant page.answer() == (old page).answer()
+
+      if is_bad or page.unread().is_empty() { break }
+      lines += 1
+      is_bad = not @read_any_line(edit page)
+    }
+  }
+
+  (lines, is_bad)
+}
+
+// Corrects the batch's frames, and adds their lines to the answer.
+inline fn Batch.write(edit self, network: Network, edit page: Page) {
+  claim page.answer() == (old page).answer() + corrected_lines(network, (old self).listed())
+  claim page.unread() == (old page).unread()
+
+  spec before = @frames[..@count * frame_bytes]
+  network.apply_to_each(edit @frames[..@count * frame_bytes])
+  prove every i in 0..@count { @listed()[i] == network.applied_to((old self).listed()[i]) } by {
+    loads_same(before, 8 * i, old @frames, 8 * i)
+    loads_same(@frames[..@count * frame_bytes], 8 * i, @frames, 8 * i)
+  }
+
+  prove @listed() == (old self).listed().map(frame => network.applied_to(frame))
+  page.write(@count * line_pattern.size + 64, (edit room) => @write_lines(edit room))
 }
 
 // Returns false unless the next line is a frame or blank.
 fn Batch.read_any_line(edit self, edit page: Page) -> Bool {
   require @count < batch_frames
+  spec line = reading_of_line(first_line((old page).unread()))
+  proved require page.unread().size > 0
+  claim @listed() == (old self).listed() + line.frames and result == not line.is_bad
+  claim reading((old page).unread()) == line.then(reading(page.unread())) by {
+    unfold reading((old page).unread())
+  }
+
+  claim page.unread() == after_line((old page).unread()) and page.answer() == (old page).answer()
 
   text = page.take_line().trim()
   frame = word.parse(text) else return text.is_empty()
@@ -122,13 +207,29 @@ fn Layout.of(prefix: Str, ending: Str) -> Layout {
 // Reads groups of lines for as long as they're frames that are laid out as the first is: with or
 // without 0x, and ending in LF or CR LF. Returns the number of lines and their size.
 simd fn Batch.read_alike_lines(edit self, text: [u8]) -> (Int, Int) {
+  claim 0 <= result.1 <= text.size and @count == old @count + result.0 and result.0 >= 0
+  claim @listed()[..old @count] == (old self).listed()
+  claim reading(text)
+    == Reading { frames: @listed()[old @count..], lines: result.0 }.then(reading(text[result.1..]))
+
   has_prefix = text.starts_with("0x")
   has_cr = text.get(16 + 2 * Int(has_prefix)) == '\r'
   layout = layouts[2 * Int(has_prefix) + Int(has_cr)]
   (frame, is_frame, stride) = (copy layout.frame, copy layout.is_frame, layout.stride)
+  proof layout_is_right(has_prefix, has_cr)
 
   var at: Size = layout.prefix, count = @count
   while count + group <= batch_frames and at + group * stride + 16 <= text.size {
+    invariant layout.prefix <= at <= text.size
+      and old @count <= count <= batch_frames
+      and @count == old @count
+    invariant is_prefixed(text, at, has_prefix)
+    invariant words(@frames, 0, @count) == (old self).listed()
+    invariant reading(text)
+      == Reading { frames: words(@frames, @count, count), lines: count - @count }.then(
+        reading(text[at - layout.prefix..])
+      )
+
     even = hex.values(digits_of(text[at..], stride, 0))
     odd = hex.values(digits_of(text[at..], stride, 1))
     (front, back) = (rows.load(text, at + 16), rows.load(text, at + 16 + 4 * stride))
@@ -138,7 +239,28 @@ simd fn Batch.read_alike_lines(edit self, text: [u8]) -> (Int, Int) {
     })
 
     if faults != 0 { break }
-    rows.store(edit @frames, count * frame_bytes, hex.pack(even, odd))
+    prove every k in 0..64 {
+      even[k] < 16
+        and odd[k] < 16
+        and (is_frame[k] != 0xff or (front[k] == frame[k] and back[k] == frame[k]))
+    } by {
+      prove (faults >> k) & 1 == 0
+    }
+
+    packed = hex.pack(even, odd)
+    proof {
+      prove every n in 0..group {
+        is_frame_line(text, at + n * stride, has_prefix, has_cr, packed.load_le64(8 * n))
+      } by {
+        line_is_checked(text, at, has_prefix, has_cr, even, odd, n)
+      }
+
+      lines_are_read(text, at, has_prefix, has_cr, packed, group)
+    }
+
+    spec before = @frames
+    rows.store(edit @frames, count * frame_bytes, packed)
+    proof row_is_added(before, @frames, packed, @count, count)
     (at, count) = (at + group * stride, count + group)
   }
 
@@ -146,7 +268,10 @@ simd fn Batch.read_alike_lines(edit self, text: [u8]) -> (Int, Int) {
 }
 
 // The digits of every other line of a group.
-inline fn digits_of(lines: [u8], stride: Int, first: Int) -> Row {
+inline fn digits_of(lines: [u8], stride: Stride, first: Int) -> Row {
+  require first is 0 | 1, group * stride <= lines.size
+  claim every k in 0..64 { result[k] == lines[(2 * (k / 16) + first) * stride + k % 16] }
+
   var row: Row = [0; 64]
   for i in 0..4 {
     for k in 0..16 { row[16 * i + k] = lines[(2 * i + first) * stride + k] }

@@ -1,10 +1,176 @@
 // The terms and lemmas that the claims about frames use. None of this runs.
 part of frames
 
-spec fn Batch.listed(self) -> List<u64> {
-  claim result.size == @count and every i in 0..@count { result[i] == @frames.load_le64(8 * i) }
+spec fn words(bytes: [u8], from: Int, to: Int) -> List<u64> {
+  opaque
 
-  range_list(0, @count).map(i => @frames.load_le64(8 * i))
+  require 0 <= from <= to, 8 * to <= bytes.size
+  claim result.size == to - from
+    and every i in 0..result.size { result[i] == bytes.load_le64(8 * (from + i)) }
+
+  range_list(from, to).map(i => bytes.load_le64(8 * i))
+}
+
+spec fn Batch.listed(self) -> List<u64> { words(@frames, 0, @count) }
+
+proof fn row_is_added(before: [u8], after: [u8], row: Row, from: Int, to: Int) {
+  require 0 <= from <= to, 8 * to + 64 <= after.size, before.size == after.size
+  require every k in 0..8 * to + 64 {
+    after[k] == if k < 8 * to { before[k] } else { row[k - 8 * to] }
+  }
+
+  claim words(after, 0, from) == words(before, 0, from)
+  claim words(after, from, to + 8) == words(before, from, to) + words(row, 0, 8)
+
+  prove every i in 0..to { after.load_le64(8 * i) == before.load_le64(8 * i) } by {
+    loads_same(after, 8 * i, before, 8 * i)
+  }
+
+  prove every i in to..to + 8 { after.load_le64(8 * i) == row.load_le64(8 * (i - to)) } by {
+    loads_same(after, 8 * i, row, 8 * (i - to))
+  }
+}
+
+spec fn stride_of(has_prefix: Bool, has_cr: Bool) -> Int { 17 + 2 * Int(has_prefix) + Int(has_cr) }
+
+// What lies between one line's digits and the next one's.
+spec fn gap(has_prefix: Bool, has_cr: Bool) -> [u8] {
+  (if has_cr { "\r\n".bytes } else { "\n".bytes }) + if has_prefix { "0x".bytes } else { [] }
+}
+
+proof fn layout_is_right(has_prefix: Bool, has_cr: Bool) {
+  spec layout = layouts[2 * Int(has_prefix) + Int(has_cr)]
+  claim layout.prefix == 2 * Int(has_prefix) and layout.stride == stride_of(has_prefix, has_cr)
+}
+
+proof fn layout_has_gap(has_prefix: Bool, has_cr: Bool, line: Int, j: Int) {
+  require 0 <= line < 4, 0 <= j < stride_of(has_prefix, has_cr) - 16
+
+  spec layout = layouts[2 * Int(has_prefix) + Int(has_cr)]
+  spec k = line * stride_of(has_prefix, has_cr) + j
+  claim k < 64 and layout.is_frame[k] == 0xff and layout.frame[k] == gap(has_prefix, has_cr)[j]
+
+  cases has_prefix, has_cr, line, j
+}
+
+spec fn is_prefixed(text: [u8], at: Int, has_prefix: Bool) -> Bool {
+  not has_prefix or (2 <= at <= text.size and text[at - 2] == '0' and text[at - 1] == 'x')
+}
+
+// The frame's digits are at `at`, and the gap follows them.
+spec fn is_frame_line(text: [u8], at: Int, has_prefix: Bool, has_cr: Bool, frame: u64) -> Bool {
+  0 <= at <= text.size - stride_of(has_prefix, has_cr)
+    and (every i in 0..16 { digit_of(text[at + i]) == word.nibble(frame, i) })
+    and every j in 0..stride_of(has_prefix, has_cr) - 16 {
+      text[at + 16 + j] == gap(has_prefix, has_cr)[j]
+    }
+}
+
+proof fn line_is_checked(
+  text: [u8],
+  at: Int,
+  has_prefix: Bool,
+  has_cr: Bool,
+  even: Row,
+  odd: Row,
+  n: Int,
+) {
+  spec layout = layouts[2 * Int(has_prefix) + Int(has_cr)]
+  spec stride = stride_of(has_prefix, has_cr)
+
+  require 0 <= n < group, 0 <= at, at + group * stride + 16 <= text.size
+  require even == hex.values(digits_of(text[at..], stride, 0)),
+    odd == hex.values(digits_of(text[at..], stride, 1))
+  require every k in 0..64 { even[k] < 16 and odd[k] < 16 }
+  require every k in 0..64 {
+    layout.is_frame[k] != 0xff
+      or (text[at + 16 + k] == layout.frame[k]
+        and text[at + 16 + 4 * stride + k] == layout.frame[k])
+  }
+
+  spec frame = hex.pack(even, odd).load_le64(8 * n)
+  claim is_frame_line(text, at + n * stride, has_prefix, has_cr, frame)
+
+  hex.word_is_packed(even, odd, n)
+  prove 0 <= n * stride <= 7 * stride
+  prove every i in 0..16 { digit_of(text[at + n * stride + i]) == word.nibble(frame, i) } by {
+    k = 16 * (n / 2) + i
+    prove 2 * (k / 16) + n % 2 == n and k % 16 == i
+    prove digits_of(text[at..], stride, n % 2)[k] == text[at + n * stride + i]
+  }
+
+  prove every j in 0..stride - 16 {
+    text[at + n * stride + 16 + j] == gap(has_prefix, has_cr)[j]
+  } by {
+    layout_has_gap(has_prefix, has_cr, n % 4, j)
+    prove n * stride == (n % 4) * stride + if n < 4 { 0 } else { 4 * stride }
+  }
+}
+
+proof fn line_is_read(text: [u8], at: Int, has_prefix: Bool, has_cr: Bool, frame: u64) {
+  require is_prefixed(text, at, has_prefix), is_frame_line(text, at, has_prefix, has_cr, frame)
+
+  spec start = at - 2 * Int(has_prefix)
+  spec stride = stride_of(has_prefix, has_cr)
+  claim reading(text[start..])
+    == Reading { frames: [frame], lines: 1 }.then(reading(text[start + stride..]))
+  claim is_prefixed(text, at + stride, has_prefix)
+
+  (rest, end) = (text[start..], at + 16 + Int(has_cr))
+  prove every j in 0..stride - 16 { text[at + 16 + j] == gap(has_prefix, has_cr)[j] }
+  prove text[at + 16] == gap(has_prefix, has_cr)[0]
+    and text[end] == gap(has_prefix, has_cr)[Int(has_cr)]
+  prove if has_prefix {
+    text[end + 1] == gap(has_prefix, has_cr)[Int(has_cr) + 1]
+      and text[end + 2] == gap(has_prefix, has_cr)[Int(has_cr) + 2]
+  }
+
+  prove every i in at..at + 16 { digit_of(text[i]) < 16 } by {
+    prove digit_of(text[at + (i - at)]) == word.nibble(frame, i - at)
+  }
+
+  prove rest.find_or_end('\n') == end - start
+  prove first_line(rest) == text[start..end] and after_line(rest) == text[start + stride..]
+  prove first_line(rest).trim() == text[start..at + 16]
+  digits = text[at..at + 16]
+  word.nibbles_give_value(digits, frame)
+  prove (text[start..at + 16].strip_prefix("0x") else text[start..at + 16]) == digits
+  prove word.value_of(text[start..at + 16]) == frame
+  unfold reading(rest)
+}
+
+proof fn lines_are_read(
+  text: [u8],
+  at: Int,
+  has_prefix: Bool,
+  has_cr: Bool,
+  packed: Row,
+  count: Int,
+) {
+  spec start = at - 2 * Int(has_prefix)
+  spec stride = stride_of(has_prefix, has_cr)
+
+  require 0 <= count <= group,
+    0 <= at,
+    at + count * stride <= text.size,
+    is_prefixed(text, at, has_prefix)
+  require every n in 0..count {
+    is_frame_line(text, at + n * stride, has_prefix, has_cr, packed.load_le64(8 * n))
+  }
+
+  decreases count
+
+  claim reading(text[start..]) == Reading { frames: words(packed, 0, count), lines: count }.then(
+    reading(text[start + count * stride..])
+  )
+  claim is_prefixed(text, at + count * stride, has_prefix)
+
+  if count > 0 {
+    frame = packed.load_le64(8 * (count - 1))
+    lines_are_read(text, at, has_prefix, has_cr, packed, count - 1)
+    line_is_read(text, at + (count - 1) * stride, has_prefix, has_cr, frame)
+    prove words(packed, 0, count) == words(packed, 0, count - 1) + [frame]
+  }
 }
 
 spec fn line_byte(frames: [u64], at: Int) -> u8 {

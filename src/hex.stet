@@ -60,18 +60,16 @@ pub proof fn blank_gets_digit(form: Form, words: Row, k: Int, n: Int, digit: Int
   claim form.fill(words)[k] == word.digit(words.load_le64(8 * n), digit)
 
   loaded_word_has_bytes(words, 8 * n)
-  digit_is_nibble(words.load_le64(8 * n), digit)
+  nibble_is_in_byte(words.load_le64(8 * n), digit)
 }
 
-proof fn digit_is_nibble(bits: u64, digit: Int) {
-  require 0 <= digit < 16
+pub proof fn nibble_is_in_byte(bits: u64, n: Int) {
+  require 0 <= n < 16
 
-  spec byte = byte_of(bits, 7 - digit / 2)
-  claim word.digit(bits, digit) == alphabet[if digit % 2 == 0 { byte >> 4 } else { byte & 15 }]
+  spec byte = byte_of(bits, 7 - n / 2)
+  claim word.nibble(bits, n) == if n % 2 == 0 { byte >> 4 } else { byte & 15 }
 
-  prove (bits >> (60 - 4 * digit)) & 15 == if digit % 2 == 0 { byte >> 4 } else { byte & 15 } by {
-    cases digit
-  }
+  cases n
 }
 
 pub inline fn Form.fill(self, words: Row) -> Row {
@@ -112,6 +110,12 @@ pub inline fn values(text: Row) -> Row {
 
 // Each 16 values make a word. The words come from `even` and `odd` by turns.
 pub inline fn pack(even: Row, odd: Row) -> Row {
+  proved require every k in 0..64 { even[k] < 16 and odd[k] < 16 }
+  claim every k in 0..64 {
+    (nibbles, at) = (if k % 16 < 8 { even } else { odd }, 16 * (k / 16) + 14 - 2 * (k % 8))
+    result[k] == 16 * nibbles[at] + nibbles[at + 1]
+  }
+
   (a, b) = (join_nibbles(even), join_nibbles(odd))
   rows.made_by(k => {
     place = (k & 48) + 15 - 2 * (k & 7)
@@ -121,7 +125,35 @@ pub inline fn pack(even: Row, odd: Row) -> Row {
 
 // Each pair of nibbles becomes one byte, in the place of the second.
 inline fn join_nibbles(nibbles: Row) -> Row {
+  proved require every k in 0..64 { nibbles[k] < 16 }
+  claim every k in 0..32 {
+    result[2 * k + 1] == 16 * nibbles[2 * k] + nibbles[2 * k + 1]
+  }
+
   var joined: Row = [0; 64]
-  for k in 0..32 { joined.store_le16(2 * k, nibbles.load_le16(2 * k) *% 0x1001) }
+  for k in 0..32 {
+    invariant every j in 0..k {
+      joined[2 * j + 1] == 16 * nibbles[2 * j] + nibbles[2 * j + 1]
+    }
+
+    joined.store_le16(2 * k, nibbles.load_le16(2 * k) *% 0x1001)
+  }
+
   joined
+}
+
+pub proof fn word_is_packed(even: Row, odd: Row, n: Int) {
+  require 0 <= n < 8, every k in 0..64 { even[k] < 16 and odd[k] < 16 }
+
+  spec packed = pack(even, odd).load_le64(8 * n)
+  claim every i in 0..16 {
+    word.nibble(packed, i) == (if n % 2 == 0 { even } else { odd })[16 * (n / 2) + i]
+  } by {
+    nibble_is_in_byte(packed, i)
+    loaded_word_has_bytes(pack(even, odd), 8 * n)
+    k = 8 * n + 7 - i / 2
+    prove byte_of(packed, 7 - i / 2) == pack(even, odd)[k]
+    prove (k % 16 < 8) == (n % 2 == 0)
+      and 16 * (k / 16) + 14 - 2 * (k % 8) == 16 * (n / 2) + i - i % 2
+  }
 }

@@ -19,6 +19,10 @@ pub type Page {
 // The input was read, but a line of it is wrong. The answers before that line are still good.
 pub data BadInput { line_number: Int, reason: Text }
 
+pub spec fn first_line(text: [u8]) -> [u8] { text[..text.find_or_end('\n')] }
+
+pub spec fn after_line(text: [u8]) -> [u8] { text[min(text.find_or_end('\n') + 1, text.size)..] }
+
 // A page grows as it has to, but moving would leave its old memory behind. So this sets aside room
 // for a usual piece and its gap, which costs nothing until it's used.
 pub fn Page.new(usual_size: Size) -> Page {

@@ -15,12 +15,18 @@ pub inline fn only_bit(position: Int) -> u64 {
   u64(1) << position
 }
 
-// The nth of a word's 16 hex digits, from the left.
+// The nth of a word's 16 nibbles, from the left.
+pub spec fn nibble(word: u64, n: Int) -> u8 {
+  require 0 <= n < 16
+
+  u8((word >> (60 - 4 * n)) & 15)
+}
+
 pub spec fn digit(word: u64, n: Int) -> u8 {
   require 0 <= n < 16
 
-  nibble = u8((word >> (60 - 4 * n)) & 15)
-  if nibble < 10 { '0' + nibble } else { 'a' + nibble - 10 }
+  value = nibble(word, n)
+  if value < 10 { '0' + value } else { 'a' + value - 10 }
 }
 
 pub spec fn spelled(word: u64) -> [u8] {
@@ -39,9 +45,33 @@ pub fn literal(word: u64) -> Text {
   "0x{word.hex(16)}"
 }
 
+pub spec fn value_of(text: [u8]) -> u64? {
+  digits = text.strip_prefix("0x") else text
+  if digits.size != 16 or any byte in digits { digit_of(byte) >= 16 } { return none }
+  u64.of(value_of_digits(digits, 16))
+}
+
+pub proof fn nibbles_give_value(digits: [u8], word: u64) {
+  require 0 < digits.size <= 16, every n, byte in digits { digit_of(byte) == nibble(word, n) }
+  decreases digits.size
+  claim value_of_digits(digits, 16) == word >> (64 - 4 * digits.size)
+
+  count = digits.size
+  if count > 1 {
+    nibbles_give_value(digits[..count - 1], word)
+    prove word >> (64 - 4 * count) == 16 * (word >> (68 - 4 * count)) + nibble(word, count - 1) by {
+      cases count
+    }
+  } else {
+    unfold value_of_digits(digits, 16) 2
+  }
+}
+
 // Reads exactly 16 hex digits, so that a word that was cut short isn't taken for another. The 0x is
 // optional.
 pub fn parse(text: [u8]) -> u64? {
+  claim result == value_of(text)
+
   digits = text.strip_prefix("0x") else text
   if digits.size == 16 { digits.parse_digits_u64(16) } else { none }
 }
