@@ -2,12 +2,13 @@
 //
 // Each step is done for the whole group before the next, because a row that's loaded just after it
 // was stored in small parts has to wait for them.
-part wiring_group_proof
+part wiring_group_proof, usual_line_proof
 
 import masks
 import ./looping { Moves }
 import ./permutation { Permutation }
 import ./rows { Row }
+import ./wiring { entries_in, is_separator }
 import ./word { Position, bit_at }
 
 pub const capacity = 16
@@ -22,10 +23,10 @@ pub type Group {
 
 // A number and a separator take at least two bytes, so each two bytes of a line get one slot.
 // `places` says which of the slots have the numbers. It has room for a word past the last.
-type Listed {
-  slots: [u8; 32 * most_blocks] = [0; 32 * most_blocks],
-  places: [u8; 32 * most_blocks + 8] = [0; 32 * most_blocks + 8],
-}
+type Listed { slots: Slots = [0; 32 * most_blocks], places: Places = [0; 32 * most_blocks + 8] }
+
+type Slots = [u8; 32 * most_blocks]
+type Places = [u8; 32 * most_blocks + 8]
 
 // The nth list's wiring, or none if the plain `Permutation.of` refuses it.
 pub spec fn Group.wiring(self, n: Int) -> Permutation? {
@@ -73,20 +74,33 @@ const digit_bit = 0x10  // Of the usual bytes, '\n' and '#', only the digits hav
 // Reads up to the first byte that isn't a digit or a separator, and returns where that is.
 inline fn Listed.read(edit self, text: [u8]) -> Size? {
   require 64 * most_blocks < text.size
+  spec line = usual_start(text)
+  claim if result is some(size) {
+    size == line.size
+      and size < 64 * most_blocks
+      and (text[size] & digit_bit != 0 or lists(@numbers(), line))
+  }
 
   var found: Size = 0, digits_before: u64 = 0, too_long: u64 = 0
   for block in 0..most_blocks {
+    invariant 64 * block <= line.size and found <= 32 * block
+    invariant has_places(@places, found, line, 32 * block) and has_slots(@slots, text, 32 * block)
+    invariant are_digits(digits_before, line, 64 * block - 64)
+    invariant too_long != 0 or are_short(line, 64 * block)
+
     row = rows.load(text, 64 * block)
-    expected = rows.look_up(usual_bytes, row)
-    others = masks.bitmask_x64(k => row[k] != expected[k])
-    digits = masks.bitmask_x64(k => row[k] & digit_bit != 0) & ~others & (others -% 1)
+    (others, digits) = classify(row)
+    proof digits_are_the_lines(text, 64 * block, row, others, digits)
     after_digit = (digits <<% 1) | (digits_before >> 63)
-    too_long |= digits & after_digit & ((digits <<% 2) | (digits_before >> 62))
+    thirds = digits & after_digit & ((digits <<% 2) | (digits_before >> 62))
+    proof neighbors_are_digits(digits, digits_before, line, 64 * block)
+    too_long |= thirds
     digits_before = digits
 
-    @fill_slots(block, row, rows.load(text, 64 * block + 1))
-    found = @add_places(block, digits & ~after_digit, found)
+    fill_slots(edit @slots, block, row, rows.load(text, 64 * block + 1), proof_only(text))
+    found = add_places(edit @places, block, digits & ~after_digit, found, proof_only(line))
     if others != 0 {
+      proof if found == 64 and too_long == 0 { line_is_listed(self, text, 32 * block + 32) }
       return if found == 64 and too_long == 0 { 64 * block + others.trailing_zeros() } else { none }
     }
   }
@@ -94,21 +108,71 @@ inline fn Listed.read(edit self, text: [u8]) -> Size? {
   none
 }
 
+// Returns masks of the bytes that aren't usual, and of the digits that come before all of those.
+inline fn classify(row: Row) -> (u64, u64) {
+  claim every k in 0..64 { bit_at(result.0, k) == not is_usual(row[k]) }
+  claim every k in 0..64 {
+    bit_at(result.1, k) == (k < result.0.trailing_zeros() and is_digit(row[k]))
+  }
+
+  expected = rows.look_up(usual_bytes, row)
+  others = masks.bitmask_x64(k => row[k] != expected[k])
+  with_digit_bit = masks.bitmask_x64(k => row[k] & digit_bit != 0)
+  prove every k in 0..64 { bit_at(others, k) == not is_usual(row[k]) } by {
+    table_has_usual_bytes(row[k])
+  }
+
+  digits = with_digit_bit & ~others & (others -% 1)
+  prove every k in 0..64 {
+    bit_at(digits, k) == (k < others.trailing_zeros() and is_digit(row[k]))
+  } by {
+    prove bit_at(digits, k) == (k < others.trailing_zeros() and bit_at(with_digit_bit, k))
+    prove k >= others.trailing_zeros() or not bit_at(others, k)
+    table_has_usual_bytes(row[k])
+  }
+
+  (others, digits)
+}
+
 // Gives each slot the number that starts in its two bytes, or rubbish if none does.
-inline fn Listed.fill_slots(edit self, block: Int, row: Row, next_row: Row) {
+inline fn fill_slots(
+  edit slots: Slots,
+  block: Int,
+  row: Row,
+  next_row: Row,
+  text: ProofOnly<List<u8>>,
+) {
   require 0 <= block < most_blocks
+  proved require 64 * most_blocks < text.size and has_slots(slots, text, 32 * block)
+  proved require every k in 0..64 {
+    row[k] == text[64 * block + k] and next_row[k] == text[64 * block + k + 1]
+  }
+
+  claim has_slots(slots, text, 32 * block + 32)
 
   var numbers = [u16(0); 32]
   for k in 0..32 {
-    (even, odd) = (row.load_le16(2 * k), next_row.load_le16(2 * k))
-    pair = if even & digit_bit != 0 { even } else { odd }
+    invariant every j in 0..k { numbers[j] >> 8 == slot_value(text, 32 * block + j) }
 
-    // The product's high byte is ten times the first digit plus the second, or else just the first.
-    weights: u16 = if pair & (digit_bit << 8) != 0 { 0x0a01 } else { 0x0100 }
-    numbers[k] = (pair & 0x0f0f) *% weights
+    (even, odd) = (row.load_le16(2 * k), next_row.load_le16(2 * k))
+    prove even == text[64 * block + 2 * k] + 256 * text[64 * block + 2 * k + 1]
+    prove odd == text[64 * block + 2 * k + 1] + 256 * text[64 * block + 2 * k + 2]
+    numbers[k] = scaled_number(if even & digit_bit != 0 { even } else { odd })
   }
 
-  for k in 0..32 { @slots[32 * block + k] = u8(numbers[k] >> 8) }
+  for k in 0..32 {
+    invariant has_slots(slots, text, 32 * block + k)
+
+    slots[32 * block + k] = u8(numbers[k] >> 8)
+  }
+}
+
+// The product's high byte is ten times the first digit plus the second, or else just the first.
+inline fn scaled_number(pair: u16) -> u16 {
+  claim result >> 8 == pair_value(u8(pair % 256), u8(pair / 256))
+
+  weights: u16 = if pair & (digit_bit << 8) != 0 { 0x0a01 } else { 0x0100 }
+  (pair & 0x0f0f) *% weights
 }
 
 // The slots that are set in a byte, lowest first. Its even bits stand for slots 0 to 3, and its odd
@@ -123,15 +187,36 @@ const slots_in = List.filled_by(256, bits => {
 })
 
 // Lists the slots that have one of the block's `starts`, and returns how many are now listed.
-inline fn Listed.add_places(edit self, block: Int, starts: u64, found_before: Size) -> Size {
+inline fn add_places(
+  edit places: Places,
+  block: Int,
+  starts: u64,
+  found_before: Size,
+  line: ProofOnly<List<u8>>,
+) -> Size {
   require 0 <= block < most_blocks, found_before <= 32 * block
+  proved require has_places(places, found_before, line, 32 * block)
+  proved require every k in 0..64 { bit_at(starts, k) == starts_at(line, 64 * block + k) }
+  claim result <= 32 * block + 32 and has_places(places, result, line, 32 * block + 32)
 
   by_slot = (starts | (starts >> 1)) & 0x5555_5555_5555_5555
   folded = by_slot | (by_slot >> 7)
   var found = found_before
   for i in 0..4 {
+    invariant found <= 32 * block + 8 * i and has_places(places, found, line, 32 * block + 8 * i)
+
     bits = u8.wrap(folded >> (16 * i))
-    @places.store_le64(found, slots_in[bits] +% u64(32 * block + 8 * i) * 0x0101_0101_0101_0101)
+    prove every slot in 0..8 {
+      has_slot(bits, slot) == has_start(line, 32 * block + 8 * i + slot)
+    } by {
+      folding_gives_slots(starts, i, slot)
+    }
+
+    spec before = places
+    listed = slots_in[bits] +% u64(32 * block + 8 * i) * 0x0101_0101_0101_0101
+    places.store_le64(found, listed)
+    prove every j in 0..8 { places[found + j] == byte_of(listed, j) }
+    proof places_are_added(before, places, found, line, 32 * block + 8 * i, bits)
     found += bits.count_ones()
   }
 
