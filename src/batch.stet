@@ -5,10 +5,10 @@ import ./benes { distances, stage_count }
 import ./delta { Distance, Swap }
 import ./hex
 import ./looping { Moves, Stages }
-import ./page { BadInput, Page }
+import ./page { BadInput, Page, lines_of }
 import ./permutation { Permutation }
 import ./rows { Row }
-import ./wiring
+import ./wiring { described, is_blank, listing }
 import ./wiring_group { Group, capacity }
 import ./word
 
@@ -47,8 +47,36 @@ spec fn label(distance: Distance) -> [u8] {
 
 spec fn ended(terms: [u8]) -> [u8] { terms[..max(terms.size - 1, 0)] + "\n".bytes }
 
+pub spec fn is_bad(line: [u8]) -> Bool { not is_blank(line) and described(line) is none }
+
+// How many lines come before the first bad one.
+pub spec fn good_count(lines: [[u8]]) -> Int {
+  lines.find_where(line => is_bad(line)) else lines.size
+}
+
+// A line for each wiring, with the swaps that `solve` would give it.
+pub spec fn answers(wirings: [Permutation?]) -> [u8] {
+  wirings.flat_map(each_one => if each_one is some(observed) {
+    as_line(wiring.swaps_for(observed))
+  } else {
+    []
+  })
+}
+
+pub spec fn input_of(page: Page) -> [u8] {
+  text = page.unread()
+  if page.is_first { text.strip_prefix(wiring.byte_order_mark) else text } else { text }
+}
+
 // Returns the number of lines.
 pub fn compile_lines(edit page: Page) -> Int {
+  spec lines = lines_of(input_of(old page))
+  spec good = good_count(lines)
+  claim page.answer() == (old page).answer() + answers(listing(lines[..good]))
+  claim fails == (good < lines.size)
+  claim if succeeds { result == lines.size }
+  claim if fails bad { bad.line_number == good + 1 }
+
   if page.is_first and page.unread().starts_with(wiring.byte_order_mark) {
     page.skip(wiring.byte_order_mark.size)
   }
@@ -57,16 +85,25 @@ pub fn compile_lines(edit page: Page) -> Int {
   var corrections = [Moves { targets: [0; 64], sources: [0; 64] }; capacity]
   var routed: [Stages; capacity] = [[0; 8 * stage_count]; capacity]
   while not page.unread().is_empty() {
+    invariant 0 <= line_number <= good and lines_of(page.unread()) == lines[line_number..]
+    invariant page.answer() == (old page).answer() + answers(listing(lines[..line_number]))
+
     read = read_group(page.unread(), edit group)
     count = group.invert(edit corrections)
-    is_bad = read.has_stopped or count < group.count
-    fault = if is_bad { first_fault(page.unread(), line_number) } else { none }
+    is_bad_line = read.has_stopped or count < group.count
+    spec wirings = group.wirings()[..count]
+    spec end = if is_bad_line { good } else { line_number + read.lines }
+    proof group_is_good(lines, line_number, read, group.wirings(), count)
+    fault = if is_bad_line { first_fault(page.unread(), line_number) } else { none }
     page.skip(read.size)
+    spec done = listing(lines[..line_number])
     line_number += read.lines
 
-    spec inverses = range_list(0, count).map(i => (group.wiring(i) else never).inverse())
+    spec inverses = wirings.map(observed => (observed else never).inverse())
     looping.route_each(edit corrections[..count], edit routed[..count], proof_only(inverses))
+    proof lines_are_answers(routed[..count], wirings)
     page.write(count * full_line.size + 64, (edit room) => write_lines(routed[..count], edit room))
+    prove answers(listing(lines[..end])) == answers(done) + answers(wirings)
     if fault is some(bad) { fail bad }
   }
 
@@ -77,17 +114,34 @@ type Progress { size: Size = 0, lines: Int = 0, has_stopped: Bool = false }
 
 // Fills the group, unless the text ends first, or it stops at a line that's certainly bad.
 fn read_group(text: [u8], edit group: Group) -> Progress {
+  spec lines = lines_of(text)
+  claim result.size <= text.size and 0 <= result.lines <= lines.size
+  claim lines_of(text[result.size..]) == lines[result.lines..]
+  claim group.wirings() == listing(lines[..result.lines])
+  claim if result.has_stopped { result.lines < lines.size and is_bad(lines[result.lines]) }
+
   var read = Progress {}
   group.clear()
   loop {
+    invariant read.size <= text.size and 0 <= read.lines <= lines.size and not read.has_stopped
+    invariant lines_of(text[read.size..]) == lines[read.lines..]
+    invariant group.wirings() == listing(lines[..read.lines])
+
     had = group.count
+    spec before = read
     read.size += group.add_usual_lines(text[read.size..])
     read.lines += group.count - had
+    prove text[before.size..][read.size - before.size..] == text[read.size..]
+    proof listings_join(lines, before.lines, read.lines)
     if group.count == capacity or read.size == text.size { return read }
 
     line = text[read.size..].cut('\n').0
+    proof unfold lines_of(text[read.size..])
+    prove line == lines[read.lines]
     observed = read_line(line) catch _ { return Progress { ..read, has_stopped: true } }
     if observed is some(permutation) { group.add(permutation) }
+    proof listings_join(lines, read.lines, read.lines + 1)
+    prove lines[read.lines..read.lines + 1] == [line]
     read.size = min(read.size + line.size + 1, text.size)
     read.lines += 1
   }
@@ -95,19 +149,33 @@ fn read_group(text: [u8], edit group: Group) -> Progress {
 
 // Returns none for a line that's blank, or only a comment.
 fn read_line(line: [u8]) -> Permutation? {
+  claim fails == is_bad(line)
+  claim if succeeds {
+    result == if is_blank(line) { none } else { described(line) }
+  }
+
   if wiring.without_comment(line).trim().is_empty() { none } else { wiring.parse(line) }
 }
 
 // Reads the lines again, to explain what's wrong with one of them.
 fn first_fault(text: [u8], lines_before: Int) -> BadInput {
+  spec lines = lines_of(text)
+  proved require good_count(lines) < lines.size
+  claim result.line_number == lines_before + good_count(lines) + 1
+
+  proof parts_are_lines(text)
   var line_number = lines_before
   for line in text.split('\n') {
+    invariant 0 <= line_number - lines_before <= good_count(lines)
+    invariant _rest.remaining() == text.parts('\n')[line_number - lines_before..]
+
     line_number += 1
     _ = read_line(line) catch refusal {
       return BadInput { line_number, reason: refusal.explanation() }
     }
   }
 
+  prove false  // The callers have proved that a line is bad.
   panic("a line was refused, and then accepted")
 }
 

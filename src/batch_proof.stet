@@ -35,7 +35,7 @@ proof fn terms_are_swaps(permutation: Permutation, stages: Stages, count: Int) {
   }
 }
 
-pub proof fn line_is_swaps(permutation: Permutation, stages: Stages) {
+proof fn line_is_swaps(permutation: Permutation, stages: Stages) {
   require looping.is_routed(permutation, stages)
   claim line_of(stages) == as_line(benes.busy(benes.all_stages(permutation)))
 
@@ -150,4 +150,92 @@ proof fn full_form_has_term(stage: Int, at: Int) {
   )
 
   cases stage, at
+}
+
+proof fn lines_are_answers(routed: [Stages], wirings: [Permutation?]) {
+  require routed.size == wirings.size
+  require every i, stages in routed {
+    wirings[i] is some(observed) and looping.is_routed(observed.inverse(), stages)
+  }
+
+  decreases routed.size
+  claim routed.flat_map(stages => line_of(stages)) == answers(wirings)
+
+  if wirings.last() is some(some(observed)) {
+    earlier = routed.size - 1
+    lines_are_answers(routed[..earlier], wirings[..earlier])
+    line_is_swaps(observed.inverse(), routed[earlier])
+    prove routed == routed[..earlier] + [routed[earlier]]
+      and wirings == wirings[..earlier] + [wirings[earlier]]
+  }
+}
+
+proof fn listings_join(lines: [[u8]], from: Int, to: Int) {
+  require 0 <= from <= to <= lines.size
+  claim listing(lines[..to]) == listing(lines[..from]) + listing(lines[from..to])
+  claim lines[from..][..to - from] == lines[from..to]
+
+  prove lines[..to] == lines[..from] + lines[from..to]
+}
+
+// The first bad line gives the listing's first none.
+proof fn first_none_is_first_bad(lines: [[u8]]) {
+  spec good = listing(lines[..good_count(lines)])
+  claim every each_one in good { each_one is not none }
+  claim good.size <= listing(lines).size and listing(lines)[..good.size] == good
+  claim if good_count(lines) < lines.size {
+    good.size < listing(lines).size and listing(lines)[good.size] is none
+  }
+
+  count = good_count(lines)
+  listings_join(lines, count, lines.size)
+  if count < lines.size { prove lines[count..] == [lines[count]] + lines[count + 1..] }
+}
+
+// `count` of the group's wirings come before the first bad line.
+proof fn group_is_good(
+  lines: [[u8]],
+  from: Int,
+  read: Progress,
+  wirings: [Permutation?],
+  count: Int,
+) {
+  spec good = good_count(lines)
+
+  require 0 <= from <= good,
+    0 <= read.lines <= lines.size - from,
+    wirings == listing(lines[from..][..read.lines])
+  require not read.has_stopped
+    or (from + read.lines < lines.size and is_bad(lines[from + read.lines]))
+  require 0 <= count <= wirings.size, every i in 0..count { wirings[i] is not none }
+  require count == wirings.size or wirings[count] is none
+
+  spec has_bad = read.has_stopped or count < wirings.size
+  claim good_count(lines[from..]) == good - from
+  claim if has_bad { good < lines.size } else { from + read.lines <= good }
+  claim listing(lines[..if has_bad { good } else { from + read.lines }])
+    == listing(lines[..from]) + wirings[..count]
+
+  group = lines[from..from + read.lines]
+  first_none_is_first_bad(group)
+  end = from + good_count(group)
+  prove good_count(group) == min(good - from, read.lines)
+  prove group[..good_count(group)] == lines[from..end]
+  listings_join(lines, from, end)
+  prove listing(lines[from..end]).size == count
+}
+
+proof fn parts_are_lines(text: [u8]) {
+  decreases text.size
+  claim lines_of(text).is_prefix_of(text.parts('\n'))
+
+  unfold lines_of(text)
+  end = text.find_or_end('\n')
+  if end < text.size {
+    parts_are_lines(text[end + 1..])
+    parts_join(text[..end], '\n', text[end + 1..])
+    prove text == text[..end] + ['\n'] + text[end + 1..]
+  } else {
+    parts_one(text, '\n')
+  }
 }

@@ -23,6 +23,16 @@ pub spec fn first_line(text: [u8]) -> [u8] { text[..text.find_or_end('\n')] }
 
 pub spec fn after_line(text: [u8]) -> [u8] { text[min(text.find_or_end('\n') + 1, text.size)..] }
 
+// A text's lines, without their newlines. The last needn't have one.
+pub spec fn lines_of(text: [u8]) -> List<[u8]> {
+  opaque
+
+  decreases text.size
+  claim result.size <= text.size and (result.size == 0) == (text.size == 0)
+
+  if text.size == 0 { [] } else { [first_line(text)] + lines_of(after_line(text)) }
+}
+
 // A page grows as it has to, but moving would leave its old memory behind. So this sets aside room
 // for a usual piece and its gap, which costs nothing until it's used.
 pub fn Page.new(usual_size: Size) -> Page {

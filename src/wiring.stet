@@ -19,9 +19,14 @@ pub fn correction(observed: Permutation) -> List<Swap> {
 
   claim result.size <= 11 and every step in result { step.mask != 0 }
   claim result.is_empty() == observed.is_identity()
+  claim result == swaps_for(observed)
   claim benes.stages_needed(result) <= benes.stage_count
 
   benes.compile(observed.inverse())
+}
+
+pub spec fn swaps_for(observed: Permutation) -> List<Swap> {
+  benes.busy(benes.all_stages(observed.inverse()))
 }
 
 pub type Refusal =
@@ -48,6 +53,26 @@ pub spec fn describes(description: [u8], observed: Permutation) -> Bool {
   listed = entries(description)
   listed.size == 64 and every n in 0..64 { parsed_int(listed[n]) == Int(observed.targets[n]) }
 }
+
+// The wiring that the text describes, if there is one.
+pub spec fn described(description: [u8]) -> Permutation? {
+  opaque
+
+  claim if result is some(observed) { describes(description, observed) }
+  claim every observed: Permutation {
+    if describes(description, observed) { result == observed }
+  } by {
+    if describes(description, observed) {
+      permutation.is_accepted(entries(description).map(entry => lamp_of(entry)), observed)
+    }
+  }
+
+  listed = entries(description)
+  if listed.size != 64 or any entry in listed { not names_lamp(entry) } { return none }
+  Permutation.of(listed.map(entry => lamp_of(entry)))
+}
+
+spec fn lamp_of(entry: [u8]) -> Position { Position.of(parsed_int(entry) else 0) else 0 }
 
 pub fn parse(description: [u8]) -> Permutation {
   spec listed = entries(description)
@@ -127,6 +152,14 @@ fn add_lamps(text: [u8], edit lamps: List<Position>, seen: ProofOnly<List<List<u
       == parts[..done].filter(part => part.size > 0) + parts[done..].filter(part => part.size > 0)
     if not entry.is_empty() { lamps.push(parse_lamp(lamps.size, entry)) }
   }
+}
+
+// A line of a batch that has only spaces and a comment.
+pub spec fn is_blank(line: [u8]) -> Bool { line[..line.find_or_end('#')].trim().size == 0 }
+
+// For each line that isn't blank, its wiring, or none if it's bad.
+pub spec fn listing(lines: [[u8]]) -> List<Permutation?> {
+  lines.filter(line => not is_blank(line)).map(line => described(line))
 }
 
 pub fn without_comment(line: [u8]) -> [u8] { line[..line.find_or_end('#')] }

@@ -6,9 +6,10 @@ part wiring_group_proof, usual_line_proof
 
 import masks
 import ./looping { Moves }
+import ./page { after_line, first_line, lines_of }
 import ./permutation { Permutation }
 import ./rows { Row }
-import ./wiring { entries_in, is_separator }
+import ./wiring { described, entries_in, is_blank, is_separator, listing }
 import ./word { Position, bit_at }
 
 pub const capacity = 16
@@ -35,32 +36,61 @@ pub spec fn Group.wiring(self, n: Int) -> Permutation? {
   wiring_of(@lists[n].numbers())
 }
 
+pub spec fn Group.wirings(self) -> List<Permutation?> {
+  opaque
+
+  claim result.size == @count and every n in 0..@count { result[n] == @wiring(n) }
+
+  range_list(0, @count).map(n => @wiring(n))
+}
+
 pub fn Group.new() -> Group { Group {} }
 
 pub fn Group.clear(edit self) { @count = 0 }
 
 pub fn Group.add(edit self, observed: Permutation) {
   require @count < capacity
+  claim @wirings() == (old self).wirings() + [some(observed)]
 
+  edit list = @lists[@count]
   for k in 0..64 {
-    (@lists[@count].slots[k], @lists[@count].places[k]) = (observed.targets[k], u8(k))
+    invariant every j in 0..k { list.slots[j] == observed.targets[j] and list.places[j] == j }
+
+    (list.slots[k], list.places[k]) = (observed.targets[k], u8(k))
   }
 
+  proof permutation.is_accepted(as_positions(list.numbers()), observed)
   @count += 1
 }
 
 // Adds lines until the group is full or one isn't usual, and returns their size. A usual line has
 // 64 numbers of one or two digits, separators, and perhaps a comment. It may still be a bad wiring.
 pub simd fn Group.add_usual_lines(edit self, text: [u8]) -> Size {
+  spec lines = lines_of(text)
+  claim result <= text.size and old @count <= @count <= old @count + lines.size
+  claim lines_of(text[result..]) == lines[@count - old @count..]
+  claim @wirings() == (old self).wirings() + listing(lines[..@count - old @count])
+
   var at: Size = 0, count = @count
   while count < capacity and at + 64 * most_blocks < text.size {
+    invariant at <= text.size
+      and @count == old @count
+      and @count <= count <= capacity
+      and count - @count <= lines_of(text).size
+    invariant lines_of(text[at..]) == lines_of(text)[count - @count..]
+    invariant every n in 0..@count { @lists[n] == (old @lists)[n] }
+    invariant every n in @count..count { is_line_of(@lists[n], lines_of(text)[n - @count]) }
+
     var end = at + (@lists[count].read(text[at..]) else break)
     if text[end] == '#' { end += text[end..].find('\n') else break }
     if text[end] != '\n' { break }
+    proof usual_line_is_read(@lists[count], text[at..], end - at)
+    prove text[at..][end - at + 1..] == text[end + 1..]
     (at, count) = (end + 1, count + 1)
   }
 
   @count = count
+  proof no_line_is_skipped(lines_of(text)[..count - old @count])
   at
 }
 
@@ -226,7 +256,7 @@ inline fn add_places(
 // Writes each wiring's correction, which is its inverse. Returns the number of wirings before the
 // first that doesn't have each lamp once.
 pub fn Group.invert(edit self, edit corrections: [Moves; capacity]) -> Size {
-  claim result <= @count and @count == old @count and @lists == old @lists
+  claim result <= @count and @count == old @count and @wirings() == (old self).wirings()
   claim every i in 0..result {
     @wiring(i) is some(observed) and corrections[i].are(observed.inverse())
   }

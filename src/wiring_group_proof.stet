@@ -55,3 +55,67 @@ proof fn wiring_is_found_again(moves: Moves) {
     }
   }
 }
+
+spec fn is_line_of(listed: Listed, line: [u8]) -> Bool {
+  opaque
+
+  not is_blank(line) and wiring_of(listed.numbers()) == described(line)
+}
+
+proof fn no_line_is_skipped(lines: [[u8]]) {
+  require every line in lines { not is_blank(line) }
+  claim listing(lines) == lines.map(line => described(line))
+}
+
+// The usual bytes end at `end`, or at a comment that does.
+proof fn usual_line_is_read(listed: Listed, text: [u8], end: Int) {
+  spec usual = usual_start(text)
+
+  require lists(listed.numbers(), usual), usual.size <= end < text.size, text[end] == '\n'
+  require end == usual.size or text[usual.size] == '#',
+    every k in usual.size..end { text[k] != '\n' }
+
+  claim lines_of(text) == [text[..end]] + lines_of(text[end + 1..])
+  claim is_line_of(listed, text[..end])
+
+  line = text[..end]
+  prove text.find_or_end('\n') == end
+  unfold lines_of(text)
+  prove line.find_or_end('#') == usual.size and line[..usual.size] == usual
+  entry_has_a_digit(usual)
+  prove not is_blank(line)
+  prove not line.starts_with(wiring.byte_order_mark) by { prove is_usual(text[0]) }
+  parts_one(line, '\n')
+  prove wiring.entries(line) == entries_in(usual)
+  numbers_give_wiring(listed.numbers(), line)
+}
+
+proof fn entry_has_a_digit(usual: [u8]) {
+  require every byte in usual { is_usual(byte) }, entries_in(usual).size > 0
+  decreases usual.size
+  claim any byte in usual { is_digit(byte) }
+  claim usual.trim().size > 0
+
+  if usual.size == 0 {
+    first_entry(usual, 0)
+  } else {
+    if is_separator(usual[0]) {
+      first_entry(usual, 0)
+      entry_has_a_digit(usual[1..])
+    }
+  }
+}
+
+proof fn numbers_give_wiring(numbers: Row, line: [u8]) {
+  spec entries = wiring.entries(line)
+
+  require entries.size == 64, every k in 0..64 { parsed_int(entries[k]) == Int(numbers[k]) }
+
+  claim wiring_of(numbers) == described(line)
+
+  if wiring_of(numbers) is some(observed) { prove wiring.describes(line, observed) }
+  if described(line) is some(observed) {
+    prove every k in 0..64 { numbers[k] == observed.targets[k] }
+    permutation.is_accepted(as_positions(numbers), observed)
+  }
+}
