@@ -1,4 +1,6 @@
 // Cuts the input into pieces that can be answered separately, and prints their answers in order.
+part pieces_proof
+
 import cores
 import io
 import tasks
@@ -17,6 +19,14 @@ const page_freed = tasks.Notify.new()
 
 // Where a piece may end. The last one ends where the input does.
 pub type Cut = after_newline | after_word
+
+spec fn Cut.may_follow(self, bytes: [u8]) -> Bool {
+  if self is :after_word {
+    bytes.size % 8 == 0
+  } else {
+    bytes.size == 0 or bytes[bytes.size - 1] == '\n'
+  }
+}
 
 type PieceSize = Size where it > 0 and it % 8 == 0
 
@@ -116,6 +126,22 @@ fn wait_for_job() -> Job {
 // As with a Reader, whatever is added to the file after it's opened is left out.
 type Plan { cut: Cut, piece_size: PieceSize, file_size: Size }
 
+// Where a piece begins, which is also where the one before it ends.
+spec fn Plan.boundary(self, contents: [u8], piece: Int) -> Int {
+  require piece >= 0
+
+  share_start = min(piece * @piece_size, contents.size)
+  if piece == 0 or @cut is :after_word { share_start } else { next_line(contents, share_start) }
+}
+
+spec fn Plan.piece(self, contents: [u8], piece: Int) -> [u8] {
+  require piece >= 0
+
+  contents[
+    @boundary(contents, piece)..max(@boundary(contents, piece), @boundary(contents, piece + 1))
+  ]
+}
+
 fn Plan.answer(
   self,
   file: io.File,
@@ -131,6 +157,15 @@ fn Plan.answer(
 // A piece of text has the lines that follow the newlines in its share of the file. The first piece
 // also has the first line. So a line that's longer than a share leaves some pieces empty.
 fn Plan.read(self, file: io.File, piece: Int, edit page: Page) {
+  require 0 <= piece * @piece_size < @file_size
+  claim never uses files except [files.read]
+  claim page.answer().is_empty() and page.is_first == (piece == 0)
+  claim every contents: List<u8> {
+    if succeeds and io.holds(file.name, contents) and contents.size >= @file_size {
+      page.unread() == @piece(contents[..@file_size], piece)
+    }
+  }
+
   start = piece * @piece_size
   share = min(@piece_size, @file_size - start)
   page.clear(is_first: piece == 0)
@@ -144,9 +179,36 @@ fn Plan.read(self, file: io.File, piece: Int, edit page: Page) {
 
   var end = share
   loop {
+    invariant share <= end <= page.unread().size <= @file_size - start
+    invariant page.answer().is_empty() and page.is_first == (piece == 0)
+    invariant every at in share..end { page.unread()[at] != '\n' }
+    invariant if piece > 0 {
+      0 < first_line <= share
+        and page.unread()[first_line - 1] == '\n'
+        and every at in 0..first_line - 1 { page.unread()[at] != '\n' }
+    }
+
+    invariant every contents: List<u8> {
+      if io.holds(file.name, contents) and contents.size >= @file_size {
+        is_at(page.unread(), contents, start)
+      }
+    }
+
     end += page.unread()[end..].find_or_end('\n')
     if end < page.unread().size or start + end == @file_size { break }
     @read_more(file, start, min(end - share + overlap, @piece_size), edit page)
+  }
+
+  prove every contents: List<u8> {
+    if io.holds(file.name, contents) and contents.size >= @file_size {
+      page.unread()[first_line..min(end + 1, page.unread().size)]
+        == @piece(contents[..@file_size], piece)
+    }
+  } by {
+    finds_next_line(contents[..@file_size], page.unread(), start, share, end)
+    if piece > 0 {
+      finds_next_line(contents[..@file_size], page.unread(), start, 0, first_line - 1)
+    }
   }
 
   page.shorten(min(end + 1, page.unread().size))
@@ -155,6 +217,18 @@ fn Plan.read(self, file: io.File, piece: Int, edit page: Page) {
 
 // Adds up to `most` bytes to a page that has the file from `start` on.
 fn Plan.read_more(self, file: io.File, start: Int, most: Int, edit page: Page) {
+  claim never uses files except [files.read]
+  spec before = (old page).unread()
+  proved require most >= 0 and 0 <= start <= @file_size - page.unread().size
+  claim page.answer() == (old page).answer() and page.is_first == old page.is_first
+  claim page.unread().size == min(before.size + most, @file_size - start)
+    and before.is_prefix_of(page.unread())
+  claim every contents: List<u8> {
+    if succeeds and io.holds(file.name, contents) and is_at(before, contents, start) {
+      is_at(page.unread(), contents, start)
+    }
+  }
+
   had = page.unread().size
   size = min(most, @file_size - start - had)
   page.lengthen(size)
@@ -166,12 +240,8 @@ fn Plan.read_more(self, file: io.File, start: Int, most: Int, edit page: Page) {
 fn answer_stream(take reader: io.Reader, cut: Cut, answer: fn(edit Page) -> Int fails BadInput) {
   var page = Page.new(stream_piece_size), lines_before = 0
   loop {
-    left_over = reader.buffered().size
-    has_ended = reader.fill(left_over + 1) == left_over
-    size = if has_ended { left_over } else { cut.last_in(reader.buffered(), left_over) }
-    if size > 0 {
-      page.add_input(reader.buffered()[..size])
-      reader.skip(size)
+    has_ended = read_arrivals(edit reader, cut, edit page)
+    if not page.unread().is_empty() {
       outcome = attempt(edit page, answer)
       lines_before += print(page, outcome, lines_before)
       page.clear(is_first: false)
@@ -181,8 +251,37 @@ fn answer_stream(take reader: io.Reader, cut: Cut, answer: fn(edit Page) -> Int 
   }
 }
 
+// Waits for more input, and moves it to the page as far as it can be cut. Returns true at its end.
+fn read_arrivals(edit reader: io.Reader, cut: Cut, edit page: Page) -> Bool {
+  claim never uses files except [files.read]
+  proved require page.unread().is_empty()
+  claim if succeeds {
+    reader.position() == (old reader).position() + page.unread().size
+      and (result or cut.may_follow(page.unread()))
+  }
+
+  claim every contents: List<u8> {
+    if succeeds
+        and io.holds(reader.name, contents)
+        and contents.size <= reader.end
+        and (old reader).position() <= contents.size {
+      is_at(page.unread(), contents, (old reader).position())
+        and (not result or reader.position() == contents.size)
+    }
+  }
+
+  left_over = reader.buffered().size
+  has_ended = reader.fill(left_over + 1) == left_over
+  size = if has_ended { left_over } else { cut.last_in(reader.buffered(), left_over) }
+  page.add_input(reader.buffered()[..size])
+  reader.skip(size)
+  has_ended
+}
+
 // Returns the last place to cut the bytes at, or 0. There's none in the first `searched` of them.
 fn Cut.last_in(self, bytes: [u8], searched: Size) -> Int {
+  claim 0 <= result <= bytes.size and @may_follow(bytes[..result])
+
   match self {
     :after_word => bytes.size - bytes.size % 8
     :after_newline => if bytes[searched..].find_last('\n') is some(at) {
