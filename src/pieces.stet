@@ -48,25 +48,52 @@ pub fn answer_all(
   }
 }
 
-type Answered { page: Page, outcome: Outcome }
+type Answered { piece: Int, page: Page, outcome: Outcome }
 
 type Job = answer(piece: Int, page: Page) | print(answered: Answered, lines_before: Int) | finish
 
-// A core that's ahead of its turn leaves its answer here, and goes on if there's a free page. Only
-// the next piece in order is handed out for printing, so only one core prints at a time.
+// A core that's ahead of its turn leaves its answer here, and goes on if there's a free page.
 type Progress {
   pieces: Int,
   free_pages: List<Page>,
   unprinted: Map<Int, Answered> = Map(),
   handed_out: Int = 0,
   printed: Int = 0,
+  is_printing: Bool = false,
   lines_printed: Int = 0,
   has_waiters: Bool = false,
+}
+  claim @printed + Int(@is_printing) <= @handed_out <= @pieces
+  claim every piece, answered in @unprinted {
+    answered.piece == piece and @printed + Int(@is_printing) <= piece < @handed_out
+  }
+
+  // An answer whose turn has come is never left waiting.
+  claim every method { not @unprinted.has(@printed) }
+
+// Pieces are handed out in order, and printed in order, one at a time.
+spec fn Progress.gave(self, job: Job?, handed_out_before: Int, was_printing: Bool) -> Bool {
+  @handed_out == handed_out_before + Int(job is some(:answer(_, _)))
+    and @is_printing == (was_printing or job is some(:print(_, _)))
+    and match job {
+      some(:answer(piece, _)) => piece == handed_out_before
+      some(:print(answered, lines_before)) =>
+        answered.piece == @printed and lines_before == @lines_printed and not was_printing
+      some(:finish) => @handed_out == @pieces
+      none => @has_waiters
+    }
 }
 
 // Returns none if the core has to wait for a page.
 fn Progress.next_job(edit self) -> Job? {
-  if @unprinted.swap_remove(@printed) is some(answered) { return :print(answered, @lines_printed) }
+  claim @gave(result, old @handed_out, old @is_printing)
+  claim @printed == old @printed and @lines_printed == old @lines_printed
+
+  if @unprinted.swap_remove(@printed) is some(answered) {
+    @is_printing = true
+    return :print(answered, @lines_printed)
+  }
+
   if @handed_out == @pieces { return :finish }
   @has_waiters |= @free_pages.is_empty()
   page = try @free_pages.pop()
@@ -75,20 +102,32 @@ fn Progress.next_job(edit self) -> Job? {
 }
 
 // These two also return the core's next job, which saves taking the lock again.
-fn Progress.hand_in(edit self, piece: Int, take answered: Answered) -> Job? {
+fn Progress.hand_in(edit self, take answered: Answered) -> Job? {
+  require @printed + Int(@is_printing) <= answered.piece < @handed_out,
+    not @unprinted.has(answered.piece)
+  claim @gave(result, old @handed_out, old @is_printing)
+  claim @printed == old @printed and @lines_printed == old @lines_printed
+
+  piece = answered.piece
   @unprinted.put(piece, answered)
   @next_job()
 }
 
 fn Progress.end_printing(edit self, take page: Page, lines: Int) -> Job? {
-  @printed += 1
+  require @is_printing
+  claim @gave(result, old @handed_out, was_printing: false)
+  claim @printed == old @printed + 1 and @lines_printed == old @lines_printed + lines
+
+  (@printed, @is_printing) = (@printed + 1, false)
   @lines_printed += lines
   @free_pages.push(page)
   if replace(edit @has_waiters, false) { page_freed.wake_all() }
   @next_job()
 }
 
-locked port Jobs = Progress { next_job, hand_in, end_printing }
+fn Progress.is_complete(self) -> Bool { @printed == @pieces }
+
+locked port Jobs = Progress { next_job, hand_in, end_printing, is_complete }
 
 // A piece's failure is only raised when it's printed, and that printing then never ends. So all
 // that comes before the failure is printed, and nothing after it.
@@ -105,7 +144,7 @@ fn answer_on_cores(
       var next: Job? = none
       loop {
         next = match take (next.take() else wait_for_job()) {
-          :answer(piece, page) => Jobs.hand_in(piece, plan.answer(file, piece, page, answer))
+          :answer(piece, page) => Jobs.hand_in(plan.answer(file, piece, page, answer))
           :print(answered, lines_before) => {
             lines = print(answered.page, answered.outcome, lines_before)
             Jobs.end_printing(take answered.page, lines)
@@ -114,6 +153,8 @@ fn answer_on_cores(
         }
       }
     })
+
+    if not Jobs.is_complete() { panic("the cores finished with a piece unprinted") }
   }
 }
 
@@ -149,9 +190,9 @@ fn Plan.answer(
   take page: Page,
   answer: fn(edit Page) -> Int fails BadInput,
 ) -> Answered {
-  @read(file, piece, edit page) catch e { return Answered { page, outcome: :unreadable(e) } }
+  @read(file, piece, edit page) catch e { return Answered { piece, page, outcome: :unreadable(e) } }
   outcome = attempt(edit page, answer)
-  Answered { page, outcome }
+  Answered { piece, page, outcome }
 }
 
 // A piece of text has the lines that follow the newlines in its share of the file. The first piece
@@ -301,6 +342,16 @@ fn attempt(edit page: Page, answer: fn(edit Page) -> Int fails BadInput) -> Outc
 
 // Returns the number of lines that were answered.
 fn print(page: Page, outcome: Outcome, lines_before: Int) -> Int {
+  claim if succeeds {
+    io.printed() == page.answer() and outcome is :lines(lines) and result == lines
+  }
+
+  claim if fails BadInput(bad) {
+    io.printed() == page.answer()
+      and outcome is :refused(first)
+      and bad.line_number == lines_before + first.line_number
+  }
+
   io.with_stdout(add => add(page.answer()))
   match outcome {
     :lines(lines) => lines

@@ -1,3 +1,4 @@
+import sim
 import system { FakeDisk, FakeStdin, FakeStdout }
 import ./plain { Answer }
 
@@ -85,4 +86,40 @@ test "a file that shrinks while it's read is reported" {
   Fs.files["input"] = List.filled(40, 'x')
   plan = Plan { cut: each(Cut.all), piece_size: 16, file_size: 64 }
   expect answer_on_cores(io.open("input"), plan, reverse_words) fails io.Error { reason: :busy, .. }
+}
+
+// What a core does next. A sleeping one only goes on once it's woken.
+type Core = asking | sleeping | working(Job) | finished
+
+test "cores that take turns in any order print each piece once, in order" (pieces: u8, cores: u8) {
+  (count, workers) = (Int(pieces) % 24, Int(cores) % 8 + 1)
+  free_pages = List.filled_by(workers + workers / 2, _ => Page.new(0))
+  var progress = Progress { pieces: count, free_pages }, printed = List<Int>()
+  var states = List.filled_by(workers, _ => Core.asking)
+  loop {
+    ready = List.filled_by(workers, i => i).filter(i => states[i] is not :sleeping | :finished)
+    if ready.is_empty() { break }
+    core = sim.one_of(ready)
+    next = match take replace(edit states[core], :finished) {
+      :working(:answer(piece, page)) =>
+        progress.hand_in(Answered { piece, page, outcome: :lines(piece) })
+      :working(:print(answered, lines_before)) => {
+        expect lines_before == printed.sum()
+        printed.push(answered.piece)
+        for edit state in states {
+          if state is :sleeping and progress.has_waiters { state = :asking }
+        }
+
+        progress.end_printing(take answered.page, printed[printed.size - 1])
+      }
+      :working(:finish) => continue
+      else => progress.next_job()
+    }
+
+    states[core] = if take next is some(job) { :working(job) } else { :sleeping }
+    expect states.count(state => state is :working(:print(_, _))) <= 1
+  }
+
+  expect states.all(state => state is :finished)
+  expect printed == List.filled_by(count, i => i) and progress.is_complete()
 }
