@@ -6,7 +6,9 @@ import masks
 import ./hex
 import ./network { Network }
 import ./page { BadInput, Page, after_line, first_line }
+import ./permutation { Permutation }
 import ./rows { Row }
+import ./wiring
 import ./word
 
 const frame_bytes = 8
@@ -18,6 +20,13 @@ const group = 8           // This many lines are read at once.
 // A batch of frames, and room for the rows that reach past its end.
 type Batch { frames: [u8; batch_frames * frame_bytes + 64], count: Size }
   where count <= batch_frames
+
+pub fn corrector(observed: Permutation) -> Network {
+  // A corrected frame, sent through the bad wiring, lights exactly the intended lamps.
+  claim every frame: u64 { observed.apply(result.applied_to(frame)) == frame }
+
+  Network.of(wiring.correction(observed))
+}
 
 // A line for each frame.
 pub spec fn as_lines(frames: [u64]) -> [u8] {

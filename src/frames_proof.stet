@@ -205,3 +205,54 @@ proof fn three_lines_are_right(words: Row, k: Int) {
     hex.letter_is_kept(three_lines, words, k, letter)
   }
 }
+
+// Cutting a text after a newline loses, adds and moves no frame.
+pub proof fn readings_join(front: [u8], back: [u8]) {
+  require front.size == 0 or front.last() == '\n'
+  decreases front.size
+  claim reading(front + back) == reading(front).then(reading(back))
+
+  unfold reading(front)
+  if front.size > 0 {
+    page.first_line_stays(front, back)
+    readings_join(after_line(front), back)
+    unfold reading(front + back)
+  }
+}
+
+// Any animation that's written a frame to a line is read as just those frames. So none is refused,
+// and what `correct` prints means the frames that it worked out.
+pub proof fn lines_read_back(frames: [u64]) {
+  decreases frames.size
+  claim reading(as_lines(frames)) == Reading { frames, lines: frames.size }
+
+  if frames.last() is some(last) {
+    (earlier, line) = (frames[..frames.size - 1], word.spelled(last) + "\n".bytes)
+    lines_read_back(earlier)
+    lines_by_bytes(earlier)
+    prove as_lines(frames) == as_lines(earlier) + line
+    readings_join(as_lines(earlier), line)
+
+    one_line_reads_back(last)
+  } else {
+    unfold reading(as_lines(frames))
+  }
+}
+
+proof fn one_line_reads_back(frame: u64) {
+  spec line = word.spelled(frame) + "\n".bytes
+  claim reading(line) == Reading { frames: [frame], lines: 1 }
+
+  spelled = word.spelled(frame)
+  prove every n in 0..16 {
+    digit_of(spelled[n + 2]) == word.nibble(frame, n) and word.nibble(frame, n) < 16
+  }
+
+  prove every k in 2..18 { digit_of(spelled[k]) < 16 }
+  prove line.find_or_end('\n') == 18 and first_line(line) == spelled and spelled.trim() == spelled
+  word.nibbles_give_value(spelled[2..], frame)
+  prove spelled.strip_prefix("0x") == spelled[2..]
+  prove word.value_of(spelled) == frame
+  unfold reading(line)
+  unfold reading(after_line(line))
+}

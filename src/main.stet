@@ -6,7 +6,6 @@ import system
 import ./batch
 import ./cube
 import ./frames
-import ./network { Network }
 import ./page { BadInput }
 import ./permutation { Permutation }
 import ./pieces
@@ -72,7 +71,7 @@ fn solve(options: Solve) {
 }
 
 fn correct(observed: Permutation, input: Path?, options: Correct) {
-  correction = Network.of(wiring.correction(observed))
+  correction = frames.corrector(observed)
   if options.binary {
     pieces.answer_all(input, :after_word, (edit piece) => {
       frames.correct_binary(correction, edit piece)
