@@ -1,6 +1,6 @@
 // These tests run the real main on a simulated machine.
 import server/scenarios { CommandResult, run_command, start_command }
-import ./samples { made_by }
+import ./samples { made_by, scrambled }
 
 fn wiring_line(lamp: fn(Int) -> Int) -> Text { "{wiring.describe(made_by(lamp))}\n" }
 
@@ -28,6 +28,40 @@ const solved: [u8] = embed "../test/solved.txt"
 test "solve prints the swaps, and the cube before and after" with scenarios {
   with_tool(() => {
     expect run_command("solve shifted") == CommandResult { stdout: solved.utf8_lossy() }
+  })
+}
+
+test "the swaps that solve prints, copied from the page, put each lamp right" (seed: Int)
+    with scenarios {
+  with_tool(() => {
+    observed = scrambled(seed)
+    shown = run_command("solve -", input: wiring.describe(observed)).stdout
+    listed = (shown.cut_text("distance  mask\n").1 else "").cut_text("\n\n").0.lines()
+    expect shown.contains("apply {listed.size} swaps") and listed.size <= 11
+    for bit, lamp in observed.targets {
+      var x = u64(1) << lamp
+      for line in listed {
+        (distance, mask) = line.trim().cut_text("  0x")
+        by = distance.to_int() else panic("not a distance")
+        t = (x ^ (x >> by)) & (mask?.parse_digits_u64(16) else panic("not a mask"))
+        x ^= t ^ (t << by)
+      }
+
+      expect x == u64(1) << bit
+    }
+  })
+}
+
+test "each command refuses a lamp outside the cube, and prints nothing for it" with scenarios {
+  with_tool(() => {
+    // All but 99 would pass for lamp 5 if they were cut down to 6, 8 or 64 bits.
+    lamp = each("69", "99", "261", "-59", "18446744073709551621")
+    bad = wiring_line(bit => bit).replace(" 5 ", " {lamp} ")
+    reason = "bit 5 has lamp {lamp}, which is outside the cube: the lamps are 0 to 63"
+    scenarios.write_file("bad", bad)
+    expect run_command("solve bad") == refusal(reason)
+    expect run_command("correct bad", input: "0123456789abcdef\n") == refusal(reason)
+    expect run_command("batch", input: bad + two_wirings()) == refusal("line 1: {reason}")
   })
 }
 

@@ -1,6 +1,10 @@
 import sim
 import system { FakeDisk, FakeStdin, FakeStdout }
+import ./batch
+import ./frames
 import ./plain { Answer }
+import ./samples { scrambled }
+import ./wiring
 
 with Fs, Disk, FileInfo, FileControl = FakeDisk.new(),
   Stdin = FakeStdin.new([]),
@@ -66,6 +70,21 @@ test "no word of a file is cut in two" (size: u8) {
   input = List.filled_by(size, i => u8(i))
   expect from_file(input, :after_word, reverse_words).output
     == input.chunks(8).map(word => word.reversed()).flatten()
+}
+
+test "the real commands give the same answers in pieces as the plain versions do" {
+  observed = scrambled(1)
+  (network, swaps) = (frames.corrector(observed), wiring.correction(observed))
+  (newline, last) = (each("\n", "\r\n", "\n\n"), each("", "1 2"))
+  if each(true, false) {
+    input = List.filled_by(30, i => (i * 0x0123_4567_89ab).hex(16) + newline).join("") + last
+    expect from_file(input, :after_newline, (edit page) => frames.correct_hex(network, edit page))
+      == plain.correct_hex(swaps, input)
+  } else {
+    lines = List.filled_by(3, seed => "\u{feff}{wiring.describe(scrambled(seed))}{newline}")
+    input = "\u{feff}# cubes\n{lines.join("")}{last}{each("", "\n\u{feff}\n")}"
+    expect from_file(input, :after_newline, batch.compile_lines) == plain.batch(input)
+  }
 }
 
 test "however the cores interleave or the disk fails, the output is all or a start of it" {

@@ -2,6 +2,10 @@ import ./samples { made_by, scrambled }
 
 fn numbers(from: Int, to: Int) -> Text { List.filled_by(to - from, i => "{from + i}").join(" ") }
 
+fn numbers_in(text: Str) -> List<Int> {
+  text.words().filter_map(word => word.trim_suffix(",").to_int())
+}
+
 fn verdict(description: [u8]) -> Text {
   _ = parse(description) catch refusal { return refusal.explanation() }
   "accepted"
@@ -43,6 +47,27 @@ test "an omitted lamp is refused" {
   expect verdict(numbers(1, 63))
     == "the list has 62 lamps, and the cube has 64; lamps 0, 63 are omitted"
   expect verdict(each("", "# nothing\n")) == "no lamps are listed, and the cube has 64"
+}
+
+test "an explanation names the lamps at fault, and no others" (
+  seed: Int,
+  slips: List<(Position, Position)>,
+) {
+  var lamps = copy scrambled(seed).targets[..]
+  for (bit, lamp) in slips { lamps[bit] = lamp }
+  faults = verdict(lamps.map(lamp => "{lamp}").join(" ")).split_text("; ")
+  all = List.filled_by(64, i => i)
+  omitted = all.filter(lamp => lamps.all(each_one => each_one != lamp))
+  repeated = all.filter(lamp => lamps.count(each_one => each_one == lamp) > 1)
+  expect (faults == ["accepted"]) == omitted.is_empty()
+  expect faults.filter(fault => fault.ends_with(" omitted")).flat_map(numbers_in) == omitted
+
+  named = faults.filter(fault => fault.contains(" is repeated")).map(numbers_in)
+  expect named.map(repeat => repeat[0]) == repeated.first_items(4)
+  for repeat in named {
+    bits = all.filter(bit => lamps[bit] == repeat[0])
+    expect repeat[1..] == if bits.size == 2 { bits } else { [bits[0], bits[1], bits.size - 2] }
+  }
 }
 
 test "a lamp outside the cube is refused" {

@@ -17,9 +17,9 @@ MAX_SECONDS = 10
 rng = random.Random(1)
 
 
-def timed_run(arguments, data):
+def timed_run(arguments, data=None, **options):
     start = time.monotonic()
-    done = subprocess.run([PROGRAM, *arguments], input=data, capture_output=True)
+    done = subprocess.run([PROGRAM, *arguments], input=data, capture_output=True, **options)
     seconds = time.monotonic() - start
     print(f"{' '.join(arguments)}: {seconds:.2f} s")
     assert seconds < MAX_SECONDS
@@ -48,7 +48,8 @@ def check_batch():
     # Bit i of the kth frame is bit k of i, so these six frames tell all 64 lamps apart.
     frames = [sum(1 << i for i in range(64) if i >> k & 1) for k in range(6)]
     wirings = [rng.sample(range(64), 64) for _ in range(WIRINGS)]
-    lines = run(["batch"], "".join(map(describe, wirings)).encode()).decode().splitlines()
+    described = [describe(wiring).encode() for wiring in wirings]
+    lines = run(["batch"], b"".join(described)).decode().splitlines()
     assert len(lines) == WIRINGS
     for wiring, line in zip(wirings, lines):
         swaps = [[int(number, 0) for number in swap.split(":")] for swap in line.split()]
@@ -59,6 +60,13 @@ def check_batch():
                 t = (x ^ (x >> distance)) & mask
                 x ^= t ^ (t << distance)
             assert lamps_lit(wiring, x) == frame, wiring
+
+    # Deep in the file, a proper cube gets no swaps, and then a lamp outside the cube stops it.
+    good = WIRINGS // 2
+    described[good:good] = [describe(range(64)).encode(), describe([64, *range(1, 64)]).encode()]
+    reason = "bit 0 has lamp 64, which is outside the cube: the lamps are 0 to 63"
+    output = run(["batch"], b"".join(described), f"cube: line {good + 2}: {reason}\n")
+    assert output.decode().splitlines() == [*lines[:good], ""]
 
 
 def as_hex(frames):
@@ -76,6 +84,9 @@ def check_correct(wiring):
     for bit, lamp in enumerate(wiring):
         assert ((sent >> bit) ^ (intended >> lamp)) & lowest_bits == 0, f"lamp {lamp} is wrong"
 
+    error = "cube: the last frame has only 3 of its 8 bytes\n"
+    assert run(["correct", "wiring", "--binary"], frames + b"cut", error) == corrected
+
     lines, corrected_lines = as_hex(frames), as_hex(corrected)
     assert run(["correct", "wiring"], lines) == corrected_lines
     assert run(["correct", "wiring"], lines.replace(b"0x", b"")) == corrected_lines
@@ -84,6 +95,31 @@ def check_correct(wiring):
     at = good * len("0x0123456789abcdef\n")
     error = f"cube: line {good + 1} isn't a frame of 16 hex digits\n"
     assert run(["correct", "wiring"], lines[:at] + b"?" + lines[at:], error) == corrected_lines[:at]
+
+    check_redirected(lines, corrected_lines)
+
+
+# After `< file`, the frames begin wherever an earlier reader left off.
+def check_redirected(lines, corrected_lines):
+    with open("input", "wb") as file:
+        file.write(lines)
+    for cores, skipped in [(1, 0), (2, 0), (3, 0), (3, lines.index(b"\n") + 1)]:
+        with open("input", "rb", buffering=0) as file:
+            file.seek(skipped)
+            settings = {**os.environ, "STET_CORES": str(cores)}
+            outcome = timed_run(["correct", "wiring"], stdin=file, env=settings)
+            assert outcome == (0, corrected_lines[skipped:], "")
+
+
+# The lost answers are reported, and not the bad line that follows them.
+def check_full_disk():
+    for count in [1, FRAMES]:
+        with open("input", "wb") as file:
+            file.write(b"0123456789abcdef\n" * count + b"?\n")
+        with open("/dev/full", "wb") as full:
+            command = [PROGRAM, "correct", "wiring", "input"]
+            done = subprocess.run(command, stdout=full, stderr=subprocess.PIPE)
+        assert done.returncode == 2 and b"full" in done.stderr, done
 
 
 def check_reader_that_leaves():
@@ -113,5 +149,6 @@ with open("wiring", "w") as file:
 
 check_batch()
 check_correct(wiring)
+check_full_disk()
 check_reader_that_leaves()
 check_live_frames(wiring)
