@@ -76,6 +76,7 @@ pub fn compile_lines(edit page: Page) -> Int {
   claim fails == (good < lines.size)
   claim if succeeds { result == lines.size }
   claim if fails bad { bad.line_number == good + 1 }
+  claim terminates
 
   if page.is_first and page.unread().starts_with(wiring.byte_order_mark) {
     page.skip(wiring.byte_order_mark.size)
@@ -87,6 +88,7 @@ pub fn compile_lines(edit page: Page) -> Int {
   while not page.unread().is_empty() {
     invariant 0 <= line_number <= good and lines_of(page.unread()) == lines[line_number..]
     invariant page.answer() == (old page).answer() + answers(listing(lines[..line_number]))
+    decreases lines.size - line_number
 
     read = read_group(page.unread(), edit group)
     count = group.invert(edit corrections)
@@ -119,6 +121,8 @@ fn read_group(text: [u8], edit group: Group) -> Progress {
   claim lines_of(text[result.size..]) == lines[result.lines..]
   claim group.wirings() == listing(lines[..result.lines])
   claim if result.has_stopped { result.lines < lines.size and is_bad(lines[result.lines]) }
+  claim result.lines > 0 or result.has_stopped or text.is_empty()
+  claim never panics
 
   var read = Progress {}
   group.clear()
@@ -126,6 +130,7 @@ fn read_group(text: [u8], edit group: Group) -> Progress {
     invariant read.size <= text.size and 0 <= read.lines <= lines.size and not read.has_stopped
     invariant lines_of(text[read.size..]) == lines[read.lines..]
     invariant group.wirings() == listing(lines[..read.lines])
+    decreases lines.size - read.lines
 
     had = group.count
     spec before = read

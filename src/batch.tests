@@ -64,6 +64,10 @@ test "the separators may be any, and the line of any length" (seed: Int, spread:
   check_among_others(line.trim_end() + each("", "#", " # 5, 6", "\r"))
 }
 
+test "a whole wiring with something else after it is refused" {
+  check_among_others(line_of(4) + each("x", " x", "-", ".0", ":", " +5"))
+}
+
 test "a line of the most numbers, or of none, is refused or skipped" {
   check_among_others(each("1 ", " 1", "11", ",", " ", "#").repeat(each(1, 64, 127, 128, 129)))
 }

@@ -24,6 +24,8 @@ type Batch { frames: [u8; batch_frames * frame_bytes + 64], count: Size }
 pub fn corrector(observed: Permutation) -> Network {
   // A corrected frame, sent through the bad wiring, lights exactly the intended lamps.
   claim every frame: u64 { observed.apply(result.applied_to(frame)) == frame }
+  claim terminates
+  claim never panics except ["deep recursion"]  // The routing goes six calls deep.
 
   Network.of(wiring.correction(observed))
 }
@@ -97,6 +99,7 @@ pub fn correct_hex(network: Network, edit page: Page) -> Int {
   claim fails == input.is_bad
   claim if succeeds { result == input.lines }
   claim if fails bad { bad.line_number == input.lines }
+  claim terminates
 
   var batch = Batch { frames: [0; batch_frames * frame_bytes + 64], count: 0 }
   var line_number = 0
@@ -104,6 +107,7 @@ pub fn correct_hex(network: Network, edit page: Page) -> Int {
   while not page.unread().is_empty() {
     invariant input == Reading { frames: done, lines: line_number }.then(reading(page.unread()))
     invariant page.answer() == (old page).answer() + corrected_lines(network, done)
+    decreases page.unread().size
 
     (lines, is_bad) = batch.read(edit page)
     line_number += lines
@@ -126,6 +130,8 @@ inline fn Batch.read(edit self, edit page: Page) -> (Int, Bool) {
   claim reading((old page).unread())
     == Reading { frames: @listed(), lines: result.0, is_bad: result.1 }.then(reading(page.unread()))
   claim page.answer() == (old page).answer()
+  claim (old page).unread().is_empty() or page.unread().size < (old page).unread().size
+  claim never panics
 
   var lines = 0, is_bad = false
   @count = 0
@@ -133,17 +139,24 @@ inline fn Batch.read(edit self, edit page: Page) -> (Int, Bool) {
     invariant reading((old page).unread())
       == Reading { frames: @listed(), lines, is_bad }.then(reading(page.unread()))
     invariant page.answer() == (old page).answer()
+    invariant @count <= lines <= (old page).unread().size - page.unread().size
+    invariant lines > 0 or not is_bad
+    decreases page.unread().size
 
+    spec left = page.unread().size
     (alike, size) = @read_alike_lines(page.unread())
     page.skip(size)
     lines += alike
     if @count + group > batch_frames { break }
 
     // Something in the next group is different, or the input ends there.
-    for _ in 0..group {
+    for tried in 0..group {
       invariant reading((old page).unread())
         == Reading { frames: @listed(), lines, is_bad }.then(reading(page.unread()))
       invariant page.answer() == (old page).answer()
+      invariant @count <= lines <= (old page).unread().size - page.unread().size
+      invariant not is_bad or (lines > 0 and tried > 0)
+      invariant @count + group - tried <= batch_frames and page.unread().size <= left - tried
 
       if is_bad or page.unread().is_empty() { break }
       lines += 1
@@ -216,7 +229,7 @@ fn Layout.of(prefix: Str, ending: Str) -> Layout {
 // Reads groups of lines for as long as they're frames that are laid out as the first is: with or
 // without 0x, and ending in LF or CR LF. Returns the number of lines and their size.
 simd fn Batch.read_alike_lines(edit self, text: [u8]) -> (Int, Int) {
-  claim 0 <= result.1 <= text.size and @count == old @count + result.0 and result.0 >= 0
+  claim 0 <= result.0 <= result.1 <= text.size and @count == old @count + result.0
   claim @listed()[..old @count] == (old self).listed()
   claim reading(text)
     == Reading { frames: @listed()[old @count..], lines: result.0 }.then(reading(text[result.1..]))
@@ -232,7 +245,7 @@ simd fn Batch.read_alike_lines(edit self, text: [u8]) -> (Int, Int) {
     invariant layout.prefix <= at <= text.size
       and old @count <= count <= batch_frames
       and @count == old @count
-    invariant is_prefixed(text, at, has_prefix)
+    invariant is_prefixed(text, at, has_prefix) and count - @count <= at - layout.prefix
     invariant words(@frames, 0, @count) == (old self).listed()
     invariant reading(text)
       == Reading { frames: words(@frames, @count, count), lines: count - @count }.then(

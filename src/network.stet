@@ -76,6 +76,7 @@ fn in_stages(swaps: [Swap]) -> [Swap; stage_count] {
 }
 
 fn Layout.of(stages: [Swap; stage_count]) -> Layout {
+  proved require has_distances(stages)
   claim result.is_for(stages)
 
   Layout {
@@ -87,6 +88,7 @@ fn Layout.of(stages: [Swap; stage_count]) -> Layout {
 }
 
 fn Half.of(stages: [Swap; stage_count], start: Start) -> Half {
+  proved require has_distances(stages)
   claim result.is_for(stages, start)
 
   Half {
@@ -108,11 +110,15 @@ fn pairs(stage: Swap, start: Start) -> Row {
 
 fn tabulate(inner: [Swap], start: Start, nibble_start: Int) -> Row {
   require nibble_start is 0 | 4
+  proved require every step in inner { step.distance < 8 }
   claim is_table(result, inner, start, nibble_start)
+  claim never panics
 
   entries = List.filled_by(64, k => {
     byte_start = start + 8 * (k / 16)
-    u8(delta.apply_all(inner, u64(k % 16) << (byte_start + nibble_start)) >> byte_start)
+    nibble = u64(k % 16) << (byte_start + nibble_start)
+    proof no_bit_rises(inner, nibble, byte_start)
+    u8(delta.apply_all(inner, nibble) >> byte_start)
   })
 
   rows.load(entries, 0)

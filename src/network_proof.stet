@@ -298,6 +298,26 @@ proof fn nibbles_go_separately(inner: [Swap], word: u64, byte: Int) {
   }
 }
 
+// Swaps within bytes take no bit to a higher byte.
+proof fn no_bit_rises(inner: [Swap], word: u64, byte_start: Int) {
+  require 0 <= byte_start < 64, byte_start % 8 == 0, word >> byte_start < 256
+  require every step in inner { step.distance < 8 }
+  decreases inner.size
+  claim delta.apply_all(inner, word) >> byte_start < 256
+
+  if inner.last() is some(last) {
+    no_bit_rises(inner[..inner.size - 1], word, byte_start)
+    no_bit_rises_once(last, delta.apply_all(inner[..inner.size - 1], word), byte_start / 8)
+  }
+}
+
+proof fn no_bit_rises_once(step: Swap, word: u64, byte: Int) {
+  require step.distance < 8, 0 <= byte < 8, word >> (8 * byte) < 256
+  claim step.apply(word) >> (8 * byte) < 256
+
+  cases byte, step.distance
+}
+
 proof fn swap_keeps_union(step: Swap, word: u64, a: u64, b: u64, byte: Int) {
   require step.distance < 8,
     0 <= byte < 8,
