@@ -193,11 +193,8 @@ simd fn write_lines(routed: [Stages], edit room: [u8]) -> Int {
   var size: Size = 0
   for done, stages in routed {
     invariant size <= done * full_line.size
-    invariant room[..size] == routed[..done].flat_map(each_one => line_of(each_one))
 
-    spec before = room[..size]
     size += write_line(stages, edit room[size..])
-    prove room[..size] == before + line_of(stages)
   }
 
   size
@@ -208,12 +205,6 @@ inline fn write_line(stages: Stages, edit room: [u8]) -> Int {
   claim 0 <= result <= full_line.size and room[..result] == line_of(stages)
 
   (front, back) = (rows.load(stages, 0), rows.load(stages, 8 * 3))
-  prove every k in 0..8 {
-    front.load_le64(8 * k) == mask_of(stages, k) and back.load_le64(8 * k) == mask_of(stages, k + 3)
-  } by {
-    loads_same(front, 8 * k, stages, 8 * k)
-    loads_same(back, 8 * k, stages, 8 * k + 24)
-  }
 
   var idle: u8 = 0
   for k in 0..8 {

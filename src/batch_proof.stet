@@ -28,11 +28,7 @@ proof fn terms_are_swaps(permutation: Permutation, stages: Stages, count: Int) {
   claim terms(stages, count) == benes.busy(benes.all_stages(permutation)[..count])
     .flat_map(step => term(step.distance, step.mask))
 
-  if count > 0 {
-    terms_are_swaps(permutation, stages, count - 1)
-    all = benes.all_stages(permutation)
-    prove all[..count] == all[..count - 1] + [benes.stage(permutation, count - 1)]
-  }
+  if count > 0 { terms_are_swaps(permutation, stages, count - 1) }
 }
 
 proof fn line_is_swaps(permutation: Permutation, stages: Stages) {
@@ -68,15 +64,7 @@ proof fn term_byte_is_right(form: hex.Form, words: Row, k: Int, stage: Int, j: I
   claim form.fill(words)[k] == term(distances[stage], words.load_le64(8 * n))[j]
 
   lead = label(distances[stage]) + "0x".bytes
-  if j < lead.size {
-    hex.letter_is_kept(form, words, k, lead[j])
-  } else {
-    if j < lead.size + 16 {
-      hex.blank_gets_digit(form, words, k, n, j - lead.size)
-    } else {
-      hex.letter_is_kept(form, words, k, ' ')
-    }
-  }
+  if lead.size <= j < lead.size + 16 { hex.blank_gets_digit(form, words, k, n, j - lead.size) }
 }
 
 proof fn swap_form_is_right(stage: Int, mask: u64) {
@@ -87,9 +75,8 @@ proof fn swap_form_is_right(stage: Int, mask: u64) {
   claim every j in 0..size {
     swap_forms[stage].fill(rows.of_word(mask))[j] == term(distances[stage], mask)[j]
   } by {
-    prove has_term_byte(swap_forms[stage], j, stage, j, 0) by { cases stage, j }
+    prove has_term_byte(swap_forms[stage], j, stage, j, 0)
     term_byte_is_right(swap_forms[stage], rows.of_word(mask), j, stage, j, 0)
-    prove rows.of_word(mask).load_le64(0) == mask
   }
 }
 
@@ -115,12 +102,9 @@ proof fn full_line_is_right(stages: Stages, front: Row, back: Row, line: [u8], c
 
   claim line[full_line.size - 1] == '\n'
 
-  hex.letter_is_kept(full_line_forms[3], back, full_line.size - 193, '\n')
   if count > 0 {
     stage = count - 1
     full_line_is_right(stages, front, back, line, stage)
-    prove term(distances[stage], mask_of(stages, stage)).size
-      == term_start(count) - term_start(stage)
     prove every at in term_start(stage)..min(term_start(count), full_line.size - 1) {
       line[at] == term(distances[stage], mask_of(stages, stage))[at - term_start(stage)]
     } by {
@@ -148,8 +132,6 @@ proof fn full_form_has_term(stage: Int, at: Int) {
     at - term_start(stage),
     if at < 128 { stage } else { stage - 3 },
   )
-
-  cases stage, at
 }
 
 proof fn lines_are_answers(routed: [Stages], wirings: [Permutation?]) {
@@ -174,8 +156,6 @@ proof fn listings_join(lines: [[u8]], from: Int, to: Int) {
   require 0 <= from <= to <= lines.size
   claim listing(lines[..to]) == listing(lines[..from]) + listing(lines[from..to])
   claim lines[from..][..to - from] == lines[from..to]
-
-  prove lines[..to] == lines[..from] + lines[from..to]
 }
 
 // The first bad line gives the listing's first none.
@@ -188,7 +168,6 @@ proof fn first_none_is_first_bad(lines: [[u8]]) {
   }
 
   count = good_count(lines)
-  listings_join(lines, count, lines.size)
   if count < lines.size { prove lines[count..] == [lines[count]] + lines[count + 1..] }
 }
 
@@ -218,24 +197,12 @@ proof fn group_is_good(
 
   group = lines[from..from + read.lines]
   first_none_is_first_bad(group)
-  end = from + good_count(group)
-  prove good_count(group) == min(good - from, read.lines)
-  prove group[..good_count(group)] == lines[from..end]
-  listings_join(lines, from, end)
-  prove listing(lines[from..end]).size == count
 }
 
 proof fn parts_are_lines(text: [u8]) {
   decreases text.size
   claim lines_of(text).is_prefix_of(text.parts('\n'))
 
-  unfold lines_of(text)
   end = text.find_or_end('\n')
-  if end < text.size {
-    parts_are_lines(text[end + 1..])
-    parts_join(text[..end], '\n', text[end + 1..])
-    prove text == text[..end] + ['\n'] + text[end + 1..]
-  } else {
-    parts_one(text, '\n')
-  }
+  if end < text.size { parts_are_lines(text[end + 1..]) }
 }

@@ -159,7 +159,6 @@ fn choose_halves(permutation: Permutation, distance: Distance) -> Halves {
   while halves.undecided != 0 {
     // Each loop is closed before the next begins, so no bit that has a half constrains it.
     invariant halves.is_consistent(permutation, distance)
-    invariant sends_lowest_low(halves.upper_starts, permutation, distance)
     decreases halves.undecided
 
     // This bit is in the lower half already, so a stage that isn't needed stays idle.

@@ -130,9 +130,6 @@ proof fn nothing_crosses(halves: Halves, permutation: Permutation, distance: Dis
     prove is_whole_loops(pair, permutation, distance)
     prove pair != 0 and pair.trailing_zeros() == p
   }
-
-  prove every i in 0..64 { not bit_at(halves.upper_starts & lower_bits(distance), i) }
-  prove every i in 0..64 { not bit_at(halves.upper_ends & lower_bits(distance), i) }
 }
 
 pub proof fn partners_are_mutual(permutation: Permutation, distance: Distance) {
@@ -288,10 +285,7 @@ proof fn only_one_split(a: u64, b: u64, permutation: Permutation, distance: Dist
   require is_split(b, permutation, distance), sends_lowest_low(b, permutation, distance)
   claim a == b
 
-  prove every p: Position { bit_at(a ^ b, p) == (bit_at(a, p) != bit_at(b, p)) }
   prove is_whole_loops(a ^ b, permutation, distance)
-
-  if a != b { prove bit_at(a ^ b, (a ^ b).trailing_zeros()) }
 }
 
 pub proof fn split_gives_stages(
@@ -322,16 +316,10 @@ pub proof fn split_gives_stages(
   claim every p: Position { last.move(p) == in_half(p, distance, bit_at(upper_ends, p)) }
 
   halves = choose_halves(left, distance)
-  prove is_split(halves.upper_starts, left, distance)
   only_one_split(upper_starts, halves.upper_starts, left, distance)
-  prove every i in 0..64 { bit_at(upper_ends, i) == bit_at(halves.upper_ends, i) } by {
-    prove left.targets[left.sources[i]] == i
-  }
+  prove every i in 0..64 { bit_at(upper_ends, i) == bit_at(halves.upper_ends, i) }
 
   prove upper_ends == halves.upper_ends
-  prove distances[10 - depth] == distance
-  unfold stage(whole, depth)
-  unfold stage(whole, 10 - depth)
   prove first == exchanging(upper_starts, distance) and last == exchanging(upper_ends, distance)
   prove every p: Position {
     first.move(p) == in_half(p, distance, bit_at(upper_starts, p))
@@ -354,7 +342,6 @@ pub proof fn misplaced_give_middle(whole: Permutation, misplaced: u64) {
   prove every i in 0..64 {
     bit_at(middle.mask, i) == bit_at(misplaced & lower_bits(1), i)
   } by {
-    prove middle.move(Position(i)) == inside(whole, 5).targets[i]
     moves_if_marked(middle, misplaced, Position(i))
   }
 }

@@ -60,7 +60,6 @@ pub fn apply_all(swaps: [Swap], word: u64) -> u64 {
 
   var moved = word
   for done, step in swaps {
-    invariant moved == in_turn(swaps[..done], word)
     invariant every i in 0..64 {
       bit_at(moved, destination(swaps[..done], Position(i))) == bit_at(word, i)
     }

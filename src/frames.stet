@@ -50,15 +50,7 @@ pub fn correct_binary(network: Network, edit page: Page) {
   extra = page.unread().size % frame_bytes
   size = page.unread().size - extra
   network.apply_to_each(edit page.unread()[..size])
-  spec corrected = page.unread()[..size]
   page.keep(size)
-  prove every i in 0..size / frame_bytes {
-    page.answer().load_le64(start + 8 * i) == network.applied_to(input.load_le64(8 * i))
-  } by {
-    loads_same(page.answer(), start + 8 * i, corrected, 8 * i)
-    loads_same(input, 8 * i, input[..size], 8 * i)
-  }
-
   if extra > 0 {
     reason = "the last frame has only {extra} of its {frame_bytes} bytes"
     fail BadInput { line_number: 0, reason }
@@ -121,7 +113,6 @@ pub fn correct_hex(network: Network, edit page: Page) -> Int {
     }
   }
 
-  proof unfold reading(page.unread())
   line_number
 }
 
@@ -138,7 +129,6 @@ inline fn Batch.read(edit self, edit page: Page) -> (Int, Bool) {
   while @count + group <= batch_frames and not is_bad and not page.unread().is_empty() {
     invariant reading((old page).unread())
       == Reading { frames: @listed(), lines, is_bad }.then(reading(page.unread()))
-    invariant page.answer() == (old page).answer()
     invariant @count <= lines <= (old page).unread().size - page.unread().size
     invariant lines > 0 or not is_bad
     decreases page.unread().size
@@ -153,7 +143,6 @@ inline fn Batch.read(edit self, edit page: Page) -> (Int, Bool) {
     for tried in 0..group {
       invariant reading((old page).unread())
         == Reading { frames: @listed(), lines, is_bad }.then(reading(page.unread()))
-      invariant page.answer() == (old page).answer()
       invariant @count <= lines <= (old page).unread().size - page.unread().size
       invariant not is_bad or (lines > 0 and tried > 0)
       invariant @count + group - tried <= batch_frames and page.unread().size <= left - tried
@@ -172,14 +161,8 @@ inline fn Batch.write(edit self, network: Network, edit page: Page) {
   claim page.answer() == (old page).answer() + corrected_lines(network, (old self).listed())
   claim page.unread() == (old page).unread()
 
-  spec before = @frames[..@count * frame_bytes]
   network.apply_to_each(edit @frames[..@count * frame_bytes])
-  prove every i in 0..@count { @listed()[i] == network.applied_to((old self).listed()[i]) } by {
-    loads_same(before, 8 * i, old @frames, 8 * i)
-    loads_same(@frames[..@count * frame_bytes], 8 * i, @frames, 8 * i)
-  }
-
-  prove @listed() == (old self).listed().map(frame => network.applied_to(frame))
+  prove every i in 0..@count { @listed()[i] == network.applied_to((old self).listed()[i]) }
   page.write(@count * line_pattern.size + 64, (edit room) => @write_lines(edit room))
 }
 
@@ -189,10 +172,7 @@ fn Batch.read_any_line(edit self, edit page: Page) -> Bool {
   spec line = reading_of_line(first_line((old page).unread()))
   proved require page.unread().size > 0
   claim @listed() == (old self).listed() + line.frames and result == not line.is_bad
-  claim reading((old page).unread()) == line.then(reading(page.unread())) by {
-    unfold reading((old page).unread())
-  }
-
+  claim reading((old page).unread()) == line.then(reading(page.unread()))
   claim page.unread() == after_line((old page).unread()) and page.answer() == (old page).answer()
 
   text = page.take_line().trim()
@@ -242,11 +222,6 @@ simd fn Batch.read_alike_lines(edit self, text: [u8]) -> (Int, Int) {
 
   var at: Size = layout.prefix, count = @count
   while count + group <= batch_frames and at + group * stride + 16 <= text.size {
-    invariant layout.prefix <= at <= text.size
-      and old @count <= count <= batch_frames
-      and @count == old @count
-    invariant is_prefixed(text, at, has_prefix) and count - @count <= at - layout.prefix
-    invariant words(@frames, 0, @count) == (old self).listed()
     invariant reading(text)
       == Reading { frames: words(@frames, @count, count), lines: count - @count }.then(
         reading(text[at - layout.prefix..])

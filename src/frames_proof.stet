@@ -21,14 +21,6 @@ proof fn row_is_added(before: [u8], after: [u8], row: Row, from: Int, to: Int) {
 
   claim words(after, 0, from) == words(before, 0, from)
   claim words(after, from, to + 8) == words(before, from, to) + words(row, 0, 8)
-
-  prove every i in 0..to { after.load_le64(8 * i) == before.load_le64(8 * i) } by {
-    loads_same(after, 8 * i, before, 8 * i)
-  }
-
-  prove every i in to..to + 8 { after.load_le64(8 * i) == row.load_le64(8 * (i - to)) } by {
-    loads_same(after, 8 * i, row, 8 * (i - to))
-  }
 }
 
 spec fn stride_of(has_prefix: Bool, has_cr: Bool) -> Int { 17 + 2 * Int(has_prefix) + Int(has_cr) }
@@ -49,8 +41,6 @@ proof fn layout_has_gap(has_prefix: Bool, has_cr: Bool, line: Int, j: Int) {
   spec layout = layouts[2 * Int(has_prefix) + Int(has_cr)]
   spec k = line * stride_of(has_prefix, has_cr) + j
   claim k < 64 and layout.is_frame[k] == 0xff and layout.frame[k] == gap(has_prefix, has_cr)[j]
-
-  cases has_prefix, has_cr, line, j
 }
 
 spec fn is_prefixed(text: [u8], at: Int, has_prefix: Bool) -> Bool {
@@ -96,14 +86,12 @@ proof fn line_is_checked(
   prove every i in 0..16 { digit_of(text[at + n * stride + i]) == word.nibble(frame, i) } by {
     k = 16 * (n / 2) + i
     prove 2 * (k / 16) + n % 2 == n and k % 16 == i
-    prove digits_of(text[at..], stride, n % 2)[k] == text[at + n * stride + i]
   }
 
   prove every j in 0..stride - 16 {
     text[at + n * stride + 16 + j] == gap(has_prefix, has_cr)[j]
   } by {
     layout_has_gap(has_prefix, has_cr, n % 4, j)
-    prove n * stride == (n % 4) * stride + if n < 4 { 0 } else { 4 * stride }
   }
 }
 
@@ -117,26 +105,14 @@ proof fn line_is_read(text: [u8], at: Int, has_prefix: Bool, has_cr: Bool, frame
   claim is_prefixed(text, at + stride, has_prefix)
 
   (rest, end) = (text[start..], at + 16 + Int(has_cr))
-  prove every j in 0..stride - 16 { text[at + 16 + j] == gap(has_prefix, has_cr)[j] }
-  prove text[at + 16] == gap(has_prefix, has_cr)[0]
-    and text[end] == gap(has_prefix, has_cr)[Int(has_cr)]
-  prove if has_prefix {
-    text[end + 1] == gap(has_prefix, has_cr)[Int(has_cr) + 1]
-      and text[end + 2] == gap(has_prefix, has_cr)[Int(has_cr) + 2]
-  }
 
-  prove every i in at..at + 16 { digit_of(text[i]) < 16 } by {
-    prove digit_of(text[at + (i - at)]) == word.nibble(frame, i - at)
-  }
+  prove every i in at..at + 16 { digit_of(text[i]) < 16 }
 
   prove rest.find_or_end('\n') == end - start
-  prove first_line(rest) == text[start..end] and after_line(rest) == text[start + stride..]
   prove first_line(rest).trim() == text[start..at + 16]
   digits = text[at..at + 16]
   word.nibbles_give_value(digits, frame)
   prove (text[start..at + 16].strip_prefix("0x") else text[start..at + 16]) == digits
-  prove word.value_of(text[start..at + 16]) == frame
-  unfold reading(rest)
 }
 
 proof fn lines_are_read(
@@ -169,7 +145,6 @@ proof fn lines_are_read(
     frame = packed.load_le64(8 * (count - 1))
     lines_are_read(text, at, has_prefix, has_cr, packed, count - 1)
     line_is_read(text, at + (count - 1) * stride, has_prefix, has_cr, frame)
-    prove words(packed, 0, count) == words(packed, 0, count - 1) + [frame]
   }
 }
 
@@ -187,7 +162,6 @@ proof fn lines_by_bytes(frames: [u64]) {
   if frames.last() is some(last) {
     earlier = frames[..frames.size - 1]
     lines_by_bytes(earlier)
-    prove as_lines(frames) == as_lines(earlier) + word.spelled(last) + "\n".bytes
   }
 }
 
@@ -197,12 +171,7 @@ proof fn three_lines_are_right(words: Row, k: Int) {
     == if k % 19 == 18 { '\n' } else { word.spelled(words.load_le64(8 * (k / 19)))[k % 19] }
 
   if 2 <= k % 19 < 18 {
-    prove three_lines.has_blank(k, k / 19, k % 19 - 2) by { cases k }
     hex.blank_gets_digit(three_lines, words, k, k / 19, k % 19 - 2)
-  } else {
-    letter: u8 = if k % 19 == 0 { '0' } else if k % 19 == 1 { 'x' } else { '\n' }
-    prove three_lines.has_letter(k, letter) by { cases k }
-    hex.letter_is_kept(three_lines, words, k, letter)
   }
 }
 
@@ -212,12 +181,7 @@ pub proof fn readings_join(front: [u8], back: [u8]) {
   decreases front.size
   claim reading(front + back) == reading(front).then(reading(back))
 
-  unfold reading(front)
-  if front.size > 0 {
-    page.first_line_stays(front, back)
-    readings_join(after_line(front), back)
-    unfold reading(front + back)
-  }
+  if front.size > 0 { readings_join(after_line(front), back) }
 }
 
 // Any animation that's written a frame to a line is read as just those frames. So none is refused,
@@ -229,13 +193,9 @@ pub proof fn lines_read_back(frames: [u64]) {
   if frames.last() is some(last) {
     (earlier, line) = (frames[..frames.size - 1], word.spelled(last) + "\n".bytes)
     lines_read_back(earlier)
-    lines_by_bytes(earlier)
-    prove as_lines(frames) == as_lines(earlier) + line
     readings_join(as_lines(earlier), line)
 
     one_line_reads_back(last)
-  } else {
-    unfold reading(as_lines(frames))
   }
 }
 
@@ -244,15 +204,9 @@ proof fn one_line_reads_back(frame: u64) {
   claim reading(line) == Reading { frames: [frame], lines: 1 }
 
   spelled = word.spelled(frame)
-  prove every n in 0..16 {
-    digit_of(spelled[n + 2]) == word.nibble(frame, n) and word.nibble(frame, n) < 16
-  }
 
   prove every k in 2..18 { digit_of(spelled[k]) < 16 }
   prove line.find_or_end('\n') == 18 and first_line(line) == spelled and spelled.trim() == spelled
   word.nibbles_give_value(spelled[2..], frame)
   prove spelled.strip_prefix("0x") == spelled[2..]
-  prove word.value_of(spelled) == frame
-  unfold reading(line)
-  unfold reading(after_line(line))
 }

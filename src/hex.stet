@@ -50,11 +50,6 @@ pub spec fn Form.has_blank(self, k: Int, n: Int, digit: Int) -> Bool {
     and @is_high[k] == if digit % 2 == 0 { 0xff } else { 0 }
 }
 
-pub proof fn letter_is_kept(form: Form, words: Row, k: Int, letter: u8) {
-  require 0 <= k < 64, form.has_letter(k, letter)
-  claim form.fill(words)[k] == letter
-}
-
 pub proof fn blank_gets_digit(form: Form, words: Row, k: Int, n: Int, digit: Int) {
   require 0 <= k < 64, form.has_blank(k, n, digit)
   claim form.fill(words)[k] == word.digit(words.load_le64(8 * n), digit)
@@ -68,8 +63,6 @@ pub proof fn nibble_is_in_byte(bits: u64, n: Int) {
 
   spec byte = byte_of(bits, 7 - n / 2)
   claim word.nibble(bits, n) == if n % 2 == 0 { byte >> 4 } else { byte & 15 }
-
-  cases n
 }
 
 pub inline fn Form.fill(self, words: Row) -> Row {
@@ -150,7 +143,6 @@ pub proof fn word_is_packed(even: Row, odd: Row, n: Int) {
     word.nibble(packed, i) == (if n % 2 == 0 { even } else { odd })[16 * (n / 2) + i]
   } by {
     nibble_is_in_byte(packed, i)
-    loaded_word_has_bytes(pack(even, odd), 8 * n)
     k = 8 * n + 7 - i / 2
     prove byte_of(packed, 7 - i / 2) == pack(even, odd)[k]
     prove (k % 16 < 8) == (n % 2 == 0)

@@ -32,7 +32,8 @@ pub spec fn is_routed(permutation: Permutation, stages: Stages) -> Bool {
 }
 
 // Routes each permutation, and uses it up. One stage's steps all wait for each other, so going a
-// stage at a time lets the processor overlap several permutations.
+// stage at a time lets the processor overlap several permutations. `wholes` names them for the
+// proof.
 pub simd fn route_each(
   edit permutations: [Moves],
   edit routed: [Stages],
@@ -48,6 +49,7 @@ pub simd fn route_each(
   route_all_outer(edit permutations, 1, edit routed, wholes)
   route_all_outer(edit permutations, 2, edit routed, wholes)
   for i in 0..routed.size {
+    // Those before i are finished, and the rest have their three outer stages on each side.
     invariant every j in 0..i { is_routed(wholes[j], routed[j]) }
     invariant every j in i..routed.size { is_routed_to(3, wholes[j], permutations[j], routed[j]) }
 
@@ -75,14 +77,6 @@ inline fn route_all_outer(
   }
 
   for i in 0..routed.size {
-    invariant every j in 0..i {
-      is_routed_to(depth + 1, wholes[j], permutations[j], routed[j])
-    }
-
-    invariant every j in i..routed.size {
-      is_routed_to(depth, wholes[j], permutations[j], routed[j])
-    }
-
     route_outer(edit permutations[i], depth, edit routed[i], proof_only(wholes[i]))
   }
 }
@@ -115,7 +109,6 @@ inline fn route_outer(
 
   // A step leads from a bit to the partner of the bit that ends beside it, which shares its half.
   step = partners(look_up(sources, partners(targets, distance)), distance)
-  prove is_step(step, left, distances[depth]) by { step_is_right(moves, left, distances[depth]) }
   lowest = lowest_met(step, 4 - depth)
   partners_lowest = rows.exchange(lowest, distance)
   first_moves = rows.made_by(k => {

@@ -20,15 +20,6 @@ spec fn is_step(step: Row, permutation: Permutation, distance: Distance) -> Bool
   }
 }
 
-proof fn step_is_right(moves: Moves, permutation: Permutation, distance: Distance) {
-  require moves.are(permutation)
-  claim is_step(
-    partners(look_up(moves.sources, partners(moves.targets, u8(distance))), u8(distance)),
-    permutation,
-    distance,
-  )
-}
-
 // Where `count` steps lead from a bit.
 spec fn walk(step: Row, from: u8, count: Int) -> u8 {
   require is_in_cube(step), from < 64
@@ -121,17 +112,11 @@ proof fn walk_returns(step: Row, from: Position, permutation: Permutation, dista
 
   split = benes.a_split(permutation, distance)
   benes.partners_are_mutual(permutation, distance)
-  prove every p: Position { bit_at(split, step[p]) == bit_at(split, p) }
   prove every p: Position { block_of(step[p], distance) == block_of(p, distance) } by {
     (end, other) = (permutation.targets[p], end_partner(permutation, distance, p))
-    prove permutation.targets[other] == partner(end, distance)
     blocks_and_pairs(p, end, distance)
     blocks_and_pairs(end, end, distance)
     blocks_and_pairs(other, partner(end, distance), distance)
-  }
-
-  prove every p: Position {
-    every q: Position { p == q or step[p] != step[q] }
   }
 
   if every count in 1..distance + 1 { walk(step, from, count) != from } {
@@ -148,7 +133,6 @@ proof fn walk_returns(step: Row, from: Position, permutation: Permutation, dista
       blocks_and_pairs(Position(met[i]), Position(met[j]), distance)
     }
 
-    prove every p in met { 0 <= pair_of(p, distance) < distance }
     pigeonhole_in_range(met, p => pair_of(p, distance), 0, distance)
   }
 }
@@ -173,7 +157,6 @@ proof fn least_is_the_loops(
     walks_join(step, from, distance, 1)
     least_is_least(step, from, distance, distance - period)
     least_is_least(step, step[from], distance, period - 1)
-    unfold least(step, from, distance + 1)
   }
 }
 
@@ -195,7 +178,6 @@ proof fn lowest_gives_split(
 
   split = benes.a_split(permutation, distance)
   benes.partners_are_mutual(permutation, distance)
-  prove every p: Position { bit_at(split, step[p]) == bit_at(split, p) }
   prove every p: Position { lowest[step[p]] == lowest[p] } by {
     least_is_the_loops(step, p, permutation, distance)
   }
@@ -203,13 +185,6 @@ proof fn lowest_gives_split(
   prove every p: Position { lowest[p] != lowest[partner(p, distance)] } by {
     walk_keeps_to(split, step, p, distance)
     walk_keeps_to(split, step, partner(p, distance), distance)
-  }
-
-  prove every p: Position {
-    bit_at(upper, end_partner(permutation, distance, p)) != bit_at(upper, p)
-  } by {
-    other = end_partner(permutation, distance, p)
-    prove step[other] == partner(p, distance) and step[p] == partner(other, distance)
   }
 
   prove every loops: u64 {
@@ -280,6 +255,5 @@ proof fn moves_are_inner(
     half_is_a_bit(left.sources[p], distance, bit_at(upper_ends, p))
     guide_gives_half(p, moved_sources[p], distance)
     prove in_half(positions, moved_sources, u8(distance))[p] == last.move(p)
-    prove inner.sources[p] == first.move(left.sources[last.move(p)])
   }
 }

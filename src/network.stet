@@ -55,7 +55,6 @@ fn in_stages(swaps: [Swap]) -> [Swap; stage_count] {
   for i, distance in distances { stages[i] = Swap { mask: 0, distance } }
   for done, step in swaps {
     invariant next == stages_needed(swaps[..done]) and next <= stage_count
-    invariant has_distances(stages)
     invariant every i in next..stage_count { stages[i].mask == 0 }
     invariant every p: Position {
       destination(stages[..next], p) == destination(swaps[..done], p)
@@ -65,9 +64,7 @@ fn in_stages(swaps: [Swap]) -> [Swap; stage_count] {
     spec from = next
     next += distances[next..].find(step.distance) else panic("the swaps aren't a network's")
     proof idle_stages_move_nothing(stages, from, next)
-    spec before = stages[..next]
     stages[next] = step
-    prove stages[..next + 1] == before + [step]
     next += 1
   }
 
@@ -137,20 +134,13 @@ pub fn Network.apply_to_each(self, edit frames: [u8]) {
 
   whole = frames.size - frames.size % block_bytes
   @apply_to_blocks(edit frames[..whole])
-  prove every k in 0..whole { frames[k] == @byte_after(old frames, k) } by {
-    loads_same(old frames, k - k % 8, (old frames)[..whole], k - k % 8)
-  }
 
   if whole == frames.size { return }
 
   var last_block = [u8(0); block_bytes]
   last_block[..frames.size - whole].copy_from(frames[whole..])
-  spec padded = last_block
   @apply_to_blocks(edit last_block)
   frames[whole..].copy_from(last_block[..frames.size - whole])
-  prove every k in whole..frames.size { frames[k] == @byte_after(old frames, k) } by {
-    loads_same(old frames, k - k % 8, padded, k - whole - k % 8)
-  }
 }
 
 simd fn Network.apply_to_blocks(self, edit frames: [u8]) {

@@ -101,9 +101,8 @@ proof fn frame_is_unzipped(a: Row, b: Row, n: Int, frame: u64) {
   claim has_half(unzip(a, b, 1), lane_of(n), frame, 32)
 
   lane = lane_of(n)
-  prove (lane & 2 == 0) == (n < 8) by { cases n }
+  prove (lane & 2 == 0) == (n < 8)
   prove (lane & 12) | ((lane & 1) << 1) | 0 == 2 * (n % 8) by { cases n }
-  prove (lane & 12) | ((lane & 1) << 1) | 1 == 2 * (n % 8) + 1 by { cases n }
 }
 
 proof fn frames_are_right(network: Network, before: [u8], after: [u8]) {
@@ -112,11 +111,6 @@ proof fn frames_are_right(network: Network, before: [u8], after: [u8]) {
   claim every i in 0..after.size / 8 {
     after.load_le64(8 * i) == network.applied_to(before.load_le64(8 * i))
   } by {
-    loaded_word_has_bytes(after, 8 * i)
-    prove every k in 0..8 {
-      after[8 * i + k] == byte_of(network.applied_to(before.load_le64(8 * i)), k)
-    }
-
     same_bytes(after.load_le64(8 * i), network.applied_to(before.load_le64(8 * i)))
   }
 }
@@ -133,7 +127,6 @@ proof fn lane_is_right(network: Network, low: Row, high: Row, lane: Int, frame: 
 
   (layout, stages) = (network.layout, network.stages)
   entered = stages[0].apply(frame)
-  halves_are_swapped(stages[0], layout.first, low, high, lane, frame)
   (low_in, high_in) = (select(layout.first, high, low), select(layout.first, low, high))
   half_is_right(layout.low, stages, 0, low_in, lane, entered)
   half_is_right(layout.high, stages, 32, high_in, lane, entered)
@@ -190,14 +183,6 @@ proof fn halves_are_swapped(stage: Swap, mask: Row, low: Row, high: Row, lane: I
   require 0 <= lane < 16, has_half(low, lane, word, 0), has_half(high, lane, word, 32)
   claim has_half(select(mask, high, low), lane, stage.apply(word), 0)
   claim has_half(select(mask, low, high), lane, stage.apply(word), 32)
-
-  prove every b in 0..4 {
-    select(mask, high, low)[4 * lane + b] == byte_of(stage.apply(word), b)
-      and select(mask, low, high)[4 * lane + b] == byte_of(stage.apply(word), 4 + b)
-  } by {
-    swap_chooses_bits(stage, word, b)
-    swap_chooses_bits(stage, word, 4 + b)
-  }
 }
 
 proof fn bytes_are_swapped(stage: Swap, mask: Row, start: Start, row: Row, lane: Int, word: u64) {
@@ -245,9 +230,9 @@ proof fn pair_of_bytes(stage: Swap, word: u64, low: Int) {
   shifted = word >> stage.distance
   marks = (word ^ shifted) & stage.mask
   moved = marks <<% stage.distance
-  prove byte_of(stage.mask, high) == 0 by { cases low, stage.distance }
-  prove byte_of(stage.mask <<% stage.distance, low) == 0 by { cases low, stage.distance }
-  prove byte_of(moved, low) == 0 by { cases low, stage.distance }
+  prove byte_of(stage.mask, high) == 0
+  prove byte_of(stage.mask <<% stage.distance, low) == 0
+  prove byte_of(moved, low) == 0
   bytes_shift(word, low, stage.distance)
   bytes_shift(marks, low, stage.distance)
   bytes_shift(stage.mask, low, stage.distance)
@@ -257,12 +242,6 @@ proof fn pair_of_bytes(stage: Swap, word: u64, low: Int) {
         == byte_of(word, k) ^ byte_of(marks, k) ^ byte_of(moved, k)
       and byte_of(both_bits(stage), k)
         == byte_of(stage.mask, k) | byte_of(stage.mask <<% stage.distance, k)
-  } by {
-    bytes_combine(word, shifted, k)
-    bytes_combine(word ^ shifted, stage.mask, k)
-    bytes_combine(word, marks, k)
-    bytes_combine(word ^ marks, moved, k)
-    bytes_combine(stage.mask, stage.mask <<% stage.distance, k)
   }
 }
 
@@ -270,13 +249,6 @@ proof fn bytes_shift(word: u64, low: Int, distance: Int) {
   require distance is 8 | 16 | 32, 0 <= low, low + distance / 8 < 8
   claim byte_of(word >> distance, low) == byte_of(word, low + distance / 8)
   claim byte_of(word <<% distance, low + distance / 8) == byte_of(word, low)
-}
-
-proof fn bytes_combine(a: u64, b: u64, k: Int) {
-  require 0 <= k < 8
-  claim byte_of(a ^ b, k) == byte_of(a, k) ^ byte_of(b, k)
-  claim byte_of(a & b, k) == byte_of(a, k) & byte_of(b, k)
-  claim byte_of(a | b, k) == byte_of(a, k) | byte_of(b, k)
 }
 
 // Swaps within bytes move the bits of one nibble in the same way, whatever the rest of the word is.
@@ -343,8 +315,6 @@ proof fn swap_within_byte(step: Swap, word: u64, byte: Int) {
   claim byte_of(step.apply(word), byte)
     == byte_swap(byte_of(step.mask, byte), step.distance, byte_of(word, byte))
   claim byte_of(step.mask, byte) & (byte_of(step.mask, byte) <<% step.distance) == 0
-
-  cases byte, step.distance
 }
 
 proof fn byte_swap_keeps_union(mask: u8, distance: Int, a: u8, b: u8) {

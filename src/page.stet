@@ -33,27 +33,13 @@ pub spec fn lines_of(text: [u8]) -> List<[u8]> {
   if text.size == 0 { [] } else { [first_line(text)] + lines_of(after_line(text)) }
 }
 
-// Text that's added after a whole line doesn't change the lines before it.
-pub proof fn first_line_stays(front: [u8], back: [u8]) {
-  require front.last() == '\n'
-  claim first_line(front + back) == first_line(front)
-  claim after_line(front + back) == after_line(front) + back
-
-  prove (front + back).find_or_end('\n') == front.find_or_end('\n')
-}
-
 // Cutting a text after a newline loses, adds and changes no line.
 pub proof fn lines_join(front: [u8], back: [u8]) {
   require front.size == 0 or front.last() == '\n'
   decreases front.size
   claim lines_of(front + back) == lines_of(front) + lines_of(back)
 
-  if front.size > 0 {
-    first_line_stays(front, back)
-    lines_join(after_line(front), back)
-    unfold lines_of(front)
-    unfold lines_of(front + back)
-  }
+  if front.size > 0 { lines_join(after_line(front), back) }
 }
 
 // A page grows as it has to, but moving would leave its old memory behind. So this sets aside room

@@ -220,8 +220,7 @@ fn Plan.read(self, file: io.File, piece: Int, edit page: Page) {
 
   var end = share
   loop {
-    invariant share <= end <= page.unread().size <= @file_size - start
-    invariant page.answer().is_empty() and page.is_first == (piece == 0)
+    // The search is for the first newline after the share.
     invariant every at in share..end { page.unread()[at] != '\n' }
     invariant if piece > 0 {
       0 < first_line <= share

@@ -17,9 +17,6 @@ proof fn finds_next_line(contents: [u8], read: [u8], start: Int, from: Int, end:
   require every at in from..end { read[at] != '\n' }
   require if end < read.size { read[end] == '\n' } else { start + end == contents.size }
   claim next_line(contents, start + from) == start + min(end + 1, read.size)
-
-  prove every at in start + from..start + end { contents[at] == read[at - start] }
-  prove contents[start + from..].find_or_end('\n') == end - from
 }
 
 spec fn Plan.first_pieces(self, contents: [u8], count: Int) -> [u8] {
@@ -42,8 +39,5 @@ pub proof fn pieces_make_the_file(plan: Plan, contents: [u8], count: Int) {
   claim so_far == contents or plan.cut.may_follow(so_far)
   claim if count >= contents.size.ceil_div(plan.piece_size) { so_far == contents }
 
-  if count > 0 {
-    pieces_make_the_file(plan, contents, count - 1)
-    prove plan.boundary(contents, count - 1) <= plan.boundary(contents, count)
-  }
+  if count > 0 { pieces_make_the_file(plan, contents, count - 1) }
 }

@@ -97,47 +97,6 @@ proof fn digits_are_the_lines(text: [u8], from: Int, row: Row, others: u64, digi
   }
 
   claim are_digits(digits, line, from)
-
-  count = others.trailing_zeros()
-  prove every k in 0..count { not bit_at(others, k) }
-  prove line.size >= from + count by {
-    if line.size < from + count { prove is_usual(row[line.size - from]) }
-  }
-
-  if others != 0 {
-    prove bit_at(others, count) and not is_usual(text[from + count])
-  }
-}
-
-proof fn neighbors_are_digits(digits: u64, before: u64, line: [u8], from: Int) {
-  require are_digits(digits, line, from), are_digits(before, line, from - 64)
-
-  spec after_digit = (digits <<% 1) | (before >> 63)
-  spec thirds = digits & after_digit & ((digits <<% 2) | (before >> 62))
-  claim every k in 0..64 {
-    bit_at(digits & ~after_digit, k) == starts_at(line, from + k)
-  }
-
-  claim if thirds == 0 and are_short(line, from) { are_short(line, from + 64) }
-
-  two_after = (digits <<% 2) | (before >> 62)
-  prove every k in 0..64 {
-    bit_at(after_digit, k) == if k < 1 { bit_at(before, 63) } else { bit_at(digits, k - 1) }
-  }
-
-  prove every k in 0..64 {
-    bit_at(two_after, k) == if k < 2 { bit_at(before, 62 + k) } else { bit_at(digits, k - 2) }
-  }
-
-  prove are_digits(after_digit, line, from - 1) and are_digits(two_after, line, from - 2)
-  prove every at in from..from + 64 {
-    bit_at(thirds, at - from)
-      == (digit_at(line, at) and digit_at(line, at - 1) and digit_at(line, at - 2))
-  } by {
-    k = at - from
-    prove bit_at(thirds, k)
-      == (bit_at(digits, k) and bit_at(after_digit, k) and bit_at(two_after, k))
-  }
 }
 
 spec fn has_slot(bits: u8, slot: Int) -> Bool {
@@ -159,8 +118,6 @@ proof fn folding_gives_slots(starts: u64, i: Int, slot: Int) {
   spec by_slot = (starts | (starts >> 1)) & 0x5555_5555_5555_5555
   claim has_slot(u8.wrap((by_slot | (by_slot >> 7)) >> (16 * i)), slot)
     == (bit_at(starts, 16 * i + 2 * slot) or bit_at(starts, 16 * i + 2 * slot + 1))
-
-  cases i, slot
 }
 
 proof fn table_lists_slots(bits: u8, n: Int) {
@@ -221,7 +178,6 @@ proof fn places_are_added(
     table_lists_slots(bits, n - found)
     nothing_carries(slots_in[bits], u8(first), n - found)
     slot = byte_of(slots_in[bits], n - found)
-    prove after[found + (n - found)] == first + slot
     ranks_follow_bits(line, first, bits, slot)
   }
 }
@@ -258,18 +214,11 @@ proof fn entries_are_numbers(line: [u8], from: Int) {
 
   width = if not digit_at(line, from) { 0 } else if not digit_at(line, from + 1) { 1 } else { 2 }
   (end, entry) = (from + width, line[from..from + width])
-  prove not digit_at(line, end)
-  prove rank(line, end) == rank(line, from) + Int(width > 0) by { unfold rank(line, end) 2 }
-  if width > 0 {
-    prove parsed_int(entry) == number_at(line, from) by { unfold value_of_digits(entry, 10) 3 }
-  }
+  prove rank(line, end) == rank(line, from) + Int(width > 0)
+  if width > 0 { prove parsed_int(entry) == number_at(line, from) }
 
   first_entry(line[from..], width)
-  if end < line.size {
-    entries_are_numbers(line, end + 1)
-    prove rank(line, end + 1) == rank(line, end)
-    prove line[from..][width + 1..] == line[end + 1..]
-  }
+  if end < line.size { entries_are_numbers(line, end + 1) }
 }
 
 proof fn first_entry(text: [u8], width: Int) {
@@ -278,8 +227,6 @@ proof fn first_entry(text: [u8], width: Int) {
   claim entries_in(text)
     == (if width > 0 { [text[..width]] } else { [] })
       + if width < text.size { entries_in(text[width + 1..]) } else { [] }
-
-  prove (text.find_where(byte => is_separator(byte)) else text.size) == width
 }
 
 proof fn line_is_listed(listed: Listed, text: [u8], count: Int) {
@@ -292,7 +239,6 @@ proof fn line_is_listed(listed: Listed, text: [u8], count: Int) {
 
   entries_are_numbers(line, 0)
   rank_stops(line, 2 * count)
-  prove line[0..] == line
   if text[line.size] & digit_bit == 0 {
     prove every n in 0..64 { parsed_int(entries_in(line)[n]) == Int(listed.numbers()[n]) } by {
       slot = Int(listed.places[n])
@@ -300,9 +246,6 @@ proof fn line_is_listed(listed: Listed, text: [u8], count: Int) {
       prove starts_at(line, at) and rank(line, at) == n
       table_has_usual_bytes(text[2 * slot])
       table_has_usual_bytes(text[at])
-      table_has_usual_bytes(text[at + 1])
-      prove slot_value(text, slot) == number_at(line, at)
-      prove listed.numbers()[n] == listed.slots[slot]
     }
   }
 }

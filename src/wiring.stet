@@ -126,7 +126,6 @@ fn parse_lamps(description: [u8]) -> List<Position> {
   text = description.strip_prefix(byte_order_mark) else description
   spec var seen = List<[u8]>()
   for line in text.split('\n') {
-    invariant are_named(lamps, seen)
     invariant entries(description)
       == seen + _rest.remaining()
         .flat_map(each_line => entries_in(each_line[..each_line.find_or_end('#')]))

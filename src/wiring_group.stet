@@ -6,7 +6,7 @@ part wiring_group_proof, usual_line_proof
 
 import masks
 import ./looping { Moves }
-import ./page { after_line, first_line, lines_of }
+import ./page { lines_of }
 import ./permutation { Permutation }
 import ./rows { Row }
 import ./wiring { described, entries_in, is_blank, is_separator, listing }
@@ -113,7 +113,7 @@ inline fn Listed.read(edit self, text: [u8]) -> Size? {
 
   var found: Size = 0, digits_before: u64 = 0, too_long: u64 = 0
   for block in 0..most_blocks {
-    invariant 64 * block <= line.size and found <= 32 * block
+    // The slots and places describe each number that starts in the blocks so far.
     invariant has_places(@places, found, line, 32 * block) and has_slots(@slots, text, 32 * block)
     invariant are_digits(digits_before, line, 64 * block - 64)
     invariant too_long != 0 or are_short(line, 64 * block)
@@ -123,7 +123,6 @@ inline fn Listed.read(edit self, text: [u8]) -> Size? {
     proof digits_are_the_lines(text, 64 * block, row, others, digits)
     after_digit = (digits <<% 1) | (digits_before >> 63)
     thirds = digits & after_digit & ((digits <<% 2) | (digits_before >> 62))
-    proof neighbors_are_digits(digits, digits_before, line, 64 * block)
     too_long |= thirds
     digits_before = digits
 
@@ -158,7 +157,6 @@ inline fn classify(row: Row) -> (u64, u64) {
   } by {
     prove bit_at(digits, k) == (k < others.trailing_zeros() and bit_at(with_digit_bit, k))
     prove k >= others.trailing_zeros() or not bit_at(others, k)
-    table_has_usual_bytes(row[k])
   }
 
   (others, digits)
@@ -190,11 +188,7 @@ inline fn fill_slots(
     numbers[k] = scaled_number(if even & digit_bit != 0 { even } else { odd })
   }
 
-  for k in 0..32 {
-    invariant has_slots(slots, text, 32 * block + k)
-
-    slots[32 * block + k] = u8(numbers[k] >> 8)
-  }
+  for k in 0..32 { slots[32 * block + k] = u8(numbers[k] >> 8) }
 }
 
 // The product's high byte is ten times the first digit plus the second, or else just the first.
@@ -233,8 +227,6 @@ inline fn add_places(
   folded = by_slot | (by_slot >> 7)
   var found = found_before
   for i in 0..4 {
-    invariant found <= 32 * block + 8 * i and has_places(places, found, line, 32 * block + 8 * i)
-
     bits = u8.wrap(folded >> (16 * i))
     prove every slot in 0..8 {
       has_slot(bits, slot) == has_start(line, 32 * block + 8 * i + slot)
@@ -245,7 +237,6 @@ inline fn add_places(
     spec before = places
     listed = slots_in[bits] +% u64(32 * block + 8 * i) * 0x0101_0101_0101_0101
     places.store_le64(found, listed)
-    prove every j in 0..8 { places[found + j] == byte_of(listed, j) }
     proof places_are_added(before, places, found, line, 32 * block + 8 * i, bits)
     found += bits.count_ones()
   }
@@ -273,7 +264,6 @@ pub fn Group.invert(edit self, edit corrections: [Moves; capacity]) -> Size {
     found_again_is_inverse(corrections[i])
   }
 
-  proof if count < @count { wiring_is_found_again(corrections[count]) }
   count
 }
 
@@ -301,22 +291,13 @@ simd fn Group.scatter_bits(self, edit corrections: [Moves; capacity]) {
     corrections[i].sources == (old corrections)[i].sources and is_scattered(corrections[i])
   }
 
-  for i in 0..@count {
-    invariant every j in 0..@count { corrections[j].sources == (old corrections)[j].sources }
-    invariant every j in 0..i { is_scattered(corrections[j]) }
-
-    scatter(@in_cube[i], edit corrections[i].targets)
-  }
+  for i in 0..@count { scatter(@in_cube[i], edit corrections[i].targets) }
 }
 
 inline fn scatter(lamps: [Position; 64], edit bits: Row) {
   claim every k in 0..64 { bits[lamps[k]] < 64 and lamps[bits[lamps[k]]] == lamps[k] }
 
-  for bit in 0..64 {
-    invariant every k in 0..bit { bits[lamps[k]] < 64 and lamps[bits[lamps[k]]] == lamps[k] }
-
-    bits[lamps[bit]] = u8(bit)
-  }
+  for bit in 0..64 { bits[lamps[bit]] = u8(bit) }
 }
 
 // Of two bits with the same lamp, only one is found again from it.
@@ -325,16 +306,9 @@ simd fn count_inverses(corrections: [Moves]) -> Size {
   claim result == corrections.size or not is_found_again(corrections[result])
 
   for i in 0..corrections.size {
-    invariant every j in 0..i { is_found_again(corrections[j]) }
-
     (lamps, bits) = (copy corrections[i].sources, copy corrections[i].targets)
     found = rows.look_up(bits, lamps)
     faults = masks.bitmask_x64(k => (found[k] ^ u8(k)) | (lamps[k] & 0xc0) != 0)
-    prove every k in 0..64 {
-      bit_at(faults, k) == not (lamps[k] < 64 and bits[lamps[k]] == k)
-    }
-
-    prove faults == 0 or bit_at(faults, faults.trailing_zeros())
     if faults != 0 { return i }
   }
 

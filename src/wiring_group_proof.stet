@@ -33,27 +33,7 @@ proof fn found_again_is_inverse(moves: Moves) {
   require is_found_again(moves)
   claim wiring_of(moves.sources) is some(observed) and moves.are(observed.inverse())
 
-  prove every k in 0..64 { as_positions(moves.sources)[k] == moves.sources[k] }
-
   permutation.no_repeat_leaves_no_gap(as_positions(moves.sources))
-  if wiring_of(moves.sources) is some(observed) {
-    prove every k in 0..64 { moves.targets[k] == observed.sources[k] } by {
-      prove moves.sources[observed.sources[k]] == k
-    }
-  }
-}
-
-proof fn wiring_is_found_again(moves: Moves) {
-  require is_scattered(moves)
-  claim if wiring_of(moves.sources) is not none { is_found_again(moves) }
-
-  if wiring_of(moves.sources) is some(observed) {
-    prove every k in 0..64 { observed.targets[k] == moves.sources[k] }
-    prove every k in 0..64 { moves.targets[moves.sources[k]] == k } by {
-      bit = moves.targets[moves.sources[k]]
-      prove bit < 64 and observed.targets[bit] == observed.targets[k]
-    }
-  }
 }
 
 spec fn is_line_of(listed: Listed, line: [u8]) -> Bool {
@@ -80,13 +60,10 @@ proof fn usual_line_is_read(listed: Listed, text: [u8], end: Int) {
 
   line = text[..end]
   prove text.find_or_end('\n') == end
-  unfold lines_of(text)
   prove line.find_or_end('#') == usual.size and line[..usual.size] == usual
   entry_has_a_digit(usual)
-  prove not is_blank(line)
   prove not line.starts_with(wiring.byte_order_mark) by { prove is_usual(text[0]) }
   parts_one(line, '\n')
-  prove wiring.entries(line) == entries_in(usual)
   numbers_give_wiring(listed.numbers(), line)
 }
 
@@ -96,14 +73,7 @@ proof fn entry_has_a_digit(usual: [u8]) {
   claim any byte in usual { is_digit(byte) }
   claim usual.trim().size > 0
 
-  if usual.size == 0 {
-    first_entry(usual, 0)
-  } else {
-    if is_separator(usual[0]) {
-      first_entry(usual, 0)
-      entry_has_a_digit(usual[1..])
-    }
-  }
+  if usual.size > 0 and is_separator(usual[0]) { entry_has_a_digit(usual[1..]) }
 }
 
 proof fn numbers_give_wiring(numbers: Row, line: [u8]) {
@@ -114,8 +84,4 @@ proof fn numbers_give_wiring(numbers: Row, line: [u8]) {
   claim wiring_of(numbers) == described(line)
 
   if wiring_of(numbers) is some(observed) { prove wiring.describes(line, observed) }
-  if described(line) is some(observed) {
-    prove every k in 0..64 { numbers[k] == observed.targets[k] }
-    permutation.is_accepted(as_positions(numbers), observed)
-  }
 }

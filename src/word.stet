@@ -59,11 +59,7 @@ pub proof fn nibbles_give_value(digits: [u8], word: u64) {
   count = digits.size
   if count > 1 {
     nibbles_give_value(digits[..count - 1], word)
-    prove word >> (64 - 4 * count) == 16 * (word >> (68 - 4 * count)) + nibble(word, count - 1) by {
-      cases count
-    }
-  } else {
-    unfold value_of_digits(digits, 16) 2
+    prove word >> (64 - 4 * count) == 16 * (word >> (68 - 4 * count)) + nibble(word, count - 1)
   }
 }
 
