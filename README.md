@@ -96,23 +96,51 @@ plus sign, are read several times more slowly.
 swaps to sixteen frames at a time, with the five innermost combined in tables (src/network.stet).
 
 ## What's proved
-For every wiring and every frame, of the routing that `solve` and `correct` use:
-- It finishes without a panic, given stack for six calls. It gives at most eleven swaps, and none
-  has an empty mask.
+The claims are in the code, and the longer proofs in src/*_proof.stet. They cover the vector code.
+
+**The swaps,** for every wiring and every frame (`benes.compile`, `wiring.correction`):
+- The routing finishes without a panic, given stack for six calls. It gives at most eleven swaps,
+  and none has an empty mask. It gives none exactly when the cube is wired properly.
 - The swaps, applied to a frame one after another, give the same word as moving each bit
   individually.
 - A frame that's corrected in that way, and sent through the bad wiring, lights exactly the intended
   lamps.
 
-Those two commands accept a list of lamps from 0 to 63 exactly when it has each of them once, and it
-becomes the wiring in the order given.
+**A wiring's text** is accepted exactly when its entries are the numbers 0 to 63, each once, and it
+becomes the wiring in the order given (`wiring.parse`). So a lamp that's repeated, omitted or outside
+the cube is refused. If an entry isn't a lamp, the refusal is for the first such, and says rightly
+whether it's a number.
+
+`batch` and `correct` cut their input into pieces. **For any piece:**
+- `batch` writes a line for each wiring before the first bad line, in order. It has exactly the swaps
+  above, with the right hex digits. It refuses the lines that `wiring.parse` does, apart from blank
+  ones and comments, and gives the first one's number (`batch.compile_lines`).
+- `correct` writes a line for each frame before the first bad line, in order, and nothing else. Each
+  has the hex digits of a frame that lights exactly the intended lamps. It gives the number of the
+  first line that's neither a frame nor blank (`frames.corrector`, `frames.correct_hex`).
+- `correct --binary` corrects each whole frame where it was, and refuses a piece exactly when it ends
+  partway through one (`frames.correct_binary`).
+
+None of these three can loop forever. A panic is ruled out for `correct_binary`, and for the steps in
+which the other two read, route and format. It isn't for the rest of those two, which enlarges the
+buffer, counts lines and words an explanation.
+
+**The pieces** (src/pieces.stet):
+- If a file doesn't change while it's read, its pieces have each of its bytes once, in order, and no
+  line or binary frame is cut in two. Each piece of a pipe is its next bytes, and is cut likewise.
+- Cutting a text after a newline changes none of its lines or frames.
+- The cores are given pieces to answer in order, and answers to print in order, one at a time.
+
+## What's checked as it runs
+If a core hands in a piece twice, or the cores finish with a piece unprinted, the command panics.
 
 ## What's only tested
-The vector code is compared with the plain, proved code, and isn't itself proved. That's how `batch`
-checks a wiring and routes it, and how `correct` applies the swaps to many frames at once.
+- The loops that take each piece from reading to answering to printing, and that wake a waiting core.
+  So "no frame is lost, added or moved" is proved of each of those steps, and tested of the whole
+  command, with reordered cores and a failing disk. So is a bad line's number in the whole input.
+- The command line, and that each command passes the right wiring and input to the proved code.
+- The words of an explanation, including which lamps it calls repeated or omitted.
+- What `solve` prints: its list of swaps, and the drawing. What `scramble` makes up.
 
-Also only tested: reading the wiring's text, which includes refusing a lamp outside the cube; the
-explanations; reading and writing lines and frames with none lost or moved, on one core or several;
-printing the swaps; the drawing; and that a correct wiring gets no swaps. test/full_size.py times
-the built program on 20,000 wirings and three million frames, from a pipe and from a file, and checks
-every answer in Python.
+test/full_size.py times the built program on 20,000 wirings and three million frames, from a pipe and
+from a file, and checks every answer in Python.

@@ -45,6 +45,7 @@ pub fn correct_binary(network: Network, edit page: Page) {
     page.answer().load_le64(start + 8 * i) == network.applied_to(input.load_le64(8 * i))
   }
 
+  claim terminates
   claim never panics
 
   extra = page.unread().size % frame_bytes
