@@ -143,6 +143,21 @@ test "correct prints nothing for a bad wiring" with scenarios {
   })
 }
 
+test "a file that an editor began with a byte-order mark is read, even after another"
+    with scenarios {
+  with_tool(() => {
+    (command, before, file) = each(
+      ("correct shifted", "", "0123456789abcdef\r\n"),
+      ("batch", two_wirings(), "# two more cubes\n{two_wirings()}"),
+      ("solve -", "# my cube\n", wiring_line(bit => bit ^ 1)),
+    )
+
+    unmarked = run_command(command, input: before + file)
+    expect unmarked.exit_code == 0
+    expect run_command(command, input: "{before}\u{feff}{file}") == unmarked
+  })
+}
+
 test "scramble makes wirings that a seed repeats" with scenarios {
   with_tool(() => {
     made = run_command("scramble -n 3 --seed 7").stdout
