@@ -158,6 +158,32 @@ test "a file that an editor began with a byte-order mark is read, even after ano
   })
 }
 
+type Line = wiring(seed: Int) | frame(u64) | comment | blank
+
+fn Line.written(self) -> Text {
+  match self {
+    :wiring(seed) => wiring.describe(scrambled(seed))
+    :frame(frame) => word.literal(frame)
+    :comment => "# a cube"
+    :blank => ""
+  }
+}
+
+// Files may have been joined, so any line may have been the first of one.
+test "a byte-order mark before any line changes no answer or refusal" (lines: List<(Line, Bool)>)
+    with scenarios {
+  with_tool(() => {
+    var unmarked = "", marked = ""
+    for (line, has_mark) in lines {
+      unmarked.add("{line.written()}\n")
+      marked.add("{if has_mark { "\u{feff}" } else { "" }}{line.written()}\n")
+    }
+
+    command = each("solve -", "batch", "correct shifted")
+    expect run_command(command, input: marked) == run_command(command, input: unmarked)
+  })
+}
+
 test "scramble makes wirings that a seed repeats" with scenarios {
   with_tool(() => {
     made = run_command("scramble -n 3 --seed 7").stdout
