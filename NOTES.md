@@ -19,6 +19,7 @@
 - `batch` and `correct` stop at the first bad line, once they've printed the answers before it.
 - If those answers can't be written, that's what's reported, and not the bad line.
 - Both skip blank lines, and `batch` also skips a line that's only a comment.
+- Any line of wirings or hex frames may begin with one byte-order mark, which is ignored.
 - `batch` prints an empty line for a wiring that needs no swaps.
 - A hex frame has exactly 16 digits, so that one that was cut short is refused. It may begin with
   `0x`, and a corrected one always does.

@@ -63,24 +63,15 @@ pub spec fn answers(wirings: [Permutation?]) -> [u8] {
   })
 }
 
-pub spec fn input_of(page: Page) -> [u8] {
-  text = page.unread()
-  if page.is_first { text.strip_prefix(wiring.byte_order_mark) else text } else { text }
-}
-
 // Returns the number of lines.
 pub fn compile_lines(edit page: Page) -> Int {
-  spec lines = lines_of(input_of(old page))
+  spec lines = lines_of((old page).unread())
   spec good = good_count(lines)
   claim page.answer() == (old page).answer() + answers(listing(lines[..good]))
   claim fails == (good < lines.size)
   claim if succeeds { result == lines.size }
   claim if fails bad { bad.line_number == good + 1 }
   claim terminates
-
-  if page.is_first and page.unread().starts_with(wiring.byte_order_mark) {
-    page.skip(wiring.byte_order_mark.size)
-  }
 
   var group = Group.new(), line_number = 0
   var corrections = [Moves { targets: [0; 64], sources: [0; 64] }; capacity]
@@ -159,7 +150,7 @@ fn read_line(line: [u8]) -> Permutation? {
     result == if is_blank(line) { none } else { described(line) }
   }
 
-  if wiring.without_comment(line).trim().is_empty() { none } else { wiring.parse(line) }
+  if wiring.content(line).trim().is_empty() { none } else { wiring.parse(line) }
 }
 
 // Reads the lines again, to explain what's wrong with one of them.

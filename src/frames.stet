@@ -5,7 +5,7 @@ part frames_proof
 import masks
 import ./hex
 import ./network { Network }
-import ./page { BadInput, Page, after_line, first_line }
+import ./page { BadInput, Page, after_line, byte_order_mark, first_line, without_mark }
 import ./permutation { Permutation }
 import ./rows { Row }
 import ./wiring
@@ -68,7 +68,8 @@ pub spec fn Reading.then(self, later: Reading) -> Reading {
 }
 
 pub spec fn reading_of_line(line: [u8]) -> Reading {
-  frame = word.value_of(line.trim()) else return Reading { lines: 1, is_bad: line.trim().size > 0 }
+  text = (line.strip_prefix(byte_order_mark) else line).trim()
+  frame = word.value_of(text) else return Reading { lines: 1, is_bad: text.size > 0 }
   Reading { frames: [frame], lines: 1 }
 }
 
@@ -176,7 +177,7 @@ fn Batch.read_any_line(edit self, edit page: Page) -> Bool {
   claim reading((old page).unread()) == line.then(reading(page.unread()))
   claim page.unread() == after_line((old page).unread()) and page.answer() == (old page).answer()
 
-  text = page.take_line().trim()
+  text = without_mark(page.take_line()).trim()
   frame = word.parse(text) else return text.is_empty()
   @frames.store_le64(@count * frame_bytes, frame)
   @count += 1

@@ -6,6 +6,7 @@
 // starts with a gap as wide as the last one needed.
 
 const gap_step = 4096
+pub const byte_order_mark = "\u{feff}"
 
 pub type Page {
   bytes: List<u8> = [],
@@ -13,11 +14,13 @@ pub type Page {
   start: Size = 0,
   end: Size = 0,
   first_gap: Size = 0,
-  pub readonly is_first: Bool = true,  // whether the piece is the start of the whole input
 } where written <= start <= end <= bytes.size
 
 // The input was read, but a line of it is wrong. The answers before that line are still good.
 pub data BadInput { line_number: Int, reason: Text }
+
+// Some editors begin a file with a byte-order mark. Files may be joined, so any line can have one.
+pub fn without_mark(line: [u8]) -> [u8] { line.strip_prefix(byte_order_mark) else line }
 
 pub spec fn first_line(text: [u8]) -> [u8] { text[..text.find_or_end('\n')] }
 
@@ -51,11 +54,11 @@ pub fn Page.new(usual_size: Size) -> Page {
 }
 
 // Empties the page for the next piece.
-pub fn Page.clear(edit self, is_first: Bool) {
-  claim @answer().is_empty() and @unread().is_empty() and @is_first == is_first
+pub fn Page.clear(edit self) {
+  claim @answer().is_empty() and @unread().is_empty()
 
   gap = min(@first_gap, @bytes.size)
-  (@written, @start, @end, @is_first) = (0, gap, gap, is_first)
+  (@written, @start, @end) = (0, gap, gap)
 }
 
 // Makes the input `size` bytes longer. The caller has to fill those in.

@@ -29,7 +29,7 @@ test "a page behaves as two separate lists would" (steps: List<Step>) {
         answer.extend(bytes)
       }
       :clear => {
-        page.clear(is_first: false)
+        page.clear()
         (unread, answer) = ([], [])
       }
     }

@@ -200,7 +200,7 @@ fn Plan.answer(
 fn Plan.read(self, file: io.File, piece: Int, edit page: Page) {
   require 0 <= piece * @piece_size < @file_size
   claim never uses files except [files.read]
-  claim page.answer().is_empty() and page.is_first == (piece == 0)
+  claim page.answer().is_empty()
   claim every contents: List<u8> {
     if succeeds and io.holds(file.name, contents) and contents.size >= @file_size {
       page.unread() == @piece(contents[..@file_size], piece)
@@ -209,7 +209,7 @@ fn Plan.read(self, file: io.File, piece: Int, edit page: Page) {
 
   start = piece * @piece_size
   share = min(@piece_size, @file_size - start)
-  page.clear(is_first: piece == 0)
+  page.clear()
   if @cut is :after_word { return @read_more(file, start, share, edit page) }
 
   @read_more(file, start, share + overlap, edit page)
@@ -260,7 +260,7 @@ fn Plan.read_more(self, file: io.File, start: Int, most: Int, edit page: Page) {
   claim never uses files except [files.read]
   spec before = (old page).unread()
   proved require most >= 0 and 0 <= start <= @file_size - page.unread().size
-  claim page.answer() == (old page).answer() and page.is_first == old page.is_first
+  claim page.answer() == (old page).answer()
   claim page.unread().size == min(before.size + most, @file_size - start)
     and before.is_prefix_of(page.unread())
   claim every contents: List<u8> {
@@ -284,7 +284,7 @@ fn answer_stream(take reader: io.Reader, cut: Cut, answer: fn(edit Page) -> Int 
     if not page.unread().is_empty() {
       outcome = attempt(edit page, answer)
       lines_before += print(page, outcome, lines_before)
-      page.clear(is_first: false)
+      page.clear()
     }
 
     if has_ended { return }

@@ -13,10 +13,9 @@ with Fs, Disk, FileInfo, FileControl = FakeDisk.new(),
 // Puts each line in brackets, so that a cut in the wrong place shows. It refuses a line with a '!'.
 fn bracket_lines(edit page: Page) -> Int {
   lines = page.unread().split_inclusive('\n').map(line => copy line)
-  var lead = if page.is_first and not lines.is_empty() { "first" } else { "" }
   for i, line in lines {
     if line.has('!') { fail BadInput { line_number: i + 1, reason: "is loud" } }
-    text = concat([replace(edit lead, ""), "[", line, "]"])
+    text = concat(["[", line, "]"])
     page.skip(line.size)
     page.write(text.size, (edit room) => {
       room.copy_from(text)

@@ -9,9 +9,9 @@ pub data Answer { output: List<u8>, fault: BadInput? = none }
 
 pub fn batch(input: [u8]) -> Answer {
   var output = List<u8>(), line_number = 0
-  for line in (input.strip_prefix("\u{feff}") else input).split('\n') {
+  for line in input.split('\n') {
     line_number += 1
-    if wiring.without_comment(line).trim().is_empty() { continue }
+    if wiring.content(line).trim().is_empty() { continue }
     observed = wiring.parse(line) catch refusal {
       return Answer { output, fault: BadInput { line_number, reason: refusal.explanation() } }
     }
@@ -27,8 +27,9 @@ pub fn correct_hex(swaps: [Swap], input: [u8]) -> Answer {
   var output = List<u8>(), line_number = 0
   for line in input.split('\n') {
     line_number += 1
-    if line.trim().is_empty() { continue }
-    frame = word.parse(line.trim()) else {
+    text = (line.strip_prefix("\u{feff}") else line).trim()
+    if text.is_empty() { continue }
+    frame = word.parse(text) else {
       reason = "isn't a frame of 16 hex digits"
       return Answer { output, fault: BadInput { line_number, reason } }
     }

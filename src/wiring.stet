@@ -2,13 +2,13 @@
 // written as 64 numbers, and the nth is the lamp that bit n lights.
 import ./benes
 import ./delta { Swap }
+import ./page { byte_order_mark }
 import ./permutation { Permutation }
 import ./word { Position }
 
 const separators = ascii_set(" \t\r,")
-pub const byte_order_mark = "\u{feff}"  // Some editors begin a file with this.
-const quoted_bytes = 24                 // A message quotes no more of an entry than this.
-const named_repeats = 4                 // Nor does it name more repeated lamps than this.
+const quoted_bytes = 24  // A message quotes no more of an entry than this.
+const named_repeats = 4  // Nor does it name more repeated lamps than this.
 
 // Returns the swaps to apply to each frame before it's sent.
 pub fn correction(observed: Permutation) -> List<Swap> {
@@ -34,10 +34,14 @@ pub type Refusal =
   | outside_cube(bit: Int, entry: Text)
   | not_once_each(lamps: List<Position>)
 
-// What's between the separators, apart from comments and a byte-order mark.
+// What's between the separators, apart from comments and byte-order marks.
 pub spec fn entries(description: [u8]) -> List<[u8]> {
-  text = description.strip_prefix(byte_order_mark) else description
-  text.parts('\n').flat_map(line => entries_in(line[..line.find_or_end('#')]))
+  description.parts('\n').flat_map(line => entries_in(body_of(line)))
+}
+
+pub spec fn body_of(line: [u8]) -> [u8] {
+  start = if line.starts_with(byte_order_mark) { byte_order_mark.size } else { 0 }
+  line[start..start + line[start..].find_or_end('#')]
 }
 
 pub spec fn entries_in(text: [u8]) -> List<[u8]> {
@@ -123,15 +127,13 @@ fn parse_lamps(description: [u8]) -> List<Position> {
   claim if fails refusal { is_first_fault(refusal, entries(description)) }
 
   var lamps = List<Position>()
-  text = description.strip_prefix(byte_order_mark) else description
   spec var seen = List<[u8]>()
-  for line in text.split('\n') {
+  for line in description.split('\n') {
     invariant entries(description)
-      == seen + _rest.remaining()
-        .flat_map(each_line => entries_in(each_line[..each_line.find_or_end('#')]))
+      == seen + _rest.remaining().flat_map(each_line => entries_in(body_of(each_line)))
 
-    add_lamps(without_comment(line), edit lamps, proof_only(seen))
-    spec seen = seen + entries_in(line[..line.find_or_end('#')])
+    add_lamps(content(line), edit lamps, proof_only(seen))
+    spec seen = seen + entries_in(body_of(line))
   }
 
   lamps
@@ -154,14 +156,19 @@ fn add_lamps(text: [u8], edit lamps: List<Position>, seen: ProofOnly<List<List<u
 }
 
 // A line of a batch that has only spaces and a comment.
-pub spec fn is_blank(line: [u8]) -> Bool { line[..line.find_or_end('#')].trim().size == 0 }
+pub spec fn is_blank(line: [u8]) -> Bool { body_of(line).trim().size == 0 }
 
 // For each line that isn't blank, its wiring, or none if it's bad.
 pub spec fn listing(lines: [[u8]]) -> List<Permutation?> {
   lines.filter(line => not is_blank(line)).map(line => described(line))
 }
 
-pub fn without_comment(line: [u8]) -> [u8] { line[..line.find_or_end('#')] }
+// A line without its byte-order mark or its comment.
+pub fn content(line: [u8]) -> [u8] {
+  claim result == body_of(line)
+
+  page.without_mark(line).cut('#').0
+}
 
 fn parse_lamp(bit: Int, entry: [u8]) -> Position {
   claim succeeds == names_lamp(entry)
