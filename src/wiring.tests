@@ -1,3 +1,4 @@
+import tasks
 import ./samples { made_by, scrambled }
 
 fn numbers(from: Int, to: Int) -> Text { List.filled_by(to - from, i => "{from + i}").join(" ") }
@@ -91,4 +92,12 @@ test "a damaged description is accepted or explained" (seed: Int, at: u8, byte: 
 test "a corrected frame lights the intended lamps" (seed: Int, frame: u64) {
   observed = scrambled(seed)
   expect observed.apply(delta.apply_all(correction(observed), frame)) == frame
+}
+
+test "a great many wirings on one line are refused without many times their size in memory" {
+  description = "{numbers(0, 64)} ".repeat(10_000)
+  limits = tasks.Limits { memory: 2 * description.size }
+  expect tasks
+    .isolated(limits, f: () => verdict(description))
+    .starts_with("the list has 640,000 lamps")
 }
