@@ -101,3 +101,22 @@ test "a great many wirings on one line are refused without many times their size
     .isolated(limits, f: () => verdict(description))
     .starts_with("the list has 640,000 lamps")
 }
+
+type Token = lamp(Position) | space | comma | newline | byte(u8)
+
+test "any text is accepted or explained in twice its size of memory" (
+  first: Token,
+  rest: List<Token>,
+) {
+  pattern = ([first] + rest).flat_map(token => match token {
+    :lamp(lamp) => concat(["{lamp} "])
+    :space => [' ']
+    :comma => [',']
+    :newline => ['\n']
+    :byte(byte) => [byte]
+  })
+
+  description = pattern.repeat(100_000.ceil_div(pattern.size))
+  limits = tasks.Limits { memory: 2 * description.size }
+  expect not tasks.isolated(limits, f: () => verdict(description)).is_empty()
+}
