@@ -217,16 +217,8 @@ proof fn entries_are_numbers(line: [u8], from: Int) {
   prove rank(line, end) == rank(line, from) + Int(width > 0)
   if width > 0 { prove parsed_int(entry) == number_at(line, from) }
 
-  first_entry(line[from..], width)
+  wiring.first_entry(line[from..], width)
   if end < line.size { entries_are_numbers(line, end + 1) }
-}
-
-proof fn first_entry(text: [u8], width: Int) {
-  require 0 <= width <= text.size, every k in 0..width { not is_separator(text[k]) }
-  require width == text.size or is_separator(text[width])
-  claim entries_in(text)
-    == (if width > 0 { [text[..width]] } else { [] })
-      + if width < text.size { entries_in(text[width + 1..]) } else { [] }
 }
 
 proof fn line_is_listed(listed: Listed, text: [u8], count: Int) {

@@ -144,15 +144,30 @@ fn add_lamps(text: [u8], edit lamps: List<Position>, seen: ProofOnly<List<List<u
   claim if succeeds { are_named(lamps, seen + entries_in(text)) }
   claim if fails refusal { is_first_fault(refusal, seen + entries_in(text)) }
 
-  parts = text.split_where(byte => separators.has(byte))
-  prove parts == text.split_where(byte => is_separator(byte))
-  for done, entry in parts {
-    invariant are_named(lamps, seen + parts[..done].filter(part => part.size > 0))
+  var at: Size = 0
+  spec var done = List<[u8]>()
+  while at < text.size {
+    invariant at <= text.size and entries_in(text) == done + entries_in(text[at..])
+    invariant are_named(lamps, seen + done)
+    decreases text.size - at
 
-    prove entries_in(text)
-      == parts[..done].filter(part => part.size > 0) + parts[done..].filter(part => part.size > 0)
-    if not entry.is_empty() { lamps.push(parse_lamp(lamps.size, entry)) }
+    entry = text[at..].cut_in(separators).0
+    proof first_entry(text[at..], entry.size)
+    if not entry.is_empty() {
+      lamps.push(parse_lamp(lamps.size, entry))
+      spec done = done + [entry]
+    }
+
+    at = min(at + entry.size + 1, text.size)
   }
+}
+
+pub proof fn first_entry(text: [u8], width: Int) {
+  require 0 <= width <= text.size, every k in 0..width { not is_separator(text[k]) }
+  require width == text.size or is_separator(text[width])
+  claim entries_in(text)
+    == (if width > 0 { [text[..width]] } else { [] })
+      + if width < text.size { entries_in(text[width + 1..]) } else { [] }
 }
 
 // A line of a batch that has only spaces and a comment.
@@ -209,17 +224,20 @@ pub fn Refusal.explanation(self) -> Text {
 // Names both the repeated and the omitted lamps, since a slip of the pen usually makes one of each.
 fn explain_counts(lamps: [Position]) -> Text {
   if lamps.is_empty() { return "no lamps are listed, and the cube has 64" }
-  var bits_by_lamp = List.filled(64, List<Int>())
-  for bit, lamp in lamps { bits_by_lamp[lamp].push(bit) }
+  var counts = [0; 64], first_bits = List.filled(64, List<Int>())
+  for bit, lamp in lamps {
+    counts[lamp] += 1
+    if counts[lamp] <= 2 { first_bits[lamp].push(bit) }
+  }
 
   var repeats = List<Text>(), omitted = List<Text>()
-  for lamp, bits in bits_by_lamp {
+  for lamp, bits in first_bits {
     match bits {
       [] => omitted.push("{lamp}")
       [_] => {}
-      [a, b] => repeats.push("lamp {lamp} is repeated, at bits {a} and {b}")
+      [a, b] if counts[lamp] == 2 => repeats.push("lamp {lamp} is repeated, at bits {a} and {b}")
       [a, b, ..] =>
-        repeats.push("lamp {lamp} is repeated, at bits {a}, {b} and {bits.size - 2} more")
+        repeats.push("lamp {lamp} is repeated, at bits {a}, {b} and {counts[lamp] - 2} more")
     }
   }
 
