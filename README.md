@@ -129,7 +129,9 @@ buffer, counts lines and words an explanation.
 - If a file doesn't change while it's read, its pieces have each of its bytes once, in order, and no
   line or binary frame is cut in two. Each piece of a pipe is its next bytes, and is cut likewise.
 - Cutting a text after a newline changes none of its lines or frames.
-- The cores are given pieces to answer in order, and answers to print in order, one at a time.
+- The cores are given pieces to answer in order, and answers to print in order, one at a time. An
+  answer that's handed in is kept unchanged until it's given out to print, and a core is only told to
+  wait when there's no free buffer.
 
 ## What's checked as it runs
 If a core hands in a piece twice, or the cores finish with a piece unprinted, the command panics.

@@ -80,14 +80,24 @@ spec fn Progress.gave(self, job: Job?, handed_out_before: Int, was_printing: Boo
       some(:print(answered, lines_before)) =>
         answered.piece == @printed and lines_before == @lines_printed and not was_printing
       some(:finish) => @handed_out == @pieces
-      none => @has_waiters
+      none => @has_waiters and @free_pages.is_empty() and @handed_out < @pieces
     }
+}
+
+// The answer is either being given out to print or still waiting, just as it was handed in.
+spec fn Progress.has_kept(self, answered: Answered, job: Job?) -> Bool {
+  if job is some(:print(given, _)) and given.piece == answered.piece {
+    identical(given, answered)
+  } else {
+    @unprinted.get(answered.piece) is some(waiting) and identical(waiting, answered)
+  }
 }
 
 // Returns none if the core has to wait for a page.
 fn Progress.next_job(edit self) -> Job? {
   claim @gave(result, old @handed_out, old @is_printing)
   claim @printed == old @printed and @lines_printed == old @lines_printed
+  claim every _, waiting in old @unprinted { @has_kept(waiting, result) }
 
   if @unprinted.swap_remove(@printed) is some(answered) {
     @is_printing = true
@@ -107,6 +117,8 @@ fn Progress.hand_in(edit self, take answered: Answered) -> Job? {
     not @unprinted.has(answered.piece)
   claim @gave(result, old @handed_out, old @is_printing)
   claim @printed == old @printed and @lines_printed == old @lines_printed
+  claim @has_kept(old answered, result)
+  claim every _, waiting in old @unprinted { @has_kept(waiting, result) }
 
   piece = answered.piece
   @unprinted.put(piece, answered)
@@ -117,6 +129,7 @@ fn Progress.end_printing(edit self, take page: Page, lines: Int) -> Job? {
   require @is_printing
   claim @gave(result, old @handed_out, was_printing: false)
   claim @printed == old @printed + 1 and @lines_printed == old @lines_printed + lines
+  claim every _, waiting in old @unprinted { @has_kept(waiting, result) }
 
   (@printed, @is_printing) = (@printed + 1, false)
   @lines_printed += lines
