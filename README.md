@@ -109,7 +109,7 @@ The claims are in the code, and the longer proofs in src/*_proof.stet. They cove
 **A wiring's text** is accepted exactly when its entries are the numbers 0 to 63, each once, and it
 becomes the wiring in the order given (`wiring.parse`). So a lamp that's repeated, omitted or outside
 the cube is refused. If an entry isn't a lamp, the refusal is for the first such, and says rightly
-whether it's a number.
+whether it's a number. Wording the explanation can't panic.
 
 `batch` and `correct` cut their input into pieces. **For any piece:**
 - `batch` writes a line for each wiring before the first bad line, in order. It has exactly the swaps
@@ -123,7 +123,7 @@ whether it's a number.
 
 None of these three can loop forever. A panic is ruled out for `correct_binary`, and for the steps in
 which the other two read, route and format. It isn't for the rest of those two, which enlarges the
-buffer, counts lines and words an explanation.
+buffer and counts lines.
 
 **The pieces** (src/pieces.stet):
 - If a file doesn't change while it's read, its pieces have each of its bytes once, in order, and no
@@ -142,6 +142,7 @@ If a core hands in a piece twice, or the cores finish with a piece unprinted, th
   command, with reordered cores and a failing disk. So is a bad line's number in the whole input.
 - The command line, and that each command passes the right wiring and input to the proved code.
 - The words of an explanation, including which lamps it calls repeated or omitted.
+- That a wiring's text is accepted or refused in no more than twice its size of further memory.
 - What `solve` prints: its list of swaps, and the drawing. What `scramble` makes up.
 
 test/full_size.py times the built program on 20,000 wirings and three million frames, from a pipe and

@@ -213,6 +213,8 @@ fn excerpt(entry: [u8]) -> Text {
 }
 
 pub fn Refusal.explanation(self) -> Text {
+  claim never panics
+
   match self {
     :not_a_number(bit, entry) => "bit {bit} has \"{entry}\", which isn't a lamp's number"
     :outside_cube(bit, entry) =>

@@ -53,20 +53,24 @@ test "an omitted lamp is refused" {
 test "an explanation names the lamps at fault, and no others" (
   seed: Int,
   slips: List<(Position, Position)>,
+  extra: List<Position>,
+  length: Position,
 ) {
   var lamps = copy scrambled(seed).targets[..]
   for (bit, lamp) in slips { lamps[bit] = lamp }
+  lamps.truncate(each(64, Int(length) + 1))
+  if each(false, true) { lamps.extend(extra) }
   faults = verdict(lamps.map(lamp => "{lamp}").join(" ")).split_text("; ")
   all = List.filled_by(64, i => i)
   omitted = all.filter(lamp => lamps.all(each_one => each_one != lamp))
   repeated = all.filter(lamp => lamps.count(each_one => each_one == lamp) > 1)
-  expect (faults == ["accepted"]) == omitted.is_empty()
+  expect (faults == ["accepted"]) == (omitted.is_empty() and repeated.is_empty())
   expect faults.filter(fault => fault.ends_with(" omitted")).flat_map(numbers_in) == omitted
 
   named = faults.filter(fault => fault.contains(" is repeated")).map(numbers_in)
   expect named.map(repeat => repeat[0]) == repeated.first_items(4)
   for repeat in named {
-    bits = all.filter(bit => lamps[bit] == repeat[0])
+    bits = List.filled_by(lamps.size, i => i).filter(bit => lamps[bit] == repeat[0])
     expect repeat[1..] == if bits.size == 2 { bits } else { [bits[0], bits[1], bits.size - 2] }
   }
 }
