@@ -123,6 +123,14 @@ test "correct moves each frame against the wiring" with scenarios {
   })
 }
 
+test "a binary frame isn't cut at a byte that looks like a newline" with scenarios {
+  with_tool(() => {
+    scenarios.write_file("proper", wiring_line(bit => bit))
+    expect run_command("correct proper --binary", input: "123\n5678")
+      == CommandResult { stdout: "123\n5678" }
+  })
+}
+
 test "correct prints the frames before a bad one, and stops" with scenarios {
   with_tool(() => {
     expect run_command("correct shifted", input: "0000000000000010\nf\n0000000000000010\n")
