@@ -196,6 +196,8 @@ proof fn lowest_gives_split(
     prove bit_at(loops, start) and every p: Position { p >= start or not bit_at(loops, p) }
     prove every p: Position { bit_at(loops, step[p]) == bit_at(loops, p) }
     walk_keeps_to(loops, step, partner(start, distance), distance)
+
+    // So the lowest bit of the loop goes through the lower half.
     prove lowest[start] <= start <= lowest[partner(start, distance)]
   }
 }

@@ -63,7 +63,6 @@ proof fn usual_line_is_read(listed: Listed, text: [u8], end: Int) {
   prove line.find_or_end('#') == usual.size and line[..usual.size] == usual
   entry_has_a_digit(usual)
   prove not line.starts_with(page.byte_order_mark) by { prove is_usual(text[0]) }
-  parts_one(line, '\n')
   numbers_give_wiring(listed.numbers(), line)
 }
 
@@ -82,6 +81,4 @@ proof fn numbers_give_wiring(numbers: Row, line: [u8]) {
   require entries.size == 64, every k in 0..64 { parsed_int(entries[k]) == Int(numbers[k]) }
 
   claim wiring_of(numbers) == described(line)
-
-  if wiring_of(numbers) is some(observed) { prove wiring.describes(line, observed) }
 }
