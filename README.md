@@ -78,6 +78,13 @@ wiring or frame, and 2 for a wrong option or a file that can't be read or writte
     $ (seq 0 62; echo 5) | tmp/cube solve -
     cube: lamp 5 is repeated, at bits 5 and 63; lamp 63 is omitted
 
+These rules are settled:
+- The nth number of a wiring is the lamp that bit n lights. A list that's written the other way round
+  is a valid wiring too, so it can't be detected.
+- Only LF ends a line. In a file with only CRs, a comment runs to the end of the file.
+- A growing file must be piped. What's added to a file while it's read is left out, with no message.
+- A line has no largest size, and is held whole. So endless input with no newline uses up the memory.
+
 ## Speed
 These are for input from a cached file and output to /dev/null, on four cores with AVX-512. Each
 takes about 4 MB of memory, and up to 6 in some runs.
