@@ -10,6 +10,7 @@ import ./page { BadInput }
 import ./permutation { Permutation }
 import ./pieces
 import ./report
+import ./sheet { Sheet }
 import ./wiring
 import ./word
 
@@ -20,6 +21,7 @@ type Command =
   | correct(wiring: cli.File, frames: cli.FileOrDash?, Correct)  // correct an animation's frames
   | batch(wirings: cli.FileOrDash?)  // print a line of swaps for each line that has a wiring
   | scramble(Scramble)  // make up wirings, one to a line
+  | probe(Probe)  // print a sheet on which to mark the lamps that twelve test frames light
 
 data Solve {
   wiring: cli.FileOrDash?,  // without one, a scrambled wiring is made up
@@ -38,10 +40,16 @@ data Scramble {
   seed: Int?,       // the same seed gives the same wirings
 }
 
+data Probe {
+  wiring: cli.FileOrDash?,  // fill in the sheet as this cube would
+  frames: Bool,             // print only the test frames
+} where wiring is none or not frames, "give a wiring or --frames, but not both"
+
 Command is cli.Cli
 Solve is cli.Cli { wiring as "WIRING", frame as "--frame HEX" }
 Correct is cli.Cli
 Scramble is cli.Cli { count as "-n --count" }
+Probe is cli.Cli { wiring as "WIRING" }
 
 // The input was read, but it's wrong.
 type Refused { explanation: Text }
@@ -103,6 +111,18 @@ fn scramble(options: Scramble) {
 
 fn fresh_seed() -> Int { Random.below(1_000_000_000) }
 
+fn probe(options: Probe) {
+  text = if options.wiring is some(input) {
+    Sheet.filled_in(read_wiring(input.path())).written()
+  } else if options.frames {
+    sheet.frame_list()
+  } else {
+    Sheet.blank().written()
+  }
+
+  io.with_stdout(print => print(text))
+}
+
 fn run(command: Command) {
   match command {
     :solve(options) => solve(options)
@@ -110,6 +130,7 @@ fn run(command: Command) {
       correct(read_wiring(wiring_file.path()), input?.path(), options)
     :batch(wirings) => compile_batch(wirings?.path())
     :scramble(options) => scramble(options)
+    :probe(options) => probe(options)
   }
 }
 

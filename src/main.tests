@@ -60,6 +60,7 @@ test "each command refuses a lamp outside the cube, and prints nothing for it" w
     reason = "bit 5 has lamp {lamp}, which is outside the cube: the lamps are 0 to 63"
     scenarios.write_file("bad", bad)
     expect run_command("solve bad") == refusal(reason)
+    expect run_command("probe bad") == refusal(reason)
     expect run_command("correct bad", input: "0123456789abcdef\n") == refusal(reason)
     expect run_command("batch", input: bad + two_wirings()) == refusal("line 1: {reason}")
   })
@@ -209,6 +210,8 @@ test "a missing file or a wrong option exits with 2" with scenarios {
     expect run_command("solve shifted --seed 1").exit_code == 2
     expect run_command("solve --frame 12").exit_code == 2
     expect run_command("scramble -n -1").exit_code == 2
+    expect run_command("probe shifted --frames").exit_code == 2
+    expect run_command("probe x").exit_code == 2
   })
 }
 
@@ -217,5 +220,43 @@ test "a reader that goes away ends the tool with 141" with scenarios {
     process = start_command("batch two")
     process.close_output()
     expect process.wait_for_exit(1m) == 141
+  })
+}
+
+const sheets = embed "../test/sheets/"
+
+fn sample_sheet(name: Str) -> Text {
+  (_, contents) = sheets.first_where(file => file.0 == "{name}.txt") else panic("no such sheet")
+  contents.utf8_lossy()
+}
+
+test "probe prints a sheet to fill in" with scenarios {
+  with_tool(() => {
+    expect run_command("probe") == CommandResult { stdout: sample_sheet("blank") }
+  })
+}
+
+test "probe fills in the sheet as a cube with a given wiring would" with scenarios {
+  with_tool(() => {
+    my_cube = "# my cube\n"
+      + "13 59 29 5 0 41 20 50 25 40 51 11 55 52 22 38 56 17 18 43 39 4 54 21 19 42 16 37 27 32 "
+      + "14 10 58 26 47 7 12 33 35 60 30 61 34 44 3 6 1 31 15 48 8 46 23 45 36 53 2 28 49 62 24 9 63 57\n"
+
+    scenarios.write_file("wiring.txt", my_cube)
+    expect run_command("probe wiring.txt") == CommandResult { stdout: sample_sheet("filled") }
+    expect run_command("probe -", input: my_cube)
+      == CommandResult { stdout: sample_sheet("filled") }
+  })
+}
+
+test "probe --frames prints only the frames, as correct writes them" with scenarios {
+  with_tool(() => {
+    listed = "0xaaaaaaaaaaaaaaaa\n0x5555555555555555\n0xcccccccccccccccc\n0x3333333333333333\n"
+      + "0xf0f0f0f0f0f0f0f0\n0x0f0f0f0f0f0f0f0f\n0xff00ff00ff00ff00\n0x00ff00ff00ff00ff\n"
+      + "0xffff0000ffff0000\n0x0000ffff0000ffff\n0xffffffff00000000\n0x00000000ffffffff\n"
+
+    expect run_command("probe --frames") == CommandResult { stdout: listed }
+    scenarios.write_file("proper", wiring_line(bit => bit))
+    expect run_command("correct proper", input: listed) == CommandResult { stdout: listed }
   })
 }

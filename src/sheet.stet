@@ -1,0 +1,57 @@
+// The twelve test frames, and the sheet on which the lamps that they light are marked. Pictures are
+// numbered from 0 here, and from 1 on the page.
+import ./permutation { Permutation }
+import ./word { bit_at }
+
+// Frame 2k sets each bit whose number has a one in binary place k, and the next sets the others.
+pub const test_frames: [u64; 12] = [
+  0xaaaa_aaaa_aaaa_aaaa, 0x5555_5555_5555_5555,
+  0xcccc_cccc_cccc_cccc, 0x3333_3333_3333_3333,
+  0xf0f0_f0f0_f0f0_f0f0, 0x0f0f_0f0f_0f0f_0f0f,
+  0xff00_ff00_ff00_ff00, 0x00ff_00ff_00ff_00ff,
+  0xffff_0000_ffff_0000, 0x0000_ffff_0000_ffff,
+  0xffff_ffff_0000_0000, 0x0000_0000_ffff_ffff,
+]
+
+// Lit, dark or not seen.
+pub type Mark = u8 where it is '1' | '0' | '?'
+
+// A picture is four shelves, of 16 lamps each.
+pub data Sheet { shelves: [[Mark; 16]; 48] }
+
+pub fn Sheet.blank() -> Sheet { Sheet { shelves: [['?'; 16]; 48] } }
+
+// The sheet as a cube with this wiring would fill it in.
+pub fn Sheet.filled_in(observed: Permutation) -> Sheet {
+  var sheet = Sheet.blank()
+  for picture, frame in test_frames {
+    lit = observed.apply(frame)
+    for lamp in 0..64 {
+      sheet.set_mark(picture, lamp, if bit_at(lit, lamp) { '1' } else { '0' })
+    }
+  }
+
+  sheet
+}
+
+pub fn Sheet.set_mark(edit self, picture: Int, lamp: Int, mark: Mark) {
+  require 0 <= picture < 12, 0 <= lamp < 64
+
+  @shelves[4 * picture + lamp / 16][lamp % 16] = mark
+}
+
+pub fn Sheet.written(self) -> Text {
+  var text = ""
+  for picture, frame in test_frames {
+    text.add("# picture {picture + 1}: send {word.literal(frame)}\n")
+    for shelf in @shelves[4 * picture..4 * picture + 4] {
+      rows = shelf.chunks(4).map(row => row.map(mark => "{Char(mark)}").join(""))
+      text.add("{rows.join(" ")}\n")
+    }
+  }
+
+  text
+}
+
+// The test frames, one to a line.
+pub fn frame_list() -> Text { test_frames.map(frame => "{word.literal(frame)}\n").join("") }
