@@ -1,6 +1,7 @@
 // The twelve test frames, and the sheet on which the lamps that they light are marked. Pictures are
 // numbered from 0 here, and from 1 on the page.
 import ./permutation { Permutation }
+import ./wiring
 import ./word { bit_at }
 
 // Frame 2k sets each bit whose number has a one in binary place k, and the next sets the others.
@@ -55,3 +56,42 @@ pub fn Sheet.written(self) -> Text {
 
 // The test frames, one to a line.
 pub fn frame_list() -> Text { test_frames.map(frame => "{word.literal(frame)}\n").join("") }
+
+pub type Refusal = bad_line(line_number: Int) | wrong_count(lines: Int)
+
+pub fn parse(text: [u8]) -> Sheet {
+  var sheet = Sheet.blank(), line_number = 0, count = 0
+  for line in text.split('\n') {
+    line_number += 1
+    content = wiring.content(line)
+    if content.all(byte => wiring.separators.has(byte)) { continue }
+    shelf = parse_shelf(content) else fail Refusal.bad_line(line_number)
+
+    // Lines past the last shelf are still read, since a bad one is refused ahead of the count.
+    if count < 48 { sheet.shelves[count] = shelf }
+    count += 1
+  }
+
+  if count != 48 { fail Refusal.wrong_count(count) }
+  sheet
+}
+
+fn parse_shelf(content: [u8]) -> [Mark; 16]? {
+  var shelf: [Mark; 16] = ['?'; 16], count = 0
+  for byte in content {
+    if wiring.separators.has(byte) { continue }
+    if count == 16 { return none }
+    shelf[count] = try Mark.of(byte)
+    count += 1
+  }
+
+  if count == 16 { shelf } else { none }
+}
+
+pub fn Refusal.explanation(self) -> Text {
+  match self {
+    :bad_line(line_number) => "line {line_number} isn't a shelf of 16 marks, each 1, 0 or ?"
+    :wrong_count(1) => "the sheet has 1 line of marks, and needs 48"
+    :wrong_count(lines) => "the sheet has {lines} lines of marks, and needs 48"
+  }
+}

@@ -1,3 +1,12 @@
+import tasks
+
+const shelf = "1010 0000 ???? 1111\n"
+
+fn verdict(text: [u8]) -> Text {
+  _ = parse(text) catch refusal { return refusal.explanation() }
+  "accepted"
+}
+
 test "each pair of test frames shows one binary place of a bit's number" {
   for place in 0..6 {
     for bit in 0..64 {
@@ -6,4 +15,53 @@ test "each pair of test frames shows one binary place of a bit's number" {
       expect bit_at(test_frames[2 * place + 1], bit) == not has_one
     }
   }
+}
+
+test "a sheet reads back as it was written" (sheet: Sheet) {
+  expect parse(sheet.written()) == sheet
+}
+
+test "comments, separators and byte-order marks are ignored" (sheet: Sheet) {
+  (from, to) = each(
+    (" ", ""),
+    ("1", ",1\t\r"),
+    ("\n", "\r\n\r\n , \t\n"),
+    ("\n", "# 0101 \r0101\n"),
+    ("\n", "\n\u{feff}"),
+  )
+
+  expect parse("\u{feff}" + sheet.written().replace(from, to).trim_end()) == sheet
+}
+
+test "the first bad line is refused by its number in the input" {
+  bad = each(
+    "1010 0000 ???? 111",
+    "1010 0000 ???? 11110",
+    "1010 0000 ???? 1112",
+    "1010 0000 ???? 111#1",
+    "1010 0000 ???? 1111;",
+    "1010 0000 ???? 1111\r1010 0000 ???? 1111",
+    "\u{feff}\u{feff}1010 0000 ???? 1111",
+    " \u{feff}",
+    "\u{c}",
+  )
+
+  // The bad line comes first even if the count is wrong too.
+  before = each(0, 47, 48, 60)
+  expect verdict("# my cube\n\n{shelf.repeat(before)}{bad}\nx\n")
+    == "line {before + 3} isn't a shelf of 16 marks, each 1, 0 or ?"
+}
+
+test "a wrong count of lines is refused by giving it" {
+  count = each(0, 24, 47, 49, 1000)
+  expect verdict("# my cube\n{shelf.repeat(count)}")
+    == "the sheet has {count} lines of marks, and needs 48"
+  expect verdict(shelf) == "the sheet has 1 line of marks, and needs 48"
+  expect verdict(shelf.repeat(48)) == "accepted"
+}
+
+test "a long text is refused without being copied" {
+  text = each(shelf, "1", ",", "\n").repeat(100_000)
+  limits = tasks.Limits { memory: 50_000 }
+  expect tasks.isolated(limits, f: () => verdict(text)) != "accepted"
 }

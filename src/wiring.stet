@@ -6,7 +6,7 @@ import ./page { byte_order_mark }
 import ./permutation { Permutation }
 import ./word { Position }
 
-const separators = ascii_set(" \t\r,")
+pub const separators = ascii_set(" \t\r,")
 const quoted_bytes = 24  // A message quotes no more of an entry than this.
 const named_repeats = 4  // Nor does it name more repeated lamps than this.
 
