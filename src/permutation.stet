@@ -75,6 +75,14 @@ pub fn Permutation.inverse(self) -> Permutation {
   Permutation { targets: @sources, sources: @targets }
 }
 
+// Returns this permutation, with the bits that arrive at a and b exchanged.
+pub fn Permutation.exchanged(self, a: Position, b: Position) -> Permutation {
+  var targets = @targets, sources = @sources
+  targets.swap(sources[a], sources[b])
+  sources.swap(a, b)
+  Permutation { targets, sources }
+}
+
 // Returns what's left to do between two swaps, for the three together to make this permutation.
 pub fn Permutation.between(self, first: Swap, last: Swap) -> Permutation {
   claim every i in 0..64 {

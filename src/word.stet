@@ -3,6 +3,8 @@
 // Bit 0 is the least significant.
 pub type Position = u8 where it < 64
 
+pub const positions: List<Position> = List.filled_by(64, i => Position(i))
+
 pub inline fn bit_at(word: u64, position: Int) -> Bool {
   require 0 <= position < 64
 
