@@ -15,6 +15,14 @@ pub fn find_wiring(choices: Choices) -> Permutation {
   wiring
 }
 
+// Whether there's a wiring in which the lamp doesn't have this bit.
+pub fn can_avoid(choices: Choices, lamp: Position, bit: Position) -> Bool {
+  var fewer = choices
+  fewer[lamp][bit] = false
+  _ = find_wiring(fewer) catch _ { return false }
+  true
+}
+
 // A wiring in which the lamps up to the newcomer have possible bits, except perhaps the loose one.
 type Trial { wiring: Permutation, loose: Position }
 

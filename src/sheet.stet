@@ -35,6 +35,12 @@ pub fn Sheet.filled_in(observed: Permutation) -> Sheet {
   sheet
 }
 
+pub fn Sheet.mark(self, picture: Int, lamp: Int) -> Mark {
+  require 0 <= picture < 12, 0 <= lamp < 64
+
+  @shelves[4 * picture + lamp / 16][lamp % 16]
+}
+
 pub fn Sheet.set_mark(edit self, picture: Int, lamp: Int, mark: Mark) {
   require 0 <= picture < 12, 0 <= lamp < 64
 

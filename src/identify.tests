@@ -1,0 +1,93 @@
+import ./samples { made_by, scrambled }
+
+fn answer(sheet: Sheet) -> Text {
+  report(sheet, wiring_of(sheet)) catch refusal { refusal.explanation() }
+}
+
+// Replaces a lamp's twelve marks, apart from those that are given as a dot.
+fn Sheet.remark(edit self, lamp: Int, marks: Str) {
+  for picture, mark in marks.bytes {
+    if mark != '.' { @set_mark(picture, lamp, Mark(mark)) }
+  }
+}
+
+fn proper_cube() -> Sheet { Sheet.filled_in(made_by(bit => bit)) }
+
+test "a filled-in sheet gives its wiring back, even with one mark changed" (
+  seed: Int,
+  picture: u8,
+  lamp: Position,
+  mark: Mark,
+) {
+  var sheet = Sheet.filled_in(scrambled(seed))
+  expect answer(sheet) == "{wiring.describe(scrambled(seed))}\n"
+  sheet.set_mark(picture % 12, lamp, mark)
+  expect wiring_of(sheet).targets == scrambled(seed).targets
+}
+
+test "either picture of each pair is enough" (seed: Int, skips_first: [Bool; 6]) {
+  var sheet = Sheet.filled_in(scrambled(seed))
+  skipped = skips_first.map(is_first => if is_first { "?." } else { ".?" }).join("")
+  for lamp in 0..64 { sheet.remark(lamp, skipped) }
+  expect answer(sheet) == "{wiring.describe(scrambled(seed))}\n"
+}
+
+test "dead and stuck lamps take the bits left over, lowest first" {
+  var sheet = Sheet.filled_in(made_by(bit => 63 - bit))
+  sheet.remark(9, "000000000000")
+  sheet.remark(12, "111111111111")
+  sheet.remark(30, each("....00......", "....11......", "....??......"))
+  sheet.remark(40, "000000000000")
+  expected = made_by(bit => match bit {
+    23 => 9
+    51 => 12
+    54 => 40
+    else => 63 - bit
+  })
+
+  expect answer(sheet).lines() == [
+    "# lamp 9 is dead, and takes bit 23",
+    "# lamp 12 is stuck on, and takes bit 51",
+    "# lamp 30 is unclear, but must be bit 33",
+    "# lamp 40 is dead, and takes bit 54",
+    wiring.describe(expected),
+  ]
+}
+
+test "one working lamp is enough, and none is refused" {
+  var sheet = proper_cube()
+  for lamp in 1..64 { sheet.remark(lamp, "{lamp % 2}".repeat(12)) }
+  expect answer(sheet).lines().size == 64
+  sheet.remark(0, each("000000000000", "111111111111"))
+  expect answer(sheet) == "no lamp is working: each is dead or stuck on"
+}
+
+test "a lamp that was never seen is working, and takes the only bit that's left" {
+  var sheet = proper_cube()
+  sheet.remark(5, each("????????????", "001100110011"))
+  expect answer(sheet).starts_with("# lamp 5 is unclear, but must be bit 5\n0 1 2 ")
+}
+
+test "a lamp that could have a dead lamp's bit is in doubt by itself" {
+  var sheet = proper_cube()
+  sheet.remark(4, "??..........")
+  sheet.remark(5, "000000000000")
+  expect answer(sheet) == "lamp 4 is in doubt"
+}
+
+test "every lamp of a blank sheet is in doubt" {
+  expect answer(Sheet.blank()) == "lamps {listed(positions)} are in doubt"
+}
+
+test "a lamp that's dark in just six pictures isn't taken for dead" {
+  var sheet = proper_cube()
+  sheet.remark(21, "0?0?0?0?0?0?")
+  expect answer(sheet) == "no wiring fits: look again at lamps 0, 21"
+}
+
+test "a sheet that nothing fits is refused for that, though other lamps are unsettled" {
+  var sheet = proper_cube()
+  for lamp in [0, 1] { sheet.remark(lamp, "??..........") }
+  sheet.remark(63, "01..........")
+  expect answer(sheet) == "no wiring fits: look again at lamps 62, 63"
+}
