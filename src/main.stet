@@ -6,6 +6,7 @@ import system
 import ./batch
 import ./cube
 import ./frames
+import ./identify
 import ./page { BadInput }
 import ./permutation { Permutation }
 import ./pieces
@@ -22,6 +23,7 @@ type Command =
   | batch(wirings: cli.FileOrDash?)  // print a line of swaps for each line that has a wiring
   | scramble(Scramble)  // make up wirings, one to a line
   | probe(Probe)  // print a sheet on which to mark the lamps that twelve test frames light
+  | identify(sheet: cli.FileOrDash?)  // work out the wiring from a sheet that's filled in
 
 data Solve {
   wiring: cli.FileOrDash?,  // without one, a scrambled wiring is made up
@@ -123,6 +125,16 @@ fn probe(options: Probe) {
   io.with_stdout(print => print(text))
 }
 
+fn identify_wiring(input: Path?) {
+  text = io.reader_or_stdin(input).read_all()
+  marked = sheet.parse(text) catch refusal { fail Refused { explanation: refusal.explanation() } }
+  found = identify.wiring_of(marked) catch refusal {
+    fail Refused { explanation: refusal.explanation() }
+  }
+
+  io.with_stdout(print => print(identify.report(marked, found)))
+}
+
 fn run(command: Command) {
   match command {
     :solve(options) => solve(options)
@@ -131,6 +143,7 @@ fn run(command: Command) {
     :batch(wirings) => compile_batch(wirings?.path())
     :scramble(options) => scramble(options)
     :probe(options) => probe(options)
+    :identify(input) => identify_wiring(input?.path())
   }
 }
 

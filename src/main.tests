@@ -212,6 +212,7 @@ test "a missing file or a wrong option exits with 2" with scenarios {
     expect run_command("scramble -n -1").exit_code == 2
     expect run_command("probe shifted --frames").exit_code == 2
     expect run_command("probe x").exit_code == 2
+    expect run_command("identify x").exit_code == 2
   })
 }
 
@@ -258,5 +259,66 @@ test "probe --frames prints only the frames, as correct writes them" with scenar
     expect run_command("probe --frames") == CommandResult { stdout: listed }
     scenarios.write_file("proper", wiring_line(bit => bit))
     expect run_command("correct proper", input: listed) == CommandResult { stdout: listed }
+  })
+}
+
+test "identify reads six pictures, from an editor with its own line ends" with scenarios {
+  with_tool(() => {
+    found = "62 14 13 2 7 19 37 40 48 32 42 5 34 1 57 56 59 39 8 21 28 0 45 50 53 44 23 54 18 36 "
+      + "24 30 29 6 26 31 12 63 52 15 41 47 58 46 33 49 17 4 51 25 11 10 27 3 55 9 16 61 38 35 60 22 20 43\n"
+
+    expect run_command("identify", input: sample_sheet("six_pictures"))
+      == CommandResult { stdout: found }
+  })
+}
+
+test "identify names the dead, stuck and unclear lamps before the wiring" with scenarios {
+  with_tool(() => {
+    found = "# lamp 0 is stuck on, and takes bit 17\n"
+      + "# lamp 15 is unclear, but must be bit 4\n"
+      + "# lamp 18 is dead, and takes bit 40\n"
+      + "# lamp 32 is dead, and takes bit 50\n"
+      + "# lamp 36 is unclear, but must be bit 5\n"
+      + "54 17 60 22 15 36 33 26 53 41 57 1 47 12 29 8 63 0 10 9 25 37 19 13 16 61 42 50 24 39 "
+      + "46 62 58 56 3 49 7 48 40 2 18 14 52 4 23 31 6 44 30 59 32 21 45 55 38 43 20 51 11 28 35 27 34 5\n"
+
+    scenarios.write_file("sheet.txt", sample_sheet("faulty_lamps"))
+    expect run_command("identify sheet.txt") == CommandResult { stdout: found }
+  })
+}
+
+test "identify refuses a sheet that doesn't settle the wiring, and says why" with scenarios {
+  with_tool(() => {
+    (text, reason) = each(
+      (sample_sheet("in_doubt"), "lamps 8, 45 are in doubt"),
+      (sample_sheet("no_fit"), "no wiring fits: look again at lamps 17, 26, 38"),
+      (sample_sheet("bad_lines"), "line 17 isn't a shelf of 16 marks, each 1, 0 or ?"),
+      (sample_sheet("blank").replace("?", "0"), "no lamp is working: each is dead or stuck on"),
+      (sample_sheet("blank").repeat(2), "the sheet has 96 lines of marks, and needs 48"),
+    )
+
+    scenarios.write_file("sheet.txt", text)
+    expect run_command(each("identify", "identify -", "identify sheet.txt"), input: text)
+      == refusal(reason)
+  })
+}
+
+test "identify gives back the wiring that probe was given" (seed: Int) with scenarios {
+  with_tool(() => {
+    observed = "{wiring.describe(scrambled(seed))}\n"
+    filled = run_command("probe -", input: observed).stdout
+    expect run_command("identify", input: filled) == CommandResult { stdout: observed }
+  })
+}
+
+test "solve, correct and batch accept what identify prints, unchanged" with scenarios {
+  with_tool(() => {
+    printed = run_command("identify", input: sample_sheet("faulty_lamps")).stdout
+    scenarios.write_file("printed", printed)
+    scenarios.write_file("bare", printed.lines().last() else panic("nothing was printed"))
+    command = each("solve", "correct", "batch")
+    outcome = run_command("{command} printed", input: "0123456789abcdef\n")
+    expect outcome.exit_code == 0 and outcome.stdout != ""
+    expect outcome == run_command("{command} bare", input: "0123456789abcdef\n")
   })
 }

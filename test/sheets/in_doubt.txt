@@ -1,0 +1,60 @@
+# picture 1: send 0xaaaaaaaaaaaaaaaa
+1101 1000 ?000 1100
+1010 1000 1100 1001
+1011 0111 1111 0100
+1010 1110 1110 0000
+# picture 2: send 0x5555555555555555
+0010 0111 ?111 0011
+0101 0111 0011 0110
+0100 1000 0000 1111
+0101 0001 0001 1111
+# picture 3: send 0xcccccccccccccccc
+0001 1011 0000 1111
+0001 1001 1111 1000
+0100 1100 0101 0000
+1100 1000 1111 1011
+# picture 4: send 0x3333333333333333
+1110 0100 1111 0000
+1110 0110 0000 0111
+1011 0011 1010 0111
+0011 0111 0000 0100
+# picture 5: send 0xf0f0f0f0f0f0f0f0
+1100 0010 0101 0110
+1110 1111 1011 1001
+0000 1110 0001 0001
+1011 0010 1000 1110
+# picture 6: send 0x0f0f0f0f0f0f0f0f
+0011 1101 1010 1001
+0001 0000 0100 0110
+1111 0001 1110 1110
+0100 1101 0111 0001
+# picture 7: send 0xff00ff00ff00ff00
+1111 1001 1101 0011
+0100 0001 0000 1100
+0110 1010 1001 1111
+1010 0100 1110 1000
+# picture 8: send 0x00ff00ff00ff00ff
+0000 0110 0010 1100
+1011 1110 1111 0011
+1001 0101 0110 0000
+0101 1011 0001 0111
+# picture 9: send 0xffff0000ffff0000
+0000 1110 0100 1101
+0011 1001 0001 0101
+1101 0010 1001 0011
+0011 1101 1011 1100
+# picture 10: send 0x0000ffff0000ffff
+1111 0001 1011 0010
+1100 0110 1110 1010
+0010 1101 0110 1100
+1100 0010 0100 0011
+# picture 11: send 0xffffffff00000000
+0110 0101 0100 0010
+1101 1011 0101 0011
+0111 0100 1010 0010
+1110 1000 1110 0110
+# picture 12: send 0x00000000ffffffff
+1001 1010 1011 1101
+0010 0100 1010 1100
+1000 1011 0101 1101
+0001 0111 0001 1001

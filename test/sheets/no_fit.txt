@@ -1,0 +1,60 @@
+# picture 1: send 0xaaaaaaaaaaaaaaaa
+0111 0100 0101 1010
+0110 0110 0010 1100
+0011 1011 1101 0110
+0001 0111 1101 0010
+# picture 2: send 0x5555555555555555
+1000 1011 1010 0101
+1001 1001 1101 0011
+1100 0100 0010 1001
+1110 1000 0010 1101
+# picture 3: send 0xcccccccccccccccc
+0000 1101 1111 1110
+1101 1000 0011 0101
+0000 1001 0010 1011
+1011 0111 0110 0010
+# picture 4: send 0x3333333333333333
+1111 0010 0000 0001
+0110 0111 1100 1010
+1111 0110 1101 0100
+0100 1000 1001 1101
+# picture 5: send 0xf0f0f0f0f0f0f0f0
+0101 0101 0001 1111
+1101 0101 0110 0100
+1010 0010 0010 1111
+0000 0000 1011 1111
+# picture 6: send 0x0f0f0f0f0f0f0f0f
+1010 1010 1110 0000
+0010 1010 1001 1011
+0101 1101 1101 0000
+1111 1111 0100 0000
+# picture 7: send 0xff00ff00ff00ff00
+1100 1100 1011 0101
+1011 0001 1000 0010
+0111 1000 1100 0010
+0011 0101 1011 1011
+# picture 8: send 0x00ff00ff00ff00ff
+0011 0011 0100 1010
+0100 1110 0111 1101
+1000 0111 0011 1101
+1100 1010 0100 0100
+# picture 9: send 0xffff0000ffff0000
+1110 0011 1100 0110
+0110 0101 0011 0011
+1011 0011 0011 0010
+0110 0101 0010 1010
+# picture 10: send 0x0000ffff0000ffff
+0001 1100 0011 1001
+1001 1010 1100 1100
+0100 1100 1100 1101
+1001 1010 1101 0101
+# picture 11: send 0xffffffff00000000
+1000 1011 0001 0111
+0001 1111 0100 0101
+1111 0001 1001 0101
+0011 1011 0001 0010
+# picture 12: send 0x00000000ffffffff
+0111 0100 1110 1000
+1110 0000 1011 1010
+0000 1110 0110 1010
+1100 0100 1110 1101
