@@ -9,7 +9,7 @@ fn choices_by(is_possible: fn(Int, Int) -> Bool) -> Choices {
   choices
 }
 
-fn has_too_few_bits(choices: Choices, lamps: [Position]) -> Bool {
+fn is_short_of_bits(choices: Choices, lamps: [Position]) -> Bool {
   positions.count(bit => lamps.any(lamp => choices[lamp][bit])) < lamps.size
 }
 
@@ -17,9 +17,9 @@ fn has_too_few_bits(choices: Choices, lamps: [Position]) -> Bool {
 fn expect_right_answer(choices: Choices) {
   wiring = find_wiring(choices) catch crowd {
     expect crowd.lamps == positions.filter(lamp => crowd.lamps.has(lamp))
-    expect has_too_few_bits(choices, crowd.lamps)
+    expect is_short_of_bits(choices, crowd.lamps)
     for left_out in crowd.lamps {
-      expect not has_too_few_bits(choices, crowd.lamps.filter(lamp => lamp != left_out))
+      expect not is_short_of_bits(choices, crowd.lamps.filter(lamp => lamp != left_out))
     }
 
     return

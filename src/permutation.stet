@@ -77,6 +77,9 @@ pub fn Permutation.inverse(self) -> Permutation {
 
 // Returns this permutation, with the bits that arrive at a and b exchanged.
 pub fn Permutation.exchanged(self, a: Position, b: Position) -> Permutation {
+  claim result.sources[a] == @sources[b] and result.sources[b] == @sources[a]
+  claim every i in 0..64 { i == a or i == b or result.sources[i] == @sources[i] }
+
   var targets = @targets, sources = @sources
   targets.swap(sources[a], sources[b])
   sources.swap(a, b)
