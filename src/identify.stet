@@ -1,4 +1,6 @@
 // Works out a wiring from the marks on a sheet.
+part identify_proof
+
 import ./matching { Choices, Crowd }
 import ./permutation { Permutation }
 import ./sheet { Mark, Sheet }
@@ -7,19 +9,122 @@ import ./word { Position, bit_at, positions }
 
 pub type Refusal = none_working | no_fit(lamps: List<Position>) | in_doubt(lamps: List<Position>)
 
+// Its twelve marks are neither all 0 nor all 1.
+pub spec fn is_working(sheet: Sheet, lamp: Position) -> Bool {
+  opaque
+
+  (any picture in 0..12 { sheet.mark(picture, lamp) != '0' })
+    and any picture in 0..12 { sheet.mark(picture, lamp) != '1' }
+}
+
+// No pair of the lamp's marks gives the wrong digit for its place in the bit's number.
+pub spec fn agrees(sheet: Sheet, lamp: Position, bit: Position) -> Bool {
+  opaque
+
+  every place in 0..6 {
+    pair = (sheet.mark(2 * place, lamp), sheet.mark(2 * place + 1, lamp))
+    if (bit >> place) & 1 == 1 {
+      pair is not ('0', '1') | ('0', '?') | ('?', '1')
+    } else {
+      pair is not ('1', '0') | ('1', '?') | ('?', '0')
+    }
+  }
+}
+
+pub spec fn fits(sheet: Sheet, observed: Permutation) -> Bool {
+  every lamp: Position { agrees(sheet, lamp, observed.sources[lamp]) }
+}
+
+pub spec fn is_in_doubt(sheet: Sheet, lamp: Position) -> Bool {
+  opaque
+
+  is_working(sheet, lamp) and any a: Permutation {
+    any b: Permutation {
+      fits(sheet, a) and fits(sheet, b) and a.sources[lamp] != b.sources[lamp]
+    }
+  }
+}
+
 pub fn wiring_of(sheet: Sheet) -> Permutation {
-  working = positions.filter(lamp => condition(sheet, lamp) is :working)
-  if working.is_empty() { fail Refusal.none_working }
+  spec has_working = any lamp: Position { is_working(sheet, lamp) }
+  spec has_fit = any other: Permutation { fits(sheet, other) }
+
+  // It never guesses, and never refuses a sheet that settles the wiring.
+  claim succeeds
+    == (has_working and has_fit and every lamp: Position { not is_in_doubt(sheet, lamp) })
+  claim if succeeds { fits(sheet, result) }
+
+  // Of two lamps that are dead or stuck, the lower has the lower bit.
+  claim if succeeds {
+    every b: Position {
+      every a in 0..b {
+        is_working(sheet, Position(a))
+          or is_working(sheet, b)
+          or result.sources[a] < result.sources[b]
+      }
+    }
+  }
+
+  // The reason that's given is true.
+  claim (fails :none_working) == not has_working
+  claim if fails :no_fit(lamps) { not has_fit and matching.is_crowd(choices_on(sheet), lamps) }
+  claim if fails :in_doubt(lamps) {
+    lamps.size > 0
+      and matching.ascends(lamps)
+      and every lamp: Position { lamps.has(lamp) == is_in_doubt(sheet, lamp) }
+  }
+
+  claim terminates
+  claim never panics
+
+  if every lamp in 0..64 { condition(sheet, Position(lamp)) is not :working } {
+    fail Refusal.none_working
+  }
+
   choices = choices_on(sheet)
+  prove every other: Permutation { matching.fits(choices, other) == fits(sheet, other) }
   found = matching.find_wiring(choices) catch Crowd(crowd) { fail Refusal.no_fit(crowd.lamps) }
-  in_doubt = working.filter(lamp => matching.can_avoid(choices, lamp, found.sources[lamp]))
-  if not in_doubt.is_empty() { fail Refusal.in_doubt(in_doubt) }
+  in_doubt = lamps_in_doubt(sheet, choices, found)
+  if not in_doubt.is_empty() {
+    prove is_in_doubt(sheet, in_doubt[0])
+    fail Refusal.in_doubt(in_doubt)
+  }
+
+  prove every lamp: Position {
+    every bit: Position { is_working(sheet, lamp) or agrees(sheet, lamp, bit) }
+  }
+
   with_leftovers_in_order(sheet, found)
+}
+
+fn lamps_in_doubt(sheet: Sheet, choices: Choices, found: Permutation) -> List<Position> {
+  proved require fits(sheet, found)
+  proved require every other: Permutation { matching.fits(choices, other) == fits(sheet, other) }
+  claim matching.ascends(result)
+  claim every lamp: Position { result.has(lamp) == is_in_doubt(sheet, lamp) }
+
+  var lamps = List<Position>()
+  for n in 0..64 {
+    invariant matching.ascends(lamps) and every listed in lamps { listed < n }
+    invariant every other: Position {
+      lamps.has(other) == (other < n and is_in_doubt(sheet, other))
+    }
+
+    lamp = Position(n)
+    is_unsettled =
+      condition(sheet, lamp) is :working and matching.can_avoid(choices, lamp, found.sources[lamp])
+    prove is_unsettled == is_in_doubt(sheet, lamp)
+    if is_unsettled { lamps.push(lamp) }
+  }
+
+  lamps
 }
 
 type Condition = dead | stuck | working
 
 fn condition(sheet: Sheet, lamp: Position) -> Condition {
+  claim (result is :working) == is_working(sheet, lamp)
+
   if every picture in 0..12 { sheet.mark(picture, lamp) == '0' } { return :dead }
   if every picture in 0..12 { sheet.mark(picture, lamp) == '1' } { return :stuck }
   :working
@@ -38,6 +143,8 @@ fn place_given(sheet: Sheet, lamp: Position, place: Int) -> Bool? {
 
 // A dead or stuck lamp is given no place, so it may have any bit.
 fn is_possible(sheet: Sheet, lamp: Position, bit: Position) -> Bool {
+  claim result == agrees(sheet, lamp, bit)
+
   every place in 0..6 {
     if place_given(sheet, lamp, place) is some(has_one) {
       has_one == bit_at(bit, place)
@@ -48,11 +155,24 @@ fn is_possible(sheet: Sheet, lamp: Position, bit: Position) -> Bool {
 }
 
 fn choices_on(sheet: Sheet) -> Choices {
+  claim every lamp: Position {
+    every bit: Position { result[lamp][bit] == agrees(sheet, lamp, bit) }
+  }
+
   var choices = [[false; 64]; 64]
   for lamp in 0..64 {
-    for bit in 0..64 {
-      choices[lamp][bit] = is_possible(sheet, Position(lamp), Position(bit))
+    invariant every done in 0..lamp {
+      every bit: Position { choices[done][bit] == agrees(sheet, Position(done), bit) }
     }
+
+    var row = [false; 64]
+    for bit in 0..64 {
+      invariant every done in 0..bit { row[done] == agrees(sheet, Position(lamp), Position(done)) }
+
+      row[bit] = is_possible(sheet, Position(lamp), Position(bit))
+    }
+
+    choices[lamp] = row
   }
 
   choices
@@ -60,11 +180,24 @@ fn choices_on(sheet: Sheet) -> Choices {
 
 // Sorts the bits of the dead and stuck lamps, so that the lowest lamp has the lowest.
 fn with_leftovers_in_order(sheet: Sheet, found: Permutation) -> Permutation {
-  faulty = positions.filter(lamp => condition(sheet, lamp) is not :working)
+  claim keeps_working(sheet, found, result)
+  claim are_in_order(sheet, result, 64)
+
   var sorted = found
-  for i, lamp in faulty {
-    for later in faulty[i + 1..] {
-      if sorted.sources[later] < sorted.sources[lamp] { sorted = sorted.exchanged(lamp, later) }
+  for lamp in 0..64 {
+    invariant keeps_working(sheet, found, sorted) and are_in_order(sheet, sorted, lamp)
+
+    if condition(sheet, Position(lamp)) is :working { continue }
+    for later in lamp + 1..64 {
+      invariant keeps_working(sheet, found, sorted) and are_in_order(sheet, sorted, lamp)
+      invariant every other in lamp + 1..later {
+        is_working(sheet, Position(other)) or sorted.sources[lamp] < sorted.sources[other]
+      }
+
+      if condition(sheet, Position(later)) is :working { continue }
+      if sorted.sources[later] < sorted.sources[lamp] {
+        sorted = sorted.exchanged(Position(lamp), Position(later))
+      }
     }
   }
 
