@@ -3,7 +3,7 @@ part identify_proof
 
 import ./matching { Choices, Crowd }
 import ./permutation { Permutation }
-import ./sheet { Mark, Sheet }
+import ./sheet { Sheet, true_mark }
 import ./wiring
 import ./word { Position, bit_at, positions }
 
@@ -95,6 +95,62 @@ pub fn wiring_of(sheet: Sheet) -> Permutation {
   }
 
   with_leftovers_in_order(sheet, found)
+}
+
+// If no working lamp has a false mark, then none is given a wrong bit, or said to fit no wiring.
+pub proof fn true_marks_never_mislead(sheet: Sheet, observed: Permutation) {
+  require every lamp: Position {
+    not is_working(sheet, lamp) or every picture in 0..12 {
+      sheet.mark(picture, lamp) == '?'
+        or sheet.mark(picture, lamp) == true_mark(observed, picture, lamp)
+    }
+  }
+
+  claim not (wiring_of(sheet) fails :no_fit(_))
+  claim if wiring_of(sheet) returns found {
+    every lamp: Position {
+      not is_working(sheet, lamp) or found.sources[lamp] == observed.sources[lamp]
+    }
+  }
+
+  prove every lamp: Position { agrees(sheet, lamp, observed.sources[lamp]) }
+  prove fits(sheet, observed)
+
+  if wiring_of(sheet) succeeds {
+    prove every lamp: Position { not is_in_doubt(sheet, lamp) }
+  }
+}
+
+// A sheet that's filled in for any wiring gives it back, whatever one of its marks is changed to.
+pub proof fn survives_a_slip(sheet: Sheet, observed: Permutation, picture: Int, lamp: Position) {
+  require every p in 0..12 {
+    every l in 0..64 {
+      (p == picture and l == lamp) or sheet.mark(p, l) == Sheet.filled_in(observed).mark(p, l)
+    }
+  }
+
+  claim wiring_of(sheet) == observed
+
+  prove every p in 0..12 {
+    every l in 0..64 {
+      (p == picture and l == lamp) or sheet.mark(p, l) == true_mark(observed, p, l)
+    }
+  }
+
+  prove every l: Position {
+    is_working(sheet, l) and agrees(sheet, l, observed.sources[l])
+  } by {
+    lamp_survives(sheet, observed, picture, l)
+  }
+
+  prove every other: Permutation {
+    if fits(sheet, other) { other == observed }
+  } by {
+    only_one_fits(sheet, observed, lamp, other)
+  }
+
+  prove fits(sheet, observed)
+  prove every l: Position { not is_in_doubt(sheet, l) }
 }
 
 fn lamps_in_doubt(sheet: Sheet, choices: Choices, found: Permutation) -> List<Position> {

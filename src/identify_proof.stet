@@ -1,4 +1,4 @@
-// The terms that the proofs in identify.stet use.
+// The terms and lemmas that the proofs in identify.stet use.
 part of identify
 
 spec fn keeps_working(sheet: Sheet, before: Permutation, after: Permutation) -> Bool {
@@ -18,4 +18,53 @@ spec fn are_in_order(sheet: Sheet, observed: Permutation, count: Int) -> Bool {
         or observed.sources[a] < observed.sources[b]
     }
   }
+}
+
+proof fn lamp_survives(sheet: Sheet, observed: Permutation, picture: Int, lamp: Position) {
+  require every p in 0..12 {
+    p == picture or sheet.mark(p, lamp) == true_mark(observed, p, lamp)
+  }
+
+  claim is_working(sheet, lamp) and agrees(sheet, lamp, observed.sources[lamp])
+
+  // One of the first two pairs is whole, and has both a 1 and a 0.
+  whole = if picture < 2 { 2 } else { 0 }
+  prove sheet.mark(whole, lamp) != sheet.mark(whole + 1, lamp)
+}
+
+proof fn true_marks_settle(sheet: Sheet, observed: Permutation, lamp: Position, bit: Position) {
+  require every p in 0..12 { sheet.mark(p, lamp) == true_mark(observed, p, lamp) }
+  require agrees(sheet, lamp, bit)
+  claim bit == observed.sources[lamp]
+
+  prove every place in 0..6 { (bit >> place) & 1 == (observed.sources[lamp] >> place) & 1 }
+
+  same_places(bit, observed.sources[lamp])
+}
+
+proof fn same_places(a: Position, b: Position) {
+  require every place in 0..6 { (a >> place) & 1 == (b >> place) & 1 }
+  claim a == b by bits
+}
+
+// The other 63 lamps are settled, which leaves one bit for the lamp with the slip.
+proof fn only_one_fits(sheet: Sheet, observed: Permutation, slipped: Position, other: Permutation) {
+  require every p in 0..12 {
+    every l in 0..64 {
+      l == slipped or sheet.mark(p, l) == true_mark(observed, p, l)
+    }
+  }
+
+  require fits(sheet, other)
+  claim other == observed
+
+  prove every lamp: Position {
+    if lamp != slipped { other.sources[lamp] == observed.sources[lamp] }
+  } by {
+    true_marks_settle(sheet, observed, lamp, other.sources[lamp])
+  }
+
+  prove observed.targets[other.sources[slipped]] == slipped
+  prove every lamp in 0..64 { other.sources[lamp] == observed.sources[lamp] }
+  prove every bit in 0..64 { other.targets[bit] == observed.targets[bit] }
 }

@@ -2,7 +2,7 @@
 // numbered from 0 here, and from 1 on the page.
 import ./permutation { Permutation }
 import ./wiring
-import ./word { bit_at }
+import ./word { Position, bit_at }
 
 // Frame 2k sets each bit whose number has a one in binary place k, and the next sets the others.
 pub const test_frames: [u64; 12] = [
@@ -22,17 +22,50 @@ pub data Sheet { shelves: [[Mark; 16]; 48] }
 
 pub fn Sheet.blank() -> Sheet { Sheet { shelves: [['?'; 16]; 48] } }
 
+// What the lamp shows in this picture, if it works.
+pub spec fn true_mark(observed: Permutation, picture: Int, lamp: Int) -> Mark {
+  require 0 <= picture < 12, 0 <= lamp < 64
+
+  has_one = (observed.sources[lamp] >> (picture / 2)) & 1 == 1
+  if has_one == (picture % 2 == 0) { '1' } else { '0' }
+}
+
 // The sheet as a cube with this wiring would fill it in.
 pub fn Sheet.filled_in(observed: Permutation) -> Sheet {
+  claim is_true_up_to(result, observed, 12, 0)
+
   var sheet = Sheet.blank()
   for picture, frame in test_frames {
+    invariant is_true_up_to(sheet, observed, picture, 0)
+
     lit = observed.apply(frame)
     for lamp in 0..64 {
+      invariant is_true_up_to(sheet, observed, picture, lamp)
+
+      proof frame_shows_place(picture, observed.sources[lamp])
+      prove bit_at(lit, lamp) == bit_at(frame, observed.sources[lamp])
       sheet.set_mark(picture, lamp, if bit_at(lit, lamp) { '1' } else { '0' })
     }
   }
 
   sheet
+}
+
+// Each mark before this lamp's in this picture is what the cube shows.
+pub spec fn is_true_up_to(sheet: Sheet, observed: Permutation, picture: Int, lamp: Int) -> Bool {
+  every p in 0..12 {
+    every l in 0..64 {
+      p > picture or (p == picture and l >= lamp) or sheet.mark(p, l) == true_mark(observed, p, l)
+    }
+  }
+}
+
+proof fn frame_shows_place(picture: Int, bit: Position) {
+  require 0 <= picture < 12
+  claim bit_at(test_frames[picture], bit)
+      == (((bit >> (picture / 2)) & 1 == 1) == (picture % 2 == 0)) by {
+    cases picture
+  }
 }
 
 pub fn Sheet.mark(self, picture: Int, lamp: Int) -> Mark {
@@ -43,6 +76,11 @@ pub fn Sheet.mark(self, picture: Int, lamp: Int) -> Mark {
 
 pub fn Sheet.set_mark(edit self, picture: Int, lamp: Int, mark: Mark) {
   require 0 <= picture < 12, 0 <= lamp < 64
+  claim every p in 0..12 {
+    every l in 0..64 {
+      @mark(p, l) == if p == picture and l == lamp { mark } else { (old self).mark(p, l) }
+    }
+  }
 
   @shelves[4 * picture + lamp / 16][lamp % 16] = mark
 }
