@@ -103,11 +103,59 @@ pub fn frame_list() -> Text { test_frames.map(frame => "{word.literal(frame)}\n"
 
 pub type Refusal = bad_line(line_number: Int) | wrong_count(lines: Int)
 
+// What's left of a line without its byte-order mark, its comment and its separators.
+pub spec fn marks_in(line: [u8]) -> [u8] { unseparated(wiring.body_of(line)) }
+
+spec fn unseparated(text: [u8]) -> [u8] { text.filter(byte => not wiring.is_separator(byte)) }
+
+pub spec fn is_shelf(marks: [u8]) -> Bool {
+  marks.size == 16 and every mark in marks { mark is '1' | '0' | '?' }
+}
+
+pub spec fn is_bad(line: [u8]) -> Bool { marks_in(line).size > 0 and not is_shelf(marks_in(line)) }
+
+// The marks of each line that has any.
+pub spec fn shelves_in(lines: [[u8]]) -> List<[u8]> {
+  lines.map(line => marks_in(line)).filter(marks => marks.size > 0)
+}
+
+spec fn is_copy(shelf: [Mark; 16], marks: [u8]) -> Bool {
+  marks.size == 16 and every i in 0..16 { shelf[i] == marks[i] }
+}
+
 pub fn parse(text: [u8]) -> Sheet {
+  spec lines = text.parts('\n')
+  spec has_bad_line = any line in lines { is_bad(line) }
+  claim succeeds == (not has_bad_line and shelves_in(lines).size == 48)
+  claim if succeeds {
+    every n in 0..48 { is_copy(result.shelves[n], shelves_in(lines)[n]) }
+  }
+
+  // The reason that's given is true.
+  claim if fails :bad_line(number) {
+    1 <= number <= lines.size
+      and is_bad(lines[number - 1])
+      and every n in 0..number - 1 { not is_bad(lines[n]) }
+  }
+
+  claim if fails :wrong_count(found) { not has_bad_line and found == shelves_in(lines).size }
+  claim terminates
+  claim never panics
+
   var sheet = Sheet.blank(), line_number = 0, count = 0
   for line in text.split('\n') {
+    invariant 0 <= count <= line_number <= lines.size and _rest.remaining() == lines[line_number..]
+    invariant every n in 0..line_number { not is_bad(lines[n]) }
+    invariant count == shelves_in(lines[..line_number]).size
+    invariant every n in 0..min(count, 48) {
+      is_copy(sheet.shelves[n], shelves_in(lines[..line_number])[n])
+    }
+
+    prove line == lines[line_number]
+    proof one_more_line(lines, line_number)
     line_number += 1
     content = wiring.content(line)
+    prove content.all(byte => wiring.separators.has(byte)) == (marks_in(line).size == 0)
     if content.all(byte => wiring.separators.has(byte)) { continue }
     shelf = parse_shelf(content) else fail Refusal.bad_line(line_number)
 
@@ -120,9 +168,22 @@ pub fn parse(text: [u8]) -> Sheet {
   sheet
 }
 
+proof fn one_more_line(lines: [[u8]], n: Int) {
+  require 0 <= n < lines.size
+  claim shelves_in(lines[..n + 1])
+    == shelves_in(lines[..n]) + if marks_in(lines[n]).size > 0 { [marks_in(lines[n])] } else { [] }
+}
+
 fn parse_shelf(content: [u8]) -> [Mark; 16]? {
+  claim (result is not none) == is_shelf(unseparated(content))
+  claim if result is some(shelf) { is_copy(shelf, unseparated(content)) }
+
   var shelf: [Mark; 16] = ['?'; 16], count = 0
-  for byte in content {
+  for at, byte in content {
+    invariant 0 <= count <= 16 and count == unseparated(content[..at]).size
+    invariant every i in 0..count { shelf[i] == unseparated(content[..at])[i] }
+
+    prove unseparated(content) == unseparated(content[..at + 1]) + unseparated(content[at + 1..])
     if wiring.separators.has(byte) { continue }
     if count == 16 { return none }
     shelf[count] = try Mark.of(byte)
