@@ -2,6 +2,7 @@
 part identify_proof
 
 import ./matching { Choices, Crowd }
+import ./page
 import ./permutation { Permutation }
 import ./sheet { Sheet, true_mark }
 import ./wiring
@@ -262,17 +263,33 @@ fn with_leftovers_in_order(sheet: Sheet, found: Permutation) -> Permutation {
 
 // The wiring, after a comment on each lamp with a pair that gave nothing.
 pub fn report(sheet: Sheet, found: Permutation) -> Text {
+  // It reads back as that wiring, both as a whole and as the lines of a batch.
+  claim wiring.describes(result, found)
+  claim wiring.listing(page.lines_of(result)) == [some(found)]
+
   var text = ""
   for lamp, bit in found.sources {
+    invariant has_only_comments(text)
+
     if every place in 0..6 { place_given(sheet, Position(lamp), place) is not none } { continue }
-    text.add(match condition(sheet, Position(lamp)) {
-      :dead => "# lamp {lamp} is dead, and takes bit {bit}\n"
-      :stuck => "# lamp {lamp} is stuck on, and takes bit {bit}\n"
-      :working => "# lamp {lamp} is unclear, but must be bit {bit}\n"
-    })
+    line = comment(condition(sheet, Position(lamp)), Position(lamp), bit)
+    proof one_more_comment(text, line)
+    text.add("{line}\n")
   }
 
-  "{text}{wiring.describe(found)}\n"
+  line = wiring.describe(found)
+  proof wiring_after_comments(text, line, found)
+  "{text}{line}\n"
+}
+
+fn comment(state: Condition, lamp: Position, bit: Position) -> Text {
+  claim result.bytes.first() == '#' and not result.bytes.has('\n')
+
+  match state {
+    :dead => "# lamp {lamp} is dead, and takes bit {bit}"
+    :stuck => "# lamp {lamp} is stuck on, and takes bit {bit}"
+    :working => "# lamp {lamp} is unclear, but must be bit {bit}"
+  }
 }
 
 pub fn Refusal.explanation(self) -> Text {

@@ -68,3 +68,52 @@ proof fn only_one_fits(sheet: Sheet, observed: Permutation, slipped: Position, o
   prove every lamp in 0..64 { other.sources[lamp] == observed.sources[lamp] }
   prove every bit in 0..64 { other.targets[bit] == observed.targets[bit] }
 }
+
+// Whole lines, which neither a wiring nor a batch takes anything from.
+spec fn has_only_comments(text: [u8]) -> Bool {
+  (text.size == 0 or text.last() == '\n')
+    and wiring.entries(text).size == 0
+    and wiring.listing(page.lines_of(text)).size == 0
+}
+
+proof fn one_more_line(text: [u8], line: [u8]) {
+  require has_only_comments(text), not line.has('\n')
+  claim wiring.entries(text + line + ['\n']) == wiring.entries(line)
+  claim wiring.listing(page.lines_of(text + line + ['\n'])) == wiring.listing([line])
+
+  page.lines_join(text, line + ['\n'])
+  prove page.first_line(line + ['\n']) == line and page.after_line(line + ['\n']).size == 0
+  prove page.lines_of(line + ['\n']) == [line]
+  entries_join(text + line, [])
+  if text.size > 0 {
+    front = text[..text.size - 1]
+    entries_join(front, [])
+    entries_join(front, line)
+    prove text == front + ['\n']
+  }
+}
+
+proof fn entries_join(front: [u8], back: [u8]) {
+  claim wiring.entries(front + ['\n'] + back) == wiring.entries(front) + wiring.entries(back)
+
+  parts_join(front, '\n', back)
+}
+
+proof fn one_more_comment(text: [u8], line: [u8]) {
+  require has_only_comments(text), line.first() == '#', not line.has('\n')
+  claim has_only_comments(text + line + ['\n'])
+
+  one_more_line(text, line)
+  parts_one(line, '\n')
+  prove wiring.body_of(line).size == 0
+}
+
+proof fn wiring_after_comments(text: [u8], line: [u8], found: Permutation) {
+  require has_only_comments(text), not line.has('\n')
+  require wiring.describes(line, found), not wiring.is_blank(line)
+  claim wiring.describes(text + line + ['\n'], found)
+  claim wiring.listing(page.lines_of(text + line + ['\n'])) == [some(found)]
+
+  one_more_line(text, line)
+  prove wiring.described(line) == found
+}

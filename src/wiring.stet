@@ -260,4 +260,42 @@ fn explain_counts(lamps: [Position]) -> Text {
 }
 
 // Writes a wiring on one line.
-pub fn describe(wiring: Permutation) -> Text { wiring.targets.map(lamp => "{lamp}").join(" ") }
+pub fn describe(wiring: Permutation) -> Text {
+  claim describes(result, wiring) and not is_blank(result) and not result.bytes.has('\n')
+
+  numbers = wiring.targets.map(lamp => "{lamp}")
+  spec written = numbers.map(number => number.bytes)
+  prove every n in 0..64 {
+    is_numeral(written[n]) and parsed_int(written[n]) == Int(wiring.targets[n])
+  } by {
+    int_reads_back(wiring.targets[n], 0)
+  }
+
+  proof numerals_read_back(written)
+  line = numbers.join(" ")
+  prove line.bytes == written.join([' '])
+  proof parts_one(line, '\n')
+  prove body_of(line) == line.bytes
+  prove entries(line) == written
+  line
+}
+
+spec fn is_numeral(entry: [u8]) -> Bool {
+  entry.size > 0 and every byte in entry { '0' <= byte <= '9' }
+}
+
+proof fn numerals_read_back(numerals: [[u8]]) {
+  require numerals.size > 0, every numeral in numerals { is_numeral(numeral) }
+  decreases numerals.size
+
+  spec line = numerals.join([' '])
+  claim entries_in(line) == numerals
+  claim line.size > 0 and '0' <= line[0] <= '9' and every byte in line { byte is ' ' | '0'..='9' }
+
+  if numerals.size > 1 {
+    numerals_read_back(numerals[1..])
+    prove line == numerals[0] + [' '] + numerals[1..].join([' '])
+  }
+
+  first_entry(line, numerals[0].size)
+}
