@@ -1,5 +1,7 @@
 // The twelve test frames, and the sheet on which the lamps that they light are marked. Pictures are
 // numbered from 0 here, and from 1 on the page.
+part sheet_proof
+
 import ./permutation { Permutation }
 import ./wiring
 import ./word { Position, bit_at }
@@ -60,14 +62,6 @@ pub spec fn is_true_up_to(sheet: Sheet, observed: Permutation, picture: Int, lam
   }
 }
 
-proof fn frame_shows_place(picture: Int, bit: Position) {
-  require 0 <= picture < 12
-  claim bit_at(test_frames[picture], bit)
-      == (((bit >> (picture / 2)) & 1 == 1) == (picture % 2 == 0)) by {
-    cases picture
-  }
-}
-
 pub fn Sheet.mark(self, picture: Int, lamp: Int) -> Mark {
   require 0 <= picture < 12, 0 <= lamp < 64
 
@@ -86,16 +80,49 @@ pub fn Sheet.set_mark(edit self, picture: Int, lamp: Int, mark: Mark) {
 }
 
 pub fn Sheet.written(self) -> Text {
+  claim has_shelves(result, self, 48)
+
   var text = ""
-  for picture, frame in test_frames {
-    text.add("# picture {picture + 1}: send {word.literal(frame)}\n")
-    for shelf in @shelves[4 * picture..4 * picture + 4] {
-      rows = shelf.chunks(4).map(row => row.map(mark => "{Char(mark)}").join(""))
-      text.add("{rows.join(" ")}\n")
+  for n, shelf in @shelves {
+    invariant has_shelves(text, self, n)
+
+    if n % 4 == 0 {
+      title = heading(n / 4)
+      proof heading_adds_nothing(text, self, n, title)
+      text.add("{title}\n")
     }
+
+    line = shelf_line(shelf)
+    proof shelf_is_added(text, self, n, line)
+    text.add("{line}\n")
   }
 
   text
+}
+
+// What's written reads back as the same sheet.
+pub proof fn reads_back(sheet: Sheet) { claim parse(sheet.written()) == sheet }
+
+fn heading(picture: Int) -> Text {
+  require 0 <= picture < 12
+  claim result.bytes.first() == '#' and not result.bytes.has('\n')
+
+  "# picture {picture + 1}: send {word.literal(test_frames[picture])}"
+}
+
+fn shelf_line(shelf: [Mark; 16]) -> Text {
+  claim is_plain(result) and is_copy(shelf, unseparated(result))
+
+  var line = ""
+  for i, mark in shelf {
+    invariant is_plain(line) and unseparated(line).size == i
+    invariant every j in 0..i { unseparated(line)[j] == shelf[j] }
+
+    if i > 0 and i % 4 == 0 { line.push(' ') }
+    line.push(mark)
+  }
+
+  line
 }
 
 // The test frames, one to a line.
@@ -166,12 +193,6 @@ pub fn parse(text: [u8]) -> Sheet {
 
   if count != 48 { fail Refusal.wrong_count(count) }
   sheet
-}
-
-proof fn one_more_line(lines: [[u8]], n: Int) {
-  require 0 <= n < lines.size
-  claim shelves_in(lines[..n + 1])
-    == shelves_in(lines[..n]) + if marks_in(lines[n]).size > 0 { [marks_in(lines[n])] } else { [] }
 }
 
 fn parse_shelf(content: [u8]) -> [Mark; 16]? {

@@ -1,0 +1,70 @@
+// The terms and lemmas that the proofs in sheet.stet use.
+part of sheet
+
+proof fn frame_shows_place(picture: Int, bit: Position) {
+  require 0 <= picture < 12
+  claim bit_at(test_frames[picture], bit)
+      == (((bit >> (picture / 2)) & 1 == 1) == (picture % 2 == 0)) by {
+    cases picture
+  }
+}
+
+proof fn one_more_line(lines: [[u8]], n: Int) {
+  require 0 <= n < lines.size
+  claim shelves_in(lines[..n + 1])
+    == shelves_in(lines[..n]) + if marks_in(lines[n]).size > 0 { [marks_in(lines[n])] } else { [] }
+}
+
+spec fn is_plain(line: [u8]) -> Bool {
+  every byte in line { byte is '1' | '0' | '?' | ' ' }
+}
+
+// The text is whole lines, of which none is bad, and has just the sheet's first `count` shelves.
+spec fn has_shelves(text: [u8], sheet: Sheet, count: Int) -> Bool {
+  lines = text.parts('\n')
+  (text.size == 0 or text.last() == '\n')
+    and (every line in lines { not is_bad(line) })
+    and 0 <= count <= 48
+    and shelves_in(lines).size == count
+    and every n in 0..count { is_copy(sheet.shelves[n], shelves_in(lines)[n]) }
+}
+
+proof fn line_is_added(text: [u8], line: [u8]) {
+  require text.size == 0 or text.last() == '\n', not line.has('\n')
+
+  spec before = text.parts('\n')
+  spec after = (text + line + ['\n']).parts('\n')
+  claim shelves_in(after) == shelves_in(before) + shelves_in([line])
+  claim every each_line in after { each_line == line or before.has(each_line) }
+
+  empty = line[..0]
+  prove marks_in(empty).size == 0
+  parts_join(text + line, '\n', empty)
+  parts_one(line, '\n')
+  if text.size > 0 {
+    front = text[..text.size - 1]
+    parts_join(front, '\n', empty)
+    parts_join(front, '\n', line)
+    prove text == front + ['\n']
+    prove before == front.parts('\n') + [empty]
+    prove after == front.parts('\n') + [line] + [empty]
+  }
+}
+
+proof fn heading_adds_nothing(text: [u8], sheet: Sheet, count: Int, line: [u8]) {
+  require has_shelves(text, sheet, count), line.first() == '#', not line.has('\n')
+  claim has_shelves(text + line + ['\n'], sheet, count)
+
+  line_is_added(text, line)
+  prove marks_in(line).size == 0
+}
+
+proof fn shelf_is_added(text: [u8], sheet: Sheet, count: Int, line: [u8]) {
+  require has_shelves(text, sheet, count), count < 48
+  require is_plain(line), is_copy(sheet.shelves[count], unseparated(line))
+  claim has_shelves(text + line + ['\n'], sheet, count + 1)
+
+  line_is_added(text, line)
+  prove wiring.body_of(line) == line
+  prove is_shelf(marks_in(line))
+}
