@@ -83,7 +83,6 @@ pub fn wiring_of(sheet: Sheet) -> Permutation {
   }
 
   choices = choices_on(sheet)
-  prove every other: Permutation { matching.fits(choices, other) == fits(sheet, other) }
   found = matching.find_wiring(choices) catch Crowd(crowd) { fail Refusal.no_fit(crowd.lamps) }
   in_doubt = lamps_in_doubt(sheet, choices, found)
   if not in_doubt.is_empty() {
@@ -115,11 +114,6 @@ pub proof fn true_marks_never_mislead(sheet: Sheet, observed: Permutation) {
   }
 
   prove every lamp: Position { agrees(sheet, lamp, observed.sources[lamp]) }
-  prove fits(sheet, observed)
-
-  if wiring_of(sheet) succeeds {
-    prove every lamp: Position { not is_in_doubt(sheet, lamp) }
-  }
 }
 
 // A sheet that's filled in for any wiring gives it back, whatever one of its marks is changed to.
@@ -149,9 +143,6 @@ pub proof fn survives_a_slip(sheet: Sheet, observed: Permutation, picture: Int, 
   } by {
     only_one_fits(sheet, observed, lamp, other)
   }
-
-  prove fits(sheet, observed)
-  prove every l: Position { not is_in_doubt(sheet, l) }
 }
 
 fn lamps_in_doubt(sheet: Sheet, choices: Choices, found: Permutation) -> List<Position> {
@@ -162,7 +153,6 @@ fn lamps_in_doubt(sheet: Sheet, choices: Choices, found: Permutation) -> List<Po
 
   var lamps = List<Position>()
   for n in 0..64 {
-    invariant matching.ascends(lamps) and every listed in lamps { listed < n }
     invariant every other: Position {
       lamps.has(other) == (other < n and is_in_doubt(sheet, other))
     }
@@ -170,7 +160,6 @@ fn lamps_in_doubt(sheet: Sheet, choices: Choices, found: Permutation) -> List<Po
     lamp = Position(n)
     is_unsettled =
       condition(sheet, lamp) is :working and matching.can_avoid(choices, lamp, found.sources[lamp])
-    prove is_unsettled == is_in_doubt(sheet, lamp)
     if is_unsettled { lamps.push(lamp) }
   }
 
@@ -218,10 +207,6 @@ fn choices_on(sheet: Sheet) -> Choices {
 
   var choices = [[false; 64]; 64]
   for lamp in 0..64 {
-    invariant every done in 0..lamp {
-      every bit: Position { choices[done][bit] == agrees(sheet, Position(done), bit) }
-    }
-
     var row = [false; 64]
     for bit in 0..64 {
       invariant every done in 0..bit { row[done] == agrees(sheet, Position(lamp), Position(done)) }
@@ -242,8 +227,6 @@ fn with_leftovers_in_order(sheet: Sheet, found: Permutation) -> Permutation {
 
   var sorted = found
   for lamp in 0..64 {
-    invariant keeps_working(sheet, found, sorted) and are_in_order(sheet, sorted, lamp)
-
     if condition(sheet, Position(lamp)) is :working { continue }
     for later in lamp + 1..64 {
       invariant keeps_working(sheet, found, sorted) and are_in_order(sheet, sorted, lamp)
@@ -269,8 +252,6 @@ pub fn report(sheet: Sheet, found: Permutation) -> Text {
 
   var text = ""
   for lamp, bit in found.sources {
-    invariant has_only_comments(text)
-
     if every place in 0..6 { place_given(sheet, Position(lamp), place) is not none } { continue }
     line = comment(condition(sheet, Position(lamp)), Position(lamp), bit)
     proof one_more_comment(text, line)

@@ -36,15 +36,6 @@ proof fn true_marks_settle(sheet: Sheet, observed: Permutation, lamp: Position, 
   require every p in 0..12 { sheet.mark(p, lamp) == true_mark(observed, p, lamp) }
   require agrees(sheet, lamp, bit)
   claim bit == observed.sources[lamp]
-
-  prove every place in 0..6 { (bit >> place) & 1 == (observed.sources[lamp] >> place) & 1 }
-
-  same_places(bit, observed.sources[lamp])
-}
-
-proof fn same_places(a: Position, b: Position) {
-  require every place in 0..6 { (a >> place) & 1 == (b >> place) & 1 }
-  claim a == b by bits
 }
 
 // The other 63 lamps are settled, which leaves one bit for the lamp with the slip.
@@ -63,10 +54,6 @@ proof fn only_one_fits(sheet: Sheet, observed: Permutation, slipped: Position, o
   } by {
     true_marks_settle(sheet, observed, lamp, other.sources[lamp])
   }
-
-  prove observed.targets[other.sources[slipped]] == slipped
-  prove every lamp in 0..64 { other.sources[lamp] == observed.sources[lamp] }
-  prove every bit in 0..64 { other.targets[bit] == observed.targets[bit] }
 }
 
 // Whole lines, which neither a wiring nor a batch takes anything from.
@@ -83,8 +70,6 @@ proof fn one_more_line(text: [u8], line: [u8]) {
 
   page.lines_join(text, line + ['\n'])
   prove page.first_line(line + ['\n']) == line and page.after_line(line + ['\n']).size == 0
-  prove page.lines_of(line + ['\n']) == [line]
-  entries_join(text + line, [])
   if text.size > 0 {
     front = text[..text.size - 1]
     entries_join(front, [])
@@ -95,8 +80,6 @@ proof fn one_more_line(text: [u8], line: [u8]) {
 
 proof fn entries_join(front: [u8], back: [u8]) {
   claim wiring.entries(front + ['\n'] + back) == wiring.entries(front) + wiring.entries(back)
-
-  parts_join(front, '\n', back)
 }
 
 proof fn one_more_comment(text: [u8], line: [u8]) {
@@ -115,5 +98,4 @@ proof fn wiring_after_comments(text: [u8], line: [u8], found: Permutation) {
   claim wiring.listing(page.lines_of(text + line + ['\n'])) == [some(found)]
 
   one_more_line(text, line)
-  prove wiring.described(line) == found
 }

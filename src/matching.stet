@@ -60,6 +60,7 @@ pub fn find_wiring(choices: Choices) -> Permutation {
 
   var wiring = Permutation.of(positions) else panic("each position is listed once")
   for lamp in 0..64 {
+    // The earlier lamps may be moved, but only to other bits that are possible for them.
     invariant are_placed(choices, wiring, lamp)
 
     wiring = place(choices, wiring, Position(lamp))

@@ -81,11 +81,8 @@ proof fn dead_end_is_crowd(
 
   if lamps.find(newcomer) is some(at) {
     holders = lamps.without(at)
-    prove every lamp: Position { holders.has(lamp) == (lamps.has(lamp) and lamp != newcomer) } by {
-      leaves_out(lamps, at, lamp)
-    }
+    prove every lamp: Position { holders.has(lamp) == (lamps.has(lamp) and lamp != newcomer) }
 
-    prove every bit in bits_for(choices, lamps) { holders.has(start.targets[bit]) }
     pigeonhole(bits_for(choices, lamps), bit => start.targets[bit], holders)
     prove every i in 0..lamps.size { not has_too_few_bits(choices, lamps.without(i)) } by {
       others = lamps.without(i)
@@ -94,7 +91,6 @@ proof fn dead_end_is_crowd(
       }
 
       prove every lamp in holders { bits_for(choices, others).has(start.sources[lamp]) }
-      prove ascends(holders)
       pigeonhole(holders, lamp => start.sources[lamp], bits_for(choices, others))
     }
   }

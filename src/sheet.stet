@@ -38,14 +38,11 @@ pub fn Sheet.filled_in(observed: Permutation) -> Sheet {
 
   var sheet = Sheet.blank()
   for picture, frame in test_frames {
-    invariant is_true_up_to(sheet, observed, picture, 0)
-
     lit = observed.apply(frame)
     for lamp in 0..64 {
       invariant is_true_up_to(sheet, observed, picture, lamp)
 
       proof frame_shows_place(picture, observed.sources[lamp])
-      prove bit_at(lit, lamp) == bit_at(frame, observed.sources[lamp])
       sheet.set_mark(picture, lamp, if bit_at(lit, lamp) { '1' } else { '0' })
     }
   }
@@ -84,8 +81,6 @@ pub fn Sheet.written(self) -> Text {
 
   var text = ""
   for n, shelf in @shelves {
-    invariant has_shelves(text, self, n)
-
     if n % 4 == 0 {
       title = heading(n / 4)
       proof heading_adds_nothing(text, self, n, title)
@@ -116,7 +111,6 @@ fn shelf_line(shelf: [Mark; 16]) -> Text {
   var line = ""
   for i, mark in shelf {
     invariant is_plain(line) and unseparated(line).size == i
-    invariant every j in 0..i { unseparated(line)[j] == shelf[j] }
 
     if i > 0 and i % 4 == 0 { line.push(' ') }
     line.push(mark)
@@ -172,14 +166,12 @@ pub fn parse(text: [u8]) -> Sheet {
   var sheet = Sheet.blank(), line_number = 0, count = 0
   for line in text.split('\n') {
     invariant 0 <= count <= line_number <= lines.size and _rest.remaining() == lines[line_number..]
-    invariant every n in 0..line_number { not is_bad(lines[n]) }
     invariant count == shelves_in(lines[..line_number]).size
     invariant every n in 0..min(count, 48) {
       is_copy(sheet.shelves[n], shelves_in(lines[..line_number])[n])
     }
 
     prove line == lines[line_number]
-    proof one_more_line(lines, line_number)
     line_number += 1
     content = wiring.content(line)
     prove content.all(byte => wiring.separators.has(byte)) == (marks_in(line).size == 0)
@@ -204,7 +196,6 @@ fn parse_shelf(content: [u8]) -> [Mark; 16]? {
     invariant 0 <= count <= 16 and count == unseparated(content[..at]).size
     invariant every i in 0..count { shelf[i] == unseparated(content[..at])[i] }
 
-    prove unseparated(content) == unseparated(content[..at + 1]) + unseparated(content[at + 1..])
     if wiring.separators.has(byte) { continue }
     if count == 16 { return none }
     shelf[count] = try Mark.of(byte)

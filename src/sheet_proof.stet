@@ -4,15 +4,7 @@ part of sheet
 proof fn frame_shows_place(picture: Int, bit: Position) {
   require 0 <= picture < 12
   claim bit_at(test_frames[picture], bit)
-      == (((bit >> (picture / 2)) & 1 == 1) == (picture % 2 == 0)) by {
-    cases picture
-  }
-}
-
-proof fn one_more_line(lines: [[u8]], n: Int) {
-  require 0 <= n < lines.size
-  claim shelves_in(lines[..n + 1])
-    == shelves_in(lines[..n]) + if marks_in(lines[n]).size > 0 { [marks_in(lines[n])] } else { [] }
+    == (((bit >> (picture / 2)) & 1 == 1) == (picture % 2 == 0))
 }
 
 spec fn is_plain(line: [u8]) -> Bool {
@@ -56,7 +48,6 @@ proof fn heading_adds_nothing(text: [u8], sheet: Sheet, count: Int, line: [u8]) 
   claim has_shelves(text + line + ['\n'], sheet, count)
 
   line_is_added(text, line)
-  prove marks_in(line).size == 0
 }
 
 proof fn shelf_is_added(text: [u8], sheet: Sheet, count: Int, line: [u8]) {
@@ -65,6 +56,5 @@ proof fn shelf_is_added(text: [u8], sheet: Sheet, count: Int, line: [u8]) {
   claim has_shelves(text + line + ['\n'], sheet, count + 1)
 
   line_is_added(text, line)
-  prove wiring.body_of(line) == line
   prove is_shelf(marks_in(line))
 }

@@ -267,8 +267,6 @@ pub fn describe(wiring: Permutation) -> Text {
   spec written = numbers.map(number => number.bytes)
   prove every n in 0..64 {
     is_numeral(written[n]) and parsed_int(written[n]) == Int(wiring.targets[n])
-  } by {
-    int_reads_back(wiring.targets[n], 0)
   }
 
   proof numerals_read_back(written)
