@@ -57,8 +57,9 @@ The lamps are numbered in the order in which they're drawn: 0 is at the back lef
 3 at its back right, and 63 at the front right of the bottom shelf. In a frame, bit n stands for
 lamp n, and bit 0 is the least significant.
 
-Send bit 0 by itself, and write down which lamp lights. Do the same for bits 1 to 63. Those 64
-numbers are the wiring. Separate them with spaces, commas or new lines. `#` starts a comment.
+A wiring is 64 numbers: the lamp that bit 0 lights, then the one that bit 1 lights, and so on.
+Separate them with spaces, commas or new lines. `#` starts a comment. You can write it by hand, from
+64 trials, or have it [worked out from a few pictures](#from-pictures-to-corrected-frames).
 
     tmp/cube scramble --seed 7 > tmp/wiring.txt    # a stand-in for yours
     tmp/cube solve tmp/wiring.txt --frame 000000000000ffff
@@ -71,9 +72,12 @@ numbers are the wiring. Separate them with spaces, commas or new lines. `#` star
 | `correct WIRING [FRAMES]` | Corrects frames as they arrive. Each is a line of 16 hex digits, or with `--binary` 8 bytes, lowest first. |
 | `batch [WIRINGS]` | Reads a wiring from each line, and prints a line of `distance:mask` swaps for it. |
 | `scramble` | Makes up `-n` wirings, one to a line. |
+| `probe [WIRING]` | Prints a sheet to fill in, or fills it in as a cube with that wiring would. `--frames` prints only the test frames. |
+| `identify [SHEET]` | Works out the wiring from a sheet. |
 
-Without FRAMES or WIRINGS it reads standard input, as does `solve -`. The exit code is 1 for a bad
-wiring or frame, and 2 for a wrong option or a file that can't be read or written.
+Without FRAMES, WIRINGS or SHEET it reads standard input, as do `solve -` and `probe -`. The exit code
+is 1 for a wiring, frame or sheet that's refused, and 2 for a wrong option or a file that can't be
+read or written.
 
     $ (seq 0 62; echo 5) | tmp/cube solve -
     cube: lamp 5 is repeated, at bits 5 and 63; lamp 63 is omitted
@@ -84,6 +88,44 @@ These rules are settled:
 - Only LF ends a line. In a file with only CRs, a comment runs to the end of the file.
 - A growing file must be piped. What's added to a file while it's read is left out, with no message.
 - A line has no largest size, and is held whole. So endless input with no newline uses up the memory.
+
+## From pictures to corrected frames
+1. Print a sheet, with `tmp/cube probe > tmp/sheet.txt`. It has twelve pictures, in six pairs.
+2. Send the frame in each picture's heading to the cube, uncorrected, and mark what you see: `1` for
+   lit, `0` for dark and `?` for not seen. Each line is a shelf, and the marks are lamps 0 to 63.
+
+       # picture 1: send 0xaaaaaaaaaaaaaaaa
+       0000 1111 0111 0000
+       0100 0100 0010 1001
+       1100 0110 1111 1110
+       1010 1100 0101 11??
+
+   Keep all 48 lines, in order. Comments, spaces, commas and blank lines are ignored. With no cube
+   at hand, `tmp/cube scramble --seed 7 | tmp/cube probe - > tmp/sheet.txt` fills one in.
+3. Work out the wiring, with `tmp/cube identify tmp/sheet.txt > tmp/wiring.txt`.
+4. Correct your frames, with `echo 000000000000ffff | tmp/cube correct tmp/wiring.txt`. `solve` and
+   `batch` take that file too.
+
+Each pair shows one binary place of a lamp's bit: one for `10`, `1?` or `?0`, and zero for `01`, `0?`
+or `?1`. `00`, `11` and `??` give nothing. So one picture of each pair can be enough, and twelve
+survive slips. A lamp is dead if all twelve of its marks are `0`, and stuck if all are `1`, so take
+all twelve pictures if you have such a lamp. Those lamps take the bits left over, the lowest lamp the
+lowest bit. The wiring comes after a comment on each lamp with a pair that gave nothing:
+
+    # lamp 9 is dead, and takes bit 17
+    # lamp 12 is stuck on, and takes bit 40
+    # lamp 30 is unclear, but must be bit 5
+
+`identify` never guesses. It refuses a bad line, a wrong count of lines, a cube with no working lamp,
+and these two:
+
+| Refusal | What it means |
+|-|-|
+| `no wiring fits: look again at lamps 4, 21` | These lamps have too few possible bits between them, so one of their marks is wrong. There may be other such groups. |
+| `lamps 4, 21 are in doubt` | The marks allow each of these more than one bit. Look again where their pairs gave nothing. |
+
+**Slips that happen to fit another wiring can't be detected.** If you mix up two lamps in every
+picture, say, or exchange the two pictures of a pair, you're given the wrong wiring.
 
 ## Speed
 These are for input from a cached file and output to /dev/null, on four cores with AVX-512. Each
@@ -98,6 +140,8 @@ takes about 4 MB of memory, and up to 6 in some runs.
 A file of over 512 KB is shared among the cores, and `STET_CORES` limits how many. A pipe is answered
 on one core, as it arrives. Lines with an unusual layout, such as an indented frame or a lamp with a
 plus sign, are read several times more slowly.
+
+`identify` takes about 0.01 s for a sheet, however little of it is filled in.
 
 `batch` follows all of a stage's loops at once, in vectors (src/looping.stet). `correct` applies the
 swaps to sixteen frames at a time, with the five innermost combined in tables (src/network.stet).
@@ -140,6 +184,23 @@ buffer and counts lines.
   answer that's handed in is kept unchanged until it's given out to print, and a core is only told to
   wait when there's no free buffer.
 
+**A sheet's text** is accepted exactly when it has 48 lines of 16 marks and no bad line, and the marks
+are read as written. A refusal has the first bad line's number, or else the count (`sheet.parse`).
+
+**Identifying,** for every sheet (src/identify.stet):
+- It gives a wiring exactly when some lamp is working, some wiring fits, and all that fit give each
+  working lamp the same bit. That wiring fits, and its dead and stuck lamps have their bits in order.
+- Otherwise its reason is true. The lamps in doubt are exactly those that it lists. A group that it
+  lists has too few possible bits, and wouldn't with any lamp left out. Both lists ascend.
+- If no working lamp has a false mark, then none is given a wrong bit, and it never finds that no
+  wiring fits.
+- A sheet that's filled in for any wiring gives that wiring back, even with any one mark changed to
+  `1`, `0` or `?`. The text that `probe` makes of a sheet reads back as that sheet.
+- The text that `identify` makes reads back as the wiring that it found, both as a wiring's text and
+  as the lines of a batch.
+
+Reading a sheet and identifying its wiring both finish, without a panic.
+
 ## What's checked as it runs
 If a core hands in a piece twice, or the cores finish with a piece unprinted, the command panics.
 
@@ -151,6 +212,9 @@ If a core hands in a piece twice, or the cores finish with a piece unprinted, th
 - The words of an explanation, including which lamps it calls repeated or omitted.
 - That a wiring's text is accepted or refused in no more than twice its size of further memory.
 - What `solve` prints: its list of swaps, and the drawing. What `scramble` makes up.
+- The headings and spacing of `probe`'s sheet, and its list of frames.
+- Which lamps `identify` comments on, what it says of them, and its speed.
 
 test/full_size.py times the built program on 20,000 wirings and three million frames, from a pipe and
 from a file, and checks every answer in Python.
+test/identify.py compares `identify` with a plain model on 600 made-up sheets, and times it.
