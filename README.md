@@ -212,7 +212,8 @@ If a core hands in a piece twice, or the cores finish with a piece unprinted, th
 - The words of an explanation, including which lamps it calls repeated or omitted.
 - That a wiring's text is accepted or refused in no more than twice its size of further memory.
 - What `solve` prints: its list of swaps, and the drawing. What `scramble` makes up.
-- The headings and spacing of `probe`'s sheet, and its list of frames.
+- The headings and spacing of `probe`'s sheet, and its list of frames. That a sheet's marks stand
+  for the pictures and lamps in the order given above.
 - Which lamps `identify` comments on, what it says of them, and its speed.
 
 test/full_size.py times the built program on 20,000 wirings and three million frames, from a pipe and
