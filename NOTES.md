@@ -1,7 +1,10 @@
 # Notes
 
 ## Open questions
-None.
+- Should `solve --pairs` be allowed more than eleven swaps? Its ticket asks for one at each distance,
+  and crossed pairs can have up to 32 distances, as in a cube that's wired backward. SPEC.md and
+  rule 1 allow only eleven, and the ticket doesn't lift that. So for now, a wiring whose pairs have
+  twelve or more distances gets the swaps that it gets without `--pairs`.
 
 ## Rules that must always hold
 1. Any wiring can be corrected, and it never takes more than eleven swaps.
@@ -16,9 +19,14 @@ None.
 8. The sheet that `probe` fills in for any wiring gives that wiring back, even with any one mark
    changed.
 9. `solve`, `correct` and `batch` accept what `identify` prints, unchanged.
+10. The swaps that `solve --pairs` lists, applied from the top by the printed formula, light exactly
+    the lamps that I meant. Rules 1, 2 and 4 hold for them too.
 
 ## Other rules
-- The swaps are those of the network's stages, and aren't always the fewest that would do.
+- If every miswired lamp is in a crossed pair, and the pairs have at most eleven distances,
+  `solve --pairs` lists a swap for each distance, even where the network would need fewer.
+- Otherwise the swaps are those of the network's stages, and aren't always the fewest that would do.
+  `--pairs` doesn't say when it has listed those.
 - `batch` and `correct` stop at the first bad line, once they've printed the answers before it.
 - If those answers can't be written, that's what's reported, and not the bad line.
 - A file that gets shorter while it's read is reported as busy, with exit code 2.
