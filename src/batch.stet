@@ -2,7 +2,7 @@
 part batch_proof
 
 import ./benes { distances, stage_count }
-import ./delta { Distance, Swap }
+import ./delta { Stride, Swap }
 import ./hex
 import ./looping { Moves, Stages }
 import ./page { BadInput, Page, lines_of }
@@ -30,11 +30,11 @@ pub spec fn as_line(swaps: [Swap]) -> [u8] {
   ended(swaps.flat_map(step => term(step.distance, step.mask)))
 }
 
-spec fn term(distance: Distance, mask: u64) -> [u8] {
+spec fn term(distance: Stride, mask: u64) -> [u8] {
   label(distance) + word.spelled(mask) + " ".bytes
 }
 
-spec fn label(distance: Distance) -> [u8] {
+spec fn label(distance: Stride) -> [u8] {
   match distance {
     1 => "1:".bytes
     2 => "2:".bytes

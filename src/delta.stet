@@ -1,14 +1,15 @@
 // Delta swaps, which exchange many pairs of a word's bits in six instructions.
 import ./word { Position, bit_at }
 
-pub type Distance = Int where it is 1 | 2 | 4 | 8 | 16 | 32
+// The distances that the network's stages have.
+pub type Stride = Int where it is 1 | 2 | 4 | 8 | 16 | 32
 
 // Exchanges each bit that's set in the mask with the one that's `distance` above it.
-pub data Swap { mask: u64, distance: Distance } where mask & ~lower_bits(distance) == 0
+pub data Swap { mask: u64, distance: Stride } where mask & ~lower_bits(distance) == 0
 
 // The pairs at a distance are the positions that differ only by that power of two. This has the
 // lower bit of each pair, so a mask within it can't have pairs that overlap or leave the word.
-pub table lower_bits(distance: Distance) -> u64 {
+pub table lower_bits(distance: Stride) -> u64 {
   1    => 0x5555_5555_5555_5555
   2    => 0x3333_3333_3333_3333
   4    => 0x0f0f_0f0f_0f0f_0f0f
@@ -18,9 +19,7 @@ pub table lower_bits(distance: Distance) -> u64 {
 }
 
 // Returns the other position of a pair.
-pub inline fn partner(position: Position, distance: Distance) -> Position {
-  position ^ u8(distance)
-}
+pub inline fn partner(position: Position, distance: Stride) -> Position { position ^ u8(distance) }
 
 pub inline fn Swap.apply(self, word: u64) -> u64 {
   differences = (word ^ (word >> @distance)) & @mask
