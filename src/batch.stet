@@ -2,7 +2,7 @@
 part batch_proof
 
 import ./benes { distances, stage_count }
-import ./delta { Stride, Swap }
+import ./delta { Stage, Stride }
 import ./hex
 import ./looping { Moves, Stages }
 import ./page { BadInput, Page, lines_of }
@@ -26,7 +26,7 @@ const full_line_forms = [
 ]
 
 // How swaps are printed. The newline takes the place of the last one's space.
-pub spec fn as_line(swaps: [Swap]) -> [u8] {
+pub spec fn as_line(swaps: [Stage]) -> [u8] {
   ended(swaps.flat_map(step => term(step.distance, step.mask)))
 }
 

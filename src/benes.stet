@@ -6,7 +6,7 @@
 // are routed together, and so each stage is one delta swap.
 part benes_proof
 
-import ./delta { Stride, Swap, destination, lower_bits, partner }
+import ./delta { Stage, Stride, Swap, destination, lower_bits, partner }
 import ./permutation { Permutation }
 import ./word { Position, bit_at, only_bit }
 
@@ -15,7 +15,7 @@ pub const distances: [Stride; stage_count] = [32, 16, 8, 4, 2, 1, 2, 4, 8, 16, 3
 
 // How far into the network the swaps reach, if each takes the next stage that has its distance.
 // It's more than `stage_count` if they aren't in the order of the stages.
-pub spec fn stages_needed(swaps: [Swap]) -> Int {
+pub spec fn stages_needed(swaps: [Stage]) -> Int {
   claim result >= 0
 
   last = swaps.last() else return 0
@@ -26,14 +26,14 @@ pub spec fn stages_needed(swaps: [Swap]) -> Int {
 }
 
 // The permutation's stages, including the idle ones.
-pub spec fn all_stages(permutation: Permutation) -> List<Swap> {
+pub spec fn all_stages(permutation: Permutation) -> List<Stage> {
   range_list(0, stage_count).map(i => stage(permutation, i))
 }
 
-pub spec fn busy(stages: [Swap]) -> List<Swap> { stages.filter(step => step.mask != 0) }
+pub spec fn busy(stages: [Stage]) -> List<Stage> { stages.filter(step => step.mask != 0) }
 
 // Returns the swaps that make the permutation, in the order in which to apply them.
-pub fn compile(permutation: Permutation) -> List<Swap> {
+pub fn compile(permutation: Permutation) -> List<Stage> {
   claim result.size <= 11
   claim stages_needed(result) <= stage_count
   claim result == busy(all_stages(permutation)) by { stages_from_outside_in(permutation, 0) }
@@ -47,14 +47,14 @@ pub fn compile(permutation: Permutation) -> List<Swap> {
   claim terminates
   claim never panics except ["deep recursion"]  // `route` goes six calls deep.
 
-  var swaps = List<Swap>()
+  var swaps = List<Stage>()
   route(permutation, 32, edit swaps)
   swaps
 }
 
 // Adds the stages from this distance inward, and back out. The outer stages have already taken each
 // bit to the block of 2 * distance positions that has its target.
-fn route(permutation: Permutation, distance: Stride, edit swaps: List<Swap>) {
+fn route(permutation: Permutation, distance: Stride, edit swaps: List<Stage>) {
   proved require stays_within(permutation, 2 * distance)
   decreases distance
   claim swaps.size <= old swaps.size + stage_count - 2 * depth_of(distance)
@@ -86,7 +86,7 @@ fn route(permutation: Permutation, distance: Stride, edit swaps: List<Swap>) {
   add_unless_idle(last, edit swaps)
 }
 
-fn add_unless_idle(stage: Swap, edit swaps: List<Swap>) {
+fn add_unless_idle(stage: Stage, edit swaps: List<Stage>) {
   claim swaps == if stage.mask != 0 { old swaps + [stage] } else { old swaps }
   claim if none_idle(old swaps) { none_idle(swaps) }
   claim every p: Position {
@@ -97,7 +97,7 @@ fn add_unless_idle(stage: Swap, edit swaps: List<Swap>) {
 }
 
 // By now, each bit is either at its target or next to it.
-fn middle_stage(permutation: Permutation) -> Swap {
+fn middle_stage(permutation: Permutation) -> Stage {
   proved require stays_within(permutation, 2)
   claim never panics
   claim result.distance == 1
@@ -118,13 +118,13 @@ fn middle_stage(permutation: Permutation) -> Swap {
 }
 
 // Returns the stage that exchanges each pair whose lower position is marked.
-fn exchanging(marks: u64, distance: Stride) -> Swap {
+fn exchanging(marks: u64, distance: Stride) -> Stage {
   Swap { mask: marks & lower_bits(distance), distance }
 }
 
 // Chooses the lower or the upper half of its block for each bit to cross the inner networks in.
 // Returns the stage that takes the bits there, and the one that takes them on to their targets.
-fn outer_stages(permutation: Permutation, distance: Stride) -> (Swap, Swap) {
+fn outer_stages(permutation: Permutation, distance: Stride) -> (Stage, Stage) {
   proved require stays_within(permutation, 2 * distance)
   claim never panics
   claim terminates

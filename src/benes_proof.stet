@@ -13,7 +13,7 @@ pub spec fn depth_of(distance: Stride) -> Int {
   }
 }
 
-spec fn none_idle(swaps: [Swap]) -> Bool {
+spec fn none_idle(swaps: [Stage]) -> Bool {
   every stage in swaps { stage.mask != 0 }
 }
 
@@ -193,7 +193,7 @@ proof fn pair_is_finished(misplaced: u64, p: Position, target: Position, other_t
   claim exchanging(misplaced, 1).move(p) == target
 }
 
-proof fn same_moves_give_same_word(swaps: [Swap], permutation: Permutation, bits: u64) {
+proof fn same_moves_give_same_word(swaps: [Stage], permutation: Permutation, bits: u64) {
   require every p: Position { destination(swaps, p) == permutation.targets[p] }
   claim delta.apply_all(swaps, bits) == permutation.apply(bits)
 
@@ -225,7 +225,7 @@ pub spec fn inside(whole: Permutation, depth: Int) -> Permutation {
   inner_part(inside(whole, depth - 1), distances[depth - 1])
 }
 
-pub spec fn stage(whole: Permutation, i: Int) -> Swap {
+pub spec fn stage(whole: Permutation, i: Int) -> Stage {
   opaque
 
   require 0 <= i < stage_count
@@ -237,7 +237,7 @@ pub spec fn stage(whole: Permutation, i: Int) -> Swap {
 }
 
 // The same stages, in the way that `route` finds them.
-spec fn stages_within(permutation: Permutation, distance: Stride) -> List<Swap> {
+spec fn stages_within(permutation: Permutation, distance: Stride) -> List<Stage> {
   require stays_within(permutation, 2 * distance)
   decreases distance
 
@@ -346,7 +346,7 @@ pub proof fn misplaced_give_middle(whole: Permutation, misplaced: u64) {
   }
 }
 
-proof fn moves_if_marked(middle: Swap, marks: u64, p: Position) {
+proof fn moves_if_marked(middle: Stage, marks: u64, p: Position) {
   require middle.distance == 1, bit_at(marks, p) == (middle.move(p) != p)
   claim bit_at(middle.mask, p) == bit_at(marks & lower_bits(1), p)
 }

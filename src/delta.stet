@@ -1,14 +1,22 @@
 // Delta swaps, which exchange many pairs of a word's bits in six instructions.
 import ./word { Position, bit_at }
 
+pub type Distance = Int where 1 <= it <= 63
+
+// Exchanges each bit that's set in the mask with the one that's `distance` above it. Those pairs
+// can't leave the word, or overlap.
+pub data Swap { mask: u64, distance: Distance }
+  where mask >> (64 - distance) == 0 and mask & (mask <<% distance) == 0
+
 // The distances that the network's stages have.
 pub type Stride = Int where it is 1 | 2 | 4 | 8 | 16 | 32
 
-// Exchanges each bit that's set in the mask with the one that's `distance` above it.
-pub data Swap { mask: u64, distance: Stride } where mask & ~lower_bits(distance) == 0
+// A swap that can be a stage of the network.
+pub type Stage = Swap
+  where it.distance is 1 | 2 | 4 | 8 | 16 | 32 and it.mask & ~lower_bits(it.distance) == 0
 
-// The pairs at a distance are the positions that differ only by that power of two. This has the
-// lower bit of each pair, so a mask within it can't have pairs that overlap or leave the word.
+// A stage's pairs are the positions that differ only by its power of two. This has the lower bit
+// of each pair, so a mask within it can't have pairs that overlap or leave the word.
 pub table lower_bits(distance: Stride) -> u64 {
   1    => 0x5555_5555_5555_5555
   2    => 0x3333_3333_3333_3333
@@ -28,7 +36,9 @@ pub inline fn Swap.apply(self, word: u64) -> u64 {
 
 // Returns where the swap moves the bit at a position, which is also where its new bit comes from.
 pub inline fn Swap.move(self, position: Position) -> Position {
-  if bit_at(@mask, position & ~u8(@distance)) { partner(position, @distance) } else { position }
+  if bit_at(@mask, position) { return Position(position + @distance) }
+  if bit_at(@mask <<% @distance, position) { return Position(position - @distance) }
+  position
 }
 
 proof fn carries_bit(step: Swap, word: u64, position: Position) {

@@ -19,6 +19,21 @@ test "a swap matches exchanging one pair at a time" (bits: u64, word: u64) {
   expect Swap { mask, distance }.apply(word) == expected
 }
 
+test "a swap at any distance moves each bit to where it says" (bits: u64, distance: Distance) {
+  var mask: u64 = 0, targets = List.filled_by(64, i => i)
+  for low in 0..64 - distance {
+    if bit_at(bits, low) and targets[low] == low {
+      mask |= only_bit(low)
+      targets.swap(low, low + distance)
+    }
+  }
+
+  step = Swap { mask, distance }
+  for i, target in targets {
+    expect step.apply(only_bit(i)) == only_bit(target) and step.move(Position(i)) == target
+  }
+}
+
 test "swaps are applied from first to last" {
   swaps = [Swap { mask: 1, distance: 1 }, Swap { mask: 2, distance: 2 }]
   expect apply_all(swaps, 1) == 8

@@ -1,7 +1,7 @@
 import sim
 import system { FakeStdin, FakeStdout }
 import ./benes
-import ./delta { Swap }
+import ./delta { Stage }
 import ./pieces
 import ./plain { Answer }
 import ./samples { scrambled }
@@ -9,7 +9,7 @@ import ./samples { scrambled }
 type Format = hex | binary
 
 // Feeds the input in pieces of one size, and returns all that's written.
-fn corrected(swaps: [Swap], format: Format, input: [u8], piece_size: Int) -> Answer {
+fn corrected(swaps: [Stage], format: Format, input: [u8], piece_size: Int) -> Answer {
   var stdin = FakeStdin.new([]), arrival = 0ms
   for piece in input.chunks(piece_size) {
     arrival += 1ms
@@ -86,7 +86,7 @@ fn animation(start: u64, count: Size, layout: fn() -> Int) -> Text {
     .join("")
 }
 
-fn check_hex(swaps: [Swap], input: [u8]) {
+fn check_hex(swaps: [Stage], input: [u8]) {
   network = Network.of(swaps)
   expect plain.on_one_page(input, (edit page) => correct_hex(network, edit page))
     == plain.correct_hex(swaps, input)

@@ -210,8 +210,8 @@ proof fn moves_are_inner(
   first_moves: Row,
   moved_sources: Row,
   left: Permutation,
-  first: delta.Swap,
-  last: delta.Swap,
+  first: delta.Stage,
+  last: delta.Stage,
   upper_starts: u64,
   upper_ends: u64,
 ) {

@@ -6,13 +6,13 @@
 part network_proof
 
 import ./benes { distances, stage_count, stages_needed }
-import ./delta { Swap, destination }
+import ./delta { Stage, Swap, destination }
 import ./word { Position }
 import ./rows { Row, exchange, look_up, nibbles_down, select }
 
 const block_bytes = 128
 
-pub type Network { stages: [Swap; stage_count], layout: Layout }
+pub type Network { stages: [Stage; stage_count], layout: Layout }
   claim has_distances(@stages)
   claim @layout.is_for(@stages)
 
@@ -32,7 +32,7 @@ type Half {
 }
 
 // The swaps have to be in the order of the stages, as `benes.compile` gives them.
-pub fn Network.of(swaps: [Swap]) -> Network {
+pub fn Network.of(swaps: [Stage]) -> Network {
   proved require stages_needed(swaps) <= stage_count
   claim every frame: u64 { result.applied_to(frame) == delta.apply_all(swaps, frame) } by {
     delta.same_destinations(result.stages, swaps, frame)
@@ -45,13 +45,13 @@ pub fn Network.of(swaps: [Swap]) -> Network {
 pub spec fn Network.applied_to(self, frame: u64) -> u64 { delta.apply_all(@stages, frame) }
 
 // Gives each swap the next stage that has its distance, and leaves the others idle.
-fn in_stages(swaps: [Swap]) -> [Swap; stage_count] {
+fn in_stages(swaps: [Stage]) -> [Stage; stage_count] {
   proved require stages_needed(swaps) <= stage_count
   claim has_distances(result)
   claim every p: Position { destination(result, p) == destination(swaps, p) }
   claim never panics
 
-  var stages = [Swap { mask: 0, distance: 1 }; stage_count], next = 0
+  var stages: [Stage; stage_count] = [Swap { mask: 0, distance: 1 }; stage_count], next = 0
   for i, distance in distances { stages[i] = Swap { mask: 0, distance } }
   for done, step in swaps {
     invariant next == stages_needed(swaps[..done]) and next <= stage_count
@@ -72,7 +72,7 @@ fn in_stages(swaps: [Swap]) -> [Swap; stage_count] {
   stages
 }
 
-fn Layout.of(stages: [Swap; stage_count]) -> Layout {
+fn Layout.of(stages: [Stage; stage_count]) -> Layout {
   proved require has_distances(stages)
   claim result.is_for(stages)
 
@@ -84,7 +84,7 @@ fn Layout.of(stages: [Swap; stage_count]) -> Layout {
   }
 }
 
-fn Half.of(stages: [Swap; stage_count], start: Start) -> Half {
+fn Half.of(stages: [Stage; stage_count], start: Start) -> Half {
   proved require has_distances(stages)
   claim result.is_for(stages, start)
 
@@ -98,14 +98,14 @@ fn Half.of(stages: [Swap; stage_count], start: Start) -> Half {
   }
 }
 
-fn pairs(stage: Swap, start: Start) -> Row {
+fn pairs(stage: Stage, start: Start) -> Row {
   claim is_mask(result, stage, start)
 
   half = u64(u32.wrap((stage.mask | (stage.mask << stage.distance)) >> start))
   rows.of_word(half | (half << 32))
 }
 
-fn tabulate(inner: [Swap], start: Start, nibble_start: Int) -> Row {
+fn tabulate(inner: [Stage], start: Start, nibble_start: Int) -> Row {
   require nibble_start is 0 | 4
   proved require every step in inner { step.distance < 8 }
   claim is_table(result, inner, start, nibble_start)

@@ -1,11 +1,11 @@
 // The terms and lemmas that the network's claims use. None of this runs.
 part of network
 
-spec fn has_distances(stages: [Swap; stage_count]) -> Bool {
+spec fn has_distances(stages: [Stage; stage_count]) -> Bool {
   every i in 0..stage_count { stages[i].distance == distances[i] }
 }
 
-proof fn start_needs_no_more(swaps: [Swap], count: Int) {
+proof fn start_needs_no_more(swaps: [Stage], count: Int) {
   require 0 <= count <= swaps.size, stages_needed(swaps) <= stage_count
   decreases swaps.size
   claim stages_needed(swaps[..count]) <= stage_count
@@ -13,7 +13,7 @@ proof fn start_needs_no_more(swaps: [Swap], count: Int) {
   if count < swaps.size { start_needs_no_more(swaps[..swaps.size - 1], count) }
 }
 
-proof fn idle_stages_move_nothing(stages: [Swap], from: Int, to: Int) {
+proof fn idle_stages_move_nothing(stages: [Stage], from: Int, to: Int) {
   require 0 <= from <= to <= stages.size, every i in from..to { stages[i].mask == 0 }
   decreases to
   claim every p: Position {
@@ -23,14 +23,14 @@ proof fn idle_stages_move_nothing(stages: [Swap], from: Int, to: Int) {
   if from < to { idle_stages_move_nothing(stages, from, to - 1) }
 }
 
-spec fn Layout.is_for(self, stages: [Swap; stage_count]) -> Bool {
+spec fn Layout.is_for(self, stages: [Stage; stage_count]) -> Bool {
   is_mask(@first, stages[0], 0)
     and @low.is_for(stages, 0)
     and @high.is_for(stages, 32)
     and is_mask(@last, stages[10], 0)
 }
 
-spec fn Half.is_for(self, stages: [Swap; stage_count], start: Start) -> Bool {
+spec fn Half.is_for(self, stages: [Stage; stage_count], start: Start) -> Bool {
   is_mask(@inward_16, stages[1], start)
     and is_mask(@inward_8, stages[2], start)
     and is_table(@low_nibbles, stages[3..8], start, 0)
@@ -39,20 +39,20 @@ spec fn Half.is_for(self, stages: [Swap; stage_count], start: Start) -> Bool {
     and is_mask(@outward_16, stages[9], start)
 }
 
-spec fn both_bits(stage: Swap) -> u64 { stage.mask | (stage.mask <<% stage.distance) }
+spec fn both_bits(stage: Stage) -> u64 { stage.mask | (stage.mask <<% stage.distance) }
 
-spec fn is_mask(row: Row, stage: Swap, start: Start) -> Bool {
+spec fn is_mask(row: Row, stage: Stage, start: Start) -> Bool {
   every k in 0..64 { row[k] == byte_of(both_bits(stage), start / 8 + k % 4) }
 }
 
 // What the swaps make of a word's byte, if it has only this nibble.
-spec fn entry(inner: [Swap], byte: Int, nibble: u8, nibble_start: Int) -> u8 {
+spec fn entry(inner: [Stage], byte: Int, nibble: u8, nibble_start: Int) -> u8 {
   require 0 <= byte < 8, nibble_start is 0 | 4
 
   byte_of(delta.apply_all(inner, u64(nibble) <<% (8 * byte + nibble_start)), byte)
 }
 
-spec fn is_table(row: Row, inner: [Swap], start: Start, nibble_start: Int) -> Bool {
+spec fn is_table(row: Row, inner: [Stage], start: Start, nibble_start: Int) -> Bool {
   require nibble_start is 0 | 4
 
   every k in 0..64 {
@@ -142,19 +142,19 @@ proof fn lane_is_right(network: Network, low: Row, high: Row, lane: Int, frame: 
   stages_in_turn(stages, frame)
 }
 
-spec fn between_outer(stages: [Swap; stage_count], word: u64) -> u64 {
+spec fn between_outer(stages: [Stage; stage_count], word: u64) -> u64 {
   inward = stages[2].apply(stages[1].apply(word))
   stages[9].apply(stages[8].apply(delta.apply_all(stages[3..8], inward)))
 }
 
-proof fn stages_in_turn(stages: [Swap; stage_count], word: u64) {
+proof fn stages_in_turn(stages: [Stage; stage_count], word: u64) {
   claim delta.apply_all(stages, word)
     == stages[10].apply(between_outer(stages, stages[0].apply(word)))
 }
 
 proof fn half_is_right(
   half: Half,
-  stages: [Swap; stage_count],
+  stages: [Stage; stage_count],
   start: Start,
   row: Row,
   lane: Int,
@@ -178,14 +178,14 @@ proof fn half_is_right(
   bytes_are_swapped(stages[9], half.outward_16, start, row_8, lane, word_8)
 }
 
-proof fn halves_are_swapped(stage: Swap, mask: Row, low: Row, high: Row, lane: Int, word: u64) {
+proof fn halves_are_swapped(stage: Stage, mask: Row, low: Row, high: Row, lane: Int, word: u64) {
   require stage.distance == 32, is_mask(mask, stage, 0)
   require 0 <= lane < 16, has_half(low, lane, word, 0), has_half(high, lane, word, 32)
   claim has_half(select(mask, high, low), lane, stage.apply(word), 0)
   claim has_half(select(mask, low, high), lane, stage.apply(word), 32)
 }
 
-proof fn bytes_are_swapped(stage: Swap, mask: Row, start: Start, row: Row, lane: Int, word: u64) {
+proof fn bytes_are_swapped(stage: Stage, mask: Row, start: Start, row: Row, lane: Int, word: u64) {
   require stage.distance is 8 | 16, is_mask(mask, stage, start)
   require 0 <= lane < 16, has_half(row, lane, word, start)
   claim has_half(swap_bytes(row, mask, stage.distance / 8), lane, stage.apply(word), start)
@@ -201,7 +201,7 @@ proof fn bytes_are_swapped(stage: Swap, mask: Row, start: Start, row: Row, lane:
   }
 }
 
-proof fn swap_chooses_bits(stage: Swap, word: u64, byte: Int) {
+proof fn swap_chooses_bits(stage: Stage, word: u64, byte: Int) {
   require stage.distance >= 8, 0 <= byte < 8
 
   spec own = byte_of(word, byte)
@@ -216,7 +216,7 @@ proof fn swap_chooses_bits(stage: Swap, word: u64, byte: Int) {
   pair_of_bytes(stage, word, low)
 }
 
-proof fn pair_of_bytes(stage: Swap, word: u64, low: Int) {
+proof fn pair_of_bytes(stage: Stage, word: u64, low: Int) {
   spec high = low + stage.distance / 8
 
   require stage.distance >= 8, 0 <= low, high < 8, low & (stage.distance / 8) == 0
@@ -252,7 +252,7 @@ proof fn bytes_shift(word: u64, low: Int, distance: Int) {
 }
 
 // Swaps within bytes move the bits of one nibble in the same way, whatever the rest of the word is.
-proof fn nibbles_go_separately(inner: [Swap], word: u64, byte: Int) {
+proof fn nibbles_go_separately(inner: [Stage], word: u64, byte: Int) {
   require 0 <= byte < 8, every step in inner { step.distance < 8 }
   decreases inner.size
 
@@ -271,7 +271,7 @@ proof fn nibbles_go_separately(inner: [Swap], word: u64, byte: Int) {
 }
 
 // Swaps within bytes take no bit to a higher byte.
-proof fn no_bit_rises(inner: [Swap], word: u64, byte_start: Int) {
+proof fn no_bit_rises(inner: [Stage], word: u64, byte_start: Int) {
   require 0 <= byte_start < 64, byte_start % 8 == 0, word >> byte_start < 256
   require every step in inner { step.distance < 8 }
   decreases inner.size
@@ -283,14 +283,14 @@ proof fn no_bit_rises(inner: [Swap], word: u64, byte_start: Int) {
   }
 }
 
-proof fn no_bit_rises_once(step: Swap, word: u64, byte: Int) {
+proof fn no_bit_rises_once(step: Stage, word: u64, byte: Int) {
   require step.distance < 8, 0 <= byte < 8, word >> (8 * byte) < 256
   claim step.apply(word) >> (8 * byte) < 256
 
   cases byte, step.distance
 }
 
-proof fn swap_keeps_union(step: Swap, word: u64, a: u64, b: u64, byte: Int) {
+proof fn swap_keeps_union(step: Stage, word: u64, a: u64, b: u64, byte: Int) {
   require step.distance < 8,
     0 <= byte < 8,
     byte_of(word, byte) == byte_of(a, byte) | byte_of(b, byte)
@@ -310,7 +310,7 @@ spec fn byte_swap(mask: u8, distance: Int, byte: u8) -> u8 {
   byte ^ differences ^ (differences <<% distance)
 }
 
-proof fn swap_within_byte(step: Swap, word: u64, byte: Int) {
+proof fn swap_within_byte(step: Stage, word: u64, byte: Int) {
   require step.distance < 8, 0 <= byte < 8
   claim byte_of(step.apply(word), byte)
     == byte_swap(byte_of(step.mask, byte), step.distance, byte_of(word, byte))

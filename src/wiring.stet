@@ -1,7 +1,7 @@
 // A wiring is a permutation, which takes the word that's sent to the lamps that are lit. It's
 // written as 64 numbers, and the nth is the lamp that bit n lights.
 import ./benes
-import ./delta { Swap }
+import ./delta { Stage }
 import ./page { byte_order_mark }
 import ./permutation { Permutation }
 import ./word { Position }
@@ -11,7 +11,7 @@ const quoted_bytes = 24  // A message quotes no more of an entry than this.
 const named_repeats = 4  // Nor does it name more repeated lamps than this.
 
 // Returns the swaps to apply to each frame before it's sent.
-pub fn correction(observed: Permutation) -> List<Swap> {
+pub fn correction(observed: Permutation) -> List<Stage> {
   // A corrected frame, sent through the bad wiring, lights exactly the intended lamps.
   claim every frame: u64 { observed.apply(delta.apply_all(result, frame)) == frame } by {
     permutation.undoes_its_inverse(observed, frame)
@@ -25,7 +25,7 @@ pub fn correction(observed: Permutation) -> List<Swap> {
   benes.compile(observed.inverse())
 }
 
-pub spec fn swaps_for(observed: Permutation) -> List<Swap> {
+pub spec fn swaps_for(observed: Permutation) -> List<Stage> {
   benes.busy(benes.all_stages(observed.inverse()))
 }
 
