@@ -11,3 +11,10 @@ pub fn scrambled(seed: Int) -> Permutation {
   var rng = random.new(seed)
   Permutation.shuffled(edit rng)
 }
+
+// Exchanges the lamps of each two bits in turn, starting from a cube that's wired properly.
+pub fn crossed(exchanges: [(Int, Int)]) -> Permutation {
+  var lamps = List.filled_by(64, i => i)
+  for (a, b) in exchanges { lamps.swap(a, b) }
+  made_by(bit => lamps[bit])
+}
