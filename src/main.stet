@@ -5,9 +5,11 @@ import random
 import system
 import ./batch
 import ./cube
+import ./delta { Swap }
 import ./frames
 import ./identify
 import ./page { BadInput }
+import ./pairs
 import ./permutation { Permutation }
 import ./pieces
 import ./report
@@ -29,6 +31,7 @@ data Solve {
   wiring: cli.FileOrDash?,  // without one, a scrambled wiring is made up
   seed: Int?,               // the same seed makes up the same wiring
   frame: HexFrame?,         // the lamps to light, as 16 hex digits, in place of the cube's edges
+  pairs: Bool,              // undo crossed pairs with one swap per distance, if 11 or fewer do it
 } where wiring is none or seed is none, "give a wiring or --seed, but not both"
 
 type HexFrame = Text where word.parse(it) is not none, "needs 16 hex digits"
@@ -77,7 +80,13 @@ fn solve(options: Solve) {
     Permutation.shuffled(edit rng)
   }
 
-  io.with_stdout(print => print("{report.solution(observed, frame)}\n"))
+  swaps: List<Swap> = if options.pairs {
+    pairs.correction(observed)
+  } else {
+    wiring.correction(observed)
+  }
+
+  io.with_stdout(print => print("{report.solution(observed, swaps, frame)}\n"))
 }
 
 fn correct(observed: Permutation, input: Path?, options: Correct) {

@@ -1,6 +1,6 @@
 // These tests run the real main on a simulated machine.
 import server/scenarios { CommandResult, run_command, start_command }
-import ./samples { made_by, scrambled }
+import ./samples { crossed, made_by, random_pairs, scrambled }
 
 fn wiring_line(lamp: fn(Int) -> Int) -> Text { "{wiring.describe(made_by(lamp))}\n" }
 
@@ -31,24 +31,94 @@ test "solve prints the swaps, and the cube before and after" with scenarios {
   })
 }
 
+// Copies the swaps from the page that a command prints, and follows each lamp through the formula.
+fn check_printed_swaps(command: Str, observed: Permutation) {
+  shown = run_command(command, input: wiring.describe(observed)).stdout
+  listed = (shown.cut_text("distance  mask\n").1 else "").cut_text("\n\n").0.lines()
+  expect shown.contains("apply {listed.size.with_noun("swap", "swaps")},") and listed.size <= 11
+  for bit, lamp in observed.targets {
+    var x = u64(1) << lamp
+    for line in listed {
+      (distance, mask) = line.trim().cut_text("  0x")
+      by = distance.to_int() else panic("not a distance")
+      t = (x ^ (x >> by)) & (mask?.parse_digits_u64(16) else panic("not a mask"))
+      x ^= t ^ (t << by)
+    }
+
+    expect x == u64(1) << bit
+  }
+}
+
 test "the swaps that solve prints, copied from the page, put each lamp right" (seed: Int)
     with scenarios {
-  with_tool(() => {
-    observed = scrambled(seed)
-    shown = run_command("solve -", input: wiring.describe(observed)).stdout
-    listed = (shown.cut_text("distance  mask\n").1 else "").cut_text("\n\n").0.lines()
-    expect shown.contains("apply {listed.size} swaps") and listed.size <= 11
-    for bit, lamp in observed.targets {
-      var x = u64(1) << lamp
-      for line in listed {
-        (distance, mask) = line.trim().cut_text("  0x")
-        by = distance.to_int() else panic("not a distance")
-        t = (x ^ (x >> by)) & (mask?.parse_digits_u64(16) else panic("not a mask"))
-        x ^= t ^ (t << by)
-      }
+  with_tool(() => check_printed_swaps("solve -", scrambled(seed)))
+}
 
-      expect x == u64(1) << bit
+test "the swaps that solve --pairs prints put each lamp right too" (seed: Int) with scenarios {
+  with_tool(() => {
+    for count in [1, 5, 11, 13, 32] {
+      check_printed_swaps("solve - --pairs", crossed(random_pairs(seed, count)))
     }
+  })
+}
+
+const solutions = embed "../test/solutions/"
+
+fn solution(name: Str) -> CommandResult {
+  (_, shown) = solutions.first_where(file => file.0 == "{name}.txt") else panic("no such solution")
+  CommandResult { stdout: shown.utf8_lossy() }
+}
+
+fn solve_crossed(arguments: Str, exchanges: [(Int, Int)]) -> CommandResult {
+  run_command("solve {arguments}", input: "{wiring.describe(crossed(exchanges))}\n")
+}
+
+test "solve --pairs lists a swap for each distance" with scenarios {
+  with_tool(() => {
+    scenarios.write_file("wiring.txt", "{wiring.describe(crossed([(7, 8)]))}\n")
+    expect run_command("solve --pairs wiring.txt --frame 00000000000000ff") == solution("one_pair")
+    expect solve_crossed("- --pairs", [(2, 5), (3, 6), (10, 50)]) == solution("three_pairs")
+    expect solve_crossed("--pairs --frame 00000000ffffffff -", [(0, 63), (31, 32), (61, 62)])
+      == solution("far_pair")
+
+    transposed = wiring_line(bit => bit / 16 * 16 + bit % 4 * 4 + bit / 4 % 4)
+    scenarios.write_file("wiring.txt", "# rows and columns exchanged\n{transposed}")
+    expect run_command("solve wiring.txt --pairs --frame 000f000f000f000f")
+      == solution("transposed")
+  })
+}
+
+test "solve --pairs prints what solve does for any other wiring" with scenarios {
+  with_tool(() => {
+    expect solve_crossed("- --pairs", [(7, 8), (20, 21), (21, 22)]) == solution("pair_and_cycle")
+    expect solve_crossed("- --pairs", []) == solution("proper")
+    expect run_command("solve --pairs --seed 1") == run_command("solve --seed 1")
+    expect run_command("solve - --pairs", input: wiring_line(bit => bit).replace(" 7 ", " 8 "))
+      == refusal("lamp 8 is repeated, at bits 7 and 8; lamp 7 is omitted")
+  })
+}
+
+test "solve --pairs corrects a cube that's wired backward in 6 swaps, and not 32" with scenarios {
+  with_tool(() => {
+    backward = wiring_line(bit => 63 - bit)
+    outcome = run_command("solve - --pairs", input: backward)
+    expect outcome.stdout.contains("apply 6 swaps")
+    expect outcome == run_command("solve -", input: backward)
+  })
+}
+
+test "without --pairs, a crossed pair gets the network's swaps" with scenarios {
+  with_tool(() => {
+    expect solve_crossed("-", [(7, 8)]) == solution("one_pair_by_network")
+  })
+}
+
+test "only solve takes --pairs, and its help describes it" with scenarios {
+  with_tool(() => {
+    expect run_command("solve --help").stdout.contains("--pairs")
+    command = each("correct shifted", "batch two", "scramble", "probe", "identify")
+    outcome = run_command("{command} --pairs")
+    expect outcome.exit_code == 2 and outcome.stdout == "" and outcome.stderr.contains("--pairs")
   })
 }
 

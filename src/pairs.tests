@@ -1,4 +1,4 @@
-import ./samples { crossed, made_by, scrambled }
+import ./samples { crossed, made_by, random_pairs, scrambled }
 import ./word { Position }
 
 fn is_as_without_pairs(observed: Permutation) -> Bool {
@@ -42,8 +42,7 @@ test "any other wiring gets the network's swaps, even if it has a crossed pair" 
 }
 
 test "pairs that are crossed at random get the swaps that a plain model gives" (seed: Int) {
-  lamps = scrambled(seed).targets.map(lamp => Int(lamp))
-  pairs = List.filled_by(each(0, 3, 11, 12, 14, 32), n => (lamps[2 * n], lamps[2 * n + 1]))
+  pairs = random_pairs(seed, each(0, 3, 11, 12, 14, 32))
   var masks = Map<Int, u64>()
   for (a, b) in pairs { masks.get_or_insert((a - b).abs(), 0) |= only_bit(min(a, b)) }
 

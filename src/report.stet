@@ -2,12 +2,10 @@
 import ./cube { View }
 import ./delta { Swap }
 import ./permutation { Permutation }
-import ./wiring
 import ./word
 
 // Lists the swaps that correct the wiring, and shows the frame on the cube without and with them.
-pub fn solution(observed: Permutation, frame: u64) -> Text {
-  swaps = wiring.correction(observed)
+pub fn solution(observed: Permutation, swaps: [Swap], frame: u64) -> Text {
   corrected = delta.apply_all(swaps, frame)
   views = [
     View { title: "Before, sent {word.literal(frame)}", lit: observed.apply(frame) },

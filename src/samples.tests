@@ -18,3 +18,9 @@ pub fn crossed(exchanges: [(Int, Int)]) -> Permutation {
   for (a, b) in exchanges { lamps.swap(a, b) }
   made_by(bit => lamps[bit])
 }
+
+// No lamp is in two of the pairs.
+pub fn random_pairs(seed: Int, count: Size) -> List<(Int, Int)> {
+  lamps = scrambled(seed).targets
+  List.filled_by(count, n => (Int(lamps[2 * n]), Int(lamps[2 * n + 1])))
+}

@@ -1,0 +1,38 @@
+The lamps that bits 0 to 63 light:
+ 63  1  2  3  4  5  6  7  8  9 10 11 12 13 14 15
+ 16 17 18 19 20 21 22 23 24 25 26 27 28 29 30 32
+ 31 33 34 35 36 37 38 39 40 41 42 43 44 45 46 47
+ 48 49 50 51 52 53 54 55 56 57 58 59 60 62 61  0
+
+To correct a frame x, apply 2 swaps, from the top:
+  t = (x ^ (x >> distance)) & mask;  x ^= t ^ (t << distance);
+
+  distance  mask
+        63  0x0000000000000001
+         1  0x2000000080000000
+
+Before, sent 0x00000000ffffffff   After, sent 0x800000017ffffffe
+
+   / ○   ●   ●   ● /                 / ●   ●   ●   ● /
+  / ●   ●   ●   ● /                 / ●   ●   ●   ● /
+ / ●   ●   ●   ● /                 / ●   ●   ●   ● /
+/ ●   ●   ●   ● /                 / ●   ●   ●   ● /
+
+   / ●   ●   ●   ● /                 / ●   ●   ●   ● /
+  / ●   ●   ●   ● /                 / ●   ●   ●   ● /
+ / ●   ●   ●   ● /                 / ●   ●   ●   ● /
+/ ●   ●   ●   ○ /                 / ●   ●   ●   ● /
+
+   / ×   ·   ·   · /                 / ·   ·   ·   · /
+  / ·   ·   ·   · /                 / ·   ·   ·   · /
+ / ·   ·   ·   · /                 / ·   ·   ·   · /
+/ ·   ·   ·   · /                 / ·   ·   ·   · /
+
+   / ·   ·   ·   · /                 / ·   ·   ·   · /
+  / ·   ·   ·   · /                 / ·   ·   ·   · /
+ / ·   ·   ·   · /                 / ·   ·   ·   · /
+/ ·   ·   ·   × /                 / ·   ·   ·   · /
+
+4 lamps wrong                     all 64 lamps right
+
+● lit   · dark   × lit by mistake   ○ dark by mistake
