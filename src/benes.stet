@@ -84,6 +84,11 @@ fn route(permutation: Permutation, distance: Stride, edit swaps: List<Stage>) {
   add_unless_idle(first, edit swaps)
   route(inner, distance / 2, edit swaps)
   add_unless_idle(last, edit swaps)
+  prove inner == inner_part(permutation, distance)
+  prove stages_within(permutation, distance)
+    == [first] + stages_within(inner, distance / 2) + [last]
+  prove busy(stages_within(permutation, distance))
+    == busy([first]) + busy(stages_within(inner, distance / 2)) + busy([last])
 }
 
 fn add_unless_idle(stage: Stage, edit swaps: List<Stage>) {

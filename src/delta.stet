@@ -43,6 +43,39 @@ pub inline fn Swap.move(self, position: Position) -> Position {
 
 proof fn carries_bit(step: Swap, word: u64, position: Position) {
   claim bit_at(step.apply(word), step.move(position)) == bit_at(word, position)
+
+  (mask, distance) = (step.mask, step.distance)
+  differences = (word ^ (word >> distance)) & mask
+  mask_has_pairs(step)
+  shifts_move_bits(word, distance)
+  shifts_move_bits(mask, distance)
+  shifts_move_bits(differences, distance)
+  prove every i in 0..64 {
+    bit_at(differences, i) == (bit_at(mask, i) and bit_at(word, i) != bit_at(word >> distance, i))
+  }
+
+  prove every i in 0..64 {
+    bit_at(step.apply(word), i)
+      == (bit_at(word, i) != (bit_at(differences, i) != bit_at(differences <<% distance, i)))
+  }
+}
+
+pub proof fn shifts_move_bits(word: u64, distance: Distance) {
+  claim every i in 0..64 {
+    bit_at(word >> distance, i) == (i + distance < 64 and bit_at(word, i + distance))
+  }
+
+  claim every i in 0..64 {
+    bit_at(word <<% distance, i) == (i >= distance and bit_at(word, i - distance))
+  }
+}
+
+proof fn mask_has_pairs(step: Swap) {
+  claim every i in 0..64 {
+    if bit_at(step.mask, i) {
+      i + step.distance < 64 and not bit_at(step.mask, i + step.distance)
+    }
+  }
 }
 
 pub proof fn moves_back(step: Swap, position: Position) {
