@@ -193,7 +193,7 @@ proof fn pair_is_finished(misplaced: u64, p: Position, target: Position, other_t
   claim exchanging(misplaced, 1).move(p) == target
 }
 
-proof fn same_moves_give_same_word(swaps: [Stage], permutation: Permutation, bits: u64) {
+pub proof fn same_moves_give_same_word(swaps: [Swap], permutation: Permutation, bits: u64) {
   require every p: Position { destination(swaps, p) == permutation.targets[p] }
   claim delta.apply_all(swaps, bits) == permutation.apply(bits)
 
