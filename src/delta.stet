@@ -47,7 +47,6 @@ proof fn carries_bit(step: Swap, word: u64, position: Position) {
   (mask, distance) = (step.mask, step.distance)
   differences = (word ^ (word >> distance)) & mask
   mask_has_pairs(step)
-  shifts_move_bits(word, distance)
   shifts_move_bits(mask, distance)
   shifts_move_bits(differences, distance)
   prove every i in 0..64 {

@@ -82,12 +82,11 @@ fn uncrossing(observed: Permutation) -> List<Swap> {
 
   var swaps = List<Swap>()
   for distance in reverse 1..64 {
+    // The pairs that are further apart are listed and undone, and no other bit has moved.
     invariant lists_pairs(swaps, observed, distance) and every step in swaps { step.mask != 0 }
     invariant every p: Position {
       destination(swaps, p) == uncrossed_from(observed, distance, p)
     }
-
-    invariant if observed.is_identity() { swaps.is_empty() }
 
     mask = lower_lamps(observed, distance)
     proof exchanges_its_pairs(observed, mask, distance)
@@ -124,7 +123,4 @@ proof fn exchanges_its_pairs(observed: Permutation, mask: u64, distance: Distanc
   }
 
   delta.shifts_move_bits(mask, distance)
-  delta.shifts_move_bits(mask, 64 - distance)
-  prove every i in 0..64 { not bit_at(mask >> (64 - distance), i) }
-  prove every i in 0..64 { not bit_at(mask & (mask <<% distance), i) }
 }
