@@ -68,7 +68,7 @@ Separate them with spaces, commas or new lines. `#` starts a comment. You can wr
 
 | Command | What it does |
 |-|-|
-| `solve [WIRING]` | Prints the swaps, and draws the cube before and after. It lights the cube's edges, or `--frame`. |
+| `solve [WIRING]` | Prints the swaps, and draws the cube before and after. It lights the cube's edges, or `--frame`. `--pairs` [undoes crossed wires directly](#crossed-wires). |
 | `correct WIRING [FRAMES]` | Corrects frames as they arrive. Each is a line of 16 hex digits, or with `--binary` 8 bytes, lowest first. |
 | `batch [WIRINGS]` | Reads a wiring from each line, and prints a line of `distance:mask` swaps for it. |
 | `scramble` | Makes up `-n` wirings, one to a line. |
@@ -88,6 +88,23 @@ These rules are settled:
 - Only LF ends a line. In a file with only CRs, a comment runs to the end of the file.
 - A growing file must be piped. What's added to a file while it's read is left out, with no message.
 - A line has no largest size, and is held whole. So endless input with no newline uses up the memory.
+
+## Crossed wires
+Lamps a and b are a crossed pair if they differ, bit a lights lamp b, and bit b lights lamp a. Their
+distance is the difference between their numbers. If every miswired lamp is in a crossed pair,
+`solve --pairs` lists one swap for each distance, the largest first. Its mask has the bit of the lower
+lamp of each pair at that distance, so you can check it against your solder joints. With 2 and 5, 3
+and 6, and 10 and 50 crossed:
+
+    $ (echo 0 1 5 6 4 2 3 7 8 9 50; seq 11 49; echo 10; seq 51 63) | tmp/cube solve - --pairs
+    ...
+      distance  mask
+            40  0x0000000000000400
+             3  0x000000000000000c
+
+Any other wiring gets the same swaps as without `--pairs`, even if some of its lamps are crossed pairs.
+**So does one whose pairs have twelve or more distances,** since a correction never takes more than
+eleven swaps. Only `solve` takes the option, with a wiring, `--seed` or `--frame`.
 
 ## From pictures to corrected frames
 1. Print a sheet, with `tmp/cube probe > tmp/sheet.txt`. It has twelve pictures, in six pairs.
@@ -157,6 +174,13 @@ The claims are in the code, and the longer proofs in src/*_proof.stet. They cove
 - A frame that's corrected in that way, and sent through the bad wiring, lights exactly the intended
   lamps.
 
+**The swaps of `--pairs`,** for every wiring and every frame (`pairs.correction`):
+- A frame that's corrected by them, and sent through the bad wiring, lights exactly the intended lamps.
+- There are at most eleven, and none has an empty mask. There are none exactly when the cube is wired
+  properly.
+- If every miswired lamp is in a crossed pair, at eleven distances or fewer, they have the distances,
+  order and masks given under [Crossed wires](#crossed-wires). Otherwise they're the network's swaps.
+
 **A wiring's text** is accepted exactly when its entries are the numbers 0 to 63, each once, and it
 becomes the wiring in the order given (`wiring.parse`). So a lamp that's repeated, omitted or outside
 the cube is refused. If an entry isn't a lamp, the refusal is for the first such, and says rightly
@@ -208,7 +232,8 @@ If a core hands in a piece twice, or the cores finish with a piece unprinted, th
 - The loops that take each piece from reading to answering to printing, and that wake a waiting core.
   So "no frame is lost, added or moved" is proved of each of those steps, and tested of the whole
   command, with reordered cores and a failing disk. So is a bad line's number in the whole input.
-- The command line, and that each command passes the right wiring and input to the proved code.
+- The command line, and that each command passes the right wiring and input to the proved code. That
+  includes `solve` choosing its swaps by `--pairs`.
 - The words of an explanation, including which lamps it calls repeated or omitted.
 - That a wiring's text is accepted or refused in no more than twice its size of further memory.
 - What `solve` prints: its list of swaps, and the drawing. What `scramble` makes up.
