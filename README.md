@@ -179,7 +179,8 @@ The claims are in the code, and the longer proofs in src/*_proof.stet. They cove
 - There are at most eleven, and none has an empty mask. There are none exactly when the cube is wired
   properly.
 - If every miswired lamp is in a crossed pair, at eleven distances or fewer, they have the distances,
-  order and masks given under [Crossed wires](#crossed-wires). Otherwise they're the network's swaps.
+  order and masks given under [Crossed wires](#crossed-wires). Otherwise they're the same as without
+  `--pairs`.
 
 **A wiring's text** is accepted exactly when its entries are the numbers 0 to 63, each once, and it
 becomes the wiring in the order given (`wiring.parse`). So a lamp that's repeated, omitted or outside
@@ -188,17 +189,16 @@ whether it's a number. Wording the explanation can't panic.
 
 `batch` and `correct` cut their input into pieces. **For any piece:**
 - `batch` writes a line for each wiring before the first bad line, in order. It has exactly the swaps
-  above, with the right hex digits. It refuses the lines that `wiring.parse` does, apart from blank
-  ones and comments, and gives the first one's number (`batch.compile_lines`).
+  that the wiring gets without `--pairs`, with the right hex digits. It gives the number of the first
+  line that isn't a wiring, blank or a comment (`batch.compile_lines`).
 - `correct` writes a line for each frame before the first bad line, in order, and nothing else. Each
   has the hex digits of a frame that lights exactly the intended lamps. It gives the number of the
   first line that's neither a frame nor blank (`frames.corrector`, `frames.correct_hex`).
 - `correct --binary` corrects each whole frame where it was, and refuses a piece exactly when it ends
   partway through one (`frames.correct_binary`).
 
-None of these three can loop forever. A panic is ruled out for `correct_binary`, and for the steps in
-which the other two read, route and format. It isn't for the rest of those two, which enlarges the
-buffer and counts lines.
+None of these three can loop forever. `correct --binary` can't panic on a piece. The other two can't
+panic as they read, route or format, but that isn't proved of enlarging their buffer or counting lines.
 
 **The pieces** (src/pieces.stet):
 - If a file doesn't change while it's read, its pieces have each of its bytes once, in order, and no
@@ -211,13 +211,15 @@ buffer and counts lines.
 **A sheet's text** is accepted exactly when it has 48 lines of 16 marks and no bad line, and the marks
 are read as written. A refusal has the first bad line's number, or else the count (`sheet.parse`).
 
-**Identifying,** for every sheet (src/identify.stet):
+**Identifying,** for every sheet (src/identify.stet). Here a lamp is *working* unless its twelve marks
+are all `0` or all `1`.
 - It gives a wiring exactly when some lamp is working, some wiring fits, and all that fit give each
   working lamp the same bit. That wiring fits, and its dead and stuck lamps have their bits in order.
 - Otherwise its reason is true. The lamps in doubt are exactly those that it lists. A group that it
   lists has too few possible bits, and wouldn't with any lamp left out. Both lists ascend.
-- If no working lamp has a false mark, then none is given a wrong bit, and it never finds that no
-  wiring fits.
+- If every mark of every working lamp is `?` or what its bit should make it show, then none is given a
+  wrong bit, and it never finds that no wiring fits. **That doesn't cover a dead or stuck lamp with a
+  `?`,** which counts as working. It can cause a wrong wiring, even if you marked just what you saw.
 - A sheet that's filled in for any wiring gives that wiring back, even with any one mark changed to
   `1`, `0` or `?`. The text that `probe` makes of a sheet reads back as that sheet.
 - The text that `identify` makes reads back as the wiring that it found, both as a wiring's text and
@@ -236,7 +238,7 @@ If a core hands in a piece twice, or the cores finish with a piece unprinted, th
   includes `solve` choosing its swaps by `--pairs`.
 - The words of an explanation, including which lamps it calls repeated or omitted.
 - That a wiring's text is accepted or refused in no more than twice its size of further memory.
-- What `solve` prints: its list of swaps, and the drawing. What `scramble` makes up.
+- What `solve` prints: its formula, its list of swaps, and the drawing. What `scramble` makes up.
 - The headings and spacing of `probe`'s sheet, and its list of frames. That a sheet's marks stand
   for the pictures and lamps in the order given above.
 - Which lamps `identify` comments on, what it says of them, and its speed.
