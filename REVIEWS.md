@@ -43,3 +43,41 @@ These follow the rules as written, or fall outside them, but could hurt a user. 
 
 Two silent losses that the owner has settled already are as README.md says: frames that are added to a
 file while it's read, and all that follows a comment in a file with only CRs.
+
+## 2027-01-06, at dcc40f3
+**No bug found.** The code is as it was for the review above, so this one looked elsewhere.
+
+### What was tried
+- **The build without AVX-512,** beside the usual one. Both agreed with fresh Python models on 22,528
+  inputs with one byte replaced: every value at each place of a hex line in its four layouts, and at the
+  ends and 64-byte edges of a wiring's line. So they did on wirings padded by up to 149 spaces, and on
+  48,128 regular wirings, including every rotation and mirror image of the cube.
+- **What's only tested.** 1,500 lists with slips were accepted or refused rightly, with the right
+  repeated and omitted lamps. The formula and swaps that `solve --pairs` printed for 300 wirings were
+  right when pasted into C. `scramble` made 200,000 different wirings, evenly spread, and a printed seed
+  gave its wiring again. `identify` took at most 0.02 s on 3,100 sheets. README.md's first example matches.
+- **Other inputs and outputs:** terminals with Ctrl-D, a terminal that hangs up, sockets, a reset
+  connection, non-blocking pipes, closed streams, a limit on file size, and signals while it's busy.
+- **Up to 256 cores,** with several bad lines in a file. It stopped at the first, with all before it printed.
+- **Past 32 bits:** a 4.4 GB line, and a bad line whose number is 4,294,967,301.
+- One command's input given to another, UTF-16, and terminal escapes, which a refusal quotes safely.
+
+### For the owner to decide
+The six above are still open. These also follow the rules as written, and each was seen.
+
+7. **Pictures that are all taken one frame late give a wrong wiring.** Take a properly wired cube's
+   sheet, put a dark picture first, and leave off the last. `identify` prints `63 62 … 0`, with exit
+   code 0, after 63 comments such as `# lamp 0 is unclear, but must be bit 63`. All of 200 scrambled
+   wirings came out wrong too. README.md warns of slips that fit another wiring, but this one could be
+   noticed, since half of all the pairs are `00` or `11`. Should so many slips get a warning?
+8. **`correct --binary` writes to a terminal device without a warning, though that can change the bytes.**
+   On a pseudo-terminal in its default mode, the frame `0a 00 00 00 00 00 00 00` arrived as nine bytes,
+   with `0d` first, and the exit code was 0. That would put every later frame out of step. In raw mode
+   all were right. A cube's serial port is such a device, so should README.md mention `stty raw`?
+9. **Correcting a file onto itself empties it, with exit code 0.** In `cube correct wiring frames > frames`
+   the shell empties the file first, as it would for any command. The program can't save it, but could
+   say that its input is its output.
+
+Three more gaps are as README.md says. A wiring that's written the other way round is accepted. A sheet
+that's marked from behind the cube gives a wrong wiring, with no comment. And input with no newline is
+held whole: 2 GB of dark binary frames, piped in without `--binary`, took 4 GB before it was refused.
