@@ -373,6 +373,22 @@ test "identify refuses a sheet that doesn't settle the wiring, and says why" wit
   })
 }
 
+test "identify calls a lamp dead though it was missed once" with scenarios {
+  with_tool(() => {
+    found = "# lamp 1 is dead, and takes bit 1\n{wiring_line(bit => bit)}"
+    expect run_command("identify", input: sample_sheet("missed_once"))
+      == CommandResult { stdout: found }
+  })
+}
+
+test "identify doesn't give a working lamp the bit of a dead one that was missed" with scenarios {
+  with_tool(() => {
+    var marked = sheet.parse(sample_sheet("missed_once"))
+    for picture in [0, 1] { marked.set_mark(picture, 0, '?') }
+    expect run_command("identify", input: marked.written()) == refusal("lamp 0 is in doubt")
+  })
+}
+
 test "identify gives back the wiring that probe was given" (seed: Int) with scenarios {
   with_tool(() => {
     observed = "{wiring.describe(scrambled(seed))}\n"
