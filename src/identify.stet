@@ -4,7 +4,7 @@ part identify_proof
 import ./matching { Choices, Crowd }
 import ./page
 import ./permutation { Permutation }
-import ./sheet { Sheet, true_mark }
+import ./sheet { Mark, Sheet, true_mark }
 import ./wiring
 import ./word { Position, bit_at, positions }
 
@@ -97,19 +97,44 @@ pub fn wiring_of(sheet: Sheet) -> Permutation {
   with_leftovers_in_order(sheet, found)
 }
 
-// If no working lamp has a false mark, then none is given a wrong bit, or said to fit no wiring.
-pub proof fn true_marks_never_mislead(sheet: Sheet, observed: Permutation) {
-  require every lamp: Position {
-    not is_working(sheet, lamp) or every picture in 0..12 {
-      sheet.mark(picture, lamp) == '?'
-        or sheet.mark(picture, lamp) == true_mark(observed, picture, lamp)
+// Each of the lamp's marks is ? or what it showed, if it's really in this state. And if it's dead
+// or stuck, it was seen in both pictures of some pair.
+pub spec fn is_truly_marked(
+  sheet: Sheet,
+  observed: Permutation,
+  lamp: Position,
+  state: Condition,
+) -> Bool {
+  has_no_false_mark = every picture in 0..12 {
+    shown: Mark = match state {
+      :dead => '0'
+      :stuck => '1'
+      :working => true_mark(observed, picture, lamp)
     }
+
+    sheet.mark(picture, lamp) == '?' or sheet.mark(picture, lamp) == shown
   }
 
+  has_whole_pair = any place in 0..6 {
+    sheet.mark(2 * place, lamp) != '?' and sheet.mark(2 * place + 1, lamp) != '?'
+  }
+
+  has_no_false_mark and (state is :working or has_whole_pair)
+}
+
+// Whichever of a cube's lamps are really dead or stuck, true marks show which they are. No working
+// lamp is given a wrong bit, or said to fit no wiring.
+pub proof fn true_marks_never_mislead(
+  sheet: Sheet,
+  observed: Permutation,
+  states: [Condition; 64],
+) {
+  require every lamp: Position { is_truly_marked(sheet, observed, lamp, states[lamp]) }
+  claim every lamp: Position { condition(sheet, lamp) == states[lamp] }
   claim not (wiring_of(sheet) fails :no_fit(_))
   claim if wiring_of(sheet) returns found {
     every lamp: Position {
-      not is_working(sheet, lamp) or found.sources[lamp] == observed.sources[lamp]
+      states[lamp] is not :working or found.sources[lamp] == observed.sources[lamp]
     }
   }
 
@@ -166,7 +191,7 @@ fn lamps_in_doubt(sheet: Sheet, choices: Choices, found: Permutation) -> List<Po
   lamps
 }
 
-type Condition = dead | stuck | working
+pub type Condition = dead | stuck | working
 
 fn condition(sheet: Sheet, lamp: Position) -> Condition {
   claim (result is :working) == is_working(sheet, lamp)

@@ -1,5 +1,4 @@
 import ./samples { made_by, scrambled }
-import ./sheet { Mark }
 
 fn answer(sheet: Sheet) -> Text {
   report(sheet, wiring_of(sheet)) catch refusal { refusal.explanation() }
