@@ -21,6 +21,9 @@
 9. `solve`, `correct` and `batch` accept what `identify` prints, unchanged.
 10. The swaps that `solve --pairs` lists, applied from the top by the printed formula, light exactly
     the lamps that I meant. Rules 1, 2 and 4 hold for them too.
+11. If every mark is `?` or what the cube showed for that frame, and each dead or stuck lamp was seen
+    in both pictures of some pair, no working lamp gets a wrong bit. Nor am I told that no wiring
+    fits.
 
 ## Other rules
 - If every miswired lamp is in a crossed pair, and the pairs have at most eleven distances,

@@ -125,9 +125,12 @@ eleven swaps. Only `solve` takes the option, with a wiring, `--seed` or `--frame
 
 Each pair shows one binary place of a lamp's bit: one for `10`, `1?` or `?0`, and zero for `01`, `0?`
 or `?1`. `00`, `11` and `??` give nothing. So one picture of each pair can be enough, and twelve
-survive slips. A lamp is dead if all twelve of its marks are `0`, and stuck if all are `1`, so take
-all twelve pictures if you have such a lamp. Those lamps take the bits left over, the lowest lamp the
-lowest bit. The wiring comes after a comment on each lamp with a pair that gave nothing:
+survive slips.
+
+A lamp is dead if it has no `1` and some pair is `00`. It's stuck if it has no `0` and some pair is `11`.
+Every other lamp is *working*. A dead or stuck lamp's marks give no place, and those lamps take the bits
+left over, the lowest lamp the lowest bit. The wiring comes after a comment on each lamp with a pair
+that gave nothing:
 
     # lamp 9 is dead, and takes bit 17
     # lamp 12 is stuck on, and takes bit 40
@@ -140,6 +143,9 @@ and these two:
 |-|-|
 | `no wiring fits: look again at lamps 4, 21` | These lamps have too few possible bits between them, so one of their marks is wrong. There may be other such groups. |
 | `lamps 4, 21 are in doubt` | The marks allow each of these more than one bit. Look again where their pairs gave nothing. |
+
+**A dead or stuck lamp must be seen in both pictures of some pair.** Otherwise it passes for a working
+lamp, and can cause a wrong wiring or `no wiring fits`, even if you marked just what you saw.
 
 **Slips that happen to fit another wiring can't be detected.** If you mix up two lamps in every
 picture, say, or exchange the two pictures of a pair, you're given the wrong wiring.
@@ -211,15 +217,14 @@ panic as they read, route or format, but that isn't proved of enlarging their bu
 **A sheet's text** is accepted exactly when it has 48 lines of 16 marks and no bad line, and the marks
 are read as written. A refusal has the first bad line's number, or else the count (`sheet.parse`).
 
-**Identifying,** for every sheet (src/identify.stet). Here a lamp is *working* unless its twelve marks
-are all `0` or all `1`.
+**Identifying,** for every sheet (src/identify.stet):
 - It gives a wiring exactly when some lamp is working, some wiring fits, and all that fit give each
   working lamp the same bit. That wiring fits, and its dead and stuck lamps have their bits in order.
 - Otherwise its reason is true. The lamps in doubt are exactly those that it lists. A group that it
   lists has too few possible bits, and wouldn't with any lamp left out. Both lists ascend.
-- If every mark of every working lamp is `?` or what its bit should make it show, then none is given a
-  wrong bit, and it never finds that no wiring fits. **That doesn't cover a dead or stuck lamp with a
-  `?`,** which counts as working. It can cause a wrong wiring, even if you marked just what you saw.
+- Suppose that every mark is `?` or what the cube showed for that frame, and that each dead or stuck
+  lamp was seen in both pictures of some pair. Then it finds just those lamps dead or stuck, and gives
+  no other a wrong bit. It never finds that no wiring fits.
 - A sheet that's filled in for any wiring gives that wiring back, even with any one mark changed to
   `1`, `0` or `?`. The text that `probe` makes of a sheet reads back as that sheet.
 - The text that `identify` makes reads back as the wiring that it found, both as a wiring's text and

@@ -10,19 +10,23 @@ import ./word { Position, bit_at, positions }
 
 pub type Refusal = none_working | no_fit(lamps: List<Position>) | in_doubt(lamps: List<Position>)
 
-// Its twelve marks are neither all 0 nor all 1.
+// A lamp is dead if it has no 1 and some pair is 00, and stuck if it has no 0 and some pair is 11.
 pub spec fn is_working(sheet: Sheet, lamp: Position) -> Bool {
   opaque
 
-  (any picture in 0..12 { sheet.mark(picture, lamp) != '0' })
-    and any picture in 0..12 { sheet.mark(picture, lamp) != '1' }
+  is_dead = (every picture in 0..12 { sheet.mark(picture, lamp) != '1' })
+    and any place in 0..6 { sheet.pair(place, lamp) == ('0', '0') }
+  is_stuck = (every picture in 0..12 { sheet.mark(picture, lamp) != '0' })
+    and any place in 0..6 { sheet.pair(place, lamp) == ('1', '1') }
+  not is_dead and not is_stuck
 }
 
-// No pair of the lamp's marks gives the wrong digit for its place in the bit's number.
+// No pair of the lamp's marks gives the wrong digit for its place in the bit's number. Those of a
+// dead or stuck lamp give none.
 pub spec fn agrees(sheet: Sheet, lamp: Position, bit: Position) -> Bool {
   opaque
 
-  every place in 0..6 {
+  not is_working(sheet, lamp) or every place in 0..6 {
     pair = (sheet.mark(2 * place, lamp), sheet.mark(2 * place + 1, lamp))
     if (bit >> place) & 1 == 1 {
       pair is not ('0', '1') | ('0', '?') | ('?', '1')
@@ -196,16 +200,24 @@ pub type Condition = dead | stuck | working
 fn condition(sheet: Sheet, lamp: Position) -> Condition {
   claim (result is :working) == is_working(sheet, lamp)
 
-  if every picture in 0..12 { sheet.mark(picture, lamp) == '0' } { return :dead }
-  if every picture in 0..12 { sheet.mark(picture, lamp) == '1' } { return :stuck }
+  if stays_at(sheet, lamp, '0') { return :dead }
+  if stays_at(sheet, lamp, '1') { return :stuck }
   :working
 }
 
-// Whether a lamp's bit has a one in this binary place, if the place's pair of pictures says.
+// Whether the lamp showed this whenever it was seen, even for both a frame and its opposite.
+fn stays_at(sheet: Sheet, lamp: Position, mark: Mark) -> Bool {
+  (any place in 0..6 { sheet.pair(place, lamp) == (mark, mark) }) and every picture in 0..12 {
+    sheet.mark(picture, lamp) == '?' or sheet.mark(picture, lamp) == mark
+  }
+}
+
+// Whether a working lamp's bit has a one in this binary place, if the place's pair of pictures
+// says.
 fn place_given(sheet: Sheet, lamp: Position, place: Int) -> Bool? {
   require 0 <= place < 6
 
-  match (sheet.mark(2 * place, lamp), sheet.mark(2 * place + 1, lamp)) {
+  match sheet.pair(place, lamp) {
     ('1', '0') | ('1', '?') | ('?', '0') => true
     ('0', '1') | ('0', '?') | ('?', '1') => false
     else => none
@@ -216,7 +228,7 @@ fn place_given(sheet: Sheet, lamp: Position, place: Int) -> Bool? {
 fn is_possible(sheet: Sheet, lamp: Position, bit: Position) -> Bool {
   claim result == agrees(sheet, lamp, bit)
 
-  every place in 0..6 {
+  condition(sheet, lamp) is not :working or every place in 0..6 {
     if place_given(sheet, lamp, place) is some(has_one) {
       has_one == bit_at(bit, place)
     } else {

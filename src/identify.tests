@@ -54,11 +54,30 @@ test "dead and stuck lamps take the bits left over, lowest first" {
   ]
 }
 
+test "a lamp is dead or stuck if it never changed, and was seen in both pictures of a pair" {
+  (marks, verdict) = each(
+    ("0?0000000000", "dead"),
+    ("??????????00", "dead"),
+    ("?0?0000??0?0", "dead"),
+    ("?11111111111", "stuck on"),
+    ("11??????????", "stuck on"),
+    ("?00?????????", "unclear"),
+    ("???11???????", "unclear"),
+    ("100000000000", "unclear"),
+    ("0011????????", "unclear"),
+  )
+
+  var sheet = proper_cube()
+  sheet.remark(5, marks)
+  expect answer(sheet).starts_with("# lamp 5 is {verdict}, ")
+  expect wiring_of(sheet).targets == made_by(bit => bit).targets
+}
+
 test "one working lamp is enough, and none is refused" {
   var sheet = proper_cube()
   for lamp in 1..64 { sheet.remark(lamp, "{lamp % 2}".repeat(12)) }
   expect answer(sheet).lines().size == 64
-  sheet.remark(0, each("000000000000", "111111111111"))
+  sheet.remark(0, each("000000000000", "111111111111", "00?0????????", "1???????11??"))
   expect answer(sheet) == "no lamp is working: each is dead or stuck on"
 }
 

@@ -65,6 +65,13 @@ pub fn Sheet.mark(self, picture: Int, lamp: Int) -> Mark {
   @shelves[4 * picture + lamp / 16][lamp % 16]
 }
 
+// The lamp's marks in the two pictures that show this binary place.
+pub fn Sheet.pair(self, place: Int, lamp: Int) -> (Mark, Mark) {
+  require 0 <= place < 6, 0 <= lamp < 64
+
+  (@mark(2 * place, lamp), @mark(2 * place + 1, lamp))
+}
+
 pub fn Sheet.set_mark(edit self, picture: Int, lamp: Int, mark: Mark) {
   require 0 <= picture < 12, 0 <= lamp < 64
   claim every p in 0..12 {

@@ -9,7 +9,6 @@ PROGRAM = os.environ["PROGRAM"]
 SHEETS = 600
 MAX_SECONDS = 1
 GIVES = {"10": 1, "1?": 1, "?0": 1, "01": 0, "0?": 0, "?1": 0}
-FAULTS = {"0" * 12: "dead", "1" * 12: "stuck on"}
 
 rng = random.Random(1)
 times = []
@@ -36,9 +35,22 @@ def written(sheet):
     return "\n".join(lines) + "\n"
 
 
+def pairs(marks):
+    return [marks[2 * k : 2 * k + 2] for k in range(6)]
+
+
+def fault(marks):
+    if "1" not in marks and "00" in pairs(marks):
+        return "dead"
+    if "0" not in marks and "11" in pairs(marks):
+        return "stuck on"
+    return None
+
+
 def places(marks):
-    pairs = [marks[2 * k : 2 * k + 2] for k in range(6)]
-    return {k: GIVES[pair] for k, pair in enumerate(pairs) if pair in GIVES}
+    if fault(marks):
+        return {}
+    return {k: GIVES[pair] for k, pair in enumerate(pairs(marks)) if pair in GIVES}
 
 
 def possible_bits(marks):
@@ -83,13 +95,13 @@ def check_group(possible, error):
 
 
 def expected_output(sheet, wiring):
-    faulty = [lamp for lamp in range(64) if sheet[lamp] in FAULTS]
+    faulty = [lamp for lamp in range(64) if fault(sheet[lamp])]
     lowest_first = iter(faulty)
     wiring = [next(lowest_first) if lamp in faulty else lamp for lamp in wiring]
     output = ""
     for lamp, marks in enumerate(sheet):
-        if marks in FAULTS:
-            output += f"# lamp {lamp} is {FAULTS[marks]}, and takes bit {wiring.index(lamp)}\n"
+        if fault(marks):
+            output += f"# lamp {lamp} is {fault(marks)}, and takes bit {wiring.index(lamp)}\n"
         elif len(places(marks)) < 6:
             output += f"# lamp {lamp} is unclear, but must be bit {wiring.index(lamp)}\n"
     return output + " ".join(map(str, wiring)) + "\n"
@@ -97,7 +109,7 @@ def expected_output(sheet, wiring):
 
 def check(sheet):
     code, output, error = outcome = identify(written(sheet))
-    working = {lamp for lamp in range(64) if sheet[lamp] not in FAULTS}
+    working = {lamp for lamp in range(64) if not fault(sheet[lamp])}
     if not working:
         assert outcome == (1, "", "cube: no lamp is working: each is dead or stuck on\n"), sheet
         return "none working"
@@ -121,17 +133,22 @@ def check(sheet):
     return "settled"
 
 
+def partly_seen(marks, unseen):
+    return "".join("?" if rng.random() < unseen else mark for mark in marks)
+
+
 def made_up_sheet():
     unseen = rng.choice([0, 0.1, 0.2, 0.3, 0.5, 0.7, 0.9])
     sheet = []
     for bit in rng.sample(range(64), 64):
         marks = "".join("10" if bit >> k & 1 else "01" for k in range(6))
-        sheet.append("".join("?" if rng.random() < unseen else mark for mark in marks))
+        sheet.append(partly_seen(marks, unseen))
     for _ in range(rng.choice([0, 0, 1, 4, 30])):
         lamp, n = rng.randrange(64), rng.randrange(12)
         sheet[lamp] = sheet[lamp][:n] + rng.choice("01?") + sheet[lamp][n + 1 :]
+    missed = rng.choice([0, unseen])
     for lamp in rng.sample(range(64), rng.choice([0, 0, 0, 1, 2, 5, 30, 63, 64])):
-        sheet[lamp] = rng.choice(list(FAULTS))
+        sheet[lamp] = partly_seen(rng.choice("01") * 12, missed)
     return sheet
 
 
