@@ -389,6 +389,48 @@ test "identify doesn't give a working lamp the bit of a dead one that was missed
   })
 }
 
+test "identify refuses pictures that were taken one frame late" with scenarios {
+  with_tool(() => {
+    expect run_command("identify", input: sample_sheet("late"))
+      == refusal("pictures 1 and 2 match at 32 lamps, and may be out of step")
+  })
+}
+
+test "a pair may match at 16 working lamps and a stuck one, but not at 17" with scenarios {
+  with_tool(() => {
+    comments = """
+      # lamp 1 is unclear, but must be bit 9
+      # lamp 3 is unclear, but must be bit 15
+      # lamp 11 is stuck on, and takes bit 30
+      # lamp 15 is unclear, but must be bit 13
+      # lamp 22 is unclear, but must be bit 2
+      # lamp 29 is unclear, but must be bit 11
+      # lamp 32 is unclear, but must be bit 0
+      # lamp 33 is unclear, but must be bit 8
+      # lamp 41 is unclear, but must be bit 7
+      # lamp 44 is unclear, but must be bit 4
+      # lamp 47 is unclear, but must be bit 1
+      # lamp 49 is unclear, but must be bit 12
+      # lamp 50 is unclear, but must be bit 3
+      # lamp 53 is unclear, but must be bit 5
+      # lamp 56 is unclear, but must be bit 14
+      # lamp 58 is unclear, but must be bit 10
+      # lamp 62 is unclear, but must be bit 6
+      """
+    lamps = "32 47 22 50 44 53 62 41 33 1 58 29 49 15 56 3 10 7 23 30 60 24 34 6 36 43 0 13 26 17 "
+      + "11 42 57 63 25 2 4 19 35 14 27 45 37 21 40 52 5 51 9 16 48 8 31 55 39 28 38 46 12 20 59 "
+      + "54 61 18"
+
+    sixteen = sample_sheet("sixteen_match")
+    expect run_command("identify", input: sixteen)
+      == CommandResult { stdout: "{comments}\n{lamps}\n" }
+
+    seventeen = sixteen.replace("1101 0011 0011 0101", "1101 0011 0001 0101")
+    expect run_command("identify", input: seventeen)
+      == refusal("pictures 11 and 12 match at 17 lamps, and may be out of step")
+  })
+}
+
 test "identify gives back the wiring that probe was given" (seed: Int) with scenarios {
   with_tool(() => {
     observed = "{wiring.describe(scrambled(seed))}\n"
