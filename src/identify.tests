@@ -32,6 +32,24 @@ test "either picture of each pair is enough" (seed: Int, skips_first: [Bool; 6])
   expect answer(sheet) == "{wiring.describe(scrambled(seed))}\n"
 }
 
+test "pictures that run late or early are refused, from the pair where that began" (seed: Int) {
+  (first_wrong, lag) = (each(0..12), each(1, -1))
+  in_step = Sheet.filled_in(scrambled(seed))
+  var sheet = copy in_step
+  for picture in first_wrong..12 {
+    shown = picture - lag  // The cube is dark before the first frame, and after the last.
+    for lamp in 0..64 {
+      sheet.set_mark(picture, lamp, if 0 <= shown < 12 { in_step.mark(shown, lamp) } else { '0' })
+    }
+  }
+
+  first = first_wrong / 2 * 2 + 1
+  has_one_frame_twice = lag == 1 and first_wrong % 2 == 1
+  count = if has_one_frame_twice { 64 } else { 32 }
+  expect answer(sheet)
+    == "pictures {first} and {first + 1} match at {count} lamps, and may be out of step"
+}
+
 test "dead and stuck lamps take the bits left over, lowest first" {
   var sheet = Sheet.filled_in(made_by(bit => 63 - bit))
   sheet.remark(9, "000000000000")
