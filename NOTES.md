@@ -15,7 +15,8 @@
    told why. No other list of lamps is refused.
 6. No frame of my animation is lost, added or moved.
 7. `identify` never guesses. It prints a wiring exactly when a well-formed sheet settles the bit of
-   every working lamp, and there's at least one. That wiring fits the sheet.
+   every working lamp, there's at least one, and no more than 16 of them have `00` or `11` in the
+   same pair. That wiring fits the sheet.
 8. The sheet that `probe` fills in for any wiring gives that wiring back, even with any one mark
    changed.
 9. `solve`, `correct` and `batch` accept what `identify` prints, unchanged.
@@ -23,7 +24,7 @@
     the lamps that I meant. Rules 1, 2 and 4 hold for them too.
 11. If every mark is `?` or what the cube showed for that frame, and each dead or stuck lamp was seen
     in both pictures of some pair, no working lamp gets a wrong bit. Nor am I told that no wiring
-    fits.
+    fits, or that pictures are out of step.
 
 ## Other rules
 - If every miswired lamp is in a crossed pair, and the pairs have at most eleven distances,

@@ -137,15 +137,19 @@ that gave nothing:
     # lamp 30 is unclear, but must be bit 5
 
 `identify` never guesses. It refuses a bad line, a wrong count of lines, a cube with no working lamp,
-and these two:
+and then these, in this order:
 
 | Refusal | What it means |
 |-|-|
+| `pictures 1 and 2 match at 32 lamps, and may be out of step` | More than 16 working lamps have `00` or `11` in this pair, as when pictures are taken a frame late. It's the first such pair, and is refused even if the sheet settles a wiring. |
 | `no wiring fits: look again at lamps 4, 21` | These lamps have too few possible bits between them, so one of their marks is wrong. There may be other such groups. |
 | `lamps 4, 21 are in doubt` | The marks allow each of these more than one bit. Look again where their pairs gave nothing. |
 
 **A dead or stuck lamp must be seen in both pictures of some pair.** Otherwise it passes for a working
 lamp, and can cause a wrong wiring or `no wiring fits`, even if you marked just what you saw.
+
+**Late pictures are noticed only where both of a pair were taken.** With one picture of each pair, they
+can give a wrong wiring.
 
 **Slips that happen to fit another wiring can't be detected.** If you mix up two lamps in every
 picture, say, or exchange the two pictures of a pair, you're given the wrong wiring.
@@ -218,13 +222,16 @@ panic as they read, route or format, but that isn't proved of enlarging their bu
 are read as written. A refusal has the first bad line's number, or else the count (`sheet.parse`).
 
 **Identifying,** for every sheet (src/identify.stet):
-- It gives a wiring exactly when some lamp is working, some wiring fits, and all that fit give each
-  working lamp the same bit. That wiring fits, and its dead and stuck lamps have their bits in order.
+- It finds pictures out of step exactly when more than 16 working lamps have `00` or `11` in the same
+  pair, and gives the first such pair and its count.
+- If they're in step, it gives a wiring exactly when some lamp is working, some wiring fits, and all
+  that fit give each working lamp the same bit. That wiring fits, and its dead and stuck lamps have
+  their bits in order.
 - Otherwise its reason is true. The lamps in doubt are exactly those that it lists. A group that it
   lists has too few possible bits, and wouldn't with any lamp left out. Both lists ascend.
 - Suppose that every mark is `?` or what the cube showed for that frame, and that each dead or stuck
   lamp was seen in both pictures of some pair. Then it finds just those lamps dead or stuck, and gives
-  no other a wrong bit. It never finds that no wiring fits.
+  no other a wrong bit. It never finds that no wiring fits, or that pictures are out of step.
 - A sheet that's filled in for any wiring gives that wiring back, even with any one mark changed to
   `1`, `0` or `?`. The text that `probe` makes of a sheet reads back as that sheet.
 - The text that `identify` makes reads back as the wiring that it found, both as a wiring's text and

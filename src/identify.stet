@@ -8,7 +8,13 @@ import ./sheet { Mark, Sheet, true_mark }
 import ./wiring
 import ./word { Position, bit_at, positions }
 
-pub type Refusal = none_working | no_fit(lamps: List<Position>) | in_doubt(lamps: List<Position>)
+const max_matches = 16  // No more working lamps than this may look alike in a pair's two pictures.
+
+pub type Refusal =
+  | none_working
+  | out_of_step(place: Int, matches: Int)
+  | no_fit(lamps: List<Position>)
+  | in_doubt(lamps: List<Position>)
 
 // A lamp is dead if it has no 1 and some pair is 00, and stuck if it has no 0 and some pair is 11.
 pub spec fn is_working(sheet: Sheet, lamp: Position) -> Bool {
@@ -50,13 +56,35 @@ pub spec fn is_in_doubt(sheet: Sheet, lamp: Position) -> Bool {
   }
 }
 
+// The lamp is working, and has 00 or 11 in this place's pair.
+pub spec fn is_match(sheet: Sheet, place: Int, lamp: Position) -> Bool {
+  opaque
+
+  require 0 <= place < 6
+
+  is_working(sheet, lamp)
+    and (sheet.mark(2 * place, lamp), sheet.mark(2 * place + 1, lamp)) is ('0', '0') | ('1', '1')
+}
+
+pub spec fn matches_at(sheet: Sheet, place: Int) -> Int {
+  opaque
+
+  require 0 <= place < 6
+
+  positions.count(lamp => is_match(sheet, place, lamp))
+}
+
 pub fn wiring_of(sheet: Sheet) -> Permutation {
   spec has_working = any lamp: Position { is_working(sheet, lamp) }
   spec has_fit = any other: Permutation { fits(sheet, other) }
+  spec is_in_step = every place in 0..6 { matches_at(sheet, place) <= 16 }
 
-  // It never guesses, and never refuses a sheet that settles the wiring.
+  // It never guesses, and never refuses a sheet that's in step and settles the wiring.
   claim succeeds
-    == (has_working and has_fit and every lamp: Position { not is_in_doubt(sheet, lamp) })
+    == (has_working
+      and is_in_step
+      and has_fit
+      and every lamp: Position { not is_in_doubt(sheet, lamp) })
   claim if succeeds { fits(sheet, result) }
 
   // Of two lamps that are dead or stuck, the lower has the lower bit.
@@ -72,6 +100,14 @@ pub fn wiring_of(sheet: Sheet) -> Permutation {
 
   // The reason that's given is true.
   claim (fails :none_working) == not has_working
+  claim (fails :out_of_step(_, _)) == not is_in_step
+  claim if fails :out_of_step(place, matches) {
+    0 <= place < 6
+      and matches == matches_at(sheet, place)
+      and matches > 16
+      and every earlier in 0..place { matches_at(sheet, earlier) <= 16 }
+  }
+
   claim if fails :no_fit(lamps) { not has_fit and matching.is_crowd(choices_on(sheet), lamps) }
   claim if fails :in_doubt(lamps) {
     lamps.size > 0
@@ -83,7 +119,13 @@ pub fn wiring_of(sheet: Sheet) -> Permutation {
   claim never panics
 
   if every lamp in 0..64 { condition(sheet, Position(lamp)) is not :working } {
+    proof at_most_one_match(sheet, 0)
     fail Refusal.none_working
+  }
+
+  for place in 0..6 {
+    matches = count_matches(sheet, place)
+    if matches > max_matches { fail Refusal.out_of_step(place, matches) }
   }
 
   choices = choices_on(sheet)
@@ -127,7 +169,7 @@ pub spec fn is_truly_marked(
 }
 
 // Whichever of a cube's lamps are really dead or stuck, true marks show which they are. No working
-// lamp is given a wrong bit, or said to fit no wiring.
+// lamp is given a wrong bit, and the sheet isn't said to fit no wiring or to be out of step.
 pub proof fn true_marks_never_mislead(
   sheet: Sheet,
   observed: Permutation,
@@ -136,6 +178,7 @@ pub proof fn true_marks_never_mislead(
   require every lamp: Position { is_truly_marked(sheet, observed, lamp, states[lamp]) }
   claim every lamp: Position { condition(sheet, lamp) == states[lamp] }
   claim not (wiring_of(sheet) fails :no_fit(_))
+  claim not (wiring_of(sheet) fails :out_of_step(_, _))
   claim if wiring_of(sheet) returns found {
     every lamp: Position {
       states[lamp] is not :working or found.sources[lamp] == observed.sources[lamp]
@@ -143,6 +186,8 @@ pub proof fn true_marks_never_mislead(
   }
 
   prove every lamp: Position { agrees(sheet, lamp, observed.sources[lamp]) }
+
+  at_most_one_match(sheet, 0)
 }
 
 // A sheet that's filled in for any wiring gives it back, whatever one of its marks is changed to.
@@ -167,6 +212,7 @@ pub proof fn survives_a_slip(sheet: Sheet, observed: Permutation, picture: Int, 
     lamp_survives(sheet, observed, picture, l)
   }
 
+  at_most_one_match(sheet, lamp)
   prove every other: Permutation {
     if fits(sheet, other) { other == observed }
   } by {
@@ -210,6 +256,17 @@ fn stays_at(sheet: Sheet, lamp: Position, mark: Mark) -> Bool {
   (any place in 0..6 { sheet.pair(place, lamp) == (mark, mark) }) and every picture in 0..12 {
     sheet.mark(picture, lamp) == '?' or sheet.mark(picture, lamp) == mark
   }
+}
+
+// A pair's frames are opposites, so a working lamp should never look the same in both.
+fn count_matches(sheet: Sheet, place: Int) -> Int {
+  require 0 <= place < 6
+  claim result == matches_at(sheet, place)
+
+  positions.count(
+    lamp => condition(sheet, lamp) is :working
+      and sheet.pair(place, lamp) is ('0', '0') | ('1', '1')
+  )
 }
 
 // Whether a working lamp's bit has a one in this binary place, if the place's pair of pictures
@@ -313,6 +370,9 @@ fn comment(state: Condition, lamp: Position, bit: Position) -> Text {
 pub fn Refusal.explanation(self) -> Text {
   match self {
     :none_working => "no lamp is working: each is dead or stuck on"
+    :out_of_step(place, matches) =>
+      "pictures {2 * place + 1} and {2 * place + 2} match at {matches} lamps, "
+        + "and may be out of step"
     :no_fit(lamps) => "no wiring fits: look again at lamps {listed(lamps)}"
     :in_doubt([lamp]) => "lamp {lamp} is in doubt"
     :in_doubt(lamps) => "lamps {listed(lamps)} are in doubt"

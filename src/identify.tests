@@ -128,3 +128,21 @@ test "a sheet that nothing fits is refused for that, though other lamps are unse
   sheet.remark(63, "01..........")
   expect answer(sheet) == "no wiring fits: look again at lamps 62, 63"
 }
+
+test "more than 16 matches in one pair are refused, but not those of dead or stuck lamps" {
+  var sheet = proper_cube()
+  for lamp in 0..40 { sheet.remark(lamp, "{lamp % 2}".repeat(11) + "?") }
+  expect answer(sheet).starts_with("# lamp 0 is dead")
+  for lamp in 48..64 { sheet.remark(lamp, "..{lamp % 2}{lamp % 2}........") }
+  expect answer(sheet) == "lamps {listed(positions[48..])} are in doubt"
+  sheet.remark(47, "..11........")
+  expect answer(sheet) == "pictures 3 and 4 match at 17 lamps, and may be out of step"
+}
+
+test "the first pair that's out of step is named, even if nothing fits" {
+  var sheet = proper_cube()
+  sheet.remark(63, "01..........")
+  for lamp in 0..20 { sheet.remark(lamp, "....00......") }
+  for lamp in 0..30 { sheet.remark(lamp, "........11..") }
+  expect answer(sheet) == "pictures 5 and 6 match at 20 lamps, and may be out of step"
+}

@@ -7,6 +7,7 @@ import subprocess
 
 PROGRAM = os.environ["PROGRAM"]
 SHEETS = 600
+SMUDGED_SHEETS = 200
 MAX_SECONDS = 1
 GIVES = {"10": 1, "1?": 1, "?0": 1, "01": 0, "0?": 0, "?1": 0}
 
@@ -114,6 +115,13 @@ def check(sheet):
         assert outcome == (1, "", "cube: no lamp is working: each is dead or stuck on\n"), sheet
         return "none working"
 
+    for k in range(6):
+        count = sum(pairs(sheet[lamp])[k] in ("00", "11") for lamp in working)
+        if count > 16:
+            match = f"pictures {2 * k + 1} and {2 * k + 2} match at {count} lamps"
+            assert outcome == (1, "", f"cube: {match}, and may be out of step\n"), sheet
+            return "out of step"
+
     possible = [possible_bits(marks) for marks in sheet]
     wiring = fitting_wiring(possible)
     if wiring is None:
@@ -155,6 +163,18 @@ def made_up_sheet():
 outcomes = collections.Counter(check(made_up_sheet()) for _ in range(SHEETS))
 assert len(outcomes) == 4 and min(outcomes.values()) >= 30, outcomes
 
+
+# Gives about 16 lamps the same mark in both pictures of a pair.
+def smudged(sheet):
+    for k in rng.sample(range(6), 2):
+        for lamp in rng.sample(range(64), rng.randrange(14, 20)):
+            sheet[lamp] = sheet[lamp][: 2 * k] + rng.choice(["00", "11"]) + sheet[lamp][2 * k + 2 :]
+    return sheet
+
+
+smudges = collections.Counter(check(smudged(made_up_sheet())) for _ in range(SMUDGED_SHEETS))
+assert 30 <= smudges["out of step"] <= SMUDGED_SHEETS - 30, smudges
+
 # These have far too many wirings to try, or near misses.
 assert check(["?" * 12] * 64) == "in doubt"
 assert check(["?" * 12] * 32 + ["?" * 10 + "01"] * 32) == "in doubt"
@@ -166,4 +186,4 @@ error = "cube: the sheet has 960000 lines of marks, and needs 48\n"
 assert identify(blank * 20_000) == (1, "", error)
 assert identify("," * 10_000_000 + "#" * 10_000_000 + "\n" + blank) == identify(blank)
 
-print(f"{dict(outcomes)}, and the slowest took {max(times):.2f} s")
+print(f"{dict(outcomes + smudges)}, and the slowest took {max(times):.2f} s")
