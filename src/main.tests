@@ -431,6 +431,13 @@ test "a pair may match at 16 working lamps and a stuck one, but not at 17" with 
   })
 }
 
+test "identify refuses pictures that were pasted out of order" with scenarios {
+  with_tool(() => {
+    expect run_command("identify", input: sample_sheet("out_of_order"))
+      == refusal("line 1: picture 2 is out of place")
+  })
+}
+
 test "identify gives back the wiring that probe was given" (seed: Int) with scenarios {
   with_tool(() => {
     observed = "{wiring.describe(scrambled(seed))}\n"
