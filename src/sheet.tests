@@ -60,6 +60,31 @@ test "a wrong count of lines is refused by giving it" {
   expect verdict(shelf.repeat(48)) == "accepted"
 }
 
+test "however pictures are pasted, none that has its heading is taken for another" (
+  sheet: Sheet,
+  exchanges: List<(u8, u8)>,
+  drops_heading: [Bool; 12],
+) {
+  var order = List.filled_by(12, picture => picture)
+  for (a, b) in exchanges { order.swap(a % 12, b % 12) }
+
+  written = sheet.written()
+  var pasted = List<Str>(), faults = List<Text>()
+  for at, picture in order {
+    lines = copy written.lines()[5 * picture..5 * picture + 5]
+    if not drops_heading[picture] {
+      pasted.push(lines[0])
+      if at != picture {
+        faults.push("line {pasted.size}: picture {picture + 1} is out of place")
+      }
+    }
+
+    pasted.extend(lines[1..])
+  }
+
+  expect verdict(pasted.join("\n")) == (faults.first() else "accepted")
+}
+
 test "a long text is refused without being copied" {
   text = each(shelf, "1", ",", "\n").repeat(100_000)
   limits = tasks.Limits { memory: 50_000 }
