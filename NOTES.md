@@ -45,6 +45,6 @@
 - An explanation quotes an entry as it is, so a no-break or zero-width space in it can't be seen.
 - `solve` and `scramble` make up the same first wiring from the same seed.
 - `probe --frames` with a wiring is a wrong option.
-- A sheet's headings are only comments, so its pictures are taken in the order in which they stand.
+- A heading may be repeated in its place, and what follows its colon isn't checked.
 - A sheet's first bad line is refused ahead of a wrong count of lines, even if it's after the 48th.
 - Where several groups of lamps have too few bits, `identify` names just one.

@@ -117,8 +117,8 @@ eleven swaps. Only `solve` takes the option, with a wiring, `--seed` or `--frame
        1100 0110 1111 1110
        1010 1100 0101 11??
 
-   Keep all 48 lines, in order. Comments, spaces, commas and blank lines are ignored. With no cube
-   at hand, `tmp/cube scramble --seed 7 | tmp/cube probe - > tmp/sheet.txt` fills one in.
+   Keep all 48 lines, in order. Other comments, spaces, commas and blank lines are ignored. With no
+   cube at hand, `tmp/cube scramble --seed 7 | tmp/cube probe - > tmp/sheet.txt` fills one in.
 3. Work out the wiring, with `tmp/cube identify tmp/sheet.txt > tmp/wiring.txt`.
 4. Correct your frames, with `echo 000000000000ffff | tmp/cube correct tmp/wiring.txt`. `solve` and
    `batch` take that file too.
@@ -136,11 +136,15 @@ that gave nothing:
     # lamp 12 is stuck on, and takes bit 40
     # lamp 30 is unclear, but must be bit 5
 
-`identify` never guesses. It refuses a bad line, a wrong count of lines, a cube with no working lamp,
-and then these, in this order:
+A heading is a line that begins exactly `# picture N:`, after any byte-order mark, with N from 1 to 12
+as `probe` writes it. Any heading may be left out, but then nothing checks its picture's place.
+
+`identify` never guesses. It refuses a bad line, a wrong count of lines, and then these, in this order:
 
 | Refusal | What it means |
 |-|-|
+| `line 1: picture 2 is out of place` | This is the first heading that doesn't have exactly 4 × (N − 1) lines of marks before it. |
+| `no lamp is working: each is dead or stuck on` | The marks say nothing about the wiring. |
 | `pictures 1 and 2 match at 32 lamps, and may be out of step` | More than 16 working lamps have `00` or `11` in this pair, as when pictures are taken a frame late. It's the first such pair, and is refused even if the sheet settles a wiring. |
 | `no wiring fits: look again at lamps 4, 21` | These lamps have too few possible bits between them, so one of their marks is wrong. There may be other such groups. |
 | `lamps 4, 21 are in doubt` | The marks allow each of these more than one bit. Look again where their pairs gave nothing. |
@@ -152,7 +156,8 @@ lamp, and can cause a wrong wiring or `no wiring fits`, even if you marked just 
 can give a wrong wiring.
 
 **Slips that happen to fit another wiring can't be detected.** If you mix up two lamps in every
-picture, say, or exchange the two pictures of a pair, you're given the wrong wiring.
+picture, say, or exchange the two pictures of a pair without their headings, you're given the wrong
+wiring.
 
 ## Speed
 These are for input from a cached file and output to /dev/null, on four cores with AVX-512. Each
@@ -218,8 +223,9 @@ panic as they read, route or format, but that isn't proved of enlarging their bu
   answer that's handed in is kept unchanged until it's given out to print, and a core is only told to
   wait when there's no free buffer.
 
-**A sheet's text** is accepted exactly when it has 48 lines of 16 marks and no bad line, and the marks
-are read as written. A refusal has the first bad line's number, or else the count (`sheet.parse`).
+**A sheet's text** is accepted exactly when it has 48 lines of 16 marks, no bad line and no heading
+out of place, and the marks are read as written. A refusal has the first bad line's number, or else the
+wrong count, or else the line and number of the first heading that's out of place (`sheet.parse`).
 
 **Identifying,** for every sheet (src/identify.stet):
 - It finds pictures out of step exactly when more than 16 working lamps have `00` or `11` in the same

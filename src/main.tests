@@ -438,6 +438,20 @@ test "identify refuses pictures that were pasted out of order" with scenarios {
   })
 }
 
+test "a heading that's out of place is refused ahead of whatever the marks show" with scenarios {
+  with_tool(() => {
+    text = each(
+      sample_sheet("late"),
+      sample_sheet("no_fit"),
+      sample_sheet("in_doubt"),
+      sample_sheet("blank").replace("?", "0"),
+    )
+
+    expect run_command("identify", input: "{text}# picture 12:")
+      == refusal("line 61: picture 12 is out of place")
+  })
+}
+
 test "identify gives back the wiring that probe was given" (seed: Int) with scenarios {
   with_tool(() => {
     observed = "{wiring.describe(scrambled(seed))}\n"

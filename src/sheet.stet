@@ -2,6 +2,7 @@
 // numbered from 0 here, and from 1 on the page.
 part sheet_proof
 
+import ./page { byte_order_mark }
 import ./permutation { Permutation }
 import ./wiring
 import ./word { Position, bit_at }
@@ -108,6 +109,7 @@ pub proof fn reads_back(sheet: Sheet) { claim parse(sheet.written()) == sheet }
 fn heading(picture: Int) -> Text {
   require 0 <= picture < 12
   claim result.bytes.first() == '#' and not result.bytes.has('\n')
+  claim every number in 1..=12 { is_heading(result, number) == (number == picture + 1) }
 
   "# picture {picture + 1}: send {word.literal(test_frames[picture])}"
 }
@@ -129,7 +131,10 @@ fn shelf_line(shelf: [Mark; 16]) -> Text {
 // The test frames, one to a line.
 pub fn frame_list() -> Text { test_frames.map(frame => "{word.literal(frame)}\n").join("") }
 
-pub type Refusal = bad_line(line_number: Int) | wrong_count(lines: Int)
+pub type Refusal =
+  | bad_line(line_number: Int)
+  | wrong_count(lines: Int)
+  | out_of_place(line_number: Int, picture_number: Int)
 
 // What's left of a line without its byte-order mark, its comment and its separators.
 pub spec fn marks_in(line: [u8]) -> [u8] { unseparated(wiring.body_of(line)) }
@@ -147,6 +152,28 @@ pub spec fn shelves_in(lines: [[u8]]) -> List<[u8]> {
   lines.map(line => marks_in(line)).filter(marks => marks.size > 0)
 }
 
+// The line is the heading of the picture that has this number on the page.
+pub spec fn is_heading(line: [u8], number: Int) -> Bool {
+  opaque
+
+  start = if line.starts_with(byte_order_mark) { byte_order_mark.size } else { 0 }
+  1 <= number <= 12 and line[start..].starts_with("# picture {number}:")
+}
+
+// This line is that picture's heading, and hasn't four shelves before it for each earlier picture.
+pub spec fn is_out_of_place(lines: [[u8]], at: Int, number: Int) -> Bool {
+  0 <= at < lines.size
+    and is_heading(lines[at], number)
+    and shelves_in(lines[..at]).size != 4 * (number - 1)
+}
+
+// None of the first `count` lines is a heading that's out of place.
+pub spec fn are_in_place(lines: [[u8]], count: Int) -> Bool {
+  every at in 0..count {
+    every number in 1..=12 { not is_out_of_place(lines, at, number) }
+  }
+}
+
 spec fn is_copy(shelf: [Mark; 16], marks: [u8]) -> Bool {
   marks.size == 16 and every i in 0..16 { shelf[i] == marks[i] }
 }
@@ -154,7 +181,8 @@ spec fn is_copy(shelf: [Mark; 16], marks: [u8]) -> Bool {
 pub fn parse(text: [u8]) -> Sheet {
   spec lines = text.parts('\n')
   spec has_bad_line = any line in lines { is_bad(line) }
-  claim succeeds == (not has_bad_line and shelves_in(lines).size == 48)
+  spec has_all_shelves = not has_bad_line and shelves_in(lines).size == 48
+  claim succeeds == (has_all_shelves and are_in_place(lines, lines.size))
   claim if succeeds {
     every n in 0..48 { is_copy(result.shelves[n], shelves_in(lines)[n]) }
   }
@@ -166,11 +194,21 @@ pub fn parse(text: [u8]) -> Sheet {
       and every n in 0..number - 1 { not is_bad(lines[n]) }
   }
 
-  claim if fails :wrong_count(found) { not has_bad_line and found == shelves_in(lines).size }
+  claim if fails :wrong_count(found) {
+    not has_bad_line and found == shelves_in(lines).size and found != 48
+  }
+
+  claim if fails :out_of_place(number, picture_number) {
+    has_all_shelves
+      and is_out_of_place(lines, number - 1, picture_number)
+      and are_in_place(lines, number - 1)
+  }
+
   claim terminates
   claim never panics
 
   var sheet = Sheet.blank(), line_number = 0, count = 0
+  var first_misplaced: (Int, Int)? = none
   for line in text.split('\n') {
     invariant 0 <= count <= line_number <= lines.size and _rest.remaining() == lines[line_number..]
     invariant count == shelves_in(lines[..line_number]).size
@@ -178,8 +216,20 @@ pub fn parse(text: [u8]) -> Sheet {
       is_copy(sheet.shelves[n], shelves_in(lines[..line_number])[n])
     }
 
+    invariant if first_misplaced is some((at, number)) {
+      is_out_of_place(lines, at - 1, number) and are_in_place(lines, at - 1)
+    } else {
+      are_in_place(lines, line_number)
+    }
+
     prove line == lines[line_number]
     line_number += 1
+    if first_misplaced is none
+        and heading_number(line) is some(number)
+        and count != 4 * (number - 1) {
+      first_misplaced = (line_number, number)
+    }
+
     content = wiring.content(line)
     prove content.all(byte => wiring.separators.has(byte)) == (marks_in(line).size == 0)
     if content.all(byte => wiring.separators.has(byte)) { continue }
@@ -191,7 +241,19 @@ pub fn parse(text: [u8]) -> Sheet {
   }
 
   if count != 48 { fail Refusal.wrong_count(count) }
+  if first_misplaced is some((at, number)) { fail Refusal.out_of_place(at, number) }
   sheet
+}
+
+fn heading_number(line: [u8]) -> Int? {
+  claim if result is some(number) { 1 <= number <= 12 }
+  claim every number in 1..=12 { (result == number) == is_heading(line, number) }
+
+  match try page.without_mark(line).strip_prefix("# picture ") {
+    [digit, ':', ..] if digit is '1'..='9' => Int(digit - '0')
+    ['1', digit, ':', ..] if digit is '0'..='2' => 10 + Int(digit - '0')
+    else => none
+  }
 }
 
 fn parse_shelf(content: [u8]) -> [Mark; 16]? {
@@ -217,5 +279,6 @@ pub fn Refusal.explanation(self) -> Text {
     :bad_line(line_number) => "line {line_number} isn't a shelf of 16 marks, each 1, 0 or ?"
     :wrong_count(1) => "the sheet has 1 line of marks, and needs 48"
     :wrong_count(lines) => "the sheet has {lines} lines of marks, and needs 48"
+    :out_of_place(line_number, number) => "line {line_number}: picture {number} is out of place"
   }
 }

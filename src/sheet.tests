@@ -85,6 +85,46 @@ test "however pictures are pasted, none that has its heading is taken for anothe
   expect verdict(pasted.join("\n")) == (faults.first() else "accepted")
 }
 
+test "a heading must have four lines of marks before it for each earlier picture" {
+  (number, before) = (each(1..=12), each(0..=48))
+  line = each(heading(number - 1), "\u{feff}# picture {number}:")
+  expect verdict("# my cube\n\n{shelf.repeat(before)}{line}\n{shelf.repeat(48 - before)}")
+    == if before == 4 * (number - 1) {
+      "accepted"
+    } else {
+      "line {before + 3}: picture {number} is out of place"
+    }
+}
+
+test "a comment that's nearly a heading may be anywhere" {
+  line = each(
+    "# picture 0:",
+    "# picture 13:",
+    "# picture 110:",
+    "# picture 02:",
+    "# picture +2:",
+    "# picture :",
+    "# picture 2",
+    "# picture 2 :",
+    "# picture 2 was dim: sorry",
+    "# picture  2:",
+    "# Picture 2:",
+    "#picture 2:",
+    "## picture 2:",
+    " # picture 2:",
+  )
+
+  expect verdict("{shelf}{line}\n{shelf.repeat(47)}") == "accepted"
+  expect verdict("{shelf.trim()}# picture 2:\n{shelf.repeat(47)}") == "accepted"
+}
+
+test "a bad line or a wrong count is refused ahead of an earlier heading that's out of place" {
+  expect verdict("# picture 2:\n{shelf.repeat(48)}x")
+    == "line 50 isn't a shelf of 16 marks, each 1, 0 or ?"
+  expect verdict("# picture 2:\n{shelf.repeat(47)}")
+    == "the sheet has 47 lines of marks, and needs 48"
+}
+
 test "a long text is refused without being copied" {
   text = each(shelf, "1", ",", "\n").repeat(100_000)
   limits = tasks.Limits { memory: 50_000 }
