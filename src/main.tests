@@ -88,11 +88,19 @@ test "solve --pairs lists a swap for each distance" with scenarios {
   })
 }
 
-test "solve --pairs prints what solve does for any other wiring" with scenarios {
+fn with_fallback(outcome: CommandResult, reason: Str) -> CommandResult {
+  CommandResult { ..outcome, stderr: "cube: --pairs wasn't used: {reason}\n" }
+}
+
+const not_all_crossed = "not every miswired lamp is in a crossed pair"
+
+test "solve --pairs prints what solve does for any other wiring, and says why" with scenarios {
   with_tool(() => {
-    expect solve_crossed("- --pairs", [(7, 8), (20, 21), (21, 22)]) == solution("pair_and_cycle")
+    expect solve_crossed("- --pairs", [(7, 8), (20, 21), (21, 22)])
+      == with_fallback(solution("pair_and_cycle"), not_all_crossed)
     expect solve_crossed("- --pairs", []) == solution("proper")
-    expect run_command("solve --pairs --seed 1") == run_command("solve --seed 1")
+    expect run_command("solve --pairs --seed 1")
+      == with_fallback(run_command("solve --seed 1"), not_all_crossed)
     expect run_command("solve - --pairs", input: wiring_line(bit => bit).replace(" 7 ", " 8 "))
       == refusal("lamp 8 is repeated, at bits 7 and 8; lamp 7 is omitted")
   })
@@ -103,7 +111,10 @@ test "solve --pairs corrects a cube that's wired backward in 6 swaps, and not 32
     backward = wiring_line(bit => 63 - bit)
     outcome = run_command("solve - --pairs", input: backward)
     expect outcome.stdout.contains("apply 6 swaps")
-    expect outcome == run_command("solve -", input: backward)
+    reason = "the pairs have 32 distances"
+    expect outcome == with_fallback(run_command("solve -", input: backward), reason)
+    expect run_command("solve - --pairs --frame 000000000000ffff", input: backward)
+      == with_fallback(solution("backward"), reason)
   })
 }
 
