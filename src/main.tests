@@ -118,6 +118,29 @@ test "solve --pairs corrects a cube that's wired backward in 6 swaps, and not 32
   })
 }
 
+test "solve --pairs lists any wiring's pairs, or else says why not" (seed: Int) with scenarios {
+  with_tool(() => {
+    var exchanges = random_pairs(seed, each(0, 11, 12, 15, 32))
+    if each(false, true) { exchanges.extend([(0, 1), (1, 2)]) }
+    lamps = crossed(exchanges).targets
+    miswired = word.positions.filter(bit => lamps[bit] != bit)
+    distances = Set.of(miswired.map(bit => (Int(lamps[bit]) - bit).abs())).size
+
+    outcome = solve_crossed("- --pairs", exchanges)
+    usual = solve_crossed("-", exchanges)
+    if miswired.any(bit => lamps[lamps[bit]] != bit) {
+      expect outcome == with_fallback(usual, not_all_crossed)
+    } else if distances > 11 {
+      expect outcome == with_fallback(usual, "the pairs have {distances} distances")
+    } else {
+      expect outcome.exit_code == 0 and outcome.stderr == ""
+      expect outcome.stdout.contains(
+        if distances == 0 { "no swaps" } else { "apply {distances} swap" }
+      )
+    }
+  })
+}
+
 test "without --pairs, a crossed pair gets the network's swaps" with scenarios {
   with_tool(() => {
     expect solve_crossed("-", [(7, 8)]) == solution("one_pair_by_network")
