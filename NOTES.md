@@ -1,11 +1,5 @@
 # Notes
 
-## Open questions
-- Should `solve --pairs` be allowed more than eleven swaps? Its ticket asks for one at each distance,
-  and crossed pairs can have up to 32 distances, as in a cube that's wired backward. SPEC.md and
-  rule 1 allow only eleven, and the ticket doesn't lift that. So for now, a wiring whose pairs have
-  twelve or more distances gets the swaps that it gets without `--pairs`.
-
 ## Rules that must always hold
 1. Any wiring can be corrected, and it never takes more than eleven swaps.
 2. The swaps give the same word as moving each bit by itself would.
@@ -30,7 +24,8 @@
 - If every miswired lamp is in a crossed pair, and the pairs have at most eleven distances,
   `solve --pairs` lists a swap for each distance, even where the network would need fewer.
 - Otherwise the swaps are those of the network's stages, and aren't always the fewest that would do.
-  `--pairs` doesn't say when it has listed those.
+- `--pairs` says why it wasn't used before the swaps are printed. If that can't be written, the output
+  and exit code are the same.
 - `batch` and `correct` stop at the first bad line, once they've printed the answers before it.
 - If those answers can't be written, that's what's reported, and not the bad line.
 - A file that gets shorter while it's read is reported as busy, with exit code 2.

@@ -104,7 +104,12 @@ and 6, and 10 and 50 crossed:
 
 Any other wiring gets the same swaps as without `--pairs`, even if some of its lamps are crossed pairs.
 **So does one whose pairs have twelve or more distances,** since a correction never takes more than
-eleven swaps. Only `solve` takes the option, with a wiring, `--seed` or `--frame`.
+eleven swaps. The exit code is still 0, and the first of these that applies goes to standard error:
+
+    cube: --pairs wasn't used: not every miswired lamp is in a crossed pair
+    cube: --pairs wasn't used: the pairs have 32 distances
+
+A properly wired cube gets neither. Only `solve` takes the option, with a wiring, `--seed` or `--frame`.
 
 ## From pictures to corrected frames
 1. Print a sheet, with `tmp/cube probe > tmp/sheet.txt`. It has twelve pictures, in six pairs.
@@ -195,7 +200,7 @@ The claims are in the code, and the longer proofs in src/*_proof.stet. They cove
   properly.
 - If every miswired lamp is in a crossed pair, at eleven distances or fewer, they have the distances,
   order and masks given under [Crossed wires](#crossed-wires). Otherwise they're the same as without
-  `--pairs`.
+  `--pairs`. Just then they come with a reason, which is the first that applies and has the right count.
 
 **A wiring's text** is accepted exactly when its entries are the numbers 0 to 63, each once, and it
 becomes the wiring in the order given (`wiring.parse`). So a lamp that's repeated, omitted or outside
@@ -253,7 +258,7 @@ If a core hands in a piece twice, or the cores finish with a piece unprinted, th
   So "no frame is lost, added or moved" is proved of each of those steps, and tested of the whole
   command, with reordered cores and a failing disk. So is a bad line's number in the whole input.
 - The command line, and that each command passes the right wiring and input to the proved code. That
-  includes `solve` choosing its swaps by `--pairs`.
+  includes `solve` choosing its swaps by `--pairs`, and printing why that wasn't used.
 - The words of an explanation, including which lamps it calls repeated or omitted.
 - That a wiring's text is accepted or refused in no more than twice its size of further memory.
 - What `solve` prints: its formula, its list of swaps, and the drawing. What `scramble` makes up.

@@ -81,7 +81,12 @@ fn solve(options: Solve) {
   }
 
   swaps: List<Swap> = if options.pairs {
-    pairs.correction(observed)
+    correction = pairs.correction(observed)
+    if correction.fallback is some(reason) {
+      io.print_error("cube: --pairs wasn't used: {reason.explanation()}")
+    }
+
+    correction.swaps
   } else {
     wiring.correction(observed)
   }

@@ -7,32 +7,56 @@ import ./word { Position, bit_at, only_bit }
 
 const max_swaps = 11  // SPEC.md promises this of every wiring.
 
+// Why the swaps are the network's.
+pub type Fallback = not_all_crossed | too_many_distances(Int)
+
+pub data Correction { swaps: List<Swap>, fallback: Fallback? }
+
 // Returns a swap for each distance that the crossed pairs have, the largest first. If those swaps
-// wouldn't correct the wiring, or would be too many, it returns the network's.
-pub fn correction(observed: Permutation) -> List<Swap> {
+// wouldn't correct the wiring, or would be too many, it returns the network's, and says which.
+pub fn correction(observed: Permutation) -> Correction {
   // A corrected frame, sent through the bad wiring, lights exactly the intended lamps.
-  claim every frame: u64 { observed.apply(delta.apply_all(result, frame)) == frame } by {
+  claim every frame: u64 {
+    observed.apply(delta.apply_all(result.swaps, frame)) == frame
+  } by {
     permutation.undoes_its_inverse(observed, frame)
     if has_only_pairs(observed) {
       benes.same_moves_give_same_word(uncrossing(observed), observed.inverse(), frame)
     }
   }
 
-  claim result.size <= 11 and every step in result { step.mask != 0 }
-  claim result.is_empty() == observed.is_identity()
+  claim result.swaps.size <= 11 and every step in result.swaps { step.mask != 0 }
+  claim result.swaps.is_empty() == observed.is_identity()
   claim if has_only_pairs(observed) and distances_from(observed, 1).size <= 11 {
-    lists_pairs(result, observed, 1)
+    lists_pairs(result.swaps, observed, 1) and result.fallback is none
   } else {
-    result == wiring.swaps_for(observed)
+    result.swaps == wiring.swaps_for(observed) and result.fallback is not none
   }
+
+  // The reason that's given is true, and a cube that's wired properly gets none.
+  claim (result.fallback is some(:not_all_crossed)) == not has_only_pairs(observed)
+  claim if result.fallback is some(:too_many_distances(count)) {
+    count == distances_from(observed, 1).size
+  }
+
+  claim if observed.is_identity() { result.fallback is none }
 
   // A wiring has only crossed pairs and proper lamps exactly when it's its own inverse.
-  if observed.targets == observed.sources {
-    swaps = uncrossing(observed)
-    if swaps.size <= max_swaps { return swaps }
-  }
+  if observed.targets != observed.sources { return by_network(observed, :not_all_crossed) }
+  swaps = uncrossing(observed)
+  if swaps.size > max_swaps { return by_network(observed, :too_many_distances(swaps.size)) }
+  Correction { swaps, fallback: none }
+}
 
-  wiring.correction(observed)
+fn by_network(observed: Permutation, fallback: Fallback) -> Correction {
+  Correction { swaps: wiring.correction(observed), fallback }
+}
+
+pub fn Fallback.explanation(self) -> Text {
+  match self {
+    :not_all_crossed => "not every miswired lamp is in a crossed pair"
+    :too_many_distances(count) => "the pairs have {count} distances"
+  }
 }
 
 spec fn are_crossed(observed: Permutation, a: Int, b: Int) -> Bool {
