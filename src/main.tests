@@ -170,6 +170,16 @@ test "each command refuses a lamp outside the cube, and prints nothing for it" w
   })
 }
 
+test "each command shows a zero-width space in the entry that it refuses" with scenarios {
+  with_tool(() => {
+    bad = "0\u{200b}{wiring_line(bit => bit).trim_prefix("0")}"
+    reason = `bit 0 has "0\xe2\x80\x8b", which isn't a lamp's number`
+    scenarios.write_file("bad", bad)
+    expect run_command(each("solve -", "probe bad", "correct bad"), input: bad) == refusal(reason)
+    expect run_command("batch bad") == refusal("line 1: {reason}")
+  })
+}
+
 test "solve makes up a wiring, and names the seed that repeats it" with scenarios {
   with_tool(() => {
     shown = run_command("solve").stdout
