@@ -87,6 +87,41 @@ test "an entry that isn't a number is refused" {
   expect verdict("x".repeat(99)) == "bit 0 has \"{"x".repeat(24)}...\", which isn't a lamp's number"
 }
 
+// Reads back the entry that a refusal quotes, which must be shown in printable ASCII.
+fn quoted_in(explanation: Str) -> List<u8> {
+  expect explanation.bytes.all(byte => byte is ' '..='~')
+  quoted = (explanation.cut('"').1 else panic("nothing is quoted")).cut_last('"').0
+  parts = quoted.split_text(`\x`)
+  var entry = copy parts[0].bytes
+  for part in parts[1..] {
+    byte = u8(part.bytes[..2].parse_digits(16) else panic("not two hex digits"))
+    expect byte is not ' '..='~'
+    entry.push(byte)
+    entry.extend(part.bytes[2..])
+  }
+
+  entry
+}
+
+test "any entry's bytes can be read from its refusal" (bytes: List<u8>) {
+  entry = concat(["x", bytes.filter(byte => not " \t\r\n,#\\".bytes.has(byte)).first_items(23)])
+  expect quoted_in(verdict(entry)) == entry
+}
+
+test "each byte can be read from a refusal" {
+  for byte in 0..256 {
+    entry = concat(["x", [u8(byte)]])
+    if not " \t\r\n,#".bytes.has(entry[1]) { expect quoted_in(verdict(entry)) == entry }
+  }
+}
+
+test "a long entry is cut after 24 bytes, or before a character that would be split" {
+  (padding, kept) = each((21, "\u{200b}"), (22, ""), (23, ""), (24, ""))
+  start = "x".repeat(padding)
+  expect quoted_in(verdict("{start}\u{200b}x")) == "{start}{kept}...".bytes
+  expect quoted_in(verdict([0xff; 25])) == concat([[0xff; 24], "..."])
+}
+
 test "a damaged description is accepted or explained" (seed: Int, at: u8, byte: u8) {
   var description = describe(scrambled(seed)).into_bytes()
   description[Int(at) % description.size] = byte
