@@ -37,7 +37,8 @@
 - Binary input that ends partway through a frame is refused, after the whole frames are written.
 - An explanation names the first entry that isn't a lamp. If there's none, it names up to four
   repeated lamps, and every omitted one.
-- An explanation quotes an entry as it is, so a no-break or zero-width space in it can't be seen.
+- An explanation quotes at most 24 bytes of an entry, counted before any is shown in hex, and doesn't
+  cut a UTF-8 character in two. A backslash or a quotation mark is shown as it is.
 - `solve` and `scramble` make up the same first wiring from the same seed.
 - `probe --frames` with a wiring is a wrong option.
 - A heading may be repeated in its place, and what follows its colon isn't checked.

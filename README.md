@@ -82,6 +82,9 @@ read or written.
     $ (seq 0 62; echo 5) | tmp/cube solve -
     cube: lamp 5 is repeated, at bits 5 and 63; lamp 63 is omitted
 
+A quoted entry shows each byte outside printable ASCII in hex, whether or not it's valid UTF-8. So a `0`
+with a zero-width space after it is `"0\xe2\x80\x8b"`.
+
 These rules are settled:
 - The nth number of a wiring is the lamp that bit n lights. A list that's written the other way round
   is a valid wiring too, so it can't be detected.
@@ -259,7 +262,8 @@ If a core hands in a piece twice, or the cores finish with a piece unprinted, th
   command, with reordered cores and a failing disk. So is a bad line's number in the whole input.
 - The command line, and that each command passes the right wiring and input to the proved code. That
   includes `solve` choosing its swaps by `--pairs`, and printing why that wasn't used.
-- The words of an explanation, including which lamps it calls repeated or omitted.
+- The words of an explanation, including how it quotes an entry, and which lamps it calls repeated or
+  omitted.
 - That a wiring's text is accepted or refused in no more than twice its size of further memory.
 - What `solve` prints: its formula, its list of swaps, and the drawing. What `scramble` makes up.
 - The headings and spacing of `probe`'s sheet, and its list of frames. That a sheet's marks stand

@@ -208,8 +208,18 @@ fn parse_lamp(bit: Int, entry: [u8]) -> Position {
 }
 
 fn excerpt(entry: [u8]) -> Text {
-  if entry.size <= quoted_bytes { return entry.utf8_lossy() }
-  entry[..quoted_bytes].trim_partial_char().utf8_lossy() + "..."
+  if entry.size <= quoted_bytes { return escaped(entry) }
+  escaped(entry[..quoted_bytes].trim_partial_char()) + "..."
+}
+
+// Writes each byte outside printable ASCII in hex, since it may be invisible or pass for a digit.
+fn escaped(bytes: [u8]) -> Text {
+  var text = ""
+  for byte in bytes {
+    if byte is ' '..='~' { text.push(byte) } else { text.add("\\x{byte.hex(2)}") }
+  }
+
+  text
 }
 
 pub fn Refusal.explanation(self) -> Text {
