@@ -61,10 +61,8 @@ proof fn stays_in_place(text: [u8], line: [u8]) {
   line_is_added(text, line)
   last = before.size - 1
   prove marks_in(line[..0]).size == 0
-  prove before == before[..last] + [line[..0]]
   prove shelves_in(before[..last]) == shelves_in(before)
   prove every at in 0..=last { after[..at] == before[..at] }
-  prove every number in 1..=12 { not is_heading(line[..0], number) }
 }
 
 proof fn heading_adds_nothing(text: [u8], sheet: Sheet, count: Int, line: [u8]) {
@@ -82,7 +80,6 @@ proof fn shelf_is_added(text: [u8], sheet: Sheet, count: Int, line: [u8]) {
   claim has_shelves(text + line + ['\n'], sheet, count + 1)
 
   line_is_added(text, line)
-  prove every number in 1..=12 { not is_heading(line, number) }
   stays_in_place(text, line)
   prove is_shelf(marks_in(line))
 }
