@@ -185,5 +185,7 @@ blank = written(["?" * 12] * 64)
 error = "cube: the sheet has 960000 lines of marks, and needs 48\n"
 assert identify(blank * 20_000) == (1, "", error)
 assert identify("," * 10_000_000 + "#" * 10_000_000 + "\n" + blank) == identify(blank)
+error = "cube: line 1000001: picture 2 is out of place\n"
+assert identify("# picture 1:\n" * 1_000_000 + "# picture 2:\n" + blank) == (1, "", error)
 
 print(f"{dict(outcomes + smudges)}, and the slowest took {max(times):.2f} s")
