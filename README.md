@@ -125,8 +125,9 @@ A properly wired cube gets neither. Only `solve` takes the option, with a wiring
        1100 0110 1111 1110
        1010 1100 0101 11??
 
-   Keep all 48 lines, in order. Other comments, spaces, commas and blank lines are ignored. With no
-   cube at hand, `tmp/cube scramble --seed 7 | tmp/cube probe - > tmp/sheet.txt` fills one in.
+   Keep all 48 lines, in order. Headings are checked, but other comments, spaces, commas and blank
+   lines are ignored. With no cube at hand,
+   `tmp/cube scramble --seed 7 | tmp/cube probe - > tmp/sheet.txt` fills one in.
 3. Work out the wiring, with `tmp/cube identify tmp/sheet.txt > tmp/wiring.txt`.
 4. Correct your frames, with `echo 000000000000ffff | tmp/cube correct tmp/wiring.txt`. `solve` and
    `batch` take that file too.
@@ -203,7 +204,7 @@ The claims are in the code, and the longer proofs in src/*_proof.stet. They cove
   properly.
 - If every miswired lamp is in a crossed pair, at eleven distances or fewer, they have the distances,
   order and masks given under [Crossed wires](#crossed-wires). Otherwise they're the same as without
-  `--pairs`. Just then they come with a reason, which is the first that applies and has the right count.
+  `--pairs`, and only then do they come with a reason. It's the first that applies, with the right count.
 
 **A wiring's text** is accepted exactly when its entries are the numbers 0 to 63, each once, and it
 becomes the wiring in the order given (`wiring.parse`). So a lamp that's repeated, omitted or outside
@@ -266,10 +267,10 @@ If a core hands in a piece twice, or the cores finish with a piece unprinted, th
   omitted.
 - That a wiring's text is accepted or refused in no more than twice its size of further memory.
 - What `solve` prints: its formula, its list of swaps, and the drawing. What `scramble` makes up.
-- The headings and spacing of `probe`'s sheet, and its list of frames. That a sheet's marks stand
+- The frames in `probe`'s headings, its spacing, and its list of frames. That a sheet's marks stand
   for the pictures and lamps in the order given above.
 - Which lamps `identify` comments on, what it says of them, and its speed.
 
 test/full_size.py times the built program on 20,000 wirings and three million frames, from a pipe and
 from a file, and checks every answer in Python.
-test/identify.py compares `identify` with a plain model on 600 made-up sheets, and times it.
+test/identify.py compares `identify` with a plain model on 800 made-up sheets, and times it.

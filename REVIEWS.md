@@ -1,4 +1,5 @@
 # Reviews
+The owner has since settled points 1, 2, 4, 6 and 7 below. README.md gives today's rules.
 
 ## 2027-01-06, at 2640c97
 **No bug found.**
