@@ -119,6 +119,7 @@ test "solve --pairs corrects a cube that's wired backward in 6 swaps, and not 32
 }
 
 test "solve --pairs lists any wiring's pairs, or else says why not" (seed: Int) with scenarios {
+  set_time_limit(120s)
   with_tool(() => {
     var exchanges = random_pairs(seed, each(0, 11, 12, 15, 32))
     if each(false, true) { exchanges.extend([(0, 1), (1, 2)]) }
