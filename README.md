@@ -55,7 +55,8 @@ Before, sent 0xf99f90099009f99f   After, sent 0xe6a8e597e98ae070
 ## Your own cube
 The lamps are numbered in the order in which they're drawn: 0 is at the back left of the top shelf,
 3 at its back right, and 63 at the front right of the bottom shelf. In a frame, bit n stands for
-lamp n, and bit 0 is the least significant.
+lamp n, and bit 0 is the least significant. A frame is written as exactly 16 hex digits, so that one
+that was cut short is refused. It may begin with `0x`, and a corrected one always does.
 
 A wiring is 64 numbers: the lamp that bit 0 lights, then the one that bit 1 lights, and so on.
 Separate them with spaces, commas or new lines. `#` starts a comment. You can write it by hand, from
