@@ -106,6 +106,13 @@ test "solve --pairs prints what solve does for any other wiring, and says why" w
   })
 }
 
+test "solve --pairs lists pairs at as many as eleven distances" with scenarios {
+  with_tool(() => {
+    expect solve_crossed("- --pairs", List.filled_by(11, lamp => (lamp, 63 - lamp)))
+      == solution("eleven_distances")
+  })
+}
+
 test "solve --pairs corrects a cube that's wired backward in 6 swaps, and not 32" with scenarios {
   with_tool(() => {
     backward = wiring_line(bit => 63 - bit)
@@ -230,6 +237,24 @@ test "batch stops at a bad wiring, and names its line" with scenarios {
   })
 }
 
+test "batch counts the lines of every layout, up to a repeated lamp" with scenarios {
+  with_tool(() => {
+    proper = wiring_line(bit => bit)
+    wirings = "\u{feff}# four cubes\n\n"
+      + wiring_line(bit => bit ^ 32)
+      + "{proper.trim().replace(" ", ",")} # proper\r\n"
+      + "\u{feff}{wiring.describe(crossed([(0, 2)]))}\n"
+      + wiring_line(bit => 63 - bit)
+      + proper.replace(" 63", " 5")
+      + proper
+
+    expect run_command("batch", input: wirings) == CommandResult {
+      ..refusal("line 7: lamp 5 is repeated, at bits 5 and 63; lamp 63 is omitted"),
+      stdout: solution("four_cubes").stdout,
+    }
+  })
+}
+
 test "correct moves each frame against the wiring" with scenarios {
   with_tool(() => {
     expect run_command("correct shifted", input: "0123456789abcdef\n0x00000000000000f0")
@@ -257,6 +282,43 @@ test "correct prints the frames before a bad one, and stops" with scenarios {
 
     expect run_command("correct shifted --binary", input: "333333331")
       == CommandResult { ..refusal("the last frame has only 1 of its 8 bytes"), stdout: "33333333" }
+  })
+}
+
+const tangled = "9 22 38 54 61 18 5 32 62 25 26 1 2 6 28 41 14 55 57 31 21 59 34 53 12 49 10 47 27 "
+  + "40 33 39 35 63 8 16 24 7 13 15 42 4 30 43 58 44 56 3 11 60 51 46 36 45 52 29 50 20 23 37 17 "
+  + "48 0 19\n"
+
+test "correct reads frames of every layout from one file" with scenarios {
+  with_tool(() => {
+    animation = "\u{feff}000000000000ffff\r\n\r\n  0xF99F90099009F99F\t\n0000000000000000\n"
+      + "\u{feff}0xffffffffffffffff\n8000000000000001"
+
+    scenarios.write_file("wiring.txt", "# my cube\n{tangled}")
+    scenarios.write_file("frames.txt", animation)
+    expect run_command("correct wiring.txt frames.txt") == solution("every_layout")
+  })
+}
+
+test "correct counts a blank line, up to a frame that's a digit short" with scenarios {
+  with_tool(() => {
+    scenarios.write_file("wiring.txt", tangled)
+    animation = "0123456789abcdef\n\n0x00000000000000f0\n0123456789abcde\n0000000000000001\n"
+    expect run_command("correct wiring.txt", input: animation) == CommandResult {
+      ..refusal("line 4 isn't a frame of 16 hex digits"),
+      stdout: "0xfc09c1bc76d938c4\n0x0000022000002040\n",
+    }
+  })
+}
+
+test "a binary frame that's cut short is given no line, even after a newline" with scenarios {
+  with_tool(() => {
+    scenarios.write_file("wiring.txt", wiring_line(bit => (bit + 8) % 64))
+    expect run_command("correct wiring.txt --binary", input: "abc\ndefg12345678xyz")
+      == CommandResult {
+        ..refusal("the last frame has only 3 of its 8 bytes"),
+        stdout: "bc\ndefga23456781",
+      }
   })
 }
 
@@ -434,6 +496,13 @@ test "identify doesn't give a working lamp the bit of a dead one that was missed
   })
 }
 
+test "identify finds that no lamp is working, though the last pair wasn't seen" with scenarios {
+  with_tool(() => {
+    expect run_command("identify", input: sample_sheet("none_working"))
+      == refusal("no lamp is working: each is dead or stuck on")
+  })
+}
+
 test "identify refuses pictures that were taken one frame late" with scenarios {
   with_tool(() => {
     expect run_command("identify", input: sample_sheet("late"))
@@ -480,6 +549,13 @@ test "identify refuses pictures that were pasted out of order" with scenarios {
   with_tool(() => {
     expect run_command("identify", input: sample_sheet("out_of_order"))
       == refusal("line 1: picture 2 is out of place")
+  })
+}
+
+test "a heading counts after a byte-order mark, but not if it's indented" with scenarios {
+  with_tool(() => {
+    expect run_command("identify", input: sample_sheet("late_heading"))
+      == refusal("line 13: picture 3 is out of place")
   })
 }
 
