@@ -4,8 +4,9 @@ part batch_proof
 import ./benes { distances, stage_count }
 import ./delta { Stage, Stride }
 import ./hex
+import ./line_rules { lines_of }
 import ./looping { Moves, Stages }
-import ./page { BadInput, Page, lines_of }
+import ./page { BadInput, Page }
 import ./permutation { Permutation }
 import ./rows { Row }
 import ./wiring { described, is_blank, listing }
@@ -150,7 +151,7 @@ fn read_line(line: [u8]) -> Permutation? {
     result == if is_blank(line) { none } else { described(line) }
   }
 
-  if wiring.content(line).trim().is_empty() { none } else { wiring.parse(line) }
+  if line_rules.content(line).trim().is_empty() { none } else { wiring.parse(line) }
 }
 
 // Reads the lines again, to explain what's wrong with one of them.
@@ -159,7 +160,7 @@ fn first_fault(text: [u8], lines_before: Int) -> BadInput {
   proved require good_count(lines) < lines.size
   claim result.line_number == lines_before + good_count(lines) + 1
 
-  proof parts_are_lines(text)
+  proof line_rules.parts_are_lines(text)
   var line_number = lines_before
   for line in text.split('\n') {
     invariant 0 <= line_number - lines_before <= good_count(lines)

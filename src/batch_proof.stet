@@ -198,11 +198,3 @@ proof fn group_is_good(
   group = lines[from..from + read.lines]
   first_none_is_first_bad(group)
 }
-
-proof fn parts_are_lines(text: [u8]) {
-  decreases text.size
-  claim lines_of(text).is_prefix_of(text.parts('\n'))
-
-  end = text.find_or_end('\n')
-  if end < text.size { parts_are_lines(text[end + 1..]) }
-}

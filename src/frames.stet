@@ -4,8 +4,9 @@ part frames_proof
 
 import masks
 import ./hex
+import ./line_rules { after_byte_order_mark, after_line, first_line, strip_byte_order_mark }
 import ./network { Network }
-import ./page { BadInput, Page, after_line, byte_order_mark, first_line, without_mark }
+import ./page { BadInput, Page }
 import ./permutation { Permutation }
 import ./rows { Row }
 import ./wiring
@@ -68,7 +69,7 @@ pub spec fn Reading.then(self, later: Reading) -> Reading {
 }
 
 pub spec fn reading_of_line(line: [u8]) -> Reading {
-  text = (line.strip_prefix(byte_order_mark) else line).trim()
+  text = after_byte_order_mark(line).trim()
   frame = word.value_of(text) else return Reading { lines: 1, is_bad: text.size > 0 }
   Reading { frames: [frame], lines: 1 }
 }
@@ -177,7 +178,7 @@ fn Batch.read_any_line(edit self, edit page: Page) -> Bool {
   claim reading((old page).unread()) == line.then(reading(page.unread()))
   claim page.unread() == after_line((old page).unread()) and page.answer() == (old page).answer()
 
-  text = without_mark(page.take_line()).trim()
+  text = strip_byte_order_mark(page.take_line()).trim()
   frame = word.parse(text) else return text.is_empty()
   @frames.store_le64(@count * frame_bytes, frame)
   @count += 1

@@ -71,16 +71,16 @@ proof fn only_one_fits(sheet: Sheet, observed: Permutation, slipped: Position, o
 spec fn has_only_comments(text: [u8]) -> Bool {
   (text.size == 0 or text.last() == '\n')
     and wiring.entries(text).size == 0
-    and wiring.listing(page.lines_of(text)).size == 0
+    and wiring.listing(lines_of(text)).size == 0
 }
 
 proof fn one_more_line(text: [u8], line: [u8]) {
   require has_only_comments(text), not line.has('\n')
   claim wiring.entries(text + line + ['\n']) == wiring.entries(line)
-  claim wiring.listing(page.lines_of(text + line + ['\n'])) == wiring.listing([line])
+  claim wiring.listing(lines_of(text + line + ['\n'])) == wiring.listing([line])
 
-  page.lines_join(text, line + ['\n'])
-  prove page.first_line(line + ['\n']) == line and page.after_line(line + ['\n']).size == 0
+  line_rules.lines_join(text, line + ['\n'])
+  prove first_line(line + ['\n']) == line and after_line(line + ['\n']).size == 0
   if text.size > 0 {
     front = text[..text.size - 1]
     entries_join(front, [])
@@ -99,14 +99,14 @@ proof fn one_more_comment(text: [u8], line: [u8]) {
 
   one_more_line(text, line)
   parts_one(line, '\n')
-  prove wiring.body_of(line).size == 0
+  prove body_of(line).size == 0
 }
 
 proof fn wiring_after_comments(text: [u8], line: [u8], found: Permutation) {
   require has_only_comments(text), not line.has('\n')
   require wiring.describes(line, found), not wiring.is_blank(line)
   claim wiring.describes(text + line + ['\n'], found)
-  claim wiring.listing(page.lines_of(text + line + ['\n'])) == [some(found)]
+  claim wiring.listing(lines_of(text + line + ['\n'])) == [some(found)]
 
   one_more_line(text, line)
 }

@@ -6,7 +6,6 @@
 // starts with a gap as wide as the last one needed.
 
 const gap_step = 4096
-pub const byte_order_mark = "\u{feff}"
 
 pub type Page {
   bytes: List<u8> = [],
@@ -18,32 +17,6 @@ pub type Page {
 
 // The input was read, but a line of it is wrong. The answers before that line are still good.
 pub data BadInput { line_number: Int, reason: Text }
-
-// Some editors begin a file with a byte-order mark. Files may be joined, so any line can have one.
-pub fn without_mark(line: [u8]) -> [u8] { line.strip_prefix(byte_order_mark) else line }
-
-pub spec fn first_line(text: [u8]) -> [u8] { text[..text.find_or_end('\n')] }
-
-pub spec fn after_line(text: [u8]) -> [u8] { text[min(text.find_or_end('\n') + 1, text.size)..] }
-
-// A text's lines, without their newlines. The last needn't have one.
-pub spec fn lines_of(text: [u8]) -> List<[u8]> {
-  opaque
-
-  decreases text.size
-  claim result.size <= text.size and (result.size == 0) == (text.size == 0)
-
-  if text.size == 0 { [] } else { [first_line(text)] + lines_of(after_line(text)) }
-}
-
-// Cutting a text after a newline loses, adds and changes no line.
-pub proof fn lines_join(front: [u8], back: [u8]) {
-  require front.size == 0 or front.last() == '\n'
-  decreases front.size
-  claim lines_of(front + back) == lines_of(front) + lines_of(back)
-
-  if front.size > 0 { lines_join(after_line(front), back) }
-}
 
 // A page grows as it has to, but moving would leave its old memory behind. So this sets aside room
 // for a usual piece and its gap, which costs nothing until it's used.

@@ -11,7 +11,7 @@ pub fn batch(input: [u8]) -> Answer {
   var output = List<u8>(), line_number = 0
   for line in input.split('\n') {
     line_number += 1
-    if wiring.content(line).trim().is_empty() { continue }
+    if (line.strip_prefix("\u{feff}") else line).cut('#').0.trim().is_empty() { continue }
     observed = wiring.parse(line) catch refusal {
       return Answer { output, fault: BadInput { line_number, reason: refusal.explanation() } }
     }

@@ -2,9 +2,8 @@
 // numbered from 0 here, and from 1 on the page.
 part sheet_proof
 
-import ./page { byte_order_mark }
+import ./line_rules { after_byte_order_mark, body_of, is_separator, separators }
 import ./permutation { Permutation }
-import ./wiring
 import ./word { Position, bit_at }
 
 // Frame 2k sets each bit whose number has a one in binary place k, and the next sets the others.
@@ -137,9 +136,9 @@ pub type Refusal =
   | out_of_place(line_number: Int, picture_number: Int)
 
 // What's left of a line without its byte-order mark, its comment and its separators.
-pub spec fn marks_in(line: [u8]) -> [u8] { unseparated(wiring.body_of(line)) }
+pub spec fn marks_in(line: [u8]) -> [u8] { unseparated(body_of(line)) }
 
-spec fn unseparated(text: [u8]) -> [u8] { text.filter(byte => not wiring.is_separator(byte)) }
+spec fn unseparated(text: [u8]) -> [u8] { text.filter(byte => not is_separator(byte)) }
 
 pub spec fn is_shelf(marks: [u8]) -> Bool {
   marks.size == 16 and every mark in marks { mark is '1' | '0' | '?' }
@@ -156,8 +155,7 @@ pub spec fn shelves_in(lines: [[u8]]) -> List<[u8]> {
 pub spec fn is_heading(line: [u8], number: Int) -> Bool {
   opaque
 
-  start = if line.starts_with(byte_order_mark) { byte_order_mark.size } else { 0 }
-  1 <= number <= 12 and line[start..].starts_with("# picture {number}:")
+  1 <= number <= 12 and after_byte_order_mark(line).starts_with("# picture {number}:")
 }
 
 // This line is that picture's heading, and hasn't four shelves before it for each earlier picture.
@@ -230,9 +228,9 @@ pub fn parse(text: [u8]) -> Sheet {
       first_misplaced = (line_number, number)
     }
 
-    content = wiring.content(line)
-    prove content.all(byte => wiring.separators.has(byte)) == (marks_in(line).size == 0)
-    if content.all(byte => wiring.separators.has(byte)) { continue }
+    content = line_rules.content(line)
+    prove content.all(byte => separators.has(byte)) == (marks_in(line).size == 0)
+    if content.all(byte => separators.has(byte)) { continue }
     shelf = parse_shelf(content) else fail Refusal.bad_line(line_number)
 
     // Lines past the last shelf are still read, since a bad one is refused ahead of the count.
@@ -249,7 +247,7 @@ fn heading_number(line: [u8]) -> Int? {
   claim if result is some(number) { 1 <= number <= 12 }
   claim every number in 1..=12 { (result == number) == is_heading(line, number) }
 
-  match try page.without_mark(line).strip_prefix("# picture ") {
+  match try line_rules.strip_byte_order_mark(line).strip_prefix("# picture ") {
     [digit, ':', ..] if digit is '1'..='9' => Int(digit - '0')
     ['1', digit, ':', ..] if digit is '0'..='2' => 10 + Int(digit - '0')
     else => none
@@ -265,7 +263,7 @@ fn parse_shelf(content: [u8]) -> [Mark; 16]? {
     invariant 0 <= count <= 16 and count == unseparated(content[..at]).size
     invariant every i in 0..count { shelf[i] == unseparated(content[..at])[i] }
 
-    if wiring.separators.has(byte) { continue }
+    if separators.has(byte) { continue }
     if count == 16 { return none }
     shelf[count] = try Mark.of(byte)
     count += 1

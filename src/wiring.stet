@@ -2,11 +2,10 @@
 // written as 64 numbers, and the nth is the lamp that bit n lights.
 import ./benes
 import ./delta { Stage }
-import ./page { byte_order_mark }
+import ./line_rules { body_of, content, is_separator, separators }
 import ./permutation { Permutation }
 import ./word { Position }
 
-pub const separators = ascii_set(" \t\r,")
 const quoted_bytes = 24  // A message quotes no more of an entry than this.
 const named_repeats = 4  // Nor does it name more repeated lamps than this.
 
@@ -39,16 +38,9 @@ pub spec fn entries(description: [u8]) -> List<[u8]> {
   description.parts('\n').flat_map(line => entries_in(body_of(line)))
 }
 
-pub spec fn body_of(line: [u8]) -> [u8] {
-  start = if line.starts_with(byte_order_mark) { byte_order_mark.size } else { 0 }
-  line[start..start + line[start..].find_or_end('#')]
-}
-
 pub spec fn entries_in(text: [u8]) -> List<[u8]> {
   text.split_where(byte => is_separator(byte)).filter(entry => entry.size > 0)
 }
-
-pub spec fn is_separator(byte: u8) -> Bool { byte is ' ' | '\t' | '\r' | ',' }
 
 pub spec fn names_lamp(entry: [u8]) -> Bool { parsed_int(entry) is some(n) and 0 <= n < 64 }
 
@@ -176,13 +168,6 @@ pub spec fn is_blank(line: [u8]) -> Bool { body_of(line).trim().size == 0 }
 // For each line that isn't blank, its wiring, or none if it's bad.
 pub spec fn listing(lines: [[u8]]) -> List<Permutation?> {
   lines.filter(line => not is_blank(line)).map(line => described(line))
-}
-
-// A line without its byte-order mark or its comment.
-pub fn content(line: [u8]) -> [u8] {
-  claim result == body_of(line)
-
-  page.without_mark(line).cut('#').0
 }
 
 fn parse_lamp(bit: Int, entry: [u8]) -> Position {

@@ -5,11 +5,11 @@
 part wiring_group_proof, usual_line_proof
 
 import masks
+import ./line_rules { is_separator, lines_of }
 import ./looping { Moves }
-import ./page { lines_of }
 import ./permutation { Permutation }
 import ./rows { Row }
-import ./wiring { described, entries_in, is_blank, is_separator, listing }
+import ./wiring { described, entries_in, is_blank, listing }
 import ./word { Position, bit_at }
 
 pub const capacity = 16

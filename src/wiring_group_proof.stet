@@ -62,7 +62,7 @@ proof fn usual_line_is_read(listed: Listed, text: [u8], end: Int) {
   prove text.find_or_end('\n') == end
   prove line.find_or_end('#') == usual.size and line[..usual.size] == usual
   entry_has_a_digit(usual)
-  prove not line.starts_with(page.byte_order_mark) by { prove is_usual(text[0]) }
+  prove not line.starts_with(line_rules.byte_order_mark) by { prove is_usual(text[0]) }
   numbers_give_wiring(listed.numbers(), line)
 }
 
