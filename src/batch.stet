@@ -1,6 +1,7 @@
 // Answers each line that has a wiring with a line of its swaps.
 part batch_proof
 
+import ./batch_lines { good_count, is_bad, listing, read_line }
 import ./benes { distances, stage_count }
 import ./delta { Stage, Stride }
 import ./hex
@@ -9,7 +10,6 @@ import ./looping { Moves, Stages }
 import ./page { BadInput, Page }
 import ./permutation { Permutation }
 import ./rows { Row }
-import ./wiring { described, is_blank, listing }
 import ./wiring_group { Group, capacity }
 import ./word
 
@@ -48,17 +48,10 @@ spec fn label(distance: Stride) -> [u8] {
 
 spec fn ended(terms: [u8]) -> [u8] { terms[..max(terms.size - 1, 0)] + "\n".bytes }
 
-pub spec fn is_bad(line: [u8]) -> Bool { not is_blank(line) and described(line) is none }
-
-// How many lines come before the first bad one.
-pub spec fn good_count(lines: [[u8]]) -> Int {
-  lines.find_where(line => is_bad(line)) else lines.size
-}
-
 // A line for each wiring, with the swaps that `solve` would give it.
 pub spec fn answers(wirings: [Permutation?]) -> [u8] {
   wirings.flat_map(each_one => if each_one is some(observed) {
-    as_line(wiring.swaps_for(observed))
+    as_line(benes.swaps_for(observed))
   } else {
     []
   })
@@ -142,16 +135,6 @@ fn read_group(text: [u8], edit group: Group) -> Progress {
     read.size = min(read.size + line.size + 1, text.size)
     read.lines += 1
   }
-}
-
-// Returns none for a line that's blank, or only a comment.
-fn read_line(line: [u8]) -> Permutation? {
-  claim fails == is_bad(line)
-  claim if succeeds {
-    result == if is_blank(line) { none } else { described(line) }
-  }
-
-  if line_rules.content(line).trim().is_empty() { none } else { wiring.parse(line) }
 }
 
 // Reads the lines again, to explain what's wrong with one of them.

@@ -1,6 +1,7 @@
 import sim
 import ./plain
 import ./samples { scrambled }
+import ./wiring
 
 fn check(input: [u8]) {
   expect plain.on_one_page(input, compile_lines) == plain.batch(input)

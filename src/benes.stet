@@ -52,6 +52,23 @@ pub fn compile(permutation: Permutation) -> List<Stage> {
   swaps
 }
 
+// Returns the swaps to apply to each frame before it's sent through this wiring.
+pub fn correction(observed: Permutation) -> List<Stage> {
+  // A corrected frame, sent through the bad wiring, lights exactly the intended lamps.
+  claim every frame: u64 { observed.apply(delta.apply_all(result, frame)) == frame } by {
+    permutation.undoes_its_inverse(observed, frame)
+  }
+
+  claim result.size <= 11 and every step in result { step.mask != 0 }
+  claim result.is_empty() == observed.is_identity()
+  claim result == swaps_for(observed)
+  claim stages_needed(result) <= stage_count
+
+  compile(observed.inverse())
+}
+
+pub spec fn swaps_for(observed: Permutation) -> List<Stage> { busy(all_stages(observed.inverse())) }
+
 // Adds the stages from this distance inward, and back out. The outer stages have already taken each
 // bit to the block of 2 * distance positions that has its target.
 fn route(permutation: Permutation, distance: Stride, edit swaps: List<Stage>) {

@@ -42,3 +42,8 @@ test "reversing a word takes one swap at each distance" {
 test "a scramble uses the whole network" {
   expect compile(scrambled(1)).map(stage => stage.distance) == [32, 16, 8, 4, 2, 1, 2, 4, 8, 16, 32]
 }
+
+test "a corrected frame lights the intended lamps" (seed: Int, frame: u64) {
+  observed = scrambled(seed)
+  expect observed.apply(delta.apply_all(correction(observed), frame)) == frame
+}

@@ -3,13 +3,13 @@
 part frames_proof
 
 import masks
+import ./benes
 import ./hex
 import ./line_rules { after_byte_order_mark, after_line, first_line, strip_byte_order_mark }
 import ./network { Network }
 import ./page { BadInput, Page }
 import ./permutation { Permutation }
 import ./rows { Row }
-import ./wiring
 import ./word
 
 const frame_bytes = 8
@@ -28,7 +28,7 @@ pub fn corrector(observed: Permutation) -> Network {
   claim terminates
   claim never panics except ["deep recursion"]  // The routing goes six calls deep.
 
-  Network.of(wiring.correction(observed))
+  Network.of(benes.correction(observed))
 }
 
 // A line for each frame.

@@ -1,6 +1,5 @@
 import sim
 import system { FakeStdin, FakeStdout }
-import ./benes
 import ./delta { Stage }
 import ./pieces
 import ./plain { Answer }

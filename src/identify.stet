@@ -1,6 +1,7 @@
 // Works out a wiring from the marks on a sheet.
 part identify_proof
 
+import ./batch_lines { is_blank, listing }
 import ./line_rules { after_line, body_of, first_line, lines_of }
 import ./matching { Choices, Crowd }
 import ./permutation { Permutation }
@@ -342,7 +343,7 @@ fn with_leftovers_in_order(sheet: Sheet, found: Permutation) -> Permutation {
 pub fn report(sheet: Sheet, found: Permutation) -> Text {
   // It reads back as that wiring, both as a whole and as the lines of a batch.
   claim wiring.describes(result, found)
-  claim wiring.listing(lines_of(result)) == [some(found)]
+  claim listing(lines_of(result)) == [some(found)]
 
   var text = ""
   for lamp, bit in found.sources {

@@ -71,13 +71,13 @@ proof fn only_one_fits(sheet: Sheet, observed: Permutation, slipped: Position, o
 spec fn has_only_comments(text: [u8]) -> Bool {
   (text.size == 0 or text.last() == '\n')
     and wiring.entries(text).size == 0
-    and wiring.listing(lines_of(text)).size == 0
+    and listing(lines_of(text)).size == 0
 }
 
 proof fn one_more_line(text: [u8], line: [u8]) {
   require has_only_comments(text), not line.has('\n')
   claim wiring.entries(text + line + ['\n']) == wiring.entries(line)
-  claim wiring.listing(lines_of(text + line + ['\n'])) == wiring.listing([line])
+  claim listing(lines_of(text + line + ['\n'])) == listing([line])
 
   line_rules.lines_join(text, line + ['\n'])
   prove first_line(line + ['\n']) == line and after_line(line + ['\n']).size == 0
@@ -104,9 +104,9 @@ proof fn one_more_comment(text: [u8], line: [u8]) {
 
 proof fn wiring_after_comments(text: [u8], line: [u8], found: Permutation) {
   require has_only_comments(text), not line.has('\n')
-  require wiring.describes(line, found), not wiring.is_blank(line)
+  require wiring.describes(line, found), not is_blank(line)
   claim wiring.describes(text + line + ['\n'], found)
-  claim wiring.listing(lines_of(text + line + ['\n'])) == [some(found)]
+  claim listing(lines_of(text + line + ['\n'])) == [some(found)]
 
   one_more_line(text, line)
 }

@@ -4,6 +4,7 @@ import io
 import random
 import system
 import ./batch
+import ./benes
 import ./cube
 import ./delta { Swap }
 import ./frames
@@ -88,7 +89,7 @@ fn solve(options: Solve) {
 
     correction.swaps
   } else {
-    wiring.correction(observed)
+    benes.correction(observed)
   }
 
   io.with_stdout(print => print("{report.solution(observed, swaps, frame)}\n"))

@@ -2,7 +2,6 @@
 import ./benes
 import ./delta { Distance, Swap, destination }
 import ./permutation { Permutation }
-import ./wiring
 import ./word { Position, bit_at, only_bit }
 
 const max_swaps = 11  // SPEC.md promises this of every wiring.
@@ -30,7 +29,7 @@ pub fn correction(observed: Permutation) -> Correction {
   claim if has_only_pairs(observed) and distances_from(observed, 1).size <= 11 {
     lists_pairs(result.swaps, observed, 1) and result.fallback is none
   } else {
-    result.swaps == wiring.swaps_for(observed) and result.fallback is not none
+    result.swaps == benes.swaps_for(observed) and result.fallback is not none
   }
 
   // The reason that's given is true, and a cube that's wired properly gets none.
@@ -49,7 +48,7 @@ pub fn correction(observed: Permutation) -> Correction {
 }
 
 fn by_network(observed: Permutation, fallback: Fallback) -> Correction {
-  Correction { swaps: wiring.correction(observed), fallback }
+  Correction { swaps: benes.correction(observed), fallback }
 }
 
 pub fn Fallback.explanation(self) -> Text {

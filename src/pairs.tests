@@ -2,7 +2,7 @@ import ./samples { crossed, made_by, random_pairs, scrambled }
 import ./word { Position }
 
 fn is_as_without_pairs(observed: Permutation) -> Bool {
-  usual: List<Swap> = wiring.correction(observed)
+  usual: List<Swap> = benes.correction(observed)
   correction(observed).swaps == usual
 }
 
@@ -31,7 +31,7 @@ test "a cube that's wired properly gets no swaps" {
 test "pairs are listed even where the network needs fewer swaps" {
   observed = made_by(bit => bit ^ 7)
   expect correction(observed).swaps.map(step => step.distance) == [7, 5, 3, 1]
-  expect wiring.correction(observed).size == 3
+  expect benes.correction(observed).size == 3
 }
 
 test "eleven distances are listed, and more get the network's swaps" {

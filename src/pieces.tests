@@ -1,6 +1,7 @@
 import sim
 import system { FakeDisk, FakeStdin, FakeStdout }
 import ./batch
+import ./benes
 import ./frames
 import ./plain { Answer }
 import ./samples { scrambled }
@@ -73,7 +74,7 @@ test "no word of a file is cut in two" (size: u8) {
 
 test "the real commands give the same answers in pieces as the plain versions do" {
   observed = scrambled(1)
-  (network, swaps) = (frames.corrector(observed), wiring.correction(observed))
+  (network, swaps) = (frames.corrector(observed), benes.correction(observed))
   (newline, last) = (each("\n", "\r\n", "\n\n"), each("", "1 2"))
   if each(true, false) {
     input = List.filled_by(30, i => (i * 0x0123_4567_89ab).hex(16) + newline).join("") + last

@@ -1,5 +1,6 @@
 // The plain versions of `batch` and `correct`, which take the whole input, and a line or a frame at
 // a time. The fast ones are compared with them.
+import ./benes
 import ./delta { Swap }
 import ./page { BadInput, Page }
 import ./wiring
@@ -16,7 +17,7 @@ pub fn batch(input: [u8]) -> Answer {
       return Answer { output, fault: BadInput { line_number, reason: refusal.explanation() } }
     }
 
-    swaps = wiring.correction(observed)
+    swaps = benes.correction(observed)
     output.extend("{swaps.map(step => "{step.distance}:{word.literal(step.mask)}").join(" ")}\n")
   }
 

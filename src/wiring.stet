@@ -1,32 +1,11 @@
 // A wiring is a permutation, which takes the word that's sent to the lamps that are lit. It's
 // written as 64 numbers, and the nth is the lamp that bit n lights.
-import ./benes
-import ./delta { Stage }
 import ./line_rules { body_of, content, is_separator, separators }
 import ./permutation { Permutation }
 import ./word { Position }
 
 const quoted_bytes = 24  // A message quotes no more of an entry than this.
 const named_repeats = 4  // Nor does it name more repeated lamps than this.
-
-// Returns the swaps to apply to each frame before it's sent.
-pub fn correction(observed: Permutation) -> List<Stage> {
-  // A corrected frame, sent through the bad wiring, lights exactly the intended lamps.
-  claim every frame: u64 { observed.apply(delta.apply_all(result, frame)) == frame } by {
-    permutation.undoes_its_inverse(observed, frame)
-  }
-
-  claim result.size <= 11 and every step in result { step.mask != 0 }
-  claim result.is_empty() == observed.is_identity()
-  claim result == swaps_for(observed)
-  claim benes.stages_needed(result) <= benes.stage_count
-
-  benes.compile(observed.inverse())
-}
-
-pub spec fn swaps_for(observed: Permutation) -> List<Stage> {
-  benes.busy(benes.all_stages(observed.inverse()))
-}
 
 pub type Refusal =
   | not_a_number(bit: Int, entry: Text)
@@ -162,14 +141,6 @@ pub proof fn first_entry(text: [u8], width: Int) {
       + if width < text.size { entries_in(text[width + 1..]) } else { [] }
 }
 
-// A line of a batch that has only spaces and a comment.
-pub spec fn is_blank(line: [u8]) -> Bool { body_of(line).trim().size == 0 }
-
-// For each line that isn't blank, its wiring, or none if it's bad.
-pub spec fn listing(lines: [[u8]]) -> List<Permutation?> {
-  lines.filter(line => not is_blank(line)).map(line => described(line))
-}
-
 fn parse_lamp(bit: Int, entry: [u8]) -> Position {
   claim succeeds == names_lamp(entry)
   claim if succeeds { parsed_int(entry) == Int(result) }
@@ -256,7 +227,8 @@ fn explain_counts(lamps: [Position]) -> Text {
 
 // Writes a wiring on one line.
 pub fn describe(wiring: Permutation) -> Text {
-  claim describes(result, wiring) and not is_blank(result) and not result.bytes.has('\n')
+  claim describes(result, wiring)
+  claim body_of(result).trim().size > 0 and not result.bytes.has('\n')
 
   numbers = wiring.targets.map(lamp => "{lamp}")
   spec written = numbers.map(number => number.bytes)

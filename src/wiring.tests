@@ -128,11 +128,6 @@ test "a damaged description is accepted or explained" (seed: Int, at: u8, byte: 
   expect not verdict(description).is_empty()
 }
 
-test "a corrected frame lights the intended lamps" (seed: Int, frame: u64) {
-  observed = scrambled(seed)
-  expect observed.apply(delta.apply_all(correction(observed), frame)) == frame
-}
-
 test "a great many wirings on one line are refused without many times their size in memory" {
   description = "{numbers(0, 64)} ".repeat(10_000)
   limits = tasks.Limits { memory: 2 * description.size }

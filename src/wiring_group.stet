@@ -5,11 +5,12 @@
 part wiring_group_proof, usual_line_proof
 
 import masks
+import ./batch_lines { is_blank, listing }
 import ./line_rules { is_separator, lines_of }
 import ./looping { Moves }
 import ./permutation { Permutation }
 import ./rows { Row }
-import ./wiring { described, entries_in, is_blank, listing }
+import ./wiring { described, entries_in }
 import ./word { Position, bit_at }
 
 pub const capacity = 16
