@@ -1,11 +1,10 @@
-// A wiring is a permutation, which takes the word that's sent to the lamps that are lit. It's
-// written as 64 numbers, and the nth is the lamp that bit n lights.
+// Reads and writes a wiring's text. A wiring is a permutation, which takes the word that's sent to
+// the lamps that are lit. It's written as 64 numbers, and the nth is the lamp that bit n lights.
+part wiring_wording, wiring_proof
+
 import ./line_rules { body_of, content, is_separator, separators }
 import ./permutation { Permutation }
 import ./word { Position }
-
-const quoted_bytes = 24  // A message quotes no more of an entry than this.
-const named_repeats = 4  // Nor does it name more repeated lamps than this.
 
 pub type Refusal =
   | not_a_number(bit: Int, entry: Text)
@@ -133,14 +132,6 @@ fn add_lamps(text: [u8], edit lamps: List<Position>, seen: ProofOnly<List<List<u
   }
 }
 
-pub proof fn first_entry(text: [u8], width: Int) {
-  require 0 <= width <= text.size, every k in 0..width { not is_separator(text[k]) }
-  require width == text.size or is_separator(text[width])
-  claim entries_in(text)
-    == (if width > 0 { [text[..width]] } else { [] })
-      + if width < text.size { entries_in(text[width + 1..]) } else { [] }
-}
-
 fn parse_lamp(bit: Int, entry: [u8]) -> Position {
   claim succeeds == names_lamp(entry)
   claim if succeeds { parsed_int(entry) == Int(result) }
@@ -163,68 +154,6 @@ fn parse_lamp(bit: Int, entry: [u8]) -> Position {
   fail Refusal.not_a_number(bit, excerpt(entry))
 }
 
-fn excerpt(entry: [u8]) -> Text {
-  if entry.size <= quoted_bytes { return escaped(entry) }
-  escaped(entry[..quoted_bytes].trim_partial_char()) + "..."
-}
-
-// Writes each byte outside printable ASCII in hex, since it may be invisible or pass for a digit.
-fn escaped(bytes: [u8]) -> Text {
-  var text = ""
-  for byte in bytes {
-    if byte is ' '..='~' { text.push(byte) } else { text.add("\\x{byte.hex(2)}") }
-  }
-
-  text
-}
-
-pub fn Refusal.explanation(self) -> Text {
-  claim never panics
-
-  match self {
-    :not_a_number(bit, entry) => "bit {bit} has \"{entry}\", which isn't a lamp's number"
-    :outside_cube(bit, entry) =>
-      "bit {bit} has lamp {entry}, which is outside the cube: the lamps are 0 to 63"
-    :not_once_each(lamps) => explain_counts(lamps)
-  }
-}
-
-// Names both the repeated and the omitted lamps, since a slip of the pen usually makes one of each.
-fn explain_counts(lamps: [Position]) -> Text {
-  if lamps.is_empty() { return "no lamps are listed, and the cube has 64" }
-  var counts = [0; 64], first_bits = List.filled(64, List<Int>())
-  for bit, lamp in lamps {
-    counts[lamp] += 1
-    if counts[lamp] <= 2 { first_bits[lamp].push(bit) }
-  }
-
-  var repeats = List<Text>(), omitted = List<Text>()
-  for lamp, bits in first_bits {
-    match bits {
-      [] => omitted.push("{lamp}")
-      [_] => {}
-      [a, b] if counts[lamp] == 2 => repeats.push("lamp {lamp} is repeated, at bits {a} and {b}")
-      [a, b, ..] =>
-        repeats.push("lamp {lamp} is repeated, at bits {a}, {b} and {counts[lamp] - 2} more")
-    }
-  }
-
-  var faults = List<Text>()
-  if lamps.size != 64 {
-    faults.push("the list has {lamps.size.with_noun("lamp", "lamps")}, and the cube has 64")
-  }
-
-  faults.extend(repeats.first_items(named_repeats))
-  if repeats.size > named_repeats { faults.push("{repeats.size} lamps are repeated in all") }
-  match omitted {
-    [] => {}
-    [lamp] => faults.push("lamp {lamp} is omitted")
-    else => faults.push("lamps {omitted.join(", ")} are omitted")
-  }
-
-  faults.join("; ")
-}
-
 // Writes a wiring on one line.
 pub fn describe(wiring: Permutation) -> Text {
   claim describes(result, wiring)
@@ -243,24 +172,4 @@ pub fn describe(wiring: Permutation) -> Text {
   prove body_of(line) == line.bytes
   prove entries(line) == written
   line
-}
-
-spec fn is_numeral(entry: [u8]) -> Bool {
-  entry.size > 0 and every byte in entry { '0' <= byte <= '9' }
-}
-
-proof fn numerals_read_back(numerals: [[u8]]) {
-  require numerals.size > 0, every numeral in numerals { is_numeral(numeral) }
-  decreases numerals.size
-
-  spec line = numerals.join([' '])
-  claim entries_in(line) == numerals
-  claim line.size > 0 and '0' <= line[0] <= '9' and every byte in line { byte is ' ' | '0'..='9' }
-
-  if numerals.size > 1 {
-    numerals_read_back(numerals[1..])
-    prove line == numerals[0] + [' '] + numerals[1..].join([' '])
-  }
-
-  first_entry(line, numerals[0].size)
 }
