@@ -1,13 +1,14 @@
 // Works out a wiring from the marks on a sheet.
-part identify_proof
+part identify_wording, identify_guarantees, identify_proof
 
 import ./batch_lines { is_blank, listing }
+import ./lamp_marks { Condition, agrees, condition, is_match, is_working, matches_at, place_given }
 import ./line_rules { after_line, body_of, first_line, lines_of }
 import ./matching { Choices, Crowd }
 import ./permutation { Permutation }
 import ./sheet { Mark, Sheet, true_mark }
 import ./wiring
-import ./word { Position, bit_at, positions }
+import ./word { Position, positions }
 
 const max_matches = 16  // No more working lamps than this may look alike in a pair's two pictures.
 
@@ -16,32 +17,6 @@ pub type Refusal =
   | out_of_step(place: Int, matches: Int)
   | no_fit(lamps: List<Position>)
   | in_doubt(lamps: List<Position>)
-
-// A lamp is dead if it has no 1 and some pair is 00, and stuck if it has no 0 and some pair is 11.
-pub spec fn is_working(sheet: Sheet, lamp: Position) -> Bool {
-  opaque
-
-  is_dead = (every picture in 0..12 { sheet.mark(picture, lamp) != '1' })
-    and any place in 0..6 { sheet.pair(place, lamp) == ('0', '0') }
-  is_stuck = (every picture in 0..12 { sheet.mark(picture, lamp) != '0' })
-    and any place in 0..6 { sheet.pair(place, lamp) == ('1', '1') }
-  not is_dead and not is_stuck
-}
-
-// No pair of the lamp's marks gives the wrong digit for its place in the bit's number. Those of a
-// dead or stuck lamp give none.
-pub spec fn agrees(sheet: Sheet, lamp: Position, bit: Position) -> Bool {
-  opaque
-
-  not is_working(sheet, lamp) or every place in 0..6 {
-    pair = (sheet.mark(2 * place, lamp), sheet.mark(2 * place + 1, lamp))
-    if (bit >> place) & 1 == 1 {
-      pair is not ('0', '1') | ('0', '?') | ('?', '1')
-    } else {
-      pair is not ('1', '0') | ('1', '?') | ('?', '0')
-    }
-  }
-}
 
 pub spec fn fits(sheet: Sheet, observed: Permutation) -> Bool {
   every lamp: Position { agrees(sheet, lamp, observed.sources[lamp]) }
@@ -55,24 +30,6 @@ pub spec fn is_in_doubt(sheet: Sheet, lamp: Position) -> Bool {
       fits(sheet, a) and fits(sheet, b) and a.sources[lamp] != b.sources[lamp]
     }
   }
-}
-
-// The lamp is working, and has 00 or 11 in this place's pair.
-pub spec fn is_match(sheet: Sheet, place: Int, lamp: Position) -> Bool {
-  opaque
-
-  require 0 <= place < 6
-
-  is_working(sheet, lamp)
-    and (sheet.mark(2 * place, lamp), sheet.mark(2 * place + 1, lamp)) is ('0', '0') | ('1', '1')
-}
-
-pub spec fn matches_at(sheet: Sheet, place: Int) -> Int {
-  opaque
-
-  require 0 <= place < 6
-
-  positions.count(lamp => is_match(sheet, place, lamp))
 }
 
 pub fn wiring_of(sheet: Sheet) -> Permutation {
@@ -125,7 +82,7 @@ pub fn wiring_of(sheet: Sheet) -> Permutation {
   }
 
   for place in 0..6 {
-    matches = count_matches(sheet, place)
+    matches = lamp_marks.count_matches(sheet, place)
     if matches > max_matches { fail Refusal.out_of_step(place, matches) }
   }
 
@@ -142,83 +99,6 @@ pub fn wiring_of(sheet: Sheet) -> Permutation {
   }
 
   with_leftovers_in_order(sheet, found)
-}
-
-// Each of the lamp's marks is ? or what it showed, if it's really in this state. And if it's dead
-// or stuck, it was seen in both pictures of some pair.
-pub spec fn is_truly_marked(
-  sheet: Sheet,
-  observed: Permutation,
-  lamp: Position,
-  state: Condition,
-) -> Bool {
-  has_no_false_mark = every picture in 0..12 {
-    shown: Mark = match state {
-      :dead => '0'
-      :stuck => '1'
-      :working => true_mark(observed, picture, lamp)
-    }
-
-    sheet.mark(picture, lamp) == '?' or sheet.mark(picture, lamp) == shown
-  }
-
-  has_whole_pair = any place in 0..6 {
-    sheet.mark(2 * place, lamp) != '?' and sheet.mark(2 * place + 1, lamp) != '?'
-  }
-
-  has_no_false_mark and (state is :working or has_whole_pair)
-}
-
-// Whichever of a cube's lamps are really dead or stuck, true marks show which they are. No working
-// lamp is given a wrong bit, and the sheet isn't said to fit no wiring or to be out of step.
-pub proof fn true_marks_never_mislead(
-  sheet: Sheet,
-  observed: Permutation,
-  states: [Condition; 64],
-) {
-  require every lamp: Position { is_truly_marked(sheet, observed, lamp, states[lamp]) }
-  claim every lamp: Position { condition(sheet, lamp) == states[lamp] }
-  claim not (wiring_of(sheet) fails :no_fit(_))
-  claim not (wiring_of(sheet) fails :out_of_step(_, _))
-  claim if wiring_of(sheet) returns found {
-    every lamp: Position {
-      states[lamp] is not :working or found.sources[lamp] == observed.sources[lamp]
-    }
-  }
-
-  prove every lamp: Position { agrees(sheet, lamp, observed.sources[lamp]) }
-
-  at_most_one_match(sheet, 0)
-}
-
-// A sheet that's filled in for any wiring gives it back, whatever one of its marks is changed to.
-pub proof fn survives_a_slip(sheet: Sheet, observed: Permutation, picture: Int, lamp: Position) {
-  require every p in 0..12 {
-    every l in 0..64 {
-      (p == picture and l == lamp) or sheet.mark(p, l) == Sheet.filled_in(observed).mark(p, l)
-    }
-  }
-
-  claim wiring_of(sheet) == observed
-
-  prove every p in 0..12 {
-    every l in 0..64 {
-      (p == picture and l == lamp) or sheet.mark(p, l) == true_mark(observed, p, l)
-    }
-  }
-
-  prove every l: Position {
-    is_working(sheet, l) and agrees(sheet, l, observed.sources[l])
-  } by {
-    lamp_survives(sheet, observed, picture, l)
-  }
-
-  at_most_one_match(sheet, lamp)
-  prove every other: Permutation {
-    if fits(sheet, other) { other == observed }
-  } by {
-    only_one_fits(sheet, observed, lamp, other)
-  }
 }
 
 fn lamps_in_doubt(sheet: Sheet, choices: Choices, found: Permutation) -> List<Position> {
@@ -242,59 +122,6 @@ fn lamps_in_doubt(sheet: Sheet, choices: Choices, found: Permutation) -> List<Po
   lamps
 }
 
-pub type Condition = dead | stuck | working
-
-fn condition(sheet: Sheet, lamp: Position) -> Condition {
-  claim (result is :working) == is_working(sheet, lamp)
-
-  if stays_at(sheet, lamp, '0') { return :dead }
-  if stays_at(sheet, lamp, '1') { return :stuck }
-  :working
-}
-
-// Whether the lamp showed this whenever it was seen, even for both a frame and its opposite.
-fn stays_at(sheet: Sheet, lamp: Position, mark: Mark) -> Bool {
-  (any place in 0..6 { sheet.pair(place, lamp) == (mark, mark) }) and every picture in 0..12 {
-    sheet.mark(picture, lamp) == '?' or sheet.mark(picture, lamp) == mark
-  }
-}
-
-// A pair's frames are opposites, so a working lamp should never look the same in both.
-fn count_matches(sheet: Sheet, place: Int) -> Int {
-  require 0 <= place < 6
-  claim result == matches_at(sheet, place)
-
-  positions.count(
-    lamp => condition(sheet, lamp) is :working
-      and sheet.pair(place, lamp) is ('0', '0') | ('1', '1')
-  )
-}
-
-// Whether a working lamp's bit has a one in this binary place, if the place's pair of pictures
-// says.
-fn place_given(sheet: Sheet, lamp: Position, place: Int) -> Bool? {
-  require 0 <= place < 6
-
-  match sheet.pair(place, lamp) {
-    ('1', '0') | ('1', '?') | ('?', '0') => true
-    ('0', '1') | ('0', '?') | ('?', '1') => false
-    else => none
-  }
-}
-
-// A dead or stuck lamp is given no place, so it may have any bit.
-fn is_possible(sheet: Sheet, lamp: Position, bit: Position) -> Bool {
-  claim result == agrees(sheet, lamp, bit)
-
-  condition(sheet, lamp) is not :working or every place in 0..6 {
-    if place_given(sheet, lamp, place) is some(has_one) {
-      has_one == bit_at(bit, place)
-    } else {
-      true
-    }
-  }
-}
-
 fn choices_on(sheet: Sheet) -> Choices {
   claim every lamp: Position {
     every bit: Position { result[lamp][bit] == agrees(sheet, lamp, bit) }
@@ -306,7 +133,7 @@ fn choices_on(sheet: Sheet) -> Choices {
     for bit in 0..64 {
       invariant every done in 0..bit { row[done] == agrees(sheet, Position(lamp), Position(done)) }
 
-      row[bit] = is_possible(sheet, Position(lamp), Position(bit))
+      row[bit] = lamp_marks.is_possible(sheet, Position(lamp), Position(bit))
     }
 
     choices[lamp] = row
@@ -338,46 +165,3 @@ fn with_leftovers_in_order(sheet: Sheet, found: Permutation) -> Permutation {
 
   sorted
 }
-
-// The wiring, after a comment on each lamp with a pair that gave nothing.
-pub fn report(sheet: Sheet, found: Permutation) -> Text {
-  // It reads back as that wiring, both as a whole and as the lines of a batch.
-  claim wiring.describes(result, found)
-  claim listing(lines_of(result)) == [some(found)]
-
-  var text = ""
-  for lamp, bit in found.sources {
-    if every place in 0..6 { place_given(sheet, Position(lamp), place) is not none } { continue }
-    line = comment(condition(sheet, Position(lamp)), Position(lamp), bit)
-    proof one_more_comment(text, line)
-    text.add("{line}\n")
-  }
-
-  line = wiring.describe(found)
-  proof wiring_after_comments(text, line, found)
-  "{text}{line}\n"
-}
-
-fn comment(state: Condition, lamp: Position, bit: Position) -> Text {
-  claim result.bytes.first() == '#' and not result.bytes.has('\n')
-
-  match state {
-    :dead => "# lamp {lamp} is dead, and takes bit {bit}"
-    :stuck => "# lamp {lamp} is stuck on, and takes bit {bit}"
-    :working => "# lamp {lamp} is unclear, but must be bit {bit}"
-  }
-}
-
-pub fn Refusal.explanation(self) -> Text {
-  match self {
-    :none_working => "no lamp is working: each is dead or stuck on"
-    :out_of_step(place, matches) =>
-      "pictures {2 * place + 1} and {2 * place + 2} match at {matches} lamps, "
-        + "and may be out of step"
-    :no_fit(lamps) => "no wiring fits: look again at lamps {listed(lamps)}"
-    :in_doubt([lamp]) => "lamp {lamp} is in doubt"
-    :in_doubt(lamps) => "lamps {listed(lamps)} are in doubt"
-  }
-}
-
-fn listed(lamps: [Position]) -> Text { lamps.map(lamp => "{lamp}").join(", ") }
