@@ -2,7 +2,7 @@
 part identify_wording, identify_guarantees, identify_proof
 
 import ./batch_lines { is_blank, listing }
-import ./lamp_marks { Condition, agrees, condition, is_match, is_working, matches_at, place_given }
+import ./lamp_marks { Condition, agrees, alike_at, condition, is_working }
 import ./line_rules { after_line, body_of, first_line, lines_of }
 import ./matching { Choices, Crowd }
 import ./permutation { Permutation }
@@ -10,11 +10,11 @@ import ./sheet { Mark, Sheet, true_mark }
 import ./wiring
 import ./word { Position, positions }
 
-const max_matches = 16  // No more working lamps than this may look alike in a pair's two pictures.
+const max_alike = 16  // No more working lamps than this may look alike in a pair's two pictures.
 
 pub type Refusal =
   | none_working
-  | out_of_step(place: Int, matches: Int)
+  | out_of_step(place: Int, alike: Int)
   | no_fit(lamps: List<Position>)
   | in_doubt(lamps: List<Position>)
 
@@ -35,7 +35,7 @@ pub spec fn is_in_doubt(sheet: Sheet, lamp: Position) -> Bool {
 pub fn wiring_of(sheet: Sheet) -> Permutation {
   spec has_working = any lamp: Position { is_working(sheet, lamp) }
   spec has_fit = any other: Permutation { fits(sheet, other) }
-  spec is_in_step = every place in 0..6 { matches_at(sheet, place) <= 16 }
+  spec is_in_step = every place in 0..6 { alike_at(sheet, place) <= 16 }
 
   // It never guesses, and never refuses a sheet that's in step and settles the wiring.
   claim succeeds
@@ -59,11 +59,11 @@ pub fn wiring_of(sheet: Sheet) -> Permutation {
   // The reason that's given is true.
   claim (fails :none_working) == not has_working
   claim (fails :out_of_step(_, _)) == not is_in_step
-  claim if fails :out_of_step(place, matches) {
+  claim if fails :out_of_step(place, alike) {
     0 <= place < 6
-      and matches == matches_at(sheet, place)
-      and matches > 16
-      and every earlier in 0..place { matches_at(sheet, earlier) <= 16 }
+      and alike == alike_at(sheet, place)
+      and alike > 16
+      and every earlier in 0..place { alike_at(sheet, earlier) <= 16 }
   }
 
   claim if fails :no_fit(lamps) { not has_fit and matching.is_crowd(choices_on(sheet), lamps) }
@@ -77,13 +77,14 @@ pub fn wiring_of(sheet: Sheet) -> Permutation {
   claim never panics
 
   if every lamp in 0..64 { condition(sheet, Position(lamp)) is not :working } {
-    proof at_most_one_match(sheet, 0)
+    // Only a working lamp can look alike, so no pair is out of step.
+    proof lamp_marks.none_look_alike(sheet)
     fail Refusal.none_working
   }
 
   for place in 0..6 {
-    matches = lamp_marks.count_matches(sheet, place)
-    if matches > max_matches { fail Refusal.out_of_step(place, matches) }
+    alike = lamp_marks.count_alike(sheet, place)
+    if alike > max_alike { fail Refusal.out_of_step(place, alike) }
   }
 
   choices = choices_on(sheet)

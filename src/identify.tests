@@ -129,7 +129,7 @@ test "a sheet that nothing fits is refused for that, though other lamps are unse
   expect answer(sheet) == "no wiring fits: look again at lamps 62, 63"
 }
 
-test "more than 16 matches in one pair are refused, but not those of dead or stuck lamps" {
+test "more than 16 lamps that look alike in one pair are refused, unless dead or stuck" {
   var sheet = proper_cube()
   for lamp in 0..40 { sheet.remark(lamp, "{lamp % 2}".repeat(11) + "?") }
   expect answer(sheet).starts_with("# lamp 0 is dead")

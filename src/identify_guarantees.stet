@@ -46,7 +46,7 @@ pub proof fn true_marks_never_mislead(
 
   prove every lamp: Position { agrees(sheet, lamp, observed.sources[lamp]) }
 
-  at_most_one_match(sheet, 0)
+  lamp_marks.none_look_alike(sheet)
 }
 
 // A sheet that's filled in for any wiring gives it back, whatever one of its marks is changed to.
@@ -71,7 +71,7 @@ pub proof fn survives_a_slip(sheet: Sheet, observed: Permutation, picture: Int, 
     lamp_survives(sheet, observed, picture, l)
   }
 
-  at_most_one_match(sheet, lamp)
+  lamp_marks.at_most_one_looks_alike(sheet, lamp)
   prove every other: Permutation {
     if fits(sheet, other) { other == observed }
   } by {

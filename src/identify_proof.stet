@@ -20,17 +20,6 @@ spec fn are_in_order(sheet: Sheet, observed: Permutation, count: Int) -> Bool {
   }
 }
 
-// If no lamp has a match, except perhaps this one, then no pair is out of step.
-proof fn at_most_one_match(sheet: Sheet, excepted: Position) {
-  require every place in 0..6 {
-    every lamp: Position { lamp == excepted or not is_match(sheet, place, lamp) }
-  }
-
-  claim every place in 0..6 { matches_at(sheet, place) <= 1 } by {
-    count_differs_at(positions, excepted, lamp => is_match(sheet, place, lamp), _ => false)
-  }
-}
-
 proof fn lamp_survives(sheet: Sheet, observed: Permutation, picture: Int, lamp: Position) {
   require every p in 0..12 {
     p == picture or sheet.mark(p, lamp) == true_mark(observed, p, lamp)

@@ -9,7 +9,7 @@ pub fn report(sheet: Sheet, found: Permutation) -> Text {
 
   var text = ""
   for lamp, bit in found.sources {
-    if every place in 0..6 { place_given(sheet, Position(lamp), place) is not none } { continue }
+    if lamp_marks.is_clear(sheet, Position(lamp)) { continue }
     line = comment(condition(sheet, Position(lamp)), Position(lamp), bit)
     proof one_more_comment(text, line)
     text.add("{line}\n")
@@ -33,8 +33,8 @@ fn comment(state: Condition, lamp: Position, bit: Position) -> Text {
 pub fn Refusal.explanation(self) -> Text {
   match self {
     :none_working => "no lamp is working: each is dead or stuck on"
-    :out_of_step(place, matches) =>
-      "pictures {2 * place + 1} and {2 * place + 2} match at {matches} lamps, "
+    :out_of_step(place, alike) =>
+      "pictures {2 * place + 1} and {2 * place + 2} match at {alike} lamps, "
         + "and may be out of step"
     :no_fit(lamps) => "no wiring fits: look again at lamps {listed(lamps)}"
     :in_doubt([lamp]) => "lamp {lamp} is in doubt"

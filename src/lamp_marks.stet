@@ -48,7 +48,7 @@ pub spec fn agrees(sheet: Sheet, lamp: Position, bit: Position) -> Bool {
 
 // Whether a working lamp's bit has a one in this binary place, if the place's pair of pictures
 // says.
-pub fn place_given(sheet: Sheet, lamp: Position, place: Int) -> Bool? {
+fn place_given(sheet: Sheet, lamp: Position, place: Int) -> Bool? {
   require 0 <= place < 6
 
   match sheet.pair(place, lamp) {
@@ -56,6 +56,11 @@ pub fn place_given(sheet: Sheet, lamp: Position, place: Int) -> Bool? {
     ('0', '1') | ('0', '?') | ('?', '1') => false
     else => none
   }
+}
+
+// Whether each of the lamp's pairs gives its place.
+pub fn is_clear(sheet: Sheet, lamp: Position) -> Bool {
+  every place in 0..6 { place_given(sheet, lamp, place) is not none }
 }
 
 // A dead or stuck lamp is given no place, so it may have any bit.
@@ -72,7 +77,7 @@ pub fn is_possible(sheet: Sheet, lamp: Position, bit: Position) -> Bool {
 }
 
 // The lamp is working, and has 00 or 11 in this place's pair.
-pub spec fn is_match(sheet: Sheet, place: Int, lamp: Position) -> Bool {
+pub spec fn looks_alike(sheet: Sheet, place: Int, lamp: Position) -> Bool {
   opaque
 
   require 0 <= place < 6
@@ -81,21 +86,41 @@ pub spec fn is_match(sheet: Sheet, place: Int, lamp: Position) -> Bool {
     and (sheet.mark(2 * place, lamp), sheet.mark(2 * place + 1, lamp)) is ('0', '0') | ('1', '1')
 }
 
-pub spec fn matches_at(sheet: Sheet, place: Int) -> Int {
+// How many lamps look alike in this place's pair.
+pub spec fn alike_at(sheet: Sheet, place: Int) -> Int {
   opaque
 
   require 0 <= place < 6
 
-  positions.count(lamp => is_match(sheet, place, lamp))
+  positions.count(lamp => looks_alike(sheet, place, lamp))
 }
 
 // A pair's frames are opposites, so a working lamp should never look the same in both.
-pub fn count_matches(sheet: Sheet, place: Int) -> Int {
+pub fn count_alike(sheet: Sheet, place: Int) -> Int {
   require 0 <= place < 6
-  claim result == matches_at(sheet, place)
+  claim result == alike_at(sheet, place)
 
   positions.count(
     lamp => condition(sheet, lamp) is :working
       and sheet.pair(place, lamp) is ('0', '0') | ('1', '1')
   )
+}
+
+pub proof fn none_look_alike(sheet: Sheet) {
+  require every place in 0..6 {
+    every lamp: Position { not looks_alike(sheet, place, lamp) }
+  }
+
+  claim every place in 0..6 { alike_at(sheet, place) == 0 }
+}
+
+// A wrong mark can only make its own lamp look alike.
+pub proof fn at_most_one_looks_alike(sheet: Sheet, slipped: Position) {
+  require every place in 0..6 {
+    every lamp: Position { lamp == slipped or not looks_alike(sheet, place, lamp) }
+  }
+
+  claim every place in 0..6 { alike_at(sheet, place) <= 1 } by {
+    count_differs_at(positions, slipped, lamp => looks_alike(sheet, place, lamp), _ => false)
+  }
 }
