@@ -89,7 +89,7 @@ pub fn Sheet.written(self) -> Text {
   var text = ""
   for n, shelf in @shelves {
     if n % 4 == 0 {
-      title = heading(n / 4)
+      title = heading_line(n / 4)
       proof heading_adds_nothing(text, self, n, title)
       text.add("{title}\n")
     }
@@ -105,10 +105,12 @@ pub fn Sheet.written(self) -> Text {
 // What's written reads back as the same sheet.
 pub proof fn reads_back(sheet: Sheet) { claim parse(sheet.written()) == sheet }
 
-fn heading(picture: Int) -> Text {
+fn heading_line(picture: Int) -> Text {
   require 0 <= picture < 12
   claim result.bytes.first() == '#' and not result.bytes.has('\n')
-  claim every number in 1..=12 { is_heading(result, number) == (number == picture + 1) }
+  claim every picture_number in 1..=12 {
+    is_heading(result, picture_number) == (picture_number == picture + 1)
+  }
 
   "# picture {picture + 1}: send {word.literal(test_frames[picture])}"
 }
@@ -130,10 +132,10 @@ fn shelf_line(shelf: [Mark; 16]) -> Text {
 // The test frames, one to a line.
 pub fn frame_list() -> Text { test_frames.map(frame => "{word.literal(frame)}\n").join("") }
 
-pub type Refusal =
-  | bad_line(line_number: Int)
-  | wrong_count(lines: Int)
-  | out_of_place(line_number: Int, picture_number: Int)
+// Both are counted from 1, as on the page.
+pub data Heading { line_number: Int, picture_number: Int }
+
+pub type Refusal = bad_line(line_number: Int) | wrong_count(lines: Int) | out_of_place(Heading)
 
 // What's left of a line without its byte-order mark, its comment and its separators.
 pub spec fn marks_in(line: [u8]) -> [u8] { unseparated(body_of(line)) }
@@ -152,23 +154,24 @@ pub spec fn shelves_in(lines: [[u8]]) -> List<[u8]> {
 }
 
 // The line is the heading of the picture that has this number on the page.
-pub spec fn is_heading(line: [u8], number: Int) -> Bool {
+pub spec fn is_heading(line: [u8], picture_number: Int) -> Bool {
   opaque
 
-  1 <= number <= 12 and after_byte_order_mark(line).starts_with("# picture {number}:")
+  1 <= picture_number <= 12
+    and after_byte_order_mark(line).starts_with("# picture {picture_number}:")
 }
 
 // This line is that picture's heading, and hasn't four shelves before it for each earlier picture.
-pub spec fn is_out_of_place(lines: [[u8]], at: Int, number: Int) -> Bool {
+pub spec fn is_out_of_place(lines: [[u8]], at: Int, picture_number: Int) -> Bool {
   0 <= at < lines.size
-    and is_heading(lines[at], number)
-    and shelves_in(lines[..at]).size != 4 * (number - 1)
+    and is_heading(lines[at], picture_number)
+    and shelves_in(lines[..at]).size != 4 * (picture_number - 1)
 }
 
 // None of the first `count` lines is a heading that's out of place.
 pub spec fn are_in_place(lines: [[u8]], count: Int) -> Bool {
   every at in 0..count {
-    every number in 1..=12 { not is_out_of_place(lines, at, number) }
+    every picture_number in 1..=12 { not is_out_of_place(lines, at, picture_number) }
   }
 }
 
@@ -186,27 +189,29 @@ pub fn parse(text: [u8]) -> Sheet {
   }
 
   // The reason that's given is true.
-  claim if fails :bad_line(number) {
-    1 <= number <= lines.size
-      and is_bad(lines[number - 1])
-      and every n in 0..number - 1 { not is_bad(lines[n]) }
+  claim if fails :bad_line(line_number) {
+    1 <= line_number <= lines.size
+      and is_bad(lines[line_number - 1])
+      and every n in 0..line_number - 1 { not is_bad(lines[n]) }
   }
 
   claim if fails :wrong_count(found) {
     not has_bad_line and found == shelves_in(lines).size and found != 48
   }
 
-  claim if fails :out_of_place(number, picture_number) {
+  claim if fails :out_of_place(misplaced) {
     has_all_shelves
-      and is_out_of_place(lines, number - 1, picture_number)
-      and are_in_place(lines, number - 1)
+      and is_out_of_place(lines, misplaced.line_number - 1, misplaced.picture_number)
+      and are_in_place(lines, misplaced.line_number - 1)
   }
 
   claim terminates
   claim never panics
 
   var sheet = Sheet.blank(), line_number = 0, count = 0
-  var first_misplaced: (Int, Int)? = none
+
+  // This waits until the end, since a bad line or a wrong count is refused ahead of it.
+  var first_misplaced: Heading? = none
   for line in text.split('\n') {
     invariant 0 <= count <= line_number <= lines.size and _rest.remaining() == lines[line_number..]
     invariant count == shelves_in(lines[..line_number]).size
@@ -214,8 +219,9 @@ pub fn parse(text: [u8]) -> Sheet {
       is_copy(sheet.shelves[n], shelves_in(lines[..line_number])[n])
     }
 
-    invariant if first_misplaced is some((at, number)) {
-      is_out_of_place(lines, at - 1, number) and are_in_place(lines, at - 1)
+    invariant if first_misplaced is some(misplaced) {
+      is_out_of_place(lines, misplaced.line_number - 1, misplaced.picture_number)
+        and are_in_place(lines, misplaced.line_number - 1)
     } else {
       are_in_place(lines, line_number)
     }
@@ -223,9 +229,9 @@ pub fn parse(text: [u8]) -> Sheet {
     prove line == lines[line_number]
     line_number += 1
     if first_misplaced is none
-        and heading_number(line) is some(number)
-        and count != 4 * (number - 1) {
-      first_misplaced = (line_number, number)
+        and picture_number_in(line) is some(picture_number)
+        and count != 4 * (picture_number - 1) {
+      first_misplaced = Heading { line_number, picture_number }
     }
 
     content = line_rules.content(line)
@@ -239,13 +245,16 @@ pub fn parse(text: [u8]) -> Sheet {
   }
 
   if count != 48 { fail Refusal.wrong_count(count) }
-  if first_misplaced is some((at, number)) { fail Refusal.out_of_place(at, number) }
+  if first_misplaced is some(misplaced) { fail Refusal.out_of_place(misplaced) }
   sheet
 }
 
-fn heading_number(line: [u8]) -> Int? {
-  claim if result is some(number) { 1 <= number <= 12 }
-  claim every number in 1..=12 { (result == number) == is_heading(line, number) }
+// Returns none unless the line is a heading.
+fn picture_number_in(line: [u8]) -> Int? {
+  claim if result is some(picture_number) { 1 <= picture_number <= 12 }
+  claim every picture_number in 1..=12 {
+    (result == picture_number) == is_heading(line, picture_number)
+  }
 
   match try line_rules.strip_byte_order_mark(line).strip_prefix("# picture ") {
     [digit, ':', ..] if digit is '1'..='9' => Int(digit - '0')
@@ -277,6 +286,7 @@ pub fn Refusal.explanation(self) -> Text {
     :bad_line(line_number) => "line {line_number} isn't a shelf of 16 marks, each 1, 0 or ?"
     :wrong_count(1) => "the sheet has 1 line of marks, and needs 48"
     :wrong_count(lines) => "the sheet has {lines} lines of marks, and needs 48"
-    :out_of_place(line_number, number) => "line {line_number}: picture {number} is out of place"
+    :out_of_place(Heading { line_number, picture_number }) =>
+      "line {line_number}: picture {picture_number} is out of place"
   }
 }

@@ -87,7 +87,7 @@ test "however pictures are pasted, none that has its heading is taken for anothe
 
 test "a heading must have four lines of marks before it for each earlier picture" {
   (number, before) = (each(1..=12), each(0..=48))
-  line = each(heading(number - 1), "\u{feff}# picture {number}:")
+  line = each(heading_line(number - 1), "\u{feff}# picture {number}:")
   expect verdict("# my cube\n\n{shelf.repeat(before)}{line}\n{shelf.repeat(48 - before)}")
     == if before == 4 * (number - 1) {
       "accepted"

@@ -52,8 +52,8 @@ proof fn stays_in_place(text: [u8], line: [u8]) {
 
   require text.size == 0 or text.last() == '\n', not line.has('\n')
   require are_in_place(before, before.size)
-  require every number in 1..=12 {
-    if is_heading(line, number) { shelves_in(before).size == 4 * (number - 1) }
+  require every picture_number in 1..=12 {
+    if is_heading(line, picture_number) { shelves_in(before).size == 4 * (picture_number - 1) }
   }
 
   claim are_in_place(after, after.size)
@@ -67,7 +67,10 @@ proof fn stays_in_place(text: [u8], line: [u8]) {
 
 proof fn heading_adds_nothing(text: [u8], sheet: Sheet, count: Int, line: [u8]) {
   require has_shelves(text, sheet, count), line.first() == '#', not line.has('\n')
-  require every number in 1..=12 { not is_heading(line, number) or count == 4 * (number - 1) }
+  require every picture_number in 1..=12 {
+    not is_heading(line, picture_number) or count == 4 * (picture_number - 1)
+  }
+
   claim has_shelves(text + line + ['\n'], sheet, count)
 
   line_is_added(text, line)
