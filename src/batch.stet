@@ -7,8 +7,9 @@ import ./delta { Stage, Stride }
 import ./hex
 import ./line_rules { lines_of }
 import ./looping { Moves, Stages }
-import ./page { BadInput, Page }
+import ./page { Page }
 import ./permutation { Permutation }
+import ./records { BadRecord }
 import ./rows { Row }
 import ./wiring_group { Group, capacity }
 import ./word
@@ -64,7 +65,7 @@ pub fn compile_lines(edit page: Page) -> Int {
   claim page.answer() == (old page).answer() + answers(listing(lines[..good]))
   claim fails == (good < lines.size)
   claim if succeeds { result == lines.size }
-  claim if fails bad { bad.line_number == good + 1 }
+  claim if fails bad { bad.number == good + 1 }
   claim terminates
 
   var group = Group.new(), line_number = 0
@@ -81,7 +82,7 @@ pub fn compile_lines(edit page: Page) -> Int {
     spec wirings = group.wirings()[..count]
     spec end = if is_bad_line { good } else { line_number + read.lines }
     proof group_is_good(lines, line_number, read, group.wirings(), count)
-    fault = if is_bad_line { first_fault(page.unread(), line_number) } else { none }
+    bad_line = if is_bad_line { first_bad_line(page.unread(), line_number) } else { none }
     page.skip(read.size)
     spec done = listing(lines[..line_number])
     line_number += read.lines
@@ -91,7 +92,7 @@ pub fn compile_lines(edit page: Page) -> Int {
     proof lines_are_answers(routed[..count], wirings)
     page.write(count * full_line.size + 64, (edit room) => write_lines(routed[..count], edit room))
     prove answers(listing(lines[..end])) == answers(done) + answers(wirings)
-    if fault is some(bad) { fail bad }
+    if bad_line is some(bad) { fail bad }
   }
 
   line_number
@@ -138,10 +139,10 @@ fn read_group(text: [u8], edit group: Group) -> Progress {
 }
 
 // Reads the lines again, to explain what's wrong with one of them.
-fn first_fault(text: [u8], lines_before: Int) -> BadInput {
+fn first_bad_line(text: [u8], lines_before: Int) -> BadRecord {
   spec lines = lines_of(text)
   proved require good_count(lines) < lines.size
-  claim result.line_number == lines_before + good_count(lines) + 1
+  claim result.number == lines_before + good_count(lines) + 1
 
   proof line_rules.parts_are_lines(text)
   var line_number = lines_before
@@ -151,7 +152,7 @@ fn first_fault(text: [u8], lines_before: Int) -> BadInput {
 
     line_number += 1
     _ = read_line(line) catch refusal {
-      return BadInput { line_number, reason: refusal.explanation() }
+      return BadRecord { number: line_number, fault: :bad_wiring(refusal.explanation()) }
     }
   }
 

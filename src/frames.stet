@@ -7,8 +7,9 @@ import ./benes
 import ./hex
 import ./line_rules { after_byte_order_mark, after_line, first_line, strip_byte_order_mark }
 import ./network { Network }
-import ./page { BadInput, Page }
+import ./page { Page }
 import ./permutation { Permutation }
+import ./records { BadRecord }
 import ./rows { Row }
 import ./word
 
@@ -36,10 +37,13 @@ pub spec fn as_lines(frames: [u64]) -> [u8] {
   frames.flat_map(frame => word.spelled(frame) + "\n".bytes)
 }
 
-pub fn correct_binary(network: Network, edit page: Page) {
+// Returns the number of frames.
+pub fn correct_binary(network: Network, edit page: Page) -> Int {
   spec input = (old page).unread()
   spec start = (old page).answer().size
   claim fails == (input.size % frame_bytes != 0)
+  claim if succeeds { result == input.size / frame_bytes }
+  claim if fails bad { bad.number == input.size / frame_bytes + 1 }
   claim page.answer().size == start + input.size - input.size % frame_bytes
   claim page.answer()[..start] == (old page).answer()
   claim every i in 0..input.size / frame_bytes {
@@ -49,14 +53,15 @@ pub fn correct_binary(network: Network, edit page: Page) {
   claim terminates
   claim never panics
 
-  extra = page.unread().size % frame_bytes
-  size = page.unread().size - extra
+  (count, extra) = (page.unread().size / frame_bytes, page.unread().size % frame_bytes)
+  size = count * frame_bytes
   network.apply_to_each(edit page.unread()[..size])
   page.keep(size)
   if extra > 0 {
-    reason = "the last frame has only {extra} of its {frame_bytes} bytes"
-    fail BadInput { line_number: 0, reason }
+    fail BadRecord { number: count + 1, fault: :cut_short(extra) }
   }
+
+  count
 }
 
 // What a text holds, as far as its first line that's neither a frame nor blank. `lines` counts that
@@ -93,7 +98,7 @@ pub fn correct_hex(network: Network, edit page: Page) -> Int {
   claim page.answer() == (old page).answer() + corrected_lines(network, input.frames)
   claim fails == input.is_bad
   claim if succeeds { result == input.lines }
-  claim if fails bad { bad.line_number == input.lines }
+  claim if fails bad { bad.number == input.lines }
   claim terminates
 
   var batch = Batch { frames: [0; batch_frames * frame_bytes + 64], count: 0 }
@@ -112,7 +117,7 @@ pub fn correct_hex(network: Network, edit page: Page) -> Int {
       == corrected_lines(network, done) + corrected_lines(network, frames)
     spec done = done + frames
     if is_bad {
-      fail BadInput { line_number, reason: "isn't a frame of 16 hex digits" }
+      fail BadRecord { number: line_number, fault: :not_a_hex_frame }
     }
   }
 

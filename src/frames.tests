@@ -18,12 +18,11 @@ fn corrected(swaps: [Stage], format: Format, input: [u8], piece_size: Int) -> An
   network = Network.of(swaps)
   with Stdin = take stdin, Stdout = FakeStdout.new() {
     cut: pieces.Cut = if format is :hex { :after_newline } else { :after_word }
-    pieces.answer_all(none, cut, (edit piece) => {
-      if format is :hex { return correct_hex(network, edit piece) }
-      correct_binary(network, edit piece)
-      0
-    }) catch BadInput(bad) {
-      return Answer { output: Stdout.out, fault: bad }
+    pieces.answer_all(none, cut, (edit piece) => match format {
+      :hex => correct_hex(network, edit piece)
+      :binary => correct_binary(network, edit piece)
+    }) catch BadRecord(bad) {
+      return Answer { output: Stdout.out, bad }
     }
 
     Answer { output: Stdout.out }
@@ -62,16 +61,18 @@ test "blank lines, spaces, CR LF and a missing last newline are accepted" {
 
 test "a bad line ends the output, and is named" {
   input = "0000000000000001\n\n000000000000002{each("", "\n0000000000000003\n")}"
-  fault = BadInput { line_number: 3, reason: "isn't a frame of 16 hex digits" }
-  expect corrected([], :hex, input, each(1..60)) == Answer { output: written([1], :hex), fault }
+  bad = BadRecord { number: 3, fault: :not_a_hex_frame }
+  expect bad.explanation() == "line 3 isn't a frame of 16 hex digits"
+  expect corrected([], :hex, input, each(1..60)) == Answer { output: written([1], :hex), bad }
 }
 
 test "a binary frame that's cut short is reported" {
   extra = each(1..8)
   input = written([1, 2], :binary)
-  fault = BadInput { line_number: 0, reason: "the last frame has only {extra} of its 8 bytes" }
+  bad = BadRecord { number: 2, fault: :cut_short(extra) }
+  expect bad.explanation() == "the last frame has only {extra} of its 8 bytes"
   expect corrected([], :binary, input[..8 + extra], each(1..16))
-    == Answer { output: written([1], :binary), fault }
+    == Answer { output: written([1], :binary), bad }
 }
 
 fn hex_line(frame: u64, layout: Int) -> Text {

@@ -9,10 +9,10 @@ import ./cube
 import ./delta { Swap }
 import ./frames
 import ./identify
-import ./page { BadInput }
 import ./pairs
 import ./permutation { Permutation }
 import ./pieces
+import ./records { BadRecord }
 import ./report
 import ./sheet { Sheet }
 import ./wiring
@@ -57,12 +57,9 @@ Correct is cli.Cli
 Scramble is cli.Cli { count as "-n --count" }
 Probe is cli.Cli { wiring as "WIRING" }
 
-// The input was read, but it's wrong.
-type Refused { explanation: Text }
-
 fn read_wiring(input: Path?) -> Permutation {
   description = io.reader_or_stdin(input).read_all()
-  wiring.parse(description) catch refusal { fail Refused { explanation: refusal.explanation() } }
+  wiring.parse(description)
 }
 
 fn solve(options: Solve) {
@@ -96,26 +93,11 @@ fn solve(options: Solve) {
 }
 
 fn correct(observed: Permutation, input: Path?, options: Correct) {
-  correction = frames.corrector(observed)
+  network = frames.corrector(observed)
   if options.binary {
-    pieces.answer_all(input, :after_word, (edit piece) => {
-      frames.correct_binary(correction, edit piece)
-      0
-    }) catch BadInput(bad) {
-      fail Refused { explanation: bad.reason }
-    }
+    pieces.answer_all(input, :after_word, (edit page) => frames.correct_binary(network, edit page))
   } else {
-    pieces.answer_all(input, :after_newline, (edit piece) => {
-      frames.correct_hex(correction, edit piece)
-    }) catch BadInput(bad) {
-      fail Refused { explanation: "line {bad.line_number} {bad.reason}" }
-    }
-  }
-}
-
-fn compile_batch(input: Path?) {
-  pieces.answer_all(input, :after_newline, batch.compile_lines) catch BadInput(bad) {
-    fail Refused { explanation: "line {bad.line_number}: {bad.reason}" }
+    pieces.answer_all(input, :after_newline, (edit page) => frames.correct_hex(network, edit page))
   }
 }
 
@@ -142,11 +124,8 @@ fn probe(options: Probe) {
 
 fn identify_wiring(input: Path?) {
   text = io.reader_or_stdin(input).read_all()
-  marked = sheet.parse(text) catch refusal { fail Refused { explanation: refusal.explanation() } }
-  found = identify.wiring_of(marked) catch refusal {
-    fail Refused { explanation: refusal.explanation() }
-  }
-
+  marked = sheet.parse(text)
+  found = identify.wiring_of(marked)
   io.with_stdout(print => print(identify.report(marked, found)))
 }
 
@@ -155,18 +134,24 @@ fn run(command: Command) {
     :solve(options) => solve(options)
     :correct(wiring_file, input, options) =>
       correct(read_wiring(wiring_file.path()), input?.path(), options)
-    :batch(wirings) => compile_batch(wirings?.path())
+    :batch(wirings) => pieces.answer_all(wirings?.path(), :after_newline, batch.compile_lines)
     :scramble(options) => scramble(options)
     :probe(options) => probe(options)
     :identify(input) => identify_wiring(input?.path())
   }
 }
 
+// The input was read, but it's wrong.
+fn refuse(explanation: Str) -> u8 { io.report(1, "cube: {system.unquoted_line(explanation)}") }
+
 fn main() -> u8 {
   command = cli.read<Command>("cube") catch e { return cli.report(e) }
   run(command) catch failure {
     return match failure {
-      Refused(refused) => io.report(1, "cube: {system.unquoted_line(refused.explanation)}")
+      wiring.Refusal(refusal) => refuse(refusal.explanation())
+      sheet.Refusal(refusal) => refuse(refusal.explanation())
+      identify.Refusal(refusal) => refuse(refusal.explanation())
+      BadRecord(bad) => refuse(bad.explanation())
       io.Error(e) => io.report(2, "cube: {e}")
     }
   }

@@ -15,9 +15,6 @@ pub type Page {
   first_gap: Size = 0,
 } where written <= start <= end <= bytes.size
 
-// The input was read, but a line of it is wrong. The answers before that line are still good.
-pub data BadInput { line_number: Int, reason: Text }
-
 // A page grows as it has to, but moving would leave its old memory behind. So this sets aside room
 // for a usual piece and its gap, which costs nothing until it's used.
 pub fn Page.new(usual_size: Size) -> Page {

@@ -4,7 +4,8 @@ part pieces_proof
 import cores
 import io
 import tasks
-import ./page { BadInput, Page }
+import ./page { Page }
+import ./records { BadRecord }
 
 // A piece stays in its core's own cache from when it's read until it's printed. Smaller ones lose
 // time in taking turns.
@@ -30,12 +31,12 @@ spec fn Cut.may_follow(self, bytes: [u8]) -> Bool {
 
 type PieceSize = Size where it > 0 and it % 8 == 0
 
-// `answer` rewrites a piece, and returns how many lines it had. If it fails, what it has written is
-// still printed, and the line's number is then counted from the start of the input.
+// `answer` rewrites a piece, and returns how many records it had. If it fails, what it has written
+// is still printed, and the bad record's number is then counted from the start of the input.
 pub fn answer_all(
   input: Path?,
   cut: Cut,
-  answer: concurrent fn(edit Page) -> Int fails BadInput,
+  answer: concurrent fn(edit Page) -> Int fails BadRecord,
   piece_size: PieceSize = usual_piece_size,
 ) {
   opened = if input is some(path) { io.open(path) } else { io.open_stdin() }
@@ -50,7 +51,7 @@ pub fn answer_all(
 
 type Answered { piece: Int, page: Page, outcome: Outcome }
 
-type Job = answer(piece: Int, page: Page) | print(answered: Answered, lines_before: Int) | finish
+type Job = answer(piece: Int, page: Page) | print(answered: Answered, records_before: Int) | finish
 
 // A core that's ahead of its turn leaves its answer here, and goes on if there's a free page.
 type Progress {
@@ -60,7 +61,7 @@ type Progress {
   handed_out: Int = 0,
   printed: Int = 0,
   is_printing: Bool = false,
-  lines_printed: Int = 0,
+  records_printed: Int = 0,
   has_waiters: Bool = false,
 }
   claim @printed + Int(@is_printing) <= @handed_out <= @pieces
@@ -77,8 +78,8 @@ spec fn Progress.gave(self, job: Job?, handed_out_before: Int, was_printing: Boo
     and @is_printing == (was_printing or job is some(:print(_, _)))
     and match job {
       some(:answer(piece, _)) => piece == handed_out_before
-      some(:print(answered, lines_before)) =>
-        answered.piece == @printed and lines_before == @lines_printed and not was_printing
+      some(:print(answered, records_before)) =>
+        answered.piece == @printed and records_before == @records_printed and not was_printing
       some(:finish) => @handed_out == @pieces
       none => @has_waiters and @free_pages.is_empty() and @handed_out < @pieces
     }
@@ -96,12 +97,12 @@ spec fn Progress.has_kept(self, answered: Answered, job: Job?) -> Bool {
 // Returns none if the core has to wait for a page.
 fn Progress.next_job(edit self) -> Job? {
   claim @gave(result, old @handed_out, old @is_printing)
-  claim @printed == old @printed and @lines_printed == old @lines_printed
+  claim @printed == old @printed and @records_printed == old @records_printed
   claim every _, waiting in old @unprinted { @has_kept(waiting, result) }
 
   if @unprinted.swap_remove(@printed) is some(answered) {
     @is_printing = true
-    return :print(answered, @lines_printed)
+    return :print(answered, @records_printed)
   }
 
   if @handed_out == @pieces { return :finish }
@@ -116,7 +117,7 @@ fn Progress.hand_in(edit self, take answered: Answered) -> Job? {
   require @printed + Int(@is_printing) <= answered.piece < @handed_out,
     not @unprinted.has(answered.piece)
   claim @gave(result, old @handed_out, old @is_printing)
-  claim @printed == old @printed and @lines_printed == old @lines_printed
+  claim @printed == old @printed and @records_printed == old @records_printed
   claim @has_kept(old answered, result)
   claim every _, waiting in old @unprinted { @has_kept(waiting, result) }
 
@@ -125,14 +126,14 @@ fn Progress.hand_in(edit self, take answered: Answered) -> Job? {
   @next_job()
 }
 
-fn Progress.end_printing(edit self, take page: Page, lines: Int) -> Job? {
+fn Progress.end_printing(edit self, take page: Page, count: Int) -> Job? {
   require @is_printing
   claim @gave(result, old @handed_out, was_printing: false)
-  claim @printed == old @printed + 1 and @lines_printed == old @lines_printed + lines
+  claim @printed == old @printed + 1 and @records_printed == old @records_printed + count
   claim every _, waiting in old @unprinted { @has_kept(waiting, result) }
 
   (@printed, @is_printing) = (@printed + 1, false)
-  @lines_printed += lines
+  @records_printed += count
   @free_pages.push(page)
   if replace(edit @has_waiters, false) { page_freed.wake_all() }
   @next_job()
@@ -147,7 +148,7 @@ locked port Jobs = Progress { next_job, hand_in, end_printing, is_complete }
 fn answer_on_cores(
   file: io.File,
   plan: Plan,
-  answer: concurrent fn(edit Page) -> Int fails BadInput,
+  answer: concurrent fn(edit Page) -> Int fails BadRecord,
 ) {
   pieces = plan.file_size.ceil_div(plan.piece_size)
   workers = min(min(cores.count(), pieces), cores.most_threads)
@@ -158,9 +159,9 @@ fn answer_on_cores(
       loop {
         next = match take (next.take() else wait_for_job()) {
           :answer(piece, page) => Jobs.hand_in(plan.answer(file, piece, page, answer))
-          :print(answered, lines_before) => {
-            lines = print(answered.page, answered.outcome, lines_before)
-            Jobs.end_printing(take answered.page, lines)
+          :print(answered, records_before) => {
+            count = print(answered.page, answered.outcome, records_before)
+            Jobs.end_printing(take answered.page, count)
           }
           :finish => return
         }
@@ -201,7 +202,7 @@ fn Plan.answer(
   file: io.File,
   piece: Int,
   take page: Page,
-  answer: fn(edit Page) -> Int fails BadInput,
+  answer: fn(edit Page) -> Int fails BadRecord,
 ) -> Answered {
   @read(file, piece, edit page) catch e { return Answered { piece, page, outcome: :unreadable(e) } }
   outcome = attempt(edit page, answer)
@@ -290,13 +291,13 @@ fn Plan.read_more(self, file: io.File, start: Int, most: Int, edit page: Page) {
 }
 
 // Each piece is answered as it arrives, so a live animation can be piped through.
-fn answer_stream(take reader: io.Reader, cut: Cut, answer: fn(edit Page) -> Int fails BadInput) {
-  var page = Page.new(stream_piece_size), lines_before = 0
+fn answer_stream(take reader: io.Reader, cut: Cut, answer: fn(edit Page) -> Int fails BadRecord) {
+  var page = Page.new(stream_piece_size), records_before = 0
   loop {
     has_ended = read_arrivals(edit reader, cut, edit page)
     if not page.unread().is_empty() {
       outcome = attempt(edit page, answer)
-      lines_before += print(page, outcome, lines_before)
+      records_before += print(page, outcome, records_before)
       page.clear()
     }
 
@@ -345,29 +346,29 @@ fn Cut.last_in(self, bytes: [u8], searched: Size) -> Int {
   }
 }
 
-type Outcome = lines(Int) | refused(BadInput) | unreadable(io.Error)
+type Outcome = records(count: Int) | refused(BadRecord) | unreadable(io.Error)
 
-fn attempt(edit page: Page, answer: fn(edit Page) -> Int fails BadInput) -> Outcome {
-  lines = answer(edit page) catch bad { return :refused(bad) }
-  :lines(lines)
+fn attempt(edit page: Page, answer: fn(edit Page) -> Int fails BadRecord) -> Outcome {
+  count = answer(edit page) catch bad { return :refused(bad) }
+  :records(count)
 }
 
-// Returns the number of lines that were answered.
-fn print(page: Page, outcome: Outcome, lines_before: Int) -> Int {
+// Returns the number of records that were answered.
+fn print(page: Page, outcome: Outcome, records_before: Int) -> Int {
   claim if succeeds {
-    io.printed() == page.answer() and outcome is :lines(lines) and result == lines
+    io.printed() == page.answer() and outcome is :records(count) and result == count
   }
 
-  claim if fails BadInput(bad) {
+  claim if fails BadRecord(bad) {
     io.printed() == page.answer()
       and outcome is :refused(first)
-      and bad.line_number == lines_before + first.line_number
+      and bad.number == records_before + first.number
   }
 
   io.with_stdout(add => add(page.answer()))
   match outcome {
-    :lines(lines) => lines
-    :refused(bad) => fail BadInput { ..bad, line_number: lines_before + bad.line_number }
+    :records(count) => count
+    :refused(bad) => fail BadRecord { ..bad, number: records_before + bad.number }
     :unreadable(e) => fail e
   }
 }

@@ -15,7 +15,10 @@ with Fs, Disk, FileInfo, FileControl = FakeDisk.new(),
 fn bracket_lines(edit page: Page) -> Int {
   lines = page.unread().split_inclusive('\n').map(line => copy line)
   for i, line in lines {
-    if line.has('!') { fail BadInput { line_number: i + 1, reason: "is loud" } }
+    if line.has('!') {
+      fail BadRecord { number: i + 1, fault: :bad_wiring("it's loud") }
+    }
+
     text = concat(["[", line, "]"])
     page.skip(line.size)
     page.write(text.size, (edit room) => {
@@ -31,17 +34,17 @@ fn reverse_words(edit page: Page) -> Int {
   size = page.unread().size
   for at in 0..size by 8 { page.unread()[at..min(at + 8, size)].reverse() }
   page.keep(size)
-  0
+  size.ceil_div(8)
 }
 
 fn from_file(
   input: [u8],
   cut: Cut,
-  answer: concurrent fn(edit Page) -> Int fails BadInput,
+  answer: concurrent fn(edit Page) -> Int fails BadRecord,
 ) -> Answer {
   Fs.files["input"] = copy input
-  answer_all("input", cut, answer, piece_size: 16) catch BadInput(bad) {
-    return Answer { output: Stdout.out, fault: bad }
+  answer_all("input", cut, answer, piece_size: 16) catch BadRecord(bad) {
+    return Answer { output: Stdout.out, bad }
   }
 
   Answer { output: Stdout.out }
@@ -121,9 +124,9 @@ test "cores that take turns in any order print each piece once, in order" (piece
     core = sim.one_of(ready)
     next = match take replace(edit states[core], :finished) {
       :working(:answer(piece, page)) =>
-        progress.hand_in(Answered { piece, page, outcome: :lines(piece) })
-      :working(:print(answered, lines_before)) => {
-        expect lines_before == printed.sum()
+        progress.hand_in(Answered { piece, page, outcome: :records(piece) })
+      :working(:print(answered, records_before)) => {
+        expect records_before == printed.sum()
         printed.push(answered.piece)
         for edit state in states {
           if state is :sleeping and progress.has_waiters { state = :asking }

@@ -2,11 +2,12 @@
 // a time. The fast ones are compared with them.
 import ./benes
 import ./delta { Swap }
-import ./page { BadInput, Page }
+import ./page { Page }
+import ./records { BadRecord }
 import ./wiring
 import ./word
 
-pub data Answer { output: List<u8>, fault: BadInput? = none }
+pub data Answer { output: List<u8>, bad: BadRecord? = none }
 
 pub fn batch(input: [u8]) -> Answer {
   var output = List<u8>(), line_number = 0
@@ -14,7 +15,8 @@ pub fn batch(input: [u8]) -> Answer {
     line_number += 1
     if (line.strip_prefix("\u{feff}") else line).cut('#').0.trim().is_empty() { continue }
     observed = wiring.parse(line) catch refusal {
-      return Answer { output, fault: BadInput { line_number, reason: refusal.explanation() } }
+      bad = BadRecord { number: line_number, fault: :bad_wiring(refusal.explanation()) }
+      return Answer { output, bad }
     }
 
     swaps = benes.correction(observed)
@@ -30,10 +32,8 @@ pub fn correct_hex(swaps: [Swap], input: [u8]) -> Answer {
     line_number += 1
     text = (line.strip_prefix("\u{feff}") else line).trim()
     if text.is_empty() { continue }
-    frame = word.parse(text) else {
-      reason = "isn't a frame of 16 hex digits"
-      return Answer { output, fault: BadInput { line_number, reason } }
-    }
+    frame = word.parse(text)
+      else return Answer { output, bad: BadRecord { number: line_number, fault: :not_a_hex_frame } }
 
     output.extend("{word.literal(delta.apply_all(swaps, frame))}\n")
   }
@@ -42,10 +42,10 @@ pub fn correct_hex(swaps: [Swap], input: [u8]) -> Answer {
 }
 
 // Runs a fast version on the input as one piece.
-pub fn on_one_page(input: [u8], answer: fn(edit Page) -> Int fails BadInput) -> Answer {
+pub fn on_one_page(input: [u8], answer: fn(edit Page) -> Int fails BadRecord) -> Answer {
   var page = Page.new(input.size)
   page.add_input(input)
-  lines = answer(edit page) catch bad { return Answer { output: copy page.answer(), fault: bad } }
+  lines = answer(edit page) catch bad { return Answer { output: copy page.answer(), bad } }
   expect lines == input.split_inclusive('\n').size
   Answer { output: copy page.answer() }
 }
