@@ -3,7 +3,7 @@ part batch_proof
 
 import ./batch_lines { good_count, is_bad, listing, read_line }
 import ./benes { distances, stage_count }
-import ./delta { Stage, Stride }
+import ./delta { Stage, StageDistance }
 import ./hex
 import ./line_rules { lines_of }
 import ./looping { Moves, Stages }
@@ -32,11 +32,11 @@ pub spec fn as_line(swaps: [Stage]) -> [u8] {
   ended(swaps.flat_map(step => term(step.distance, step.mask)))
 }
 
-spec fn term(distance: Stride, mask: u64) -> [u8] {
+spec fn term(distance: StageDistance, mask: u64) -> [u8] {
   label(distance) + word.spelled(mask) + " ".bytes
 }
 
-spec fn label(distance: Stride) -> [u8] {
+spec fn label(distance: StageDistance) -> [u8] {
   match distance {
     1 => "1:".bytes
     2 => "2:".bytes
@@ -98,10 +98,11 @@ pub fn compile_lines(edit page: Page) -> Int {
   line_number
 }
 
-type Progress { size: Size = 0, lines: Int = 0, has_stopped: Bool = false }
+// How much of a text was read into a group, and whether that stopped at a bad line.
+type LinesRead { size: Size = 0, lines: Int = 0, has_stopped: Bool = false }
 
 // Fills the group, unless the text ends first, or it stops at a line that's certainly bad.
-fn read_group(text: [u8], edit group: Group) -> Progress {
+fn read_group(text: [u8], edit group: Group) -> LinesRead {
   spec lines = lines_of(text)
   claim result.size <= text.size and 0 <= result.lines <= lines.size
   claim lines_of(text[result.size..]) == lines[result.lines..]
@@ -110,7 +111,7 @@ fn read_group(text: [u8], edit group: Group) -> Progress {
   claim result.lines > 0 or result.has_stopped or text.is_empty()
   claim never panics
 
-  var read = Progress {}
+  var read = LinesRead {}
   group.clear()
   loop {
     invariant read.size <= text.size and 0 <= read.lines <= lines.size and not read.has_stopped
@@ -129,7 +130,7 @@ fn read_group(text: [u8], edit group: Group) -> Progress {
     line = text[read.size..].cut('\n').0
     proof unfold lines_of(text[read.size..])
     prove line == lines[read.lines]
-    observed = read_line(line) catch _ { return Progress { ..read, has_stopped: true } }
+    observed = read_line(line) catch _ { return LinesRead { ..read, has_stopped: true } }
     if observed is some(permutation) { group.add(permutation) }
     proof listings_join(lines, read.lines, read.lines + 1)
     prove lines[read.lines..read.lines + 1] == [line]

@@ -175,7 +175,7 @@ proof fn first_none_is_first_bad(lines: [[u8]]) {
 proof fn group_is_good(
   lines: [[u8]],
   from: Int,
-  read: Progress,
+  read: LinesRead,
   wirings: [Permutation?],
   count: Int,
 ) {

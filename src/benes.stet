@@ -6,12 +6,12 @@
 // are routed together, and so each stage is one delta swap.
 part benes_proof
 
-import ./delta { Stage, Stride, Swap, destination, lower_bits, partner }
+import ./delta { Stage, StageDistance, Swap, destination, lower_bits, partner }
 import ./permutation { Permutation }
 import ./word { Position, bit_at, only_bit }
 
 pub const stage_count = 11
-pub const distances: [Stride; stage_count] = [32, 16, 8, 4, 2, 1, 2, 4, 8, 16, 32]
+pub const distances: [StageDistance; stage_count] = [32, 16, 8, 4, 2, 1, 2, 4, 8, 16, 32]
 
 // How far into the network the swaps reach, if each takes the next stage that has its distance.
 // It's more than `stage_count` if they aren't in the order of the stages.
@@ -71,7 +71,7 @@ pub spec fn swaps_for(observed: Permutation) -> List<Stage> { busy(all_stages(ob
 
 // Adds the stages from this distance inward, and back out. The outer stages have already taken each
 // bit to the block of 2 * distance positions that has its target.
-fn route(permutation: Permutation, distance: Stride, edit swaps: List<Stage>) {
+fn route(permutation: Permutation, distance: StageDistance, edit swaps: List<Stage>) {
   proved require stays_within(permutation, 2 * distance)
   decreases distance
   claim swaps.size <= old swaps.size + stage_count - 2 * depth_of(distance)
@@ -140,13 +140,13 @@ fn middle_stage(permutation: Permutation) -> Stage {
 }
 
 // Returns the stage that exchanges each pair whose lower position is marked.
-fn exchanging(marks: u64, distance: Stride) -> Stage {
+fn exchanging(marks: u64, distance: StageDistance) -> Stage {
   Swap { mask: marks & lower_bits(distance), distance }
 }
 
 // Chooses the lower or the upper half of its block for each bit to cross the inner networks in.
 // Returns the stage that takes the bits there, and the one that takes them on to their targets.
-fn outer_stages(permutation: Permutation, distance: Stride) -> (Stage, Stage) {
+fn outer_stages(permutation: Permutation, distance: StageDistance) -> (Stage, Stage) {
   proved require stays_within(permutation, 2 * distance)
   claim never panics
   claim terminates
@@ -171,7 +171,7 @@ fn outer_stages(permutation: Permutation, distance: Stride) -> (Stage, Stage) {
   (first, last)
 }
 
-fn choose_halves(permutation: Permutation, distance: Stride) -> Halves {
+fn choose_halves(permutation: Permutation, distance: StageDistance) -> Halves {
   claim never panics
   claim terminates
   claim result.undecided == 0 and result.is_consistent(permutation, distance)
@@ -197,7 +197,12 @@ type Halves { undecided: u64 = u64.max_value(), upper_starts: u64 = 0, upper_end
 // The looping algorithm. Two bits that start as a pair need different halves, and so do two that
 // end as a pair. So sending one bit through the lower half sends its partner through the upper one,
 // which sends the bit that ends beside that through the lower one, and so on back to the start.
-fn Halves.follow_loop(edit self, permutation: Permutation, distance: Stride, start: Position) {
+fn Halves.follow_loop(
+  edit self,
+  permutation: Permutation,
+  distance: StageDistance,
+  start: Position,
+) {
   proved require @is_consistent(permutation, distance) and @half(start) is :undecided
   proved require every p: Position { p >= start or not bit_at(@undecided, p) }
   proved require sends_lowest_low(@upper_starts, permutation, distance)
@@ -242,6 +247,10 @@ inline fn Halves.split(edit self, permutation: Permutation, lower: Position, upp
 }
 
 // Returns the bit that ends as a pair with this one.
-pub inline fn end_partner(permutation: Permutation, distance: Stride, p: Position) -> Position {
+pub inline fn end_partner(
+  permutation: Permutation,
+  distance: StageDistance,
+  p: Position,
+) -> Position {
   permutation.sources[partner(permutation.targets[p], distance)]
 }

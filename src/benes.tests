@@ -31,7 +31,7 @@ test "any two bits can be exchanged" (a: Position, b: Position) { check(exchange
 test "idle stages are left out" {
   expect compile(made_by(i => i)).is_empty()
 
-  distance: Stride = each(1, 2, 4, 8, 16, 32)
+  distance: StageDistance = each(1, 2, 4, 8, 16, 32)
   expect compile(exchange(0, distance)) == [Swap { mask: 1, distance }]
 }
 

@@ -2,7 +2,7 @@
 part of benes
 
 // How many stages come before the first that has this distance.
-pub spec fn depth_of(distance: Stride) -> Int {
+pub spec fn depth_of(distance: StageDistance) -> Int {
   match distance {
     32 => 0
     16 => 1
@@ -44,11 +44,11 @@ spec fn opposite(half: Half) -> Half {
   }
 }
 
-spec fn Halves.splits_starts(self, distance: Stride) -> Bool {
+spec fn Halves.splits_starts(self, distance: StageDistance) -> Bool {
   every p: Position { @half(partner(p, distance)) == opposite(@half(p)) }
 }
 
-spec fn Halves.splits_ends(self, permutation: Permutation, distance: Stride) -> Bool {
+spec fn Halves.splits_ends(self, permutation: Permutation, distance: StageDistance) -> Bool {
   every p: Position {
     @half(end_partner(permutation, distance, p)) == opposite(@half(p))
   }
@@ -63,7 +63,7 @@ spec fn Halves.ends_agree(self, permutation: Permutation) -> Bool {
 }
 
 // What holds between loops.
-spec fn Halves.is_consistent(self, permutation: Permutation, distance: Stride) -> Bool {
+spec fn Halves.is_consistent(self, permutation: Permutation, distance: StageDistance) -> Bool {
   @splits_starts(distance) and @splits_ends(permutation, distance) and @ends_agree(permutation)
 }
 
@@ -72,7 +72,7 @@ spec fn Halves.is_consistent(self, permutation: Permutation, distance: Stride) -
 spec fn Halves.is_open_loop(
   self,
   permutation: Permutation,
-  distance: Stride,
+  distance: StageDistance,
   start: Position,
   next: Position,
 ) -> Bool {
@@ -95,7 +95,7 @@ spec fn Halves.is_open_loop(
 }
 
 // With each bit that it has, the set has both of that bit's partners.
-pub spec fn is_whole_loops(set: u64, permutation: Permutation, distance: Stride) -> Bool {
+pub spec fn is_whole_loops(set: u64, permutation: Permutation, distance: StageDistance) -> Bool {
   every p: Position {
     bit_at(set, partner(p, distance)) == bit_at(set, p)
       and bit_at(set, end_partner(permutation, distance, p)) == bit_at(set, p)
@@ -103,7 +103,11 @@ pub spec fn is_whole_loops(set: u64, permutation: Permutation, distance: Stride)
 }
 
 // A loop can be split in two ways. This picks one: its lowest bit takes the lower half.
-pub spec fn sends_lowest_low(upper: u64, permutation: Permutation, distance: Stride) -> Bool {
+pub spec fn sends_lowest_low(
+  upper: u64,
+  permutation: Permutation,
+  distance: StageDistance,
+) -> Bool {
   every loops: u64 {
     if loops != 0 and is_whole_loops(loops, permutation, distance) {
       not bit_at(upper, loops.trailing_zeros())
@@ -112,7 +116,7 @@ pub spec fn sends_lowest_low(upper: u64, permutation: Permutation, distance: Str
 }
 
 // If no bit moves, each pair is a loop by itself.
-proof fn nothing_crosses(halves: Halves, permutation: Permutation, distance: Stride) {
+proof fn nothing_crosses(halves: Halves, permutation: Permutation, distance: StageDistance) {
   require permutation.is_identity(), halves.ends_agree(permutation)
   require sends_lowest_low(halves.upper_starts, permutation, distance)
   claim halves.upper_starts & lower_bits(distance) == 0
@@ -132,7 +136,7 @@ proof fn nothing_crosses(halves: Halves, permutation: Permutation, distance: Str
   }
 }
 
-pub proof fn partners_are_mutual(permutation: Permutation, distance: Stride) {
+pub proof fn partners_are_mutual(permutation: Permutation, distance: StageDistance) {
   claim every p: Position {
     partner(p, distance) != p and partner(partner(p, distance), distance) == p
   }
@@ -147,7 +151,7 @@ pub proof fn partners_are_mutual(permutation: Permutation, distance: Stride) {
 proof fn meets_in_one_half(
   halves: Halves,
   permutation: Permutation,
-  distance: Stride,
+  distance: StageDistance,
   p: Position,
 ) {
   require halves.undecided == 0, halves.is_consistent(permutation, distance)
@@ -169,16 +173,16 @@ proof fn meets_in_one_half(
   halves_are_blocks(p, end, distance, bit_at(halves.upper_starts, p))
 }
 
-pub spec fn in_half(p: Position, distance: Stride, is_upper: Bool) -> Position {
+pub spec fn in_half(p: Position, distance: StageDistance, is_upper: Bool) -> Position {
   if is_upper { p | u8(distance) } else { p & ~u8(distance) }
 }
 
-proof fn marked_bit_goes_up(marks: u64, distance: Stride, p: Position) {
+proof fn marked_bit_goes_up(marks: u64, distance: StageDistance, p: Position) {
   require bit_at(marks, p) != bit_at(marks, partner(p, distance))
   claim exchanging(marks, distance).move(p) == in_half(p, distance, bit_at(marks, p))
 }
 
-proof fn halves_are_blocks(a: Position, b: Position, distance: Stride, is_upper: Bool) {
+proof fn halves_are_blocks(a: Position, b: Position, distance: StageDistance, is_upper: Bool) {
   require same_block(a, b, 2 * distance)
   claim same_block(in_half(a, distance, is_upper), in_half(b, distance, is_upper), distance)
 }
@@ -204,7 +208,7 @@ pub proof fn same_moves_give_same_word(swaps: [Swap], permutation: Permutation, 
 
 // The rest says exactly which stages the routing gives, for another routing to be compared with.
 
-spec fn inner_part(permutation: Permutation, distance: Stride) -> Permutation {
+spec fn inner_part(permutation: Permutation, distance: StageDistance) -> Permutation {
   require distance > 1, stays_within(permutation, 2 * distance)
   claim stays_within(result, distance) by {
     first = outer_stages(permutation, distance).0
@@ -237,7 +241,7 @@ pub spec fn stage(whole: Permutation, i: Int) -> Stage {
 }
 
 // The same stages, in the way that `route` finds them.
-spec fn stages_within(permutation: Permutation, distance: Stride) -> List<Stage> {
+spec fn stages_within(permutation: Permutation, distance: StageDistance) -> List<Stage> {
   require stays_within(permutation, 2 * distance)
   decreases distance
 
@@ -264,14 +268,14 @@ proof fn stages_from_outside_in(whole: Permutation, depth: Int) {
 }
 
 // Exactly one bit of each pair takes the upper half, both where they start and where they end.
-pub spec fn is_split(upper: u64, permutation: Permutation, distance: Stride) -> Bool {
+pub spec fn is_split(upper: u64, permutation: Permutation, distance: StageDistance) -> Bool {
   every p: Position {
     bit_at(upper, partner(p, distance)) != bit_at(upper, p)
       and bit_at(upper, end_partner(permutation, distance, p)) != bit_at(upper, p)
   }
 }
 
-pub spec fn a_split(permutation: Permutation, distance: Stride) -> u64 {
+pub spec fn a_split(permutation: Permutation, distance: StageDistance) -> u64 {
   opaque
 
   claim is_split(result, permutation, distance)
@@ -280,7 +284,7 @@ pub spec fn a_split(permutation: Permutation, distance: Stride) -> u64 {
 }
 
 // Two splits differ in whole loops, and the lowest bit of those can't take the lower half in both.
-proof fn only_one_split(a: u64, b: u64, permutation: Permutation, distance: Stride) {
+proof fn only_one_split(a: u64, b: u64, permutation: Permutation, distance: StageDistance) {
   require is_split(a, permutation, distance), sends_lowest_low(a, permutation, distance)
   require is_split(b, permutation, distance), sends_lowest_low(b, permutation, distance)
   claim a == b

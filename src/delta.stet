@@ -9,7 +9,7 @@ pub data Swap { mask: u64, distance: Distance }
   where mask >> (64 - distance) == 0 and mask & (mask <<% distance) == 0
 
 // The distances that the network's stages have.
-pub type Stride = Int where it is 1 | 2 | 4 | 8 | 16 | 32
+pub type StageDistance = Int where it is 1 | 2 | 4 | 8 | 16 | 32
 
 // A swap that can be a stage of the network.
 pub type Stage = Swap
@@ -17,7 +17,7 @@ pub type Stage = Swap
 
 // A stage's pairs are the positions that differ only by its power of two. This has the lower bit
 // of each pair, so a mask within it can't have pairs that overlap or leave the word.
-pub table lower_bits(distance: Stride) -> u64 {
+pub table lower_bits(distance: StageDistance) -> u64 {
   1    => 0x5555_5555_5555_5555
   2    => 0x3333_3333_3333_3333
   4    => 0x0f0f_0f0f_0f0f_0f0f
@@ -27,7 +27,9 @@ pub table lower_bits(distance: Stride) -> u64 {
 }
 
 // Returns the other position of a pair.
-pub inline fn partner(position: Position, distance: Stride) -> Position { position ^ u8(distance) }
+pub inline fn partner(position: Position, distance: StageDistance) -> Position {
+  position ^ u8(distance)
+}
 
 pub inline fn Swap.apply(self, word: u64) -> u64 {
   differences = (word ^ (word >> @distance)) & @mask

@@ -7,7 +7,7 @@ test "a swap exchanges the masked bits and leaves the rest" {
 }
 
 test "a swap matches exchanging one pair at a time" (bits: u64, word: u64) {
-  distance: Stride = each(1, 2, 4, 8, 16, 32)
+  distance: StageDistance = each(1, 2, 4, 8, 16, 32)
   mask = bits & lower_bits(distance)
   var expected = word
   for low in 0..64 {

@@ -16,12 +16,12 @@ import ./word
 const frame_bytes = 8
 const line_pattern = "0x################\n"
 const three_lines = hex.Form.of(line_pattern.repeat(3), 0, 0)
-const batch_frames = 192  // This many are read, corrected and then written.
+const chunk_frames = 192  // This many are read, corrected and then written.
 const group = 8           // This many lines are read at once.
 
-// A batch of frames, and room for the rows that reach past its end.
-type Batch { frames: [u8; batch_frames * frame_bytes + 64], count: Size }
-  where count <= batch_frames
+// A chunk of frames, and room for the rows that reach past its end.
+type Chunk { frames: [u8; chunk_frames * frame_bytes + 64], count: Size }
+  where count <= chunk_frames
 
 pub fn corrector(observed: Permutation) -> Network {
   // A corrected frame, sent through the bad wiring, lights exactly the intended lamps.
@@ -101,7 +101,7 @@ pub fn correct_hex(network: Network, edit page: Page) -> Int {
   claim if fails bad { bad.number == input.lines }
   claim terminates
 
-  var batch = Batch { frames: [0; batch_frames * frame_bytes + 64], count: 0 }
+  var chunk = Chunk { frames: [0; chunk_frames * frame_bytes + 64], count: 0 }
   var line_number = 0
   spec var done = List<u64>()
   while not page.unread().is_empty() {
@@ -109,10 +109,10 @@ pub fn correct_hex(network: Network, edit page: Page) -> Int {
     invariant page.answer() == (old page).answer() + corrected_lines(network, done)
     decreases page.unread().size
 
-    (lines, is_bad) = batch.read(edit page)
+    (lines, is_bad) = chunk.read(edit page)
     line_number += lines
-    spec frames = batch.listed()
-    batch.write(network, edit page)
+    spec frames = chunk.listed()
+    chunk.write(network, edit page)
     prove corrected_lines(network, done + frames)
       == corrected_lines(network, done) + corrected_lines(network, frames)
     spec done = done + frames
@@ -124,8 +124,8 @@ pub fn correct_hex(network: Network, edit page: Page) -> Int {
   line_number
 }
 
-// Refills the batch. Returns the number of lines, and whether it stopped because the last is bad.
-inline fn Batch.read(edit self, edit page: Page) -> (Int, Bool) {
+// Refills the chunk. Returns the number of lines, and whether it stopped because the last is bad.
+inline fn Chunk.read(edit self, edit page: Page) -> (Int, Bool) {
   claim reading((old page).unread())
     == Reading { frames: @listed(), lines: result.0, is_bad: result.1 }.then(reading(page.unread()))
   claim page.answer() == (old page).answer()
@@ -134,7 +134,7 @@ inline fn Batch.read(edit self, edit page: Page) -> (Int, Bool) {
 
   var lines = 0, is_bad = false
   @count = 0
-  while @count + group <= batch_frames and not is_bad and not page.unread().is_empty() {
+  while @count + group <= chunk_frames and not is_bad and not page.unread().is_empty() {
     invariant reading((old page).unread())
       == Reading { frames: @listed(), lines, is_bad }.then(reading(page.unread()))
     invariant @count <= lines <= (old page).unread().size - page.unread().size
@@ -145,7 +145,7 @@ inline fn Batch.read(edit self, edit page: Page) -> (Int, Bool) {
     (alike, size) = @read_alike_lines(page.unread())
     page.skip(size)
     lines += alike
-    if @count + group > batch_frames { break }
+    if @count + group > chunk_frames { break }
 
     // Something in the next group is different, or the input ends there.
     for tried in 0..group {
@@ -153,7 +153,7 @@ inline fn Batch.read(edit self, edit page: Page) -> (Int, Bool) {
         == Reading { frames: @listed(), lines, is_bad }.then(reading(page.unread()))
       invariant @count <= lines <= (old page).unread().size - page.unread().size
       invariant not is_bad or (lines > 0 and tried > 0)
-      invariant @count + group - tried <= batch_frames and page.unread().size <= left - tried
+      invariant @count + group - tried <= chunk_frames and page.unread().size <= left - tried
 
       if is_bad or page.unread().is_empty() { break }
       lines += 1
@@ -164,8 +164,8 @@ inline fn Batch.read(edit self, edit page: Page) -> (Int, Bool) {
   (lines, is_bad)
 }
 
-// Corrects the batch's frames, and adds their lines to the answer.
-inline fn Batch.write(edit self, network: Network, edit page: Page) {
+// Corrects the chunk's frames, and adds their lines to the answer.
+inline fn Chunk.write(edit self, network: Network, edit page: Page) {
   claim page.answer() == (old page).answer() + corrected_lines(network, (old self).listed())
   claim page.unread() == (old page).unread()
 
@@ -175,8 +175,8 @@ inline fn Batch.write(edit self, network: Network, edit page: Page) {
 }
 
 // Returns false unless the next line is a frame or blank.
-fn Batch.read_any_line(edit self, edit page: Page) -> Bool {
-  require @count < batch_frames
+fn Chunk.read_any_line(edit self, edit page: Page) -> Bool {
+  require @count < chunk_frames
   spec line = reading_of_line(first_line((old page).unread()))
   proved require page.unread().size > 0
   claim @listed() == (old self).listed() + line.frames and result == not line.is_bad
@@ -190,33 +190,35 @@ fn Batch.read_any_line(edit self, edit page: Page) -> Bool {
   true
 }
 
-// How lines of hex are laid out. `frame` has the 64 bytes that follow a line's digits, which reach
-// past the digits of three more, with zeros for those. `is_frame` is a mask of the rest.
-type Layout { prefix: u8, stride: Stride, frame: Row, is_frame: Row }
+// How lines of hex are laid out. A delimiter is what lies between two lines' digits: the line's
+// end, and any 0x. `delimiters` has the 64 bytes that follow a line's digits, which reach past the
+// digits of three more, with zeros for those. `is_delimiter` is a mask of the rest.
+type LineLayout { prefix: u8, line_size: LineSize, delimiters: Row, is_delimiter: Row }
 
-type Stride = Int where 17 <= it <= 20
+// A line has 16 digits and an LF, and perhaps a 0x and a CR.
+type LineSize = Int where 17 <= it <= 20
 
 const layouts = [
-  Layout.of("", "\n"),
-  Layout.of("", "\r\n"),
-  Layout.of("0x", "\n"),
-  Layout.of("0x", "\r\n"),
+  LineLayout.of("", "\n"),
+  LineLayout.of("", "\r\n"),
+  LineLayout.of("0x", "\n"),
+  LineLayout.of("0x", "\r\n"),
 ]
 
-fn Layout.of(prefix: Str, ending: Str) -> Layout {
+fn LineLayout.of(prefix: Str, ending: Str) -> LineLayout {
   line = ending + prefix + "\u{0}".repeat(16)
-  frame = rows.load(line.repeat(4), 0)
-  Layout {
+  delimiters = rows.load(line.repeat(4), 0)
+  LineLayout {
     prefix: u8(prefix.size),
-    stride: line.size,
-    frame,
-    is_frame: rows.made_by(k => if frame[k] != 0 { 0xff } else { 0 }),
+    line_size: line.size,
+    delimiters,
+    is_delimiter: rows.made_by(k => if delimiters[k] != 0 { 0xff } else { 0 }),
   }
 }
 
 // Reads groups of lines for as long as they're frames that are laid out as the first is: with or
 // without 0x, and ending in LF or CR LF. Returns the number of lines and their size.
-simd fn Batch.read_alike_lines(edit self, text: [u8]) -> (Int, Int) {
+simd fn Chunk.read_alike_lines(edit self, text: [u8]) -> (Int, Int) {
   claim 0 <= result.0 <= result.1 <= text.size and @count == old @count + result.0
   claim @listed()[..old @count] == (old self).listed()
   claim reading(text)
@@ -225,21 +227,22 @@ simd fn Batch.read_alike_lines(edit self, text: [u8]) -> (Int, Int) {
   has_prefix = text.starts_with("0x")
   has_cr = text.get(16 + 2 * Int(has_prefix)) == '\r'
   layout = layouts[2 * Int(has_prefix) + Int(has_cr)]
-  (frame, is_frame, stride) = (copy layout.frame, copy layout.is_frame, layout.stride)
+  (delimiters, is_delimiter) = (copy layout.delimiters, copy layout.is_delimiter)
+  line_size = layout.line_size
   proof layout_is_right(has_prefix, has_cr)
 
   var at: Size = layout.prefix, count = @count
-  while count + group <= batch_frames and at + group * stride + 16 <= text.size {
+  while count + group <= chunk_frames and at + group * line_size + 16 <= text.size {
     invariant reading(text)
       == Reading { frames: words(@frames, @count, count), lines: count - @count }.then(
         reading(text[at - layout.prefix..])
       )
 
-    even = hex.values(digits_of(text[at..], stride, 0))
-    odd = hex.values(digits_of(text[at..], stride, 1))
-    (front, back) = (rows.load(text, at + 16), rows.load(text, at + 16 + 4 * stride))
+    even = hex.values(digits_of(text[at..], line_size, 0))
+    odd = hex.values(digits_of(text[at..], line_size, 1))
+    (front, back) = (rows.load(text, at + 16), rows.load(text, at + 16 + 4 * line_size))
     faults = masks.bitmask_x64(k => {
-      misplaced = ((front[k] ^ frame[k]) | (back[k] ^ frame[k])) & is_frame[k]
+      misplaced = ((front[k] ^ delimiters[k]) | (back[k] ^ delimiters[k])) & is_delimiter[k]
       misplaced | ((even[k] | odd[k]) & 0xf0) != 0
     })
 
@@ -247,7 +250,7 @@ simd fn Batch.read_alike_lines(edit self, text: [u8]) -> (Int, Int) {
     prove every k in 0..64 {
       even[k] < 16
         and odd[k] < 16
-        and (is_frame[k] != 0xff or (front[k] == frame[k] and back[k] == frame[k]))
+        and (is_delimiter[k] != 0xff or (front[k] == delimiters[k] and back[k] == delimiters[k]))
     } by {
       prove (faults >> k) & 1 == 0
     }
@@ -255,7 +258,7 @@ simd fn Batch.read_alike_lines(edit self, text: [u8]) -> (Int, Int) {
     packed = hex.pack(even, odd)
     proof {
       prove every n in 0..group {
-        is_frame_line(text, at + n * stride, has_prefix, has_cr, packed.load_le64(8 * n))
+        is_frame_line(text, at + n * line_size, has_prefix, has_cr, packed.load_le64(8 * n))
       } by {
         line_is_checked(text, at, has_prefix, has_cr, even, odd, n)
       }
@@ -266,27 +269,29 @@ simd fn Batch.read_alike_lines(edit self, text: [u8]) -> (Int, Int) {
     spec before = @frames
     rows.store(edit @frames, count * frame_bytes, packed)
     proof row_is_added(before, @frames, packed, @count, count)
-    (at, count) = (at + group * stride, count + group)
+    (at, count) = (at + group * line_size, count + group)
   }
 
   (count - replace(edit @count, count), at - layout.prefix)
 }
 
 // The digits of every other line of a group.
-inline fn digits_of(lines: [u8], stride: Stride, first: Int) -> Row {
-  require first is 0 | 1, group * stride <= lines.size
-  claim every k in 0..64 { result[k] == lines[(2 * (k / 16) + first) * stride + k % 16] }
+inline fn digits_of(lines: [u8], line_size: LineSize, first: Int) -> Row {
+  require first is 0 | 1, group * line_size <= lines.size
+  claim every k in 0..64 {
+    result[k] == lines[(2 * (k / 16) + first) * line_size + k % 16]
+  }
 
   var row: Row = [0; 64]
   for i in 0..4 {
-    for k in 0..16 { row[16 * i + k] = lines[(2 * i + first) * stride + k] }
+    for k in 0..16 { row[16 * i + k] = lines[(2 * i + first) * line_size + k] }
   }
 
   row
 }
 
 // Writes what `word.literal` does for each frame, and a newline. Returns the size of it all.
-simd fn Batch.write_lines(self, edit room: [u8]) -> Int {
+simd fn Chunk.write_lines(self, edit room: [u8]) -> Int {
   require room.size >= @count * line_pattern.size + 64
   claim 0 <= result <= room.size and room[..result] == as_lines(@listed()) by {
     lines_by_bytes(@listed())

@@ -95,13 +95,13 @@ fn check_hex(swaps: [Stage], input: [u8]) {
 test "each usual layout is read a group at a time" (start: u64) {
   layout = each(0, 1, 4, 5)
   text = animation(start, 17, () => layout)
-  var batch = Batch { frames: [0; batch_frames * frame_bytes + 64], count: 0 }
-  expect batch.read_alike_lines(text) == (16, text.size / 17 * 16)
+  var chunk = Chunk { frames: [0; chunk_frames * frame_bytes + 64], count: 0 }
+  expect chunk.read_alike_lines(text) == (16, text.size / 17 * 16)
 }
 
 test "long runs of lines in one layout match the plain version" {
   layout = each(0..12)
-  check_hex(benes.compile(scrambled(1)), animation(7, each(8, 9, batch_frames, 1000), () => layout))
+  check_hex(benes.compile(scrambled(1)), animation(7, each(8, 9, chunk_frames, 1000), () => layout))
 }
 
 test "the layout may change at any line" (seed: Int, start: u64, count: u16) {

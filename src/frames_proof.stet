@@ -11,7 +11,7 @@ spec fn words(bytes: [u8], from: Int, to: Int) -> List<u64> {
   range_list(from, to).map(i => bytes.load_le64(8 * i))
 }
 
-spec fn Batch.listed(self) -> List<u64> { words(@frames, 0, @count) }
+spec fn Chunk.listed(self) -> List<u64> { words(@frames, 0, @count) }
 
 proof fn row_is_added(before: [u8], after: [u8], row: Row, from: Int, to: Int) {
   require 0 <= from <= to, 8 * to + 64 <= after.size, before.size == after.size
@@ -23,36 +23,41 @@ proof fn row_is_added(before: [u8], after: [u8], row: Row, from: Int, to: Int) {
   claim words(after, from, to + 8) == words(before, from, to) + words(row, 0, 8)
 }
 
-spec fn stride_of(has_prefix: Bool, has_cr: Bool) -> Int { 17 + 2 * Int(has_prefix) + Int(has_cr) }
+spec fn line_size_of(has_prefix: Bool, has_cr: Bool) -> Int {
+  17 + 2 * Int(has_prefix) + Int(has_cr)
+}
 
 // What lies between one line's digits and the next one's.
-spec fn gap(has_prefix: Bool, has_cr: Bool) -> [u8] {
+spec fn delimiter(has_prefix: Bool, has_cr: Bool) -> [u8] {
   (if has_cr { "\r\n".bytes } else { "\n".bytes }) + if has_prefix { "0x".bytes } else { [] }
 }
 
 proof fn layout_is_right(has_prefix: Bool, has_cr: Bool) {
   spec layout = layouts[2 * Int(has_prefix) + Int(has_cr)]
-  claim layout.prefix == 2 * Int(has_prefix) and layout.stride == stride_of(has_prefix, has_cr)
+  claim layout.prefix == 2 * Int(has_prefix)
+    and layout.line_size == line_size_of(has_prefix, has_cr)
 }
 
-proof fn layout_has_gap(has_prefix: Bool, has_cr: Bool, line: Int, j: Int) {
-  require 0 <= line < 4, 0 <= j < stride_of(has_prefix, has_cr) - 16
+proof fn layout_has_delimiter(has_prefix: Bool, has_cr: Bool, line: Int, j: Int) {
+  require 0 <= line < 4, 0 <= j < line_size_of(has_prefix, has_cr) - 16
 
   spec layout = layouts[2 * Int(has_prefix) + Int(has_cr)]
-  spec k = line * stride_of(has_prefix, has_cr) + j
-  claim k < 64 and layout.is_frame[k] == 0xff and layout.frame[k] == gap(has_prefix, has_cr)[j]
+  spec k = line * line_size_of(has_prefix, has_cr) + j
+  claim k < 64
+    and layout.is_delimiter[k] == 0xff
+    and layout.delimiters[k] == delimiter(has_prefix, has_cr)[j]
 }
 
 spec fn is_prefixed(text: [u8], at: Int, has_prefix: Bool) -> Bool {
   not has_prefix or (2 <= at <= text.size and text[at - 2] == '0' and text[at - 1] == 'x')
 }
 
-// The frame's digits are at `at`, and the gap follows them.
+// The frame's digits are at `at`, and the delimiter follows them.
 spec fn is_frame_line(text: [u8], at: Int, has_prefix: Bool, has_cr: Bool, frame: u64) -> Bool {
-  0 <= at <= text.size - stride_of(has_prefix, has_cr)
+  0 <= at <= text.size - line_size_of(has_prefix, has_cr)
     and (every i in 0..16 { digit_of(text[at + i]) == word.nibble(frame, i) })
-    and every j in 0..stride_of(has_prefix, has_cr) - 16 {
-      text[at + 16 + j] == gap(has_prefix, has_cr)[j]
+    and every j in 0..line_size_of(has_prefix, has_cr) - 16 {
+      text[at + 16 + j] == delimiter(has_prefix, has_cr)[j]
     }
 }
 
@@ -66,32 +71,34 @@ proof fn line_is_checked(
   n: Int,
 ) {
   spec layout = layouts[2 * Int(has_prefix) + Int(has_cr)]
-  spec stride = stride_of(has_prefix, has_cr)
+  spec line_size = line_size_of(has_prefix, has_cr)
 
-  require 0 <= n < group, 0 <= at, at + group * stride + 16 <= text.size
-  require even == hex.values(digits_of(text[at..], stride, 0)),
-    odd == hex.values(digits_of(text[at..], stride, 1))
+  require 0 <= n < group, 0 <= at, at + group * line_size + 16 <= text.size
+  require even == hex.values(digits_of(text[at..], line_size, 0)),
+    odd == hex.values(digits_of(text[at..], line_size, 1))
   require every k in 0..64 { even[k] < 16 and odd[k] < 16 }
   require every k in 0..64 {
-    layout.is_frame[k] != 0xff
-      or (text[at + 16 + k] == layout.frame[k]
-        and text[at + 16 + 4 * stride + k] == layout.frame[k])
+    layout.is_delimiter[k] != 0xff
+      or (text[at + 16 + k] == layout.delimiters[k]
+        and text[at + 16 + 4 * line_size + k] == layout.delimiters[k])
   }
 
   spec frame = hex.pack(even, odd).load_le64(8 * n)
-  claim is_frame_line(text, at + n * stride, has_prefix, has_cr, frame)
+  claim is_frame_line(text, at + n * line_size, has_prefix, has_cr, frame)
 
   hex.word_is_packed(even, odd, n)
-  prove 0 <= n * stride <= 7 * stride
-  prove every i in 0..16 { digit_of(text[at + n * stride + i]) == word.nibble(frame, i) } by {
+  prove 0 <= n * line_size <= 7 * line_size
+  prove every i in 0..16 {
+    digit_of(text[at + n * line_size + i]) == word.nibble(frame, i)
+  } by {
     k = 16 * (n / 2) + i
     prove 2 * (k / 16) + n % 2 == n and k % 16 == i
   }
 
-  prove every j in 0..stride - 16 {
-    text[at + n * stride + 16 + j] == gap(has_prefix, has_cr)[j]
+  prove every j in 0..line_size - 16 {
+    text[at + n * line_size + 16 + j] == delimiter(has_prefix, has_cr)[j]
   } by {
-    layout_has_gap(has_prefix, has_cr, n % 4, j)
+    layout_has_delimiter(has_prefix, has_cr, n % 4, j)
   }
 }
 
@@ -99,10 +106,10 @@ proof fn line_is_read(text: [u8], at: Int, has_prefix: Bool, has_cr: Bool, frame
   require is_prefixed(text, at, has_prefix), is_frame_line(text, at, has_prefix, has_cr, frame)
 
   spec start = at - 2 * Int(has_prefix)
-  spec stride = stride_of(has_prefix, has_cr)
+  spec line_size = line_size_of(has_prefix, has_cr)
   claim reading(text[start..])
-    == Reading { frames: [frame], lines: 1 }.then(reading(text[start + stride..]))
-  claim is_prefixed(text, at + stride, has_prefix)
+    == Reading { frames: [frame], lines: 1 }.then(reading(text[start + line_size..]))
+  claim is_prefixed(text, at + line_size, has_prefix)
 
   (rest, end) = (text[start..], at + 16 + Int(has_cr))
 
@@ -124,27 +131,27 @@ proof fn lines_are_read(
   count: Int,
 ) {
   spec start = at - 2 * Int(has_prefix)
-  spec stride = stride_of(has_prefix, has_cr)
+  spec line_size = line_size_of(has_prefix, has_cr)
 
   require 0 <= count <= group,
     0 <= at,
-    at + count * stride <= text.size,
+    at + count * line_size <= text.size,
     is_prefixed(text, at, has_prefix)
   require every n in 0..count {
-    is_frame_line(text, at + n * stride, has_prefix, has_cr, packed.load_le64(8 * n))
+    is_frame_line(text, at + n * line_size, has_prefix, has_cr, packed.load_le64(8 * n))
   }
 
   decreases count
 
   claim reading(text[start..]) == Reading { frames: words(packed, 0, count), lines: count }.then(
-    reading(text[start + count * stride..])
+    reading(text[start + count * line_size..])
   )
-  claim is_prefixed(text, at + count * stride, has_prefix)
+  claim is_prefixed(text, at + count * line_size, has_prefix)
 
   if count > 0 {
     frame = packed.load_le64(8 * (count - 1))
     lines_are_read(text, at, has_prefix, has_cr, packed, count - 1)
-    line_is_read(text, at + (count - 1) * stride, has_prefix, has_cr, frame)
+    line_is_read(text, at + (count - 1) * line_size, has_prefix, has_cr, frame)
   }
 }
 

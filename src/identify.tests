@@ -1,7 +1,7 @@
 import ./samples { made_by, scrambled }
 
 fn answer(sheet: Sheet) -> Text {
-  report(sheet, wiring_of(sheet)) catch refusal { refusal.explanation() }
+  commented_wiring(sheet, wiring_of(sheet)) catch refusal { refusal.explanation() }
 }
 
 // Replaces a lamp's twelve marks, apart from those that are given as a dot.

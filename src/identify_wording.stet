@@ -2,7 +2,7 @@
 part of identify
 
 // The wiring, after a comment on each lamp with a pair that gave nothing.
-pub fn report(sheet: Sheet, found: Permutation) -> Text {
+pub fn commented_wiring(sheet: Sheet, found: Permutation) -> Text {
   // It reads back as that wiring, both as a whole and as the lines of a batch.
   claim wiring.describes(result, found)
   claim listing(lines_of(result)) == [some(found)]

@@ -7,7 +7,7 @@ part looping_proof
 
 import masks
 import ./benes { distances, end_partner, is_split, is_whole_loops, stage_count, stays_within }
-import ./delta { Stride, lower_bits, partner }
+import ./delta { StageDistance, lower_bits, partner }
 import ./permutation { Permutation }
 import ./rows { Row, look_up }
 import ./word { Position, bit_at }

@@ -14,7 +14,7 @@ spec fn is_in_cube(row: Row) -> Bool {
   every k in 0..64 { row[k] < 64 }
 }
 
-spec fn is_step(step: Row, permutation: Permutation, distance: Stride) -> Bool {
+spec fn is_step(step: Row, permutation: Permutation, distance: StageDistance) -> Bool {
   every k in 0..64 {
     step[k] == partner(end_partner(permutation, distance, Position(k)), distance)
   }
@@ -67,7 +67,7 @@ proof fn walk_keeps_to(set: u64, step: Row, from: u8, count: Int) {
   if count > 0 { walk_keeps_to(set, step, step[from], count - 1) }
 }
 
-proof fn walk_keeps_block(step: Row, from: u8, count: Int, distance: Stride) {
+proof fn walk_keeps_block(step: Row, from: u8, count: Int, distance: StageDistance) {
   require is_in_cube(step),
     from < 64,
     every p: Position { block_of(step[p], distance) == block_of(p, distance) }
@@ -77,12 +77,12 @@ proof fn walk_keeps_block(step: Row, from: u8, count: Int, distance: Stride) {
   if count > 0 { walk_keeps_block(step, step[from], count - 1, distance) }
 }
 
-spec fn block_of(p: u8, distance: Stride) -> u8 { p & ~u8(2 * distance - 1) }
+spec fn block_of(p: u8, distance: StageDistance) -> u8 { p & ~u8(2 * distance - 1) }
 
 // The pairs of a block are numbered from 0 to distance - 1.
-spec fn pair_of(p: u8, distance: Stride) -> Int { p & u8(distance - 1) }
+spec fn pair_of(p: u8, distance: StageDistance) -> Int { p & u8(distance - 1) }
 
-proof fn blocks_and_pairs(a: Position, b: Position, distance: Stride) {
+proof fn blocks_and_pairs(a: Position, b: Position, distance: StageDistance) {
   claim benes.same_block(a, b, 2 * distance) == (block_of(a, distance) == block_of(b, distance))
   claim block_of(partner(a, distance), distance) == block_of(a, distance)
   claim 0 <= pair_of(a, distance) < distance
@@ -106,7 +106,12 @@ proof fn walks_never_merge(step: Row, a: u8, b: u8, count: Int) {
 
 // A walk keeps to one half of one block, so it meets at most one bit of each of that block's pairs.
 // There are only `distance` of those, so by then it's back where it began.
-proof fn walk_returns(step: Row, from: Position, permutation: Permutation, distance: Stride) {
+proof fn walk_returns(
+  step: Row,
+  from: Position,
+  permutation: Permutation,
+  distance: StageDistance,
+) {
   require is_step(step, permutation, distance), stays_within(permutation, 2 * distance)
   claim any count in 1..distance + 1 { walk(step, from, count) == from }
 
@@ -138,7 +143,12 @@ proof fn walk_returns(step: Row, from: Position, permutation: Permutation, dista
 }
 
 // So `distance` steps meet the same bits, wherever in the loop they start.
-proof fn least_is_the_loops(step: Row, from: Position, permutation: Permutation, distance: Stride) {
+proof fn least_is_the_loops(
+  step: Row,
+  from: Position,
+  permutation: Permutation,
+  distance: StageDistance,
+) {
   require is_step(step, permutation, distance), stays_within(permutation, 2 * distance)
   claim least(step, step[from], distance) == least(step, from, distance)
 
@@ -160,7 +170,7 @@ proof fn lowest_gives_split(
   lowest: Row,
   upper: u64,
   permutation: Permutation,
-  distance: Stride,
+  distance: StageDistance,
 ) {
   require is_step(step, permutation, distance), stays_within(permutation, 2 * distance)
   require every k in 0..64 { lowest[k] == least(step, u8(k), distance) }
@@ -197,11 +207,11 @@ proof fn lowest_gives_split(
   }
 }
 
-proof fn half_is_a_bit(p: Position, distance: Stride, is_upper: Bool) {
+proof fn half_is_a_bit(p: Position, distance: StageDistance, is_upper: Bool) {
   claim (benes.in_half(p, distance, is_upper) & u8(distance) != 0) == is_upper
 }
 
-proof fn guide_gives_half(p: Position, guide: u8, distance: Stride) {
+proof fn guide_gives_half(p: Position, guide: u8, distance: StageDistance) {
   claim p ^ ((guide ^ p) & u8(distance)) == benes.in_half(p, distance, guide & u8(distance) != 0)
 }
 

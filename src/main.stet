@@ -13,7 +13,7 @@ import ./pairs
 import ./permutation { Permutation }
 import ./pieces
 import ./records { BadRecord }
-import ./report
+import ./solve_wording
 import ./sheet { Sheet }
 import ./wiring
 import ./word
@@ -89,7 +89,7 @@ fn solve(options: Solve) {
     benes.correction(observed)
   }
 
-  io.with_stdout(print => print("{report.solution(observed, swaps, frame)}\n"))
+  io.with_stdout(print => print("{solve_wording.solution(observed, swaps, frame)}\n"))
 }
 
 fn correct(observed: Permutation, input: Path?, options: Correct) {
@@ -126,7 +126,7 @@ fn identify_wiring(input: Path?) {
   text = io.reader_or_stdin(input).read_all()
   marked = sheet.parse(text)
   found = identify.wiring_of(marked)
-  io.with_stdout(print => print(identify.report(marked, found)))
+  io.with_stdout(print => print(identify.commented_wiring(marked, found)))
 }
 
 fn run(command: Command) {

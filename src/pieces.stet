@@ -54,7 +54,7 @@ type Answered { piece: Int, page: Page, outcome: Outcome }
 type Job = answer(piece: Int, page: Page) | print(answered: Answered, records_before: Int) | finish
 
 // A core that's ahead of its turn leaves its answer here, and goes on if there's a free page.
-type Progress {
+type Schedule {
   pieces: Int,
   free_pages: List<Page>,
   unprinted: Map<Int, Answered> = Map(),
@@ -73,7 +73,7 @@ type Progress {
   claim every method { not @unprinted.has(@printed) }
 
 // Pieces are handed out in order, and printed in order, one at a time.
-spec fn Progress.gave(self, job: Job?, handed_out_before: Int, was_printing: Bool) -> Bool {
+spec fn Schedule.gave(self, job: Job?, handed_out_before: Int, was_printing: Bool) -> Bool {
   @handed_out == handed_out_before + Int(job is some(:answer(_, _)))
     and @is_printing == (was_printing or job is some(:print(_, _)))
     and match job {
@@ -86,7 +86,7 @@ spec fn Progress.gave(self, job: Job?, handed_out_before: Int, was_printing: Boo
 }
 
 // The answer is either being given out to print or still waiting, just as it was handed in.
-spec fn Progress.has_kept(self, answered: Answered, job: Job?) -> Bool {
+spec fn Schedule.has_kept(self, answered: Answered, job: Job?) -> Bool {
   if job is some(:print(given, _)) and given.piece == answered.piece {
     identical(given, answered)
   } else {
@@ -95,7 +95,7 @@ spec fn Progress.has_kept(self, answered: Answered, job: Job?) -> Bool {
 }
 
 // Returns none if the core has to wait for a page.
-fn Progress.next_job(edit self) -> Job? {
+fn Schedule.next_job(edit self) -> Job? {
   claim @gave(result, old @handed_out, old @is_printing)
   claim @printed == old @printed and @records_printed == old @records_printed
   claim every _, waiting in old @unprinted { @has_kept(waiting, result) }
@@ -113,7 +113,7 @@ fn Progress.next_job(edit self) -> Job? {
 }
 
 // These two also return the core's next job, which saves taking the lock again.
-fn Progress.hand_in(edit self, take answered: Answered) -> Job? {
+fn Schedule.hand_in(edit self, take answered: Answered) -> Job? {
   require @printed + Int(@is_printing) <= answered.piece < @handed_out,
     not @unprinted.has(answered.piece)
   claim @gave(result, old @handed_out, old @is_printing)
@@ -126,7 +126,7 @@ fn Progress.hand_in(edit self, take answered: Answered) -> Job? {
   @next_job()
 }
 
-fn Progress.end_printing(edit self, take page: Page, count: Int) -> Job? {
+fn Schedule.end_printing(edit self, take page: Page, count: Int) -> Job? {
   require @is_printing
   claim @gave(result, old @handed_out, was_printing: false)
   claim @printed == old @printed + 1 and @records_printed == old @records_printed + count
@@ -139,9 +139,9 @@ fn Progress.end_printing(edit self, take page: Page, count: Int) -> Job? {
   @next_job()
 }
 
-fn Progress.is_complete(self) -> Bool { @printed == @pieces }
+fn Schedule.is_complete(self) -> Bool { @printed == @pieces }
 
-locked port Jobs = Progress { next_job, hand_in, end_printing, is_complete }
+locked port Jobs = Schedule { next_job, hand_in, end_printing, is_complete }
 
 // A piece's failure is only raised when it's printed, and that printing then never ends. So all
 // that comes before the failure is printed, and nothing after it.
@@ -153,7 +153,7 @@ fn answer_on_cores(
   pieces = plan.file_size.ceil_div(plan.piece_size)
   workers = min(min(cores.count(), pieces), cores.most_threads)
   free_pages = List.filled_by(workers + workers / 2, _ => Page.new(plan.piece_size))
-  with Jobs = Progress { pieces, free_pages } {
+  with Jobs = Schedule { pieces, free_pages } {
     cores.each(workers, _ => {
       var next: Job? = none
       loop {

@@ -116,7 +116,7 @@ type Core = asking | sleeping | working(Job) | finished
 test "cores that take turns in any order print each piece once, in order" (pieces: u8, cores: u8) {
   (count, workers) = (Int(pieces) % 24, Int(cores) % 8 + 1)
   free_pages = List.filled_by(workers + workers / 2, _ => Page.new(0))
-  var progress = Progress { pieces: count, free_pages }, printed = List<Int>()
+  var schedule = Schedule { pieces: count, free_pages }, printed = List<Int>()
   var states = List.filled_by(workers, _ => Core.asking)
   loop {
     ready = List.filled_by(workers, i => i).filter(i => states[i] is not :sleeping | :finished)
@@ -124,18 +124,18 @@ test "cores that take turns in any order print each piece once, in order" (piece
     core = sim.one_of(ready)
     next = match take replace(edit states[core], :finished) {
       :working(:answer(piece, page)) =>
-        progress.hand_in(Answered { piece, page, outcome: :records(piece) })
+        schedule.hand_in(Answered { piece, page, outcome: :records(piece) })
       :working(:print(answered, records_before)) => {
         expect records_before == printed.sum()
         printed.push(answered.piece)
         for edit state in states {
-          if state is :sleeping and progress.has_waiters { state = :asking }
+          if state is :sleeping and schedule.has_waiters { state = :asking }
         }
 
-        progress.end_printing(take answered.page, printed[printed.size - 1])
+        schedule.end_printing(take answered.page, printed[printed.size - 1])
       }
       :working(:finish) => continue
-      else => progress.next_job()
+      else => schedule.next_job()
     }
 
     states[core] = if take next is some(job) { :working(job) } else { :sleeping }
@@ -143,5 +143,5 @@ test "cores that take turns in any order print each piece once, in order" (piece
   }
 
   expect states.all(state => state is :finished)
-  expect printed == List.filled_by(count, i => i) and progress.is_complete()
+  expect printed == List.filled_by(count, i => i) and schedule.is_complete()
 }
