@@ -17,14 +17,24 @@ import ./word
 const swap_patterns = distances.map(distance => "{distance}:0x################ ")
 const swap_forms = swap_patterns.map(pattern => hex.Form.of(pattern, 0, 0))
 
-// A line with no idle stage, in four rows.
+// A row holds eight masks, so the eleven are loaded as two rows that overlap. The front one has
+// stages 0 to 7, and the back one has stages 3 to 10.
+const masks_per_row = 8
+const first_back_stage = stage_count - masks_per_row
+
+// A line with no idle stage, and the number of rows that its text takes.
 const full_line = swap_patterns.join("").trim_end() + "\n"
+const full_line_rows = 4
+
+// The text's first two rows have stages 0 to 5, so they're filled from the front masks. The others
+// have stages 6 to 10, and are filled from the back ones.
+const rows_from_front = 2
 
 const full_line_forms = [
   hex.Form.of(full_line, 0, first_word: 0),
   hex.Form.of(full_line, 64, first_word: 0),
-  hex.Form.of(full_line, 128, first_word: 3),
-  hex.Form.of(full_line, 192, first_word: 3),
+  hex.Form.of(full_line, 128, first_word: first_back_stage),
+  hex.Form.of(full_line, 192, first_word: first_back_stage),
 ]
 
 // How swaps are printed. The newline takes the place of the last one's space.
@@ -181,23 +191,26 @@ inline fn write_line(stages: Stages, edit room: [u8]) -> Int {
   proved require room.size >= full_line.size + 64
   claim 0 <= result <= full_line.size and room[..result] == line_of(stages)
 
-  (front, back) = (rows.load(stages, 0), rows.load(stages, 8 * 3))
+  (front, back) = (rows.load(stages, 0), rows.load(stages, 8 * first_back_stage))
 
   var idle: u8 = 0
-  for k in 0..8 {
+  for k in 0..masks_per_row {
     invariant if idle == 0 {
-      every j in 0..k { mask_of(stages, j) != 0 and mask_of(stages, j + 3) != 0 }
+      every j in 0..k {
+        mask_of(stages, j) != 0 and mask_of(stages, j + first_back_stage) != 0
+      }
     }
 
     idle |= if front.load_le64(8 * k) == 0 or back.load_le64(8 * k) == 0 { u8(1) << k } else { 0 }
   }
 
-  edit line = room[..256]
+  edit line = room[..64 * full_line_rows]
   if idle != 0 { return write_short_line(stages, edit room) }
-  for i in 0..4 {
+  for i in 0..full_line_rows {
     invariant every at in 0..64 * i { line[at] == full_line_byte(front, back, at) }
 
-    rows.store(edit line, 64 * i, full_line_forms[i].fill(if i < 2 { front } else { back }))
+    row = full_line_forms[i].fill(if i < rows_from_front { front } else { back })
+    rows.store(edit line, 64 * i, row)
   }
 
   proof full_line_is_right(stages, front, back, line, stage_count)

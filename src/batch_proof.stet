@@ -81,19 +81,20 @@ proof fn swap_form_is_right(stage: Int, mask: u64) {
 }
 
 spec fn full_line_byte(front: Row, back: Row, at: Int) -> u8 {
-  require 0 <= at < 256
+  require 0 <= at < 64 * full_line_rows
 
-  full_line_forms[at / 64].fill(if at < 128 { front } else { back })[at % 64]
+  full_line_forms[at / 64].fill(if at < 64 * rows_from_front { front } else { back })[at % 64]
 }
 
 proof fn full_line_is_right(stages: Stages, front: Row, back: Row, line: [u8], count: Int) {
-  require 0 <= count <= stage_count, line.size == 256
-  require every k in 0..8 {
-    front.load_le64(8 * k) == mask_of(stages, k) and back.load_le64(8 * k) == mask_of(stages, k + 3)
+  require 0 <= count <= stage_count, line.size == 64 * full_line_rows
+  require every k in 0..masks_per_row {
+    front.load_le64(8 * k) == mask_of(stages, k)
+      and back.load_le64(8 * k) == mask_of(stages, k + first_back_stage)
   }
 
   require every stage in 0..stage_count { mask_of(stages, stage) != 0 }
-  require every at in 0..256 { line[at] == full_line_byte(front, back, at) }
+  require every at in 0..64 * full_line_rows { line[at] == full_line_byte(front, back, at) }
   decreases count
   claim terms(stages, count).size == term_start(count)
   claim every at in 0..min(term_start(count), full_line.size - 1) {
@@ -108,11 +109,11 @@ proof fn full_line_is_right(stages: Stages, front: Row, back: Row, line: [u8], c
     prove every at in term_start(stage)..min(term_start(count), full_line.size - 1) {
       line[at] == term(distances[stage], mask_of(stages, stage))[at - term_start(stage)]
     } by {
-      n = if at < 128 { stage } else { stage - 3 }
+      n = if at < 64 * rows_from_front { stage } else { stage - first_back_stage }
       full_form_has_term(stage, at)
       term_byte_is_right(
         full_line_forms[at / 64],
-        if at < 128 { front } else { back },
+        if at < 64 * rows_from_front { front } else { back },
         at % 64,
         stage,
         at - term_start(stage),
@@ -130,7 +131,7 @@ proof fn full_form_has_term(stage: Int, at: Int) {
     at % 64,
     stage,
     at - term_start(stage),
-    if at < 128 { stage } else { stage - 3 },
+    if at < 64 * rows_from_front { stage } else { stage - first_back_stage },
   )
 }
 

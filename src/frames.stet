@@ -14,10 +14,14 @@ import ./rows { Row }
 import ./word
 
 const frame_bytes = 8
-const line_pattern = "0x################\n"
-const three_lines = hex.Form.of(line_pattern.repeat(3), 0, 0)
 const chunk_frames = 192  // This many are read, corrected and then written.
 const group = 8           // This many lines are read at once.
+
+// A corrected frame's line. A row has room for three whole ones, so that many are written at once.
+const line_pattern = "0x################\n"
+const printed_size = line_pattern.size
+const lines_per_row = 64 / printed_size
+const row_of_lines = hex.Form.of(line_pattern.repeat(lines_per_row), 0, 0)
 
 // A chunk of frames, and room for the rows that reach past its end.
 type Chunk { frames: [u8; chunk_frames * frame_bytes + 64], count: Size }
@@ -171,7 +175,7 @@ inline fn Chunk.write(edit self, network: Network, edit page: Page) {
 
   network.apply_to_each(edit @frames[..@count * frame_bytes])
   prove every i in 0..@count { @listed()[i] == network.applied_to((old self).listed()[i]) }
-  page.write(@count * line_pattern.size + 64, (edit room) => @write_lines(edit room))
+  page.write(@count * printed_size + 64, (edit room) => @write_lines(edit room))
 }
 
 // Returns false unless the next line is a frame or blank.
@@ -290,26 +294,29 @@ inline fn digits_of(lines: [u8], line_size: LineSize, first: Int) -> Row {
   row
 }
 
-// Writes what `word.literal` does for each frame, and a newline. Returns the size of it all.
+// Writes what `word.literal` does for each frame, and a newline. Returns the size of it all. Rows
+// are stored whole, so the room has to be a row longer.
 simd fn Chunk.write_lines(self, edit room: [u8]) -> Int {
-  require room.size >= @count * line_pattern.size + 64
+  require room.size >= @count * printed_size + 64
   claim 0 <= result <= room.size and room[..result] == as_lines(@listed()) by {
     lines_by_bytes(@listed())
   }
 
   claim never panics
 
-  for i in 0..@count by 3 {
-    invariant every j in 0..19 * min(i, @count) { room[j] == line_byte(@listed(), j) }
+  for i in 0..@count by lines_per_row {
+    invariant every j in 0..printed_size * min(i, @count) { room[j] == line_byte(@listed(), j) }
 
     words = rows.load(@frames, i * frame_bytes)
-    rows.store(edit room, i * line_pattern.size, three_lines.fill(words))
-    prove every j in 19 * i..19 * min(i + 3, @count) { room[j] == line_byte(@listed(), j) } by {
-      k = j - 19 * i
-      three_lines_are_right(words, k)
-      loads_same(words, 8 * (k / 19), @frames, 8 * (j / 19))
+    rows.store(edit room, i * printed_size, row_of_lines.fill(words))
+    prove every j in printed_size * i..printed_size * min(i + lines_per_row, @count) {
+      room[j] == line_byte(@listed(), j)
+    } by {
+      k = j - printed_size * i
+      row_of_lines_is_right(words, k)
+      loads_same(words, 8 * (k / printed_size), @frames, 8 * (j / printed_size))
     }
   }
 
-  @count * line_pattern.size
+  @count * printed_size
 }

@@ -156,15 +156,19 @@ proof fn lines_are_read(
 }
 
 spec fn line_byte(frames: [u64], at: Int) -> u8 {
-  require 0 <= at < 19 * frames.size
+  require 0 <= at < printed_size * frames.size
 
-  if at % 19 == 18 { '\n' } else { word.spelled(frames[at / 19])[at % 19] }
+  if at % printed_size == printed_size - 1 {
+    '\n'
+  } else {
+    word.spelled(frames[at / printed_size])[at % printed_size]
+  }
 }
 
 proof fn lines_by_bytes(frames: [u64]) {
   decreases frames.size
-  claim as_lines(frames).size == 19 * frames.size
-  claim every at in 0..19 * frames.size { as_lines(frames)[at] == line_byte(frames, at) }
+  claim as_lines(frames).size == printed_size * frames.size
+  claim every at in 0..printed_size * frames.size { as_lines(frames)[at] == line_byte(frames, at) }
 
   if frames.last() is some(last) {
     earlier = frames[..frames.size - 1]
@@ -172,13 +176,17 @@ proof fn lines_by_bytes(frames: [u64]) {
   }
 }
 
-proof fn three_lines_are_right(words: Row, k: Int) {
-  require 0 <= k < 57
-  claim three_lines.fill(words)[k]
-    == if k % 19 == 18 { '\n' } else { word.spelled(words.load_le64(8 * (k / 19)))[k % 19] }
+proof fn row_of_lines_is_right(words: Row, k: Int) {
+  require 0 <= k < lines_per_row * printed_size
+  claim row_of_lines.fill(words)[k]
+    == if k % printed_size == printed_size - 1 {
+      '\n'
+    } else {
+      word.spelled(words.load_le64(8 * (k / printed_size)))[k % printed_size]
+    }
 
-  if 2 <= k % 19 < 18 {
-    hex.blank_gets_digit(three_lines, words, k, k / 19, k % 19 - 2)
+  if 2 <= k % printed_size < printed_size - 1 {
+    hex.blank_gets_digit(row_of_lines, words, k, k / printed_size, k % printed_size - 2)
   }
 }
 

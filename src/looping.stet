@@ -31,9 +31,13 @@ pub spec fn is_routed(permutation: Permutation, stages: Stages) -> Bool {
   every i in 0..stage_count { stages.load_le64(8 * i) == benes.stage(permutation, i).mask }
 }
 
-// Routes each permutation, and uses it up. One stage's steps all wait for each other, so going a
-// stage at a time lets the processor overlap several permutations. `wholes` names them for the
-// proof.
+// Routes each permutation, and uses it up. `wholes` names them for the proof.
+//
+// The steps of a walk all wait for each other, and the outer three depths have the long walks,
+// whose strides double four, three and two times. So each of those depths is routed for every
+// permutation before the next, which lets the processor overlap several walks. Further in, a stride
+// doubles at most once, so each permutation is then finished in one go, without storing its rows in
+// between.
 pub simd fn route_each(
   edit permutations: [Moves],
   edit routed: [Stages],
