@@ -1,6 +1,6 @@
 import sim
 import ./plain
-import ./samples { scrambled }
+import ./samples { as_exchanges, crossed, scrambled }
 import ./wiring
 
 fn check(input: [u8]) {
@@ -19,14 +19,10 @@ test "one byte-order mark may come before any line" {
   check("{each("", "{line_of(1)}\n")}{mark}{rest}{line_of(3)}")
 }
 
-test "idle stages are left out, wherever they are" (crossed: List<(u8, u8)>) {
-  var lamps = List.filled_by(64, i => i), text = "{lamps.map(lamp => "{lamp}").join(" ")}\n"
-  for (a, b) in crossed {
-    lamps.swap(a % 64, b % 64)
-    text.add("{lamps.map(lamp => "{lamp}").join(" ")}\n")
-  }
-
-  check(text)
+test "idle stages are left out, wherever they are" (drawn: List<(u8, u8)>) {
+  exchanges = as_exchanges(drawn)
+  wirings = List.filled_by(exchanges.size + 1, count => crossed(exchanges[..count]))
+  check(wirings.map(observed => "{wiring.describe(observed)}\n").join(""))
 }
 
 test "several groups are answered, up to a bad line" {

@@ -1,4 +1,4 @@
-import ./samples { made_by, scrambled }
+import ./samples { crossed, made_by, scrambled }
 
 // Swaps only move bits, so following each single bit checks them for every word.
 fn check(permutation: Permutation) {
@@ -8,10 +8,6 @@ fn check(permutation: Permutation) {
   for i in 0..64 {
     expect delta.apply_all(swaps, only_bit(i)) == only_bit(permutation.targets[i])
   }
-}
-
-fn exchange(a: Int, b: Int) -> Permutation {
-  made_by(i => if i == a { b } else if i == b { a } else { i })
 }
 
 test "the swaps give the same word as moving each bit" (seed: Int, word: u64) {
@@ -26,13 +22,13 @@ test "rotations and reflections are routed" {
   check(made_by(i => i ^ n))
 }
 
-test "any two bits can be exchanged" (a: Position, b: Position) { check(exchange(a, b)) }
+test "any two bits can be exchanged" (a: Position, b: Position) { check(crossed([(a, b)])) }
 
 test "idle stages are left out" {
   expect compile(made_by(i => i)).is_empty()
 
   distance: StageDistance = each(1, 2, 4, 8, 16, 32)
-  expect compile(exchange(0, distance)) == [Swap { mask: 1, distance }]
+  expect compile(crossed([(0, distance)])) == [Swap { mask: 1, distance }]
 }
 
 test "reversing a word takes one swap at each distance" {

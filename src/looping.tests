@@ -1,6 +1,6 @@
 import ./delta { Swap }
 import ./permutation { Permutation }
-import ./samples { made_by, scrambled }
+import ./samples { as_exchanges, crossed, made_by, scrambled }
 
 fn check(permutations: [Permutation]) {
   var moves = permutations.map(each_one => Moves {
@@ -34,8 +34,6 @@ test "so does a network with one loop that's as long as can be" {
   check([made_by(i => if i & half == 0 { i } else { i - i % half + (i + 1) % half })])
 }
 
-test "so does a cube with a few crossed wires" (crossed: List<(u8, u8)>) {
-  var targets = List.filled_by(64, i => i)
-  for (a, b) in crossed { targets.swap(a % 64, b % 64) }
-  check([made_by(i => targets[i])])
+test "so does a cube with a few crossed wires" (drawn: List<(u8, u8)>) {
+  check([crossed(as_exchanges(drawn))])
 }

@@ -19,6 +19,11 @@ pub fn crossed(exchanges: [(Int, Int)]) -> Permutation {
   made_by(bit => lamps[bit])
 }
 
+// Turns a test's generated bytes into exchanges for `crossed`.
+pub fn as_exchanges(drawn: [(u8, u8)]) -> List<(Int, Int)> {
+  drawn.map(((a, b)) => (Int(a) % 64, Int(b) % 64))
+}
+
 // No lamp is in two of the pairs.
 pub fn random_pairs(seed: Int, count: Size) -> List<(Int, Int)> {
   lamps = scrambled(seed).targets
