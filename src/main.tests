@@ -19,15 +19,23 @@ fn with_tool(scene: fn()) {
   )
 }
 
+// Long inputs are in sheets/ and wirings/, and other long answers in a folder for each command.
+const files = embed "../test/files/"
+
+fn sample(name: Str) -> Text {
+  (_, contents) = files.first_where(file => file.0 == "{name}.txt") else panic("no such sample")
+  contents.utf8_lossy()
+}
+
+fn answer(name: Str) -> CommandResult { CommandResult { stdout: sample(name) } }
+
 fn refusal(message: Str) -> CommandResult {
   CommandResult { exit_code: 1, stderr: "cube: {message}\n" }
 }
 
-const solved: [u8] = embed "../test/solved.txt"
-
 test "solve prints the swaps, and the cube before and after" with scenarios {
   with_tool(() => {
-    expect run_command("solve shifted") == CommandResult { stdout: solved.utf8_lossy() }
+    expect run_command("solve shifted") == answer("solve/shifted")
   })
 }
 
@@ -62,13 +70,6 @@ test "the swaps that solve --pairs prints put each lamp right too" (seed: Int) w
   })
 }
 
-const solutions = embed "../test/solutions/"
-
-fn solution(name: Str) -> CommandResult {
-  (_, shown) = solutions.first_where(file => file.0 == "{name}.txt") else panic("no such solution")
-  CommandResult { stdout: shown.utf8_lossy() }
-}
-
 fn solve_crossed(arguments: Str, exchanges: [(Int, Int)]) -> CommandResult {
   run_command("solve {arguments}", input: "{wiring.describe(crossed(exchanges))}\n")
 }
@@ -76,15 +77,16 @@ fn solve_crossed(arguments: Str, exchanges: [(Int, Int)]) -> CommandResult {
 test "solve --pairs lists a swap for each distance" with scenarios {
   with_tool(() => {
     scenarios.write_file("wiring.txt", "{wiring.describe(crossed([(7, 8)]))}\n")
-    expect run_command("solve --pairs wiring.txt --frame 00000000000000ff") == solution("one_pair")
-    expect solve_crossed("- --pairs", [(2, 5), (3, 6), (10, 50)]) == solution("three_pairs")
+    expect run_command("solve --pairs wiring.txt --frame 00000000000000ff")
+      == answer("solve/one_pair")
+    expect solve_crossed("- --pairs", [(2, 5), (3, 6), (10, 50)]) == answer("solve/three_pairs")
     expect solve_crossed("--pairs --frame 00000000ffffffff -", [(0, 63), (31, 32), (61, 62)])
-      == solution("far_pair")
+      == answer("solve/far_pair")
 
     transposed = wiring_line(bit => bit / 16 * 16 + bit % 4 * 4 + bit / 4 % 4)
     scenarios.write_file("wiring.txt", "# rows and columns exchanged\n{transposed}")
     expect run_command("solve wiring.txt --pairs --frame 000f000f000f000f")
-      == solution("transposed")
+      == answer("solve/transposed")
   })
 }
 
@@ -97,8 +99,8 @@ const not_all_crossed = "not every miswired lamp is in a crossed pair"
 test "solve --pairs prints what solve does for any other wiring, and says why" with scenarios {
   with_tool(() => {
     expect solve_crossed("- --pairs", [(7, 8), (20, 21), (21, 22)])
-      == with_fallback(solution("pair_and_cycle"), not_all_crossed)
-    expect solve_crossed("- --pairs", []) == solution("proper")
+      == with_fallback(answer("solve/pair_and_cycle"), not_all_crossed)
+    expect solve_crossed("- --pairs", []) == answer("solve/proper")
     expect run_command("solve --pairs --seed 1")
       == with_fallback(run_command("solve --seed 1"), not_all_crossed)
     expect run_command("solve - --pairs", input: wiring_line(bit => bit).replace(" 7 ", " 8 "))
@@ -109,7 +111,7 @@ test "solve --pairs prints what solve does for any other wiring, and says why" w
 test "solve --pairs lists pairs at as many as eleven distances" with scenarios {
   with_tool(() => {
     expect solve_crossed("- --pairs", List.filled_by(11, lamp => (lamp, 63 - lamp)))
-      == solution("eleven_distances")
+      == answer("solve/eleven_distances")
   })
 }
 
@@ -121,7 +123,7 @@ test "solve --pairs corrects a cube that's wired backward in 6 swaps, and not 32
     reason = "the pairs have 32 distances"
     expect outcome == with_fallback(run_command("solve -", input: backward), reason)
     expect run_command("solve - --pairs --frame 000000000000ffff", input: backward)
-      == with_fallback(solution("backward"), reason)
+      == with_fallback(answer("solve/backward"), reason)
   })
 }
 
@@ -151,7 +153,7 @@ test "solve --pairs lists any wiring's pairs, or else says why not" (seed: Int) 
 
 test "without --pairs, a crossed pair gets the network's swaps" with scenarios {
   with_tool(() => {
-    expect solve_crossed("-", [(7, 8)]) == solution("one_pair_by_network")
+    expect solve_crossed("-", [(7, 8)]) == answer("solve/one_pair_by_network")
   })
 }
 
@@ -250,7 +252,7 @@ test "batch counts the lines of every layout, up to a repeated lamp" with scenar
 
     expect run_command("batch", input: wirings) == CommandResult {
       ..refusal("line 7: lamp 5 is repeated, at bits 5 and 63; lamp 63 is omitted"),
-      stdout: solution("four_cubes").stdout,
+      stdout: sample("batch/four_cubes"),
     }
   })
 }
@@ -285,24 +287,20 @@ test "correct prints the frames before a bad one, and stops" with scenarios {
   })
 }
 
-const tangled = "9 22 38 54 61 18 5 32 62 25 26 1 2 6 28 41 14 55 57 31 21 59 34 53 12 49 10 47 27 "
-  + "40 33 39 35 63 8 16 24 7 13 15 42 4 30 43 58 44 56 3 11 60 51 46 36 45 52 29 50 20 23 37 17 "
-  + "48 0 19\n"
-
 test "correct reads frames of every layout from one file" with scenarios {
   with_tool(() => {
     animation = "\u{feff}000000000000ffff\r\n\r\n  0xF99F90099009F99F\t\n0000000000000000\n"
       + "\u{feff}0xffffffffffffffff\n8000000000000001"
 
-    scenarios.write_file("wiring.txt", "# my cube\n{tangled}")
+    scenarios.write_file("wiring.txt", "# my cube\n{sample("wirings/tangled")}")
     scenarios.write_file("frames.txt", animation)
-    expect run_command("correct wiring.txt frames.txt") == solution("every_layout")
+    expect run_command("correct wiring.txt frames.txt") == answer("correct/every_layout")
   })
 }
 
 test "correct counts a blank line, up to a frame that's a digit short" with scenarios {
   with_tool(() => {
-    scenarios.write_file("wiring.txt", tangled)
+    scenarios.write_file("wiring.txt", sample("wirings/tangled"))
     animation = "0123456789abcdef\n\n0x00000000000000f0\n0123456789abcde\n0000000000000001\n"
     expect run_command("correct wiring.txt", input: animation) == CommandResult {
       ..refusal("line 4 isn't a frame of 16 hex digits"),
@@ -401,77 +399,49 @@ test "a reader that goes away ends the tool with 141" with scenarios {
   })
 }
 
-const sheets = embed "../test/sheets/"
-
-fn sample_sheet(name: Str) -> Text {
-  (_, contents) = sheets.first_where(file => file.0 == "{name}.txt") else panic("no such sheet")
-  contents.utf8_lossy()
-}
-
 test "probe prints a sheet to fill in" with scenarios {
-  with_tool(() => {
-    expect run_command("probe") == CommandResult { stdout: sample_sheet("blank") }
-  })
+  with_tool(() => { expect run_command("probe") == answer("sheets/blank") })
 }
 
 test "probe fills in the sheet as a cube with a given wiring would" with scenarios {
   with_tool(() => {
-    my_cube = "# my cube\n"
-      + "13 59 29 5 0 41 20 50 25 40 51 11 55 52 22 38 56 17 18 43 39 4 54 21 19 42 16 37 27 32 "
-      + "14 10 58 26 47 7 12 33 35 60 30 61 34 44 3 6 1 31 15 48 8 46 23 45 36 53 2 28 49 62 24 9 63 57\n"
-
+    my_cube = sample("wirings/my_cube")
     scenarios.write_file("wiring.txt", my_cube)
-    expect run_command("probe wiring.txt") == CommandResult { stdout: sample_sheet("filled") }
-    expect run_command("probe -", input: my_cube)
-      == CommandResult { stdout: sample_sheet("filled") }
+    expect run_command("probe wiring.txt") == answer("sheets/filled")
+    expect run_command("probe -", input: my_cube) == answer("sheets/filled")
   })
 }
 
 test "probe --frames prints only the frames, as correct writes them" with scenarios {
   with_tool(() => {
-    listed = "0xaaaaaaaaaaaaaaaa\n0x5555555555555555\n0xcccccccccccccccc\n0x3333333333333333\n"
-      + "0xf0f0f0f0f0f0f0f0\n0x0f0f0f0f0f0f0f0f\n0xff00ff00ff00ff00\n0x00ff00ff00ff00ff\n"
-      + "0xffff0000ffff0000\n0x0000ffff0000ffff\n0xffffffff00000000\n0x00000000ffffffff\n"
-
-    expect run_command("probe --frames") == CommandResult { stdout: listed }
+    expect run_command("probe --frames") == answer("probe/frames")
     scenarios.write_file("proper", wiring_line(bit => bit))
-    expect run_command("correct proper", input: listed) == CommandResult { stdout: listed }
+    expect run_command("correct proper", input: sample("probe/frames")) == answer("probe/frames")
   })
 }
 
 test "identify reads six pictures, from an editor with its own line ends" with scenarios {
   with_tool(() => {
-    found = "62 14 13 2 7 19 37 40 48 32 42 5 34 1 57 56 59 39 8 21 28 0 45 50 53 44 23 54 18 36 "
-      + "24 30 29 6 26 31 12 63 52 15 41 47 58 46 33 49 17 4 51 25 11 10 27 3 55 9 16 61 38 35 60 22 20 43\n"
-
-    expect run_command("identify", input: sample_sheet("six_pictures"))
-      == CommandResult { stdout: found }
+    expect run_command("identify", input: sample("sheets/six_pictures"))
+      == answer("identify/six_pictures")
   })
 }
 
 test "identify names the dead, stuck and unclear lamps before the wiring" with scenarios {
   with_tool(() => {
-    found = "# lamp 0 is stuck on, and takes bit 17\n"
-      + "# lamp 15 is unclear, but must be bit 4\n"
-      + "# lamp 18 is dead, and takes bit 40\n"
-      + "# lamp 32 is dead, and takes bit 50\n"
-      + "# lamp 36 is unclear, but must be bit 5\n"
-      + "54 17 60 22 15 36 33 26 53 41 57 1 47 12 29 8 63 0 10 9 25 37 19 13 16 61 42 50 24 39 "
-      + "46 62 58 56 3 49 7 48 40 2 18 14 52 4 23 31 6 44 30 59 32 21 45 55 38 43 20 51 11 28 35 27 34 5\n"
-
-    scenarios.write_file("sheet.txt", sample_sheet("faulty_lamps"))
-    expect run_command("identify sheet.txt") == CommandResult { stdout: found }
+    scenarios.write_file("sheet.txt", sample("sheets/faulty_lamps"))
+    expect run_command("identify sheet.txt") == answer("identify/faulty_lamps")
   })
 }
 
 test "identify refuses a sheet that doesn't settle the wiring, and says why" with scenarios {
   with_tool(() => {
     (text, reason) = each(
-      (sample_sheet("in_doubt"), "lamps 8, 45 are in doubt"),
-      (sample_sheet("no_fit"), "no wiring fits: look again at lamps 17, 26, 38"),
-      (sample_sheet("bad_lines"), "line 17 isn't a shelf of 16 marks, each 1, 0 or ?"),
-      (sample_sheet("blank").replace("?", "0"), "no lamp is working: each is dead or stuck on"),
-      (sample_sheet("blank").repeat(2), "the sheet has 96 lines of marks, and needs 48"),
+      (sample("sheets/in_doubt"), "lamps 8, 45 are in doubt"),
+      (sample("sheets/no_fit"), "no wiring fits: look again at lamps 17, 26, 38"),
+      (sample("sheets/bad_lines"), "line 17 isn't a shelf of 16 marks, each 1, 0 or ?"),
+      (sample("sheets/blank").replace("?", "0"), "no lamp is working: each is dead or stuck on"),
+      (sample("sheets/blank").repeat(2), "the sheet has 96 lines of marks, and needs 48"),
     )
 
     scenarios.write_file("sheet.txt", text)
@@ -483,14 +453,14 @@ test "identify refuses a sheet that doesn't settle the wiring, and says why" wit
 test "identify calls a lamp dead though it was missed once" with scenarios {
   with_tool(() => {
     found = "# lamp 1 is dead, and takes bit 1\n{wiring_line(bit => bit)}"
-    expect run_command("identify", input: sample_sheet("missed_once"))
+    expect run_command("identify", input: sample("sheets/missed_once"))
       == CommandResult { stdout: found }
   })
 }
 
 test "identify doesn't give a working lamp the bit of a dead one that was missed" with scenarios {
   with_tool(() => {
-    var marked = sheet.parse(sample_sheet("missed_once"))
+    var marked = sheet.parse(sample("sheets/missed_once"))
     for picture in [0, 1] { marked.set_mark(picture, 0, '?') }
     expect run_command("identify", input: marked.written()) == refusal("lamp 0 is in doubt")
   })
@@ -498,46 +468,22 @@ test "identify doesn't give a working lamp the bit of a dead one that was missed
 
 test "identify finds that no lamp is working, though the last pair wasn't seen" with scenarios {
   with_tool(() => {
-    expect run_command("identify", input: sample_sheet("none_working"))
+    expect run_command("identify", input: sample("sheets/none_working"))
       == refusal("no lamp is working: each is dead or stuck on")
   })
 }
 
 test "identify refuses pictures that were taken one frame late" with scenarios {
   with_tool(() => {
-    expect run_command("identify", input: sample_sheet("late"))
+    expect run_command("identify", input: sample("sheets/late"))
       == refusal("pictures 1 and 2 match at 32 lamps, and may be out of step")
   })
 }
 
 test "a pair may match at 16 working lamps and a stuck one, but not at 17" with scenarios {
   with_tool(() => {
-    comments = """
-      # lamp 1 is unclear, but must be bit 9
-      # lamp 3 is unclear, but must be bit 15
-      # lamp 11 is stuck on, and takes bit 30
-      # lamp 15 is unclear, but must be bit 13
-      # lamp 22 is unclear, but must be bit 2
-      # lamp 29 is unclear, but must be bit 11
-      # lamp 32 is unclear, but must be bit 0
-      # lamp 33 is unclear, but must be bit 8
-      # lamp 41 is unclear, but must be bit 7
-      # lamp 44 is unclear, but must be bit 4
-      # lamp 47 is unclear, but must be bit 1
-      # lamp 49 is unclear, but must be bit 12
-      # lamp 50 is unclear, but must be bit 3
-      # lamp 53 is unclear, but must be bit 5
-      # lamp 56 is unclear, but must be bit 14
-      # lamp 58 is unclear, but must be bit 10
-      # lamp 62 is unclear, but must be bit 6
-      """
-    lamps = "32 47 22 50 44 53 62 41 33 1 58 29 49 15 56 3 10 7 23 30 60 24 34 6 36 43 0 13 26 17 "
-      + "11 42 57 63 25 2 4 19 35 14 27 45 37 21 40 52 5 51 9 16 48 8 31 55 39 28 38 46 12 20 59 "
-      + "54 61 18"
-
-    sixteen = sample_sheet("sixteen_match")
-    expect run_command("identify", input: sixteen)
-      == CommandResult { stdout: "{comments}\n{lamps}\n" }
+    sixteen = sample("sheets/sixteen_match")
+    expect run_command("identify", input: sixteen) == answer("identify/sixteen_match")
 
     seventeen = sixteen.replace("1101 0011 0011 0101", "1101 0011 0001 0101")
     expect run_command("identify", input: seventeen)
@@ -547,14 +493,14 @@ test "a pair may match at 16 working lamps and a stuck one, but not at 17" with 
 
 test "identify refuses pictures that were pasted out of order" with scenarios {
   with_tool(() => {
-    expect run_command("identify", input: sample_sheet("out_of_order"))
+    expect run_command("identify", input: sample("sheets/out_of_order"))
       == refusal("line 1: picture 2 is out of place")
   })
 }
 
 test "a heading counts after a byte-order mark, but not if it's indented" with scenarios {
   with_tool(() => {
-    expect run_command("identify", input: sample_sheet("late_heading"))
+    expect run_command("identify", input: sample("sheets/late_heading"))
       == refusal("line 13: picture 3 is out of place")
   })
 }
@@ -562,10 +508,10 @@ test "a heading counts after a byte-order mark, but not if it's indented" with s
 test "a heading that's out of place is refused ahead of whatever the marks show" with scenarios {
   with_tool(() => {
     text = each(
-      sample_sheet("late"),
-      sample_sheet("no_fit"),
-      sample_sheet("in_doubt"),
-      sample_sheet("blank").replace("?", "0"),
+      sample("sheets/late"),
+      sample("sheets/no_fit"),
+      sample("sheets/in_doubt"),
+      sample("sheets/blank").replace("?", "0"),
     )
 
     expect run_command("identify", input: "{text}# picture 12:")
@@ -583,7 +529,7 @@ test "identify gives back the wiring that probe was given" (seed: Int) with scen
 
 test "solve, correct and batch accept what identify prints, unchanged" with scenarios {
   with_tool(() => {
-    printed = run_command("identify", input: sample_sheet("faulty_lamps")).stdout
+    printed = run_command("identify", input: sample("sheets/faulty_lamps")).stdout
     scenarios.write_file("printed", printed)
     scenarios.write_file("bare", printed.lines().last() else panic("nothing was printed"))
     command = each("solve", "correct", "batch")
