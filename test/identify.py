@@ -160,10 +160,6 @@ def made_up_sheet():
     return sheet
 
 
-outcomes = collections.Counter(check(made_up_sheet()) for _ in range(SHEETS))
-assert len(outcomes) == 4 and min(outcomes.values()) >= 30, outcomes
-
-
 # Gives about 16 lamps the same mark in both pictures of a pair.
 def smudged(sheet):
     for k in rng.sample(range(6), 2):
@@ -172,20 +168,37 @@ def smudged(sheet):
     return sheet
 
 
-smudges = collections.Counter(check(smudged(made_up_sheet())) for _ in range(SMUDGED_SHEETS))
-assert 30 <= smudges["out of step"] <= SMUDGED_SHEETS - 30, smudges
+def check_made_up_sheets():
+    outcomes = collections.Counter(check(made_up_sheet()) for _ in range(SHEETS))
+    assert len(outcomes) == 4 and min(outcomes.values()) >= 30, outcomes
+    print(f"made up: {dict(outcomes)}")
+
+
+def check_smudged_sheets():
+    outcomes = collections.Counter(check(smudged(made_up_sheet())) for _ in range(SMUDGED_SHEETS))
+    assert 30 <= outcomes["out of step"] <= SMUDGED_SHEETS - 30, outcomes
+    print(f"smudged: {dict(outcomes)}")
+
 
 # These have far too many wirings to try, or near misses.
-assert check(["?" * 12] * 64) == "in doubt"
-assert check(["?" * 12] * 32 + ["?" * 10 + "01"] * 32) == "in doubt"
-assert check(["?" * 12] * 31 + ["?" * 10 + "01"] * 33) == "no fit"
+def check_hard_sheets():
+    assert check(["?" * 12] * 64) == "in doubt"
+    assert check(["?" * 12] * 32 + ["?" * 10 + "01"] * 32) == "in doubt"
+    assert check(["?" * 12] * 31 + ["?" * 10 + "01"] * 33) == "no fit"
+
 
 # A sheet's size has no limit.
-blank = written(["?" * 12] * 64)
-error = "cube: the sheet has 960000 lines of marks, and needs 48\n"
-assert identify(blank * 20_000) == (1, "", error)
-assert identify("," * 10_000_000 + "#" * 10_000_000 + "\n" + blank) == identify(blank)
-error = "cube: line 1000001: picture 2 is out of place\n"
-assert identify("# picture 1:\n" * 1_000_000 + "# picture 2:\n" + blank) == (1, "", error)
+def check_long_sheets():
+    blank = written(["?" * 12] * 64)
+    error = "cube: the sheet has 960000 lines of marks, and needs 48\n"
+    assert identify(blank * 20_000) == (1, "", error)
+    assert identify("," * 10_000_000 + "#" * 10_000_000 + "\n" + blank) == identify(blank)
+    error = "cube: line 1000001: picture 2 is out of place\n"
+    assert identify("# picture 1:\n" * 1_000_000 + "# picture 2:\n" + blank) == (1, "", error)
 
-print(f"{dict(outcomes + smudges)}, and the slowest took {max(times):.2f} s")
+
+check_made_up_sheets()
+check_smudged_sheets()
+check_hard_sheets()
+check_long_sheets()
+print(f"the slowest took {max(times):.2f} s")
