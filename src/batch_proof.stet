@@ -148,8 +148,6 @@ proof fn lines_are_answers(routed: [Stages], wirings: [Permutation?]) {
     earlier = routed.size - 1
     lines_are_answers(routed[..earlier], wirings[..earlier])
     line_is_swaps(observed.inverse(), routed[earlier])
-    prove routed == routed[..earlier] + [routed[earlier]]
-      and wirings == wirings[..earlier] + [wirings[earlier]]
   }
 }
 

@@ -341,7 +341,6 @@ pub proof fn misplaced_give_middle(whole: Permutation, misplaced: u64) {
   require every p: Position { bit_at(misplaced, p) == (inside(whole, 5).targets[p] != p) }
   claim stage(whole, 5).mask == misplaced & lower_bits(1)
 
-  unfold stage(whole, 5)
   middle = middle_stage(inside(whole, 5))
   prove every i in 0..64 {
     bit_at(middle.mask, i) == bit_at(misplaced & lower_bits(1), i)

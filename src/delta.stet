@@ -49,7 +49,6 @@ proof fn carries_bit(step: Swap, word: u64, position: Position) {
   (mask, distance) = (step.mask, step.distance)
   differences = (word ^ (word >> distance)) & mask
   mask_has_pairs(step)
-  shifts_move_bits(mask, distance)
   shifts_move_bits(differences, distance)
   prove every i in 0..64 {
     bit_at(differences, i) == (bit_at(mask, i) and bit_at(word, i) != bit_at(word >> distance, i))
@@ -103,6 +102,7 @@ pub fn apply_all(swaps: [Swap], word: u64) -> u64 {
 
   var moved = word
   for done, step in swaps {
+    // Each bit is where the swaps so far have taken it.
     invariant every i in 0..64 {
       bit_at(moved, destination(swaps[..done], Position(i))) == bit_at(word, i)
     }

@@ -255,8 +255,6 @@ simd fn Chunk.read_alike_lines(edit self, text: [u8]) -> (Int, Int) {
       even[k] < 16
         and odd[k] < 16
         and (is_delimiter[k] != 0xff or (front[k] == delimiters[k] and back[k] == delimiters[k]))
-    } by {
-      prove (faults >> k) & 1 == 0
     }
 
     packed = hex.pack(even, odd)

@@ -74,7 +74,6 @@ proof fn one_more_line(text: [u8], line: [u8]) {
     front = text[..text.size - 1]
     entries_join(front, [])
     entries_join(front, line)
-    prove text == front + ['\n']
   }
 }
 

@@ -61,7 +61,6 @@ proof fn stays_in_place(text: [u8], line: [u8]) {
   line_is_added(text, line)
   last = before.size - 1
   prove marks_in(line[..0]).size == 0
-  prove shelves_in(before[..last]) == shelves_in(before)
   prove every at in 0..=last { after[..at] == before[..at] }
 }
 
